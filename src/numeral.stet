@@ -1,0 +1,157 @@
+// Base-sixty numbers as a transcriber writes them, including the places that can't be read.
+
+// A full circle to eleven places. Any more would overflow the exact arithmetic on constants.
+pub const max_units: i128 = 13_060_694_016_000_000_000_000
+
+// A quantity, counted in a table's last place. With two places, 1;00,05 is 3,605 units.
+pub type Units = i128 where 0 <= it <= max_units
+pub type Weight = i128 where 1 <= it <= max_units
+
+pub type Figures =
+  | legible(Int)
+  | damaged(List<Int?>)  // Some decimal digits are lost, as in 4?.
+  | unreadable
+
+// One place of a number. Its weight is what a 1 there is worth, in units.
+pub data Place { figures: Figures, weight: Weight }
+
+// What a transcriber could read of one number, with the highest place first. A number that's
+// wholly lost has no places.
+pub data Reading {
+  places: List<Place> = [],
+  fraction_places: Size = 0,
+  has_signs: Bool = false,  // The first place counts zodiacal signs of 30 degrees.
+}
+
+pub table Malformed | message: Str {
+  bad_place         | "each place needs digits, or ? if it can't be read, as in 13;10,?"
+  bad_signs         | "signs are followed by one place of degrees, as in 11s 17;10,35"
+  too_many_places   | "the number has too many places to compute with exactly"
+}
+
+fn parse_figures(text: Str) -> Figures {
+  // A place with a question mark is never read as a number.
+  claim if succeeds and text.has('?') { result is not :legible(_) }
+
+  if not text.has('?') {
+    number = text.parse_digits(10) else fail Malformed.bad_place
+    return :legible(Int.of(number) else fail Malformed.bad_place)
+  }
+
+  if text.bytes.all(byte => byte == '?') { return :unreadable }
+  if not text.bytes.all(byte => byte == '?' or byte.is_digit()) { fail Malformed.bad_place }
+  :damaged(text.bytes.map(byte => byte.to_digit(10).map(digit => Int(digit))))
+}
+
+// Reads 347;10,35, or the same number as 5,47;10,35 or as 11s 17;10,35.
+pub fn parse(text: Str) -> Reading {
+  if text == "?" { return Reading {} }
+
+  (whole, fraction) = text.cut(';')
+  has_signs = whole.has('s')
+  var parts = if has_signs { whole.split('s').list() } else { whole.split(',').list() }
+  if has_signs and parts.size != 2 { fail Malformed.bad_signs }
+  whole_places = parts.size
+  if fraction is some(rest) { parts.append(rest.split(',').list()) }
+
+  var places = List<Place>(), weight: i128 = 1
+  for at, part in reverse parts {
+    places.push(Place {
+      figures: parse_figures(part.trim_chars(" ")),
+      weight: Weight.of(weight) else fail Malformed.too_many_places,
+    })
+
+    weight *= if has_signs and at == 1 { 30 } else { 60 }
+  }
+
+  Reading { places: places.reversed(), fraction_places: parts.size - whole_places, has_signs }
+}
+
+// Whether the scribe could have written this number in the place.
+fn Figures.admits(self, number: i128) -> Bool {
+  claim if self is :unreadable { result }
+  claim if self is :legible(written) { result == (number == written) }
+
+  match self {
+    :legible(written) => number == written
+    :damaged(digits) => has_digits(number, digits)
+    :unreadable => true
+  }
+}
+
+fn has_digits(number: i128, digits: [Int?]) -> Bool {
+  var rest = number
+  for digit in reverse digits {
+    if digit is some(written) and rest % 10 != written { return false }
+    rest /= 10
+  }
+
+  rest == 0
+}
+
+// What belongs in one of these places when `value` is written out.
+fn number_at(places: [Place], at: Size, value: Units) -> i128 {
+  require at < places.size
+
+  below = if at == 0 { value } else { value % places[at - 1].weight }
+  below / places[at].weight
+}
+
+// Whether `value` agrees with all that can be read.
+pub fn Reading.admits(self, value: Units) -> Bool {
+  every at in 0..@places.size { @places[at].figures.admits(number_at(@places, at, value)) }
+}
+
+pub fn Reading.is_lost(self) -> Bool { @places.all(place => place.figures is :unreadable) }
+
+pub fn Reading.is_legible(self) -> Bool {
+  not @places.is_empty() and @places.all(place => place.figures is :legible(_))
+}
+
+// The number that's written. There's none if any of it is lost, or if a place is out of range, as
+// 73 minutes would be.
+pub fn Reading.value(self) -> Units? {
+  claim if any place in @places { place.figures is not :legible(_) } { result is none }
+  claim if @is_lost() { result is none }
+
+  if @places.is_empty() { return none }
+  var total: Units = 0
+  for place in @places {
+    :legible(number) = place.figures else return none
+    worth = try Units.of(try place.weight.checked_mul(number))
+    total = try Units.of(total + worth)
+  }
+
+  if @admits(total) { total } else { none }
+}
+
+// Writes `value` in the same notation as this reading.
+pub fn Reading.spell(self, value: Units) -> Text {
+  var text = ""
+  for at in 0..@places.size {
+    number = number_at(@places, at, value)
+    if at == 0 {
+      text.add("{number}")
+      continue
+    }
+
+    is_first_fraction = at == @places.size - @fraction_places
+    text.add(if is_first_fraction { ";" } else if @has_signs and at == 1 { "s " } else { "," })
+    text.add(Int(number).zero_pad(2))
+  }
+
+  text
+}
+
+// Writes a count of the last of `fraction_places` places, with the whole part in decimal.
+pub fn spell(count: i128, fraction_places: Size) -> Text {
+  require count >= 0
+
+  var whole = count, fraction = List<Text>()
+  for _ in 0..fraction_places {
+    fraction.push(Int(whole % 60).zero_pad(2))
+    whole /= 60
+  }
+
+  if fraction.is_empty() { "{whole}" } else { "{whole};{fraction.reversed().join(",")}" }
+}

@@ -1,0 +1,54 @@
+test "degrees, sixties and signs spell the same number" {
+  text = each("347;10,35", "5,47;10,35", "11s 17;10,35")
+  expect parse(text).value() == 347 * 3600 + 10 * 60 + 35
+  expect parse(text).spell(347 * 3600 + 10 * 60 + 35) == text
+}
+
+expect parse("13; 9, 05").value() == parse("13;09,5").value()
+expect parse("17").value() == 17
+expect spell(3605, 2) == "1;00,05"
+expect spell(17, 0) == "17"
+
+test "an unreadable place admits every number, and has no value" {
+  reading = parse(each("1;?,05", "1;??,05"))
+  expect reading.value() is none
+  for minutes in 0..60 {
+    expect reading.admits(3605 + minutes * 60)
+    expect not reading.admits(3606 + minutes * 60)
+  }
+}
+
+test "a damaged place admits only numbers with the digits that are left" {
+  for number in 0..60 {
+    expect parse("0;4?").admits(number) == (40 <= number <= 49)
+    expect parse("0;?4").admits(number) == (number % 10 == 4)
+  }
+
+  expect parse("1?4").admits(134) and not parse("?4").admits(134)
+  expect parse("0;4?").value() is none
+}
+
+test "a number that's wholly lost admits anything" (value: Units) {
+  reading = parse(each("?", "?;?,??"))
+  expect reading.is_lost() and not reading.is_legible()
+  expect reading.admits(value) and reading.value() is none
+}
+
+test "a place that's out of range isn't carried into the next" {
+  expect parse("1;73").value() is none and not parse("1;73").admits(133)
+  expect parse("1s 30;00").value() is none
+}
+
+test "malformed numbers are refused" {
+  expect parse(
+    each("", "1;", ";5", "1;2,,3", "1;2;3", "-1;2", "1.5", "1;x?", "1;\t2", "1s 2,3;4")
+  ) fails :bad_place
+  expect parse("1s 2s 3;4") fails :bad_signs
+  expect parse("1;0" + ",0".repeat(12)) fails :too_many_places
+}
+
+test "what's written reads back the same" (value: u32) {
+  text = spell(value, each(0..5))
+  expect parse(text).value() == value
+  expect parse(text).spell(value) == text
+}
