@@ -1,0 +1,16 @@
+test "an entry is kept just as it was typed" {
+  entries = parse("A", "\u{feff}# f. 12r\r\n\r\n1\t013; 9,??  # blot\r\n 20 8s 23;3?,0").entries
+  expect entries.map(entry => entry.argument) == [1, 20]
+  expect entries.map(entry => entry.transcription) == ["013; 9,??", "8s 23;3?,0"]
+}
+
+test "a bad line is reported by its number" {
+  line = each("2", "? 26;21", "-2 26;21", "2 26;2x", "1 26;21", "0 26;21")
+  expect parse("A", "1 13;10\n\n{line}\n") fails BadLine { line_number: 3, .. }
+}
+
+test "damaged input is read or refused, and never crashes" (position: u8, byte: u8) {
+  var input = copy "# note\n1 0s 13;1?,35\n2 0,26;?,10\n3 ?\n".bytes
+  input[Int(position) % input.size] = byte
+  _ = parse("A", input.utf8_lossy()) catch e { expect 1 <= e.line_number <= 5 }
+}
