@@ -1,0 +1,115 @@
+// The constant that each row adds, and what it comes to under each rounding rule.
+//
+// Constants are whole numbers, counted six places below the table's last place. That loses nothing:
+// a row's total only changes at fractions of a unit whose denominator is at most 2 * max_steps,
+// and under one rule there's a constant between any two of those.
+import ./numeral { Weight, max_units }
+
+pub const hidden_places = 6
+pub const per_unit: i128 = 46_656_000_000  // 60 to the power of hidden_places
+pub const max_steps = 100_000
+
+// How many times a row has had the constant added.
+pub type Steps = Int where 0 <= it <= max_steps
+pub type Constant = i128 where 0 <= it < max_units * per_unit
+
+pub table Rule | bias: i128 {
+  truncation   | 0
+  rounding     | per_unit / 2
+}
+
+// What so many additions of the constant come to, in units.
+pub fn Rule.total(self, constant: Constant, steps: Steps) -> i128 {
+  // Truncation drops less than a unit. Rounding gives the nearest unit, and a half goes up.
+  claim match self {
+    :truncation => 0 <= constant * steps - result * per_unit < per_unit
+    :rounding => -per_unit <= 2 * (constant * steps - result * per_unit) < per_unit
+  }
+
+  (constant * steps + @bias) / per_unit
+}
+
+// Includes both of its ends.
+pub data Range { low: Constant, high: Constant } where low <= high
+
+pub fn Range.below(circle: Weight) -> Range { Range { low: 0, high: circle * per_unit - 1 } }
+
+pub fn Range.has(self, constant: Constant) -> Bool { @low <= constant <= @high }
+
+// The least constant whose total is at least `total`.
+fn Rule.first_to_reach(self, total: i128, steps: Steps) -> i128 {
+  require steps > 0
+
+  (total * per_unit - @bias + steps - 1).floor_div(steps)
+}
+
+// The part of this range that gives a row the same total as `constant` does.
+pub fn Range.agreeing_with(self, constant: Constant, rule: Rule, steps: Steps) -> Range {
+  require @has(constant)
+  claim every other: Constant {
+    result.has(other) == (@has(other) and rule.total(other, steps) == rule.total(constant, steps))
+  }
+
+  if steps == 0 { return self }
+  total = rule.total(constant, steps)
+  Range {
+    low: max(@low, rule.first_to_reach(total, steps)),
+    high: min(@high, rule.first_to_reach(total + 1, steps) - 1),
+  }
+}
+
+// Cuts the range near its middle, where a row's total changes. Returns none if it never does.
+pub fn Range.split(self, rule: Rule, steps: Steps) -> (Range, Range)? {
+  claim (result is none) == (rule.total(@low, steps) == rule.total(@high, steps))
+  claim if result is some((lower, upper)) {
+    lower.low == @low and lower.high + 1 == upper.low and upper.high == @high
+  }
+
+  least = rule.total(@low, steps)
+  most = rule.total(@high, steps)
+  if least == most { return none }
+  cut = rule.first_to_reach((least + most + 1) / 2, steps)
+  (Range { low: @low, high: cut - 1 }, Range { low: cut, high: @high })
+}
+
+// The least constant in the range among those with the fewest places.
+pub fn Range.shortest(self) -> Constant {
+  claim @has(result)
+
+  if @low == 0 { return 0 }
+  var shortest = @low, weight: i128 = 60
+  while weight <= @high and round_up(@low, weight) <= @high {
+    shortest = round_up(@low, weight)
+    weight *= 60
+  }
+
+  shortest
+}
+
+// Rounds both ends inward, so that they can be printed without places that mean nothing. Each end
+// moves by less than a tenth of the range's width.
+pub fn Range.trimmed(self) -> Range {
+  claim @low <= result.low and result.high <= @high
+
+  var weight: i128 = 1
+  while weight * 60 * 10 <= @high - @low { weight *= 60 }
+  Range { low: round_up(@low, weight), high: @high - @high % weight }
+}
+
+fn round_up(constant: Constant, weight: i128) -> i128 {
+  require weight > 0
+  claim constant <= result < constant + weight
+
+  constant + (-constant).floor_mod(weight)
+}
+
+// Writes a constant for a table with this many fraction places, without trailing hidden zeros.
+pub fn spell(constant: Constant, fraction_places: Size) -> Text {
+  var count: i128 = constant, places = fraction_places + hidden_places
+  while places > fraction_places and count % 60 == 0 {
+    count /= 60
+    places -= 1
+  }
+
+  numeral.spell(count, places)
+}
