@@ -1,0 +1,41 @@
+import ./samples { from_files }
+
+test "copies are lined up by argument, and rows are counted in their common step" {
+  lined_up = from_files(["20 1;00\n60 3;00", "40 2;00\n60 3;?\n200 10;00"])
+  expect lined_up.step == 20 and lined_up.circle == 360 * 60
+  expect lined_up.rows.map(row => row.steps) == [1, 2, 3, 10]
+  expect lined_up.columns[1].observations.map(each => each.value) == [120, none, 600]
+}
+
+test "a table starts from zero, from its row at the epoch, or from the radix that's given" {
+  expect from_files(["1 5"]).radices == [0]
+  expect from_files(["0 7\n1 12"]).radices == [0, 7]
+
+  from_epoch = from_files(["1321 9\n1341 12", "1321 7"], Settings { epoch: 1321 })
+  expect from_epoch.radices == [7, 9] and from_epoch.step == 20
+  expect from_files(["0 ?\n1 12"], Settings { radix: numeral.parse("4") }).radices == [4]
+}
+
+fn refusal(texts: [Str], settings: Settings = Settings {}) -> Text {
+  _ = from_files(texts, settings) catch Unusable(e) { return e.message }
+  "accepted"
+}
+
+test "neither a missing place nor an unreadable radix is taken for zero" {
+  expect refusal(["1 13;10,35", "1 13;10"]).starts_with("B, row 1: expected 2 places")
+  expect refusal(["0 0;?\n1 13;10"]).starts_with("no copy has a usable value for row 0")
+  expect refusal(["6 1"], Settings { epoch: 5 }).starts_with("no copy has a usable value for row 5")
+  expect refusal(["1 1;00"], Settings { radix: numeral.parse("0;?") }).contains("legible")
+  expect refusal(["1 1;00"], Settings { radix: numeral.parse("4") }).contains("as many places")
+}
+
+test "tables that can't be computed are refused" {
+  expect refusal(["1 5", "# nothing"]) == "B has no entries"
+  expect refusal(["1 ?"]) == "no entry can be read"
+  expect refusal(["0 5"]) == "there's no row after row 0"
+  expect refusal(["1 5"], Settings { epoch: 2 }) == "row 1 comes before --epoch"
+  expect refusal(["1 5\n100000 5"]) == "accepted"
+  expect refusal(["1 5\n100001 5"]) == "row 100001 is more than 100,000 steps of 1 from 0"
+  expect refusal(["1 5;0" + ",0".repeat(10)]) == "accepted"
+  expect refusal(["1 5;0" + ",0".repeat(11)]).contains("too many places")
+}
