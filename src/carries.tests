@@ -1,0 +1,34 @@
+import ./samples
+
+// Explains a table that should go up by 10 a row.
+fn by_tens(entries: Str) -> Explanation {
+  observations = samples.from_entries([entries]).columns[0].observations
+  method = Method { rule: :truncation, radix: 0, circle: 360 }
+  explain(observations, method, 10 * constants.per_unit)
+}
+
+test "an entry that's out by itself is a slip, even at either end" {
+  entries = each("17 20 30 40", "10 27 30 40", "10 20 30 47", "10 20 ?7 40", "10 380 30 40")
+  expect by_tens(entries) == Explanation { carried: [0, 0, 0, 0], cost: slip_cost }
+}
+
+test "a mistake that's carried on counts once" {
+  expect by_tens("10 20 31 41 51") == Explanation { carried: [0, 0, 1, 1, 1], cost: carry_cost }
+  expect by_tens("9 19 29") == Explanation { carried: [359, 359, 359], cost: carry_cost }
+}
+
+test "a mistake is carried past slips and lost entries" {
+  expect by_tens("10 21 31 77 ? 61 71")
+    == Explanation { carried: [0, 1, 1, 1, 1, 1, 1], cost: carry_cost + slip_cost }
+}
+
+test "a mistake can be added to, or put right" {
+  expect by_tens("10 21 31 43 53").carried == [0, 1, 1, 3, 3]
+  expect by_tens("10 21 31 41 50 60").carried == [0, 1, 1, 1, 0, 0]
+  expect by_tens("10 21 31 40 50").carried == [0, 0, 0, 0, 0]
+}
+
+test "a carried mistake starts at the first entry that shows it, even a damaged one" {
+  expect by_tens("10 ?1 31 41") == Explanation { carried: [0, 1, 1, 1], cost: carry_cost }
+  expect by_tens("10 2? 31 41") == Explanation { carried: [0, 0, 1, 1], cost: carry_cost }
+}
