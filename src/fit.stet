@@ -1,0 +1,107 @@
+// A range of constants, with a verdict on every entry. Every range that's reported comes from a
+// Fit, so the claims here hold whatever the search proposes.
+import ./carries
+import ./constants { Constant, Range }
+import ./method { Method }
+import ./numeral { Units }
+import ./synopsis { Observation, Synopsis }
+
+pub type Verdict =
+  | accepted  // All that can be read is what the constant gives.
+  | carried   // It's that plus a mistake that's carried down the table.
+  | slip      // It breaks the pattern.
+  | lost      // None of it can be read.
+
+pub data Finding {
+  column: Size,  // Which copy it's in.
+  observation: Observation,
+  carried: Units,
+  verdict: Verdict,
+}
+
+// What each verdict says about a constant.
+pub spec fn is_true_of(finding: Finding, method: Method, constant: Constant) -> Bool {
+  reading = finding.observation.entry.reading
+  steps = finding.observation.steps
+  match finding.verdict {
+    :accepted => reading.admits(method.value(constant, steps, 0))
+    :carried =>
+      finding.carried != 0 and reading.admits(method.value(constant, steps, finding.carried))
+    :slip => not reading.admits(method.value(constant, steps, finding.carried))
+    :lost => reading.is_lost()
+  }
+}
+
+pub type Fit {
+  pub readonly method: Method,
+  pub readonly range: Range,
+  pub readonly findings: List<Finding>,  // In order of copy, and then of row.
+}
+  // Every verdict is true of every constant in the range.
+  claim every constant: Constant {
+    every finding in @findings {
+      if @range.has(constant) { is_true_of(finding, @method, constant) }
+    }
+  }
+
+// Judges every entry by one constant. The range has the others that give just the same table.
+pub fn Fit.around(constant: Constant, method: Method, copies: Synopsis) -> Fit {
+  require Range.below(method.circle).has(constant)
+  claim result.range.has(constant) and result.method == method
+
+  var fit = Fit { method, range: Range.below(method.circle), findings: [] }
+  for at, column in copies.columns {
+    explanation = carries.explain(column.observations, method, constant)
+    for row, observation in column.observations {
+      fit.judge(at, observation, explanation.carried[row], constant)
+    }
+  }
+
+  fit
+}
+
+fn Fit.judge(
+  edit self,
+  column: Size,
+  observation: Observation,
+  carried: Units,
+  constant: Constant,
+) {
+  require @range.has(constant)
+  claim @range.has(constant) and @method == old @method
+
+  reading = observation.entry.reading
+  is_admitted = reading.admits(@method.value(constant, observation.steps, carried))
+  verdict = verdict_on(reading.is_lost(), is_admitted, carried != 0)
+  @range = @range.agreeing_with(constant, @method.rule, observation.steps)
+  @findings.push(Finding { column, observation, carried, verdict })
+}
+
+table verdict_on(is_lost: Bool, is_admitted: Bool, is_carrying: Bool) -> Verdict {
+  true | _     | _     => :lost
+  _    | false | _     => :slip
+  _    | true  | true  => :carried
+  _    | true  | false => :accepted
+}
+
+// Takes in the range just above this one, if it has the same findings. That happens where the two
+// only differ on a slip or a place that's lost, which mustn't narrow the range.
+pub fn Fit.absorb(edit self, next: Fit) -> Bool {
+  if next.range.low != @range.high + 1 or next.method != @method or next.findings != @findings {
+    return false
+  }
+
+  @range = Range { low: @range.low, high: next.range.high }
+  true
+}
+
+// The range as it's reported.
+pub fn Fit.reported_range(self) -> Range {
+  claim every constant: Constant {
+    every finding in @findings {
+      if result.has(constant) { is_true_of(finding, @method, constant) }
+    }
+  }
+
+  @range.trimmed()
+}
