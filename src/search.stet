@@ -1,0 +1,157 @@
+// Finds the constants that explain the copies with the fewest errors, by branch and bound. It
+// starts from every constant below a full circle, and drops a range once it's sure to cost too
+// much.
+import ./carries { slip_cost }
+import ./constants { Constant, Range, Rule, Steps }
+import ./fit { Fit }
+import ./method { Method }
+import ./numeral { Units }
+import ./synopsis { Synopsis }
+
+// A rule is given up once it's this many slips behind the other. The wrong rule fits a long table
+// about equally badly with very many constants, and the best of those is slow to find and no use.
+pub const max_slips_behind = 10
+
+// The best that one rule can do.
+pub data Outcome {
+  rule: Rule,
+  cost: Int,
+  fits: List<Fit>,  // Every fit with that cost, the one with the widest range first.
+}
+
+// No constant in the range costs less than `cost`.
+data Candidate { method: Method, range: Range, cost: Int }
+
+fn is_cheaper(a: Candidate, b: Candidate) -> Bool { a.cost < b.cost }
+
+// Returns an outcome for each rule that fits, the cheaper first.
+pub fn outcomes(copies: Synopsis) -> List<Outcome> {
+  candidates = cheapest_candidates(copies)
+  var found = List<Outcome>()
+  for rule in Rule.all {
+    under_rule = candidates.filter(each => each.method.rule == rule)
+    if under_rule.first() is some(first) {
+      found.push(Outcome { rule, cost: first.cost, fits: joined_fits(under_rule, copies) })
+    }
+  }
+
+  found.sorted_by(outcome => outcome.cost)
+}
+
+// If it takes more than a slip in every third legible entry, there's no pattern to speak of.
+fn max_cost(copies: Synopsis) -> Int {
+  legible = copies.columns.sum(column => {
+    column.observations.count(each => each.steps > 0 and each.value is not none)
+  })
+
+  legible * slip_cost / 3
+}
+
+// Each range that's returned gives just one table, and has its exact cost.
+fn cheapest_candidates(copies: Synopsis) -> List<Candidate> {
+  // With no legible entry, nothing would narrow the search.
+  if max_cost(copies) == 0 { return [] }
+
+  var limits = List.filled(Rule.all.size, max_cost(copies))
+  var pending = Heap<Candidate>(), found = List<Candidate>()
+  for rule in Rule.all {
+    for radix in copies.radices {
+      method = Method { rule, radix, circle: copies.circle }
+      pending.push(Candidate { method, range: Range.below(copies.circle), cost: 0 }, is_cheaper)
+    }
+  }
+
+  while pending.pop(is_cheaper) is some(Candidate { method, range, cost: least_cost }) {
+    if least_cost > limits[Int(method.rule)] { continue }
+    if halves(range, method.rule, copies) is some((lower, upper)) {
+      for half in [lower, upper] {
+        cost = cost_at_least(half, method, copies)
+        pending.push(Candidate { method, range: half, cost }, is_cheaper)
+      }
+
+      continue
+    }
+
+    cost =
+      copies.columns.sum(column => carries.explain(column.observations, method, range.low).cost)
+    found.push(Candidate { method, range, cost })
+    for rule in Rule.all {
+      allowance = if rule == method.rule { 0 } else { max_slips_behind * slip_cost }
+      limits[Int(rule)] = min(limits[Int(rule)], cost + allowance)
+    }
+  }
+
+  found.filter(each => each.cost <= limits[Int(each.method.rule)])
+}
+
+// Returns none if every constant in the range gives the same table.
+fn halves(range: Range, rule: Rule, copies: Synopsis) -> (Range, Range)? {
+  for row in reverse copies.rows {
+    if range.split(rule, row.steps) is some(both) { return both }
+  }
+
+  none
+}
+
+data Point { steps: Steps, value: Units }
+
+// Counts the places where one legible entry can't follow the one before. Each needs an error,
+// though one slip accounts for the breaks on both sides of it.
+fn cost_at_least(range: Range, method: Method, copies: Synopsis) -> Int {
+  var errors = 0
+  for column in copies.columns {
+    var previous: Point? = Point { steps: 0, value: method.radix }
+    for observation in column.observations {
+      point = Point { steps: observation.steps, value: observation.value else continue }
+      if previous is some(earlier) and not may_follow(earlier, point, range, method) {
+        errors += 1
+        previous = none
+      } else {
+        previous = point
+      }
+    }
+  }
+
+  errors * slip_cost
+}
+
+fn may_follow(earlier: Point, later: Point, range: Range, method: Method) -> Bool {
+  require earlier.steps <= later.steps
+
+  // It never sees a break between two entries that some constant in the range reproduces.
+  claim every constant: Constant {
+    every carried: Units {
+      if range.has(constant)
+          and method.value(constant, earlier.steps, carried) == earlier.value
+          and method.value(constant, later.steps, carried) == later.value {
+        result
+      }
+    }
+  }
+
+  // The first bound of each pair is the tighter for a wide range, and the second for a narrow one.
+  rule = method.rule
+  gap = later.steps - earlier.steps
+  least = max(
+    Rule.truncation.total(range.low, gap),
+    rule.total(range.low, later.steps) - rule.total(range.high, earlier.steps),
+  )
+
+  most = min(
+    Rule.truncation.total(range.high, gap) + 1,
+    rule.total(range.high, later.steps) - rule.total(range.low, earlier.steps),
+  )
+
+  (later.value - earlier.value - least).floor_mod(method.circle) <= most - least
+}
+
+fn joined_fits(candidates: [Candidate], copies: Synopsis) -> List<Fit> {
+  var fits = List<Fit>()
+  for candidate in candidates.sorted_by(each => (each.method.radix, each.range.low)) {
+    next = Fit.around(candidate.range.low, candidate.method, copies)
+    if fits.is_empty() or not fits[fits.size - 1].absorb(next) { fits.push(next) }
+  }
+
+  fits.sort_by(each => each.range.low - each.range.high)
+  fits
+}

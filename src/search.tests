@@ -1,0 +1,48 @@
+import ./constants { per_unit }
+import ./samples { from_entries, from_files }
+import ./synopsis { Settings }
+
+test "the author's rule is the one that needs no slips" {
+  // These are the multiples of 10.3.
+  truncated = outcomes(from_entries(["10 20 30 41 51 61 72 82 92 103"]))
+  expect truncated[0].rule == :truncation and truncated[0].cost == 0 and truncated[1].cost > 0
+
+  rounded = outcomes(from_entries(["10 21 31 41 52 62 72 82 93 103"]))
+  expect rounded[0].rule == :rounding and rounded[0].cost == 0 and rounded[1].cost > 0
+}
+
+test "neither a slip nor an unreadable place narrows the range" {
+  last = each("-", "?", "40;?", "47;00")
+  found = outcomes(from_entries(["10;00 20;00 30;00 {last}"]))[0]
+  expect found.fits.map(each => each.range)
+    == [Range { low: 600 * per_unit, high: 600 * per_unit + per_unit / 3 - 1 }]
+}
+
+test "far rows fix the constant, though they've been round the circle many times" {
+  // Ptolemy's daily motion of the moon.
+  moon = numeral.parse("13;10,34,58,33,30,30,0,0").value() else panic("it's legible")
+  file = "1 13;10,34\n2 26;21,09\n3 39;31,44\n30 35;17,29\n365 129;22,46\n36500 337;57,03"
+  found = outcomes(from_files([file]))[0]
+  expect found.rule == :truncation and found.cost == 0 and found.fits.size == 1
+  expect found.fits[0].range.has(moon)
+  expect found.fits[0].range.high - found.fits[0].range.low <= per_unit / 36500
+}
+
+test "a table that goes down adds a constant just short of a circle" {
+  expect outcomes(from_entries(["357 354 351"]))[0].fits[0].range.low == 357 * per_unit
+}
+
+test "a slip in one copy's radix isn't blamed on the other" {
+  copies = from_files(["5 3\n6 17\n7 27", "5 7\n6 17\n7 27"], Settings { epoch: 5 })
+  found = outcomes(copies)[0]
+  expect found.cost == slip_cost and found.fits[0].method.radix == 7
+}
+
+test "ranges that fit equally well are all kept" {
+  // 10 1/2 makes row 3 a slip, and 10 makes row 2 one.
+  expect outcomes(from_entries(["10 21 30"]))[0].fits.size == 2
+}
+
+test "nothing fits a table with no pattern, or with no legible entry" {
+  expect outcomes(from_entries([each("1 4 9 16 25 36", "1;? 2;? 3;?")])).is_empty()
+}
