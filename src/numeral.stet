@@ -125,6 +125,41 @@ pub fn Reading.value(self) -> Units? {
   if @admits(total) { total } else { none }
 }
 
+// Whether both are wholly legible and say the same, though perhaps in different notations.
+pub fn Reading.is_same_as(self, other: Reading) -> Bool {
+  claim if result { @is_legible() and other.is_legible() }
+
+  if @value() is some(value) { return other.value() == value }
+  @is_legible() and self == other
+}
+
+// Whether nothing that can be read tells the two apart. Two damaged readings are only compared if
+// they're in the same notation.
+pub fn Reading.may_be(self, other: Reading) -> Bool {
+  if @value() is some(value) { return other.admits(value) }
+  if other.value() is some(value) { return @admits(value) }
+  if @places.size != other.places.size or @has_signs != other.has_signs { return false }
+  every at in 0..@places.size { @places[at].figures.may_be(other.places[at].figures) }
+}
+
+fn Figures.may_be(self, other: Figures) -> Bool {
+  match (self, other) {
+    (:unreadable, _) | (_, :unreadable) => true
+    (:legible(number), _) => other.admits(number)
+    (_, :legible(number)) => @admits(number)
+    (:damaged(ours), :damaged(theirs)) => every power in 0..max(ours.size, theirs.size) {
+      digit_at(ours, power) is none
+        or digit_at(theirs, power) is none
+        or digit_at(ours, power) == digit_at(theirs, power)
+    }
+  }
+}
+
+// The digit for this power of ten. A short number has zeros in front of it.
+fn digit_at(digits: [Int?], power: Size) -> Int? {
+  if power < digits.size { digits[digits.size - 1 - power] } else { 0 }
+}
+
 // Writes `value` in the same notation as this reading.
 pub fn Reading.spell(self, value: Units) -> Text {
   var text = ""

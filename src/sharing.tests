@@ -1,0 +1,42 @@
+import ./samples
+import ./search
+
+// Gives a line for each shared error: its row, its first copy, those that share it and those that
+// may.
+fn shared_by(copies: [Str]) -> List<Text> {
+  fitted = search.outcomes(samples.from_entries(copies))[0].fits[0]
+  shared_errors(mistakes.in_fit(fitted)).map(error => {
+    same = error.same.map(each => each.column)
+    perhaps = error.perhaps.map(each => each.column)
+    "row {error.mistake.row}: {error.mistake.column} {same} {perhaps}"
+  })
+}
+
+test "a slip is shared only by copies with the same wrong number in the same row" {
+  expect shared_by(["10 27 30 40", "10 28 30 40", "10 027 30 40", "10 20 27 40"])
+    == ["row 2: 0 [2] []"]
+}
+
+test "a damaged slip is only perhaps the same as each that it matches" {
+  expect shared_by(["10 7? 30 40", "10 70 30 40", "10 75 30 40", "10 ? 30 40"])
+    == ["row 2: 1 [] [0]", "row 2: 2 [] [0]"]
+}
+
+test "a carried mistake is shared once, by copies that have the same amount" {
+  expect shared_by(["10 20 33 43 53 63", "10 20 33 43 53 63", "10 20 35 45 55 65"])
+    == ["row 3: 0 [1] []"]
+}
+
+test "a carried mistake is shared even on top of one that isn't" {
+  expect shared_by(["10 25 35 45 58 68 78", "10 20 30 40 53 63 73"]) == ["row 5: 0 [1] []"]
+}
+
+test "a copy that has lost the deciding row only perhaps shares either mistake" {
+  expect shared_by(["10 20 33 43 53 63", "10 20 ? 43 53 63", "10 20 30 43 53 63"])
+    == ["row 3: 0 [] [1]", "row 4: 2 [] [1]"]
+}
+
+test "the author's rounding isn't a shared error" {
+  rounded = "10 21 31 41 52 62 72 82 93 103"
+  expect shared_by([rounded, rounded]).is_empty()
+}
