@@ -1,0 +1,119 @@
+// The whole report: what each rule needs, the annotated table, and the shared errors.
+import unicode
+import ./annotated
+import ./constants
+import ./fit { Fit, Verdict }
+import ./mistakes { Mistake }
+import ./search { Outcome }
+import ./sharing
+import ./synopsis { Synopsis }
+
+// A very sparse table can be fitted by thousands of ranges. Those after these are only counted.
+const max_fits_listed = 5
+
+// Returns none if no constant fits the copies.
+pub fn on(copies: Synopsis) -> Text? {
+  outcomes = search.outcomes(copies)
+  least_cost = (try outcomes.first()).cost
+  best_fits = outcomes.filter(each => each.cost == least_cost).flat_map(each => each.fits)
+  best = best_fits[0]
+  rivals = best_fits[1..]
+
+  var sections: List<Text> = [heading(outcomes, best, copies)]
+  for outcome in outcomes { sections.push(under_rule(outcome, copies)) }
+  for rule in constants.Rule.all {
+    if outcomes.all(each => each.rule != rule) {
+      sections.push("Under {rule.name}\nEvery constant needs too many errors.\n")
+    }
+  }
+
+  sections.push(
+    "Annotated table, by {best.method.rule.name}\n{annotated.draw(best, rivals, copies)}"
+  )
+
+  sections.push("Shared errors\n{shared_errors(best, rivals, copies)}")
+  sections.join("\n")
+}
+
+fn heading(outcomes: [Outcome], best: Fit, copies: Synopsis) -> Text {
+  habit = if outcomes is [first, second] and first.cost == second.cost {
+    "undecided, since truncation and rounding fit equally well"
+  } else {
+    best.method.rule.name
+  }
+
+  var text = "Rounding habit: {habit}\nConstants are for a step of {copies.step} in the argument.\n"
+  if best.findings.all(finding => finding.carried != 0) {
+    text.add(
+      "Every copy is out from its first row. If the table has a radix, use --epoch or --radix.\n"
+    )
+  }
+
+  text
+}
+
+fn under_rule(outcome: Outcome, copies: Synopsis) -> Text {
+  listed = outcome.fits.first_items(max_fits_listed).map(each => summary(each, copies))
+  var text = "Under {outcome.rule.name}\n{listed.join("Or, just as well:\n")}"
+  if outcome.fits.size > listed.size {
+    text.add("In all, {outcome.fits.size} ranges fit equally well.\n")
+  }
+
+  text
+}
+
+fn summary(fitted: Fit, copies: Synopsis) -> Text {
+  places = copies.notation.fraction_places
+  range = fitted.reported_range()
+  low = constants.spell(range.low, places)
+  high = constants.spell(range.high, places)
+  var text = "Constant: {low} to {high} (shortest: {constants.spell(range.shortest(), places)})\n"
+  if fitted.method.radix != 0 {
+    text.add("Radix: {copies.notation.spell(fitted.method.radix)}\n")
+  }
+
+  errors = mistakes.in_fit(fitted)
+  var lines: List<List<Text>> = [["Copy", "Accepted", "Carrying", "Slips", "Lost", "Errors"]]
+  for at, column in copies.columns {
+    counts = Verdict.all.map(verdict => {
+      "{fitted.findings.count(each => each.column == at and each.verdict == verdict)}"
+    })
+
+    described = errors.filter(each => each.column == at).map(each => describe(each, copies))
+    lines.push([column.name] + counts + [described.join("; ")])
+  }
+
+  text + unicode.format_table(lines, [:left, :right, :right, :right, :right])
+}
+
+fn describe(mistake: Mistake, copies: Synopsis) -> Text {
+  match mistake.kind {
+    :slip(entry) => "slip at row {mistake.row} ({entry.transcription})"
+    :carried(amount) => "{annotated.signed(amount, copies)} carried from row {mistake.row}"
+    :put_right => "put right at row {mistake.row}"
+  }
+}
+
+fn shared_errors(best: Fit, rivals: [Fit], copies: Synopsis) -> Text {
+  errors = sharing.shared_errors(mistakes.in_fit(best))
+  if errors.is_empty() { return "None.\n" }
+
+  in_rivals = rivals.map(rival => mistakes.in_fit(rival))
+  var lines: List<List<Text>> = [["Error", "In", "Perhaps in"]]
+  for error in errors {
+    is_doubtful = in_rivals.any(each => not each.has(error.mistake))
+    lines.push([
+      describe(error.mistake, copies) + if is_doubtful { " [doubtful]" } else { "" },
+      names([error.mistake] + error.same, copies),
+      names(error.perhaps, copies),
+    ])
+  }
+
+  unicode.format_table(lines, [])
+}
+
+fn names(errors: [Mistake], copies: Synopsis) -> Text {
+  var columns = errors.map(each => each.column)
+  columns.dedup()
+  columns.map(column => copies.columns[column].name).join(", ")
+}

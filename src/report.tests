@@ -1,0 +1,63 @@
+import ./samples { from_entries, from_files }
+import ./synopsis { Settings }
+
+fn text_on(copies: Synopsis) -> Text { on(copies) else panic("nothing fits") }
+
+test "a whole report" {
+  expect text_on(from_entries(["10 27 30 40 53 63", "10 27 30 40 50 60", "10 ?7 30 ? 50"])) == """
+    Rounding habit: undecided, since truncation and rounding fit equally well
+    Constants are for a step of 1 in the argument.
+
+    Under truncation
+    Constant: 10 to 10;09,59 (shortest: 10)
+    Copy  Accepted  Carrying  Slips  Lost  Errors
+    A            3         2      1     0  slip at row 2 (27); +3 carried from row 5
+    B            5         0      1     0  slip at row 2 (27)
+    C            3         0      1     1  slip at row 2 (?7)
+
+    Under rounding
+    Constant: 9;55 to 10;04,59 (shortest: 10)
+    Copy  Accepted  Carrying  Slips  Lost  Errors
+    A            3         2      1     0  slip at row 2 (27); +3 carried from row 5
+    B            5         0      1     0  slip at row 2 (27)
+    C            3         0      1     1  slip at row 2 (?7)
+
+    Annotated table, by truncation
+    Row  Recomputed  A                 B                 C
+      1  10          10                10                10
+      2  20          27 [slip for 20]  27 [slip for 20]  ?7 [slip for 20]
+      3  30          30                30                30
+      4  40          40                40                ? [read 40]
+      5  50          53 [carries +3]   50                50
+      6  60          63 [carries +3]   60                -
+
+    Shared errors
+    Error               In    Perhaps in
+    slip at row 2 (27)  A, B  C
+
+    """
+}
+
+test "an error that's only shared under one of two equal fits is doubtful" {
+  text = text_on(from_entries(["10 20 31 42", "10 20 31 42"]))
+  expect text.cut_text("Shared errors").1 is some(list) and list.contains("[doubtful]  A, B")
+}
+
+test "a rule that can't fit is said to" {
+  text = text_on(from_entries(["10 21 31"]))
+  expect text.contains("Shared errors\nNone.")
+  expect text_on(from_entries(["11 21"]))
+    .contains("Under truncation\nEvery constant needs too many")
+}
+
+test "a table with a radix gets a hint, until its epoch is given" {
+  file = "20 107\n21 117\n22 127\n23 137\n24 147"
+  expect text_on(from_files([file])).contains("use --epoch or --radix")
+
+  with_epoch = text_on(from_files([file], Settings { epoch: 20 }))
+  expect with_epoch.contains("Radix: 107") and not with_epoch.contains("--epoch")
+}
+
+test "ranges that aren't listed are counted" {
+  expect text_on(from_files(["1 ?\n7 70"])).contains("In all, 7 ranges fit equally well.")
+}
