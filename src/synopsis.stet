@@ -12,7 +12,7 @@ pub data Settings {
 }
 
 pub data Observation {
-  entry: Entry,
+  entry: Frozen<Entry>,  // Every fit holds every entry, and there may be thousands of fits.
   steps: Steps,
   value: Units?,  // This is none unless the entry is wholly legible, and less than a circle.
 }
@@ -45,7 +45,7 @@ pub fn of(witnesses: [Witness], settings: Settings = Settings {}) -> Synopsis {
   columns = witnesses.map(each => Column {
     name: each.name,
     observations: each.entries.map(entry => Observation {
-      entry,
+      entry: Frozen.of(entry),
       steps: steps_to(entry.argument, settings.epoch, step),
       value: value_below(circle, entry.reading),
     }),
