@@ -55,7 +55,8 @@ fn cell(finding: Finding, best: Fit, is_doubtful: Bool, copies: Synopsis) -> Tex
 fn notes(finding: Finding, best: Fit, copies: Synopsis) -> List<Text> {
   reading = finding.observation.entry.reading
   notation = if reading.places.is_empty() { copies.notation } else { reading }
-  intended = computed(best, finding.observation.steps, finding.carried, notation)
+  carried: Units = if finding.verdict is :accepted { 0 } else { finding.carried }
+  intended = computed(best, finding.observation.steps, carried, notation)
 
   var remarks = List<Text>()
   if finding.verdict is :slip {
@@ -64,8 +65,8 @@ fn notes(finding: Finding, best: Fit, copies: Synopsis) -> List<Text> {
     remarks.push("read {intended}")
   }
 
-  if finding.verdict is :carried or finding.carried != 0 {
-    remarks.push("carries {signed(finding.carried, copies)}")
+  if finding.verdict is :carried or carried != 0 {
+    remarks.push("carries {signed(carried, copies)}")
   }
 
   remarks

@@ -39,3 +39,8 @@ test "a lost entry just above a carried mistake is doubtful, and one below it ca
   text = drawn(from_entries(["10 20 ? 43 ? 63 73", "10 20 30 40 50 60 70"]))
   expect text.contains("? [read 30, doubtful]") and text.contains("? [read 53, carries +3]")
 }
+
+test "an entry with the true value isn't corrected to carry a mistake" {
+  text = drawn(from_entries(["10 23 33 43 53 60", "10 20 30 40 50 60"]))
+  expect text.count("carries +3") == 4 and not text.contains("slip")
+}

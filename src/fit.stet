@@ -15,7 +15,7 @@ pub type Verdict =
 pub data Finding {
   column: Size,  // Which copy it's in.
   observation: Observation,
-  carried: Units,
+  carried: Units,  // What this stretch of the copy is out by.
   verdict: Verdict,
 }
 
@@ -27,7 +27,8 @@ pub spec fn is_true_of(finding: Finding, method: Method, constant: Constant) -> 
     :accepted => reading.admits(method.value(constant, steps, 0))
     :carried =>
       finding.carried != 0 and reading.admits(method.value(constant, steps, finding.carried))
-    :slip => not reading.admits(method.value(constant, steps, finding.carried))
+    :slip => not reading.admits(method.value(constant, steps, 0))
+      and not reading.admits(method.value(constant, steps, finding.carried))
     :lost => reading.is_lost()
   }
 }
@@ -71,17 +72,20 @@ fn Fit.judge(
   claim @range.has(constant) and @method == old @method
 
   reading = observation.entry.reading
-  is_admitted = reading.admits(@method.value(constant, observation.steps, carried))
-  verdict = verdict_on(reading.is_lost(), is_admitted, carried != 0)
+  is_right = reading.admits(@method.value(constant, observation.steps))
+  has_mistake = carried != 0 and reading.admits(@method.value(constant, observation.steps, carried))
+  verdict = verdict_on(reading.is_lost(), has_mistake, is_right)
   @range = @range.agreeing_with(constant, @method.rule, observation.steps)
   @findings.push(Finding { column, observation, carried, verdict })
 }
 
-table verdict_on(is_lost: Bool, is_admitted: Bool, is_carrying: Bool) -> Verdict {
-  true | _     | _     => :lost
-  _    | false | _     => :slip
-  _    | true  | true  => :carried
-  _    | true  | false => :accepted
+// An entry with the true value is accepted even among rows that carry a mistake, since it may have
+// been worked out afresh.
+table verdict_on(is_lost: Bool, has_carried_mistake: Bool, is_right: Bool) -> Verdict {
+  true | _    | _    => :lost
+  _    | true | _    => :carried
+  _    | _    | true => :accepted
+  _    | _    | _    => :slip
 }
 
 // Takes in the range just above this one, if it has the same findings. That happens where the two
