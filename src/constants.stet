@@ -29,6 +29,25 @@ pub fn Rule.total(self, constant: Constant, steps: Steps) -> i128 {
   (constant * steps + @bias) / per_unit
 }
 
+// A constant with more places than we keep, `constant + part / parts`, gives a row the same total
+// as one of its two neighbors. So what holds of a row throughout a range holds for those constants
+// too.
+pub proof fn finer_constants_add_nothing(
+  rule: Rule,
+  constant: Constant,
+  next: Constant,
+  part: Int,
+  parts: Int,
+  steps: Steps,
+) {
+  require next == constant + 1, 0 <= part < parts
+  claim [rule.total(constant, steps), rule.total(next, steps)].any(total => {
+    total * per_unit * parts
+      <= (constant * parts + part) * steps + rule.bias * parts
+      < (total + 1) * per_unit * parts
+  })
+}
+
 // Includes both of its ends.
 pub data Range { low: Constant, high: Constant } where low <= high
 

@@ -102,6 +102,17 @@ pub fn Reading.admits(self, value: Units) -> Bool {
   every at in 0..@places.size { @places[at].figures.admits(number_at(@places, at, value)) }
 }
 
+// Losing a place never turns a right entry into a wrong one, as reading it as zero would.
+pub proof fn losing_a_place_rules_nothing_out(whole: Reading, blotted: Reading, value: Units) {
+  require blotted.places.size == whole.places.size
+  require every at in 0..whole.places.size {
+    blotted.places[at] == whole.places[at]
+      or blotted.places[at] == Place { figures: :unreadable, weight: whole.places[at].weight }
+  }
+
+  claim if whole.admits(value) { blotted.admits(value) }
+}
+
 pub fn Reading.is_lost(self) -> Bool { @places.all(place => place.figures is :unreadable) }
 
 pub fn Reading.is_legible(self) -> Bool {

@@ -142,7 +142,37 @@ fn may_follow(earlier: Point, later: Point, range: Range, method: Method) -> Boo
     rule.total(range.high, later.steps) - rule.total(range.low, earlier.steps),
   )
 
-  (later.value - earlier.value - least).floor_mod(method.circle) <= most - least
+  excess = (later.value - earlier.value - least).floor_mod(method.circle)
+  prove every constant: Constant {
+    every carried: Units {
+      if range.has(constant)
+          and method.value(constant, earlier.steps, carried) == earlier.value
+          and method.value(constant, later.steps, carried) == later.value {
+        excess <= most - least
+      }
+    }
+  } by {
+    spec first = rule.total(constant, earlier.steps)
+    spec second = rule.total(constant, later.steps)
+    totals_stay_between_the_ends(rule, range, constant, earlier.steps)
+    totals_stay_between_the_ends(rule, range, constant, later.steps)
+    totals_stay_between_the_ends(:truncation, range, constant, gap)
+    totals_differ_by_about_the_gap(rule, constant, earlier.steps, later.steps, gap)
+    prove least <= second - first <= most
+    excess_is_no_more_after_wrapping(
+      method.radix + first + carried,
+      method.radix + second + carried,
+      least,
+      method.circle,
+    )
+  }
+
+  excess <= most - least
+}
+
+proof fn excess_is_no_more_after_wrapping(first: Int, second: Int, least: Int, circle: Int) {
+  require first >= 0, second >= 0, circle > 0, least <= second - first
+  claim (second % circle - first % circle - least).floor_mod(circle) <= second - first - least
 }
 
 fn joined_fits(candidates: [Candidate], copies: Synopsis) -> List<Fit> {
@@ -154,4 +184,24 @@ fn joined_fits(candidates: [Candidate], copies: Synopsis) -> List<Fit> {
 
   fits.sort_by(each => each.range.low - each.range.high)
   fits
+}
+
+proof fn totals_stay_between_the_ends(rule: Rule, range: Range, constant: Constant, steps: Steps) {
+  require range.has(constant)
+  claim rule.total(range.low, steps) <= rule.total(constant, steps) <= rule.total(range.high, steps)
+}
+
+proof fn totals_differ_by_about_the_gap(
+  rule: Rule,
+  constant: Constant,
+  earlier: Steps,
+  later: Steps,
+  gap: Steps,
+) {
+  require gap == later - earlier
+  claim 0
+    <= rule.total(constant, later)
+      - rule.total(constant, earlier)
+      - Rule.truncation.total(constant, gap)
+    <= 1
 }
