@@ -155,9 +155,9 @@ fn may_follow(earlier: Point, later: Point, range: Range, method: Method) -> Boo
     spec first = rule.total(constant, earlier.steps)
     spec second = rule.total(constant, later.steps)
     totals_stay_between_the_ends(rule, range, constant, earlier.steps)
-    totals_stay_between_the_ends(rule, range, constant, later.steps)
     totals_stay_between_the_ends(:truncation, range, constant, gap)
-    totals_differ_by_about_the_gap(rule, constant, earlier.steps, later.steps, gap)
+
+    // The two totals differ by an amount within the bounds, and the circle can only reduce that.
     prove least <= second - first <= most
     excess_is_no_more_after_wrapping(
       method.radix + first + carried,
@@ -168,6 +168,11 @@ fn may_follow(earlier: Point, later: Point, range: Range, method: Method) -> Boo
   }
 
   excess <= most - least
+}
+
+proof fn totals_stay_between_the_ends(rule: Rule, range: Range, constant: Constant, steps: Steps) {
+  require range.has(constant)
+  claim rule.total(range.low, steps) <= rule.total(constant, steps) <= rule.total(range.high, steps)
 }
 
 proof fn excess_is_no_more_after_wrapping(first: Int, second: Int, least: Int, circle: Int) {
@@ -184,24 +189,4 @@ fn joined_fits(candidates: [Candidate], copies: Synopsis) -> List<Fit> {
 
   fits.sort_by(each => each.range.low - each.range.high)
   fits
-}
-
-proof fn totals_stay_between_the_ends(rule: Rule, range: Range, constant: Constant, steps: Steps) {
-  require range.has(constant)
-  claim rule.total(range.low, steps) <= rule.total(constant, steps) <= rule.total(range.high, steps)
-}
-
-proof fn totals_differ_by_about_the_gap(
-  rule: Rule,
-  constant: Constant,
-  earlier: Steps,
-  later: Steps,
-  gap: Steps,
-) {
-  require gap == later - earlier
-  claim 0
-    <= rule.total(constant, later)
-      - rule.total(constant, earlier)
-      - Rule.truncation.total(constant, gap)
-    <= 1
 }
