@@ -61,3 +61,41 @@ test "a table with a radix gets a hint, until its epoch is given" {
 test "ranges that aren't listed are counted" {
   expect text_on(from_files(["1 ?\n7 70"])).contains("In all, 7 ranges fit equally well.")
 }
+
+type Fate = sound | one_over | out_of_range | blotted | smudged | lost | in_signs
+type Increment = Int where 0 <= it < 360 * 60
+
+fn written(value: Int, fate: Fate) -> Text {
+  degrees = value / 60 % 360
+  minutes = value % 60
+  match fate {
+    :sound => "{degrees};{minutes}"
+    :one_over => "{degrees};{minutes + 1}"
+    :out_of_range => "{degrees + 360};{minutes + 60}"
+    :blotted => "?;{minutes}"
+    :smudged => "{degrees};{minutes / 10}?"
+    :lost => "?"
+    :in_signs => "{degrees / 30}s{degrees % 30};{minutes}"
+  }
+}
+
+test "whatever befalls a copy, each of its entries is printed unchanged in its row" (
+  increment: Increment,
+  fates: [Fate; 8],
+) {
+  sound = List.filled_by(8, at => written((at + 1) * increment, :sound)).join(" ")
+  entries = List.filled_by(8, at => written((at + 1) * increment, fates[at]))
+  text = text_on(from_entries([sound, sound, sound, entries.join(" ")]))
+  lines = (text.cut_text("Annotated table").1 else panic("there's no table")).lines()
+  for at, entry in entries {
+    cell = (lines[2 + at].split_text("  ").last() else panic("there's no cell")).trim()
+    expect cell.cut(' ').0 == entry
+
+    is_wrong = fates[at] is :one_over | :out_of_range
+    if is_wrong {
+      expect cell.contains("[slip for") or cell.contains("[carries")
+    }
+
+    if not is_wrong { expect not cell.contains("slip") }
+  }
+}
