@@ -16,3 +16,25 @@
    a copyist.
 5. A mistake that's carried into later rows is one error, and not one for each row.
 6. Copies are only said to share an error if they go wrong in the same way at the same place.
+
+## Other rules that a user would notice
+- An entry is the radix plus a multiple of the exact constant, truncated or rounded once. A half
+  rounds up.
+- The constant is for the greatest step that divides every row's distance from the epoch, and is less
+  than the modulus. So a table that goes down has a constant just short of a full circle.
+- An error counts once for each copy that has it when explanations are weighed.
+- A carried mistake needs two entries that show it, and its amount has to show in a wholly legible
+  entry of that copy. Going back to the true values weighs as much as making the mistake, but is never
+  listed as shared.
+- An entry with the true value is accepted even among rows that carry a mistake, though it weighs as
+  a slip against that explanation.
+- A place that's out of range, such as 73 minutes or 372 degrees, is a slip and not bad input.
+- No constant fits if the errors outweigh a slip in every third wholly legible entry, or if there's
+  no such entry.
+- A rule gets no range if it's more than ten slips behind the other.
+- Among equally good fits, the table is annotated by truncation before rounding, and then by the
+  widest range. Five are listed for each rule, and the rest are counted.
+- If one constant explains a copy equally well in two ways, such as four slips or three carried
+  mistakes, only one is shown.
+- If the row at the epoch is there but can't be read, `--radix` has to be given.
+- A file that's given twice is refused.
