@@ -7,7 +7,15 @@ pub data SharedError {
   perhaps: List<Mistake>,  // Errors in other copies that match it as far as they can be read.
 }
 
+// Whether the error's line has this mistake under "In".
+pub fn SharedError.is_in(self, other: Mistake) -> Bool { other == @mistake or @same.has(other) }
+
+// Whether the error's line has this mistake at all.
+fn SharedError.names(self, other: Mistake) -> Bool { @is_in(other) or @perhaps.has(other) }
+
 fn is_same(a: Mistake, b: Mistake) -> Bool {
+  claim result == go_wrong_alike(a, b)
+
   a.column != b.column and a.row == b.row and a.earliest == b.earliest and match (a.kind, b.kind) {
     (:slip(ours), :slip(theirs)) => ours.reading.is_same_as(theirs.reading)
     (:carried(ours), :carried(theirs)) => ours == theirs
@@ -16,6 +24,8 @@ fn is_same(a: Mistake, b: Mistake) -> Bool {
 }
 
 fn may_be_same(a: Mistake, b: Mistake) -> Bool {
+  claim result == may_go_wrong_alike(a, b)
+
   a.column != b.column and a.earliest <= b.row and b.earliest <= a.row and match (a.kind, b.kind) {
     (:slip(ours), :slip(theirs)) => ours.reading.may_be(theirs.reading)
     (:carried(ours), :carried(theirs)) => ours == theirs
@@ -36,11 +46,30 @@ spec fn go_wrong_alike(a: Mistake, b: Mistake) -> Bool {
 }
 
 fn matches_of(mistake: Mistake, all: [Mistake]) -> SharedError {
+  claim result.mistake == mistake
+  claim every other: Mistake {
+    result.same.has(other) == (all.has(other) and go_wrong_alike(mistake, other))
+  }
+
+  claim every other: Mistake {
+    result.perhaps.has(other)
+      == (all.has(other)
+        and may_go_wrong_alike(mistake, other)
+        and not go_wrong_alike(mistake, other))
+  }
+
   SharedError {
     mistake,
     same: all.filter(other => is_same(mistake, other)),
     perhaps: all.filter(other => may_be_same(mistake, other) and not is_same(mistake, other)),
   }
+}
+
+// Nothing that can be read tells the two apart, in what went wrong or in where it did.
+spec fn may_go_wrong_alike(a: Mistake, b: Mistake) -> Bool {
+  if a.column == b.column or a.row < b.earliest or b.row < a.earliest { return false }
+  if a.kind is :carried(amount) { return b.kind == :carried(amount) }
+  a.kind is :slip(ours) and b.kind is :slip(theirs) and ours.reading.may_be(theirs.reading)
 }
 
 // In order of row.
@@ -49,16 +78,72 @@ pub fn shared_errors(all: [Mistake]) -> List<SharedError> {
     every other in error.same { go_wrong_alike(error.mistake, other) }
   }
 
+  claim every error in result {
+    every other in error.perhaps { may_go_wrong_alike(error.mistake, other) }
+  }
+
+  // No error is made up, and none is listed that only one copy has.
+  claim every error in result {
+    all.has(error.mistake)
+      and (every other in error.same { all.has(other) })
+      and (every other in error.perhaps { all.has(other) })
+      and error.same.size + error.perhaps.size > 0
+  }
+
+  // No two copies that share an error are missed, and nor are two that may.
+  claim every a in all {
+    every b in all { are_listed(a, b, result) }
+  }
+
   var errors = List<SharedError>()
 
-  // A legible slip goes first, so that damaged ones are listed under it.
-  for mistake in all.sorted_by(each => (each.row, is_damaged(each))) {
-    if errors.any(error => error.same.has(mistake) or error.perhaps.has(mistake)) { continue }
-    error = matches_of(mistake, all)
-    if not error.same.is_empty() or not error.perhaps.is_empty() { errors.push(error) }
+  // The clearest mistake in a row goes first, so that the others are listed under it.
+  in_order = all.sorted_by(each => (each.row, is_damaged(each), -each.earliest))
+  for at, mistake in in_order {
+    invariant every earlier in 0..at {
+      every other in all { are_listed(in_order[earlier], other, errors) }
+    }
+
+    spec before = errors
+    list_matches(edit errors, mistake, all)
+    prove every earlier in 0..at {
+      every other in all { are_listed(in_order[earlier], other, errors) }
+    } by {
+      stay_listed(in_order[earlier], other, before, errors)
+    }
   }
 
   errors
+}
+
+// If the two are alike, some line has both under "In". If they may be, some line has both.
+spec fn are_listed(a: Mistake, b: Mistake, errors: [SharedError]) -> Bool {
+  (if go_wrong_alike(a, b) {
+    any error in errors { error.is_in(a) and error.is_in(b) }
+  })
+    and (if may_go_wrong_alike(a, b) {
+      any error in errors { error.names(a) and error.names(b) }
+    })
+}
+
+proof fn stay_listed(a: Mistake, b: Mistake, errors: [SharedError], more: [SharedError]) {
+  require errors.is_prefix_of(more)
+  claim if are_listed(a, b, errors) { are_listed(a, b, more) }
+}
+
+// Adds a line for the mistake, unless those so far already say all that it would.
+fn list_matches(edit errors: List<SharedError>, mistake: Mistake, all: [Mistake]) {
+  claim every other in all { are_listed(mistake, other, errors) }
+  claim errors == old errors or errors == old errors + [matches_of(mistake, all)]
+
+  error = matches_of(mistake, all)
+  if not is_implied(error, errors) { errors.push(error) }
+}
+
+fn is_implied(error: SharedError, listed: [SharedError]) -> Bool {
+  mistake = error.mistake
+  error.same.all(other => listed.any(line => line.is_in(mistake) and line.is_in(other)))
+    and error.perhaps.all(other => listed.any(line => line.names(mistake) and line.names(other)))
 }
 
 fn is_damaged(mistake: Mistake) -> Bool {

@@ -36,6 +36,26 @@ test "a copy that has lost the deciding row only perhaps shares either mistake" 
     == ["row 3: 0 [] [1]", "row 4: 2 [] [1]"]
 }
 
+test "two copies still share a mistake when a third only perhaps has it" {
+  sound = "10 20 30 40 50 60"
+  clear = "10 20 30 43 53 63"
+  unclear = "10 20 ? 43 53 63"
+  expect shared_by([unclear, clear, clear, sound]) == ["row 4: 1 [2] [0]"]
+  expect shared_by(["10 20 33 43 53 63", unclear, unclear, sound])
+    == ["row 3: 0 [] [1, 2]", "row 4: 1 [2] [0]"]
+}
+
+test "two damaged slips may be the same, though each may be another copy's" {
+  expect shared_by(["10 70 30 40", "10 7? 30 40", "10 ?5 30 40", "10 85 30 40"])
+    == ["row 2: 0 [] [1]", "row 2: 3 [] [2]", "row 2: 1 [] [0, 2]"]
+}
+
+test "a slip isn't shared with a carried mistake, and going back to the true values isn't shared" {
+  sound = "10 20 30 40 50 60 70 80"
+  expect shared_by(["10 23 30 40 50 60 70 80", "10 23 33 43 53 63 73 83", sound]).is_empty()
+  expect shared_by(["10 23 33 43 53 60 70 80", "10 25 35 45 55 60 70 80", sound]).is_empty()
+}
+
 test "the author's rounding isn't a shared error" {
   rounded = "10 21 31 41 52 62 72 82 93 103"
   expect shared_by([rounded, rounded]).is_empty()
