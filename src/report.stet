@@ -101,10 +101,11 @@ fn shared_errors(best: Fit, rivals: [Fit], copies: Synopsis) -> Text {
   in_rivals = rivals.map(rival => mistakes.in_fit(rival))
   var lines: List<List<Text>> = [["Error", "In", "Perhaps in"]]
   for error in errors {
-    is_doubtful = in_rivals.any(each => not each.has(error.mistake))
+    shared = [error.mistake] + error.same
+    is_doubtful = in_rivals.any(found => shared.any(mistake => not found.has(mistake)))
     lines.push([
       describe(error.mistake, copies) + if is_doubtful { " [doubtful]" } else { "" },
-      names([error.mistake] + error.same, copies),
+      names(shared, copies),
       names(error.perhaps, copies),
     ])
   }

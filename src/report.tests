@@ -43,6 +43,13 @@ test "an error that's only shared under one of two equal fits is doubtful" {
   expect text.cut_text("Shared errors").1 is some(list) and list.contains("[doubtful]  A, B")
 }
 
+test "a shared error is doubtful if another fit explains it away in any of its copies" {
+  // With a larger constant, the second copy's 41 carries -1, and only the first copy's is a slip.
+  var copies: List<Str> = ["10 22 32 41 53 64 74", "10 21 31 41 52 63 73"]
+  if each(false, true) { copies.reverse() }
+  expect text_on(from_entries(copies)).ends_with("slip at row 4 (41) [doubtful]  A, B\n")
+}
+
 test "a rule that can't fit is said to" {
   text = text_on(from_entries(["10 21 31"]))
   expect text.contains("Shared errors\nNone.")
