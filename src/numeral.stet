@@ -1,4 +1,7 @@
 // Base-sixty numbers as a transcriber writes them, including the places that can't be read.
+part proofs/numeral
+
+import ./writing
 
 // A full circle to eleven places. Any more would overflow the exact arithmetic on constants.
 pub const max_units: i128 = 13_060_694_016_000_000_000_000
@@ -32,6 +35,13 @@ pub table Malformed | message: Str {
 fn parse_figures(text: Str) -> Figures {
   // A place with a question mark is never read as a number.
   claim if succeeds and text.has('?') { result is not :legible(_) }
+
+  // What's read agrees with just the numbers that have the digits that were written.
+  claim every number: Units {
+    if succeeds { result.admits(number) == writing.could_be(text, number) }
+  } by {
+    figures_are_as_written(text, result, number)
+  }
 
   if not text.has('?') {
     number = text.parse_digits(10) else fail Malformed.bad_place
@@ -80,8 +90,12 @@ fn Figures.admits(self, number: i128) -> Bool {
 }
 
 fn has_digits(number: i128, digits: [Int?]) -> Bool {
+  claim result == ends_in(number, digits)
+
   var rest = number
-  for digit in reverse digits {
+  for at, digit in reverse digits {
+    invariant ends_in(number, digits) == ends_in(rest, digits[..at])
+
     if digit is some(written) and rest % 10 != written { return false }
     rest /= 10
   }

@@ -1,0 +1,60 @@
+// Lemmas for the claims in numeral.stet.
+part of numeral
+
+// ## Digits
+
+spec fn ends_in(number: Int, digits: [Int?]) -> Bool {
+  if digits.size == 0 { return number == 0 }
+  last = digits[digits.size - 1]
+  (last is none or last == number % 10) and ends_in(number / 10, digits[..digits.size - 1])
+}
+
+spec fn are_digits_of(digits: [Int?], written: [u8]) -> Bool {
+  digits.size == written.size and every at in 0..written.size {
+    if digits[at] is some(digit) {
+      0 <= digit < 10 and written[at] == 48 + digit
+    } else {
+      written[at] == '?'
+    }
+  }
+}
+
+proof fn last_digit_comes_off(number: Int, width: Int) {
+  require number >= 0, width >= 2
+  claim zero_padded(number, width) == zero_padded(number / 10, width - 1) + [48 + number % 10]
+}
+
+proof fn damaged_digits_match(written: [u8], digits: [Int?], number: Int) {
+  require number >= 0, written.size > 0, are_digits_of(digits, written)
+  claim ends_in(number, digits) == writing.restores(zero_padded(number, written.size), written)
+
+  last = written.size - 1
+  if last > 0 {
+    last_digit_comes_off(number, written.size)
+    damaged_digits_match(written[..last], digits[..last], number / 10)
+  }
+}
+
+proof fn legible_digits_match(written: [u8], number: Int) {
+  require number >= 0, written.size > 0, every byte in written { '0' <= byte <= '9' }
+  claim (value_of_digits(written, 10) == number) == (zero_padded(number, written.size) == written)
+
+  last = written.size - 1
+  if last > 0 {
+    last_digit_comes_off(number, written.size)
+    legible_digits_match(written[..last], number / 10)
+  }
+}
+
+proof fn figures_are_as_written(written: [u8], figures: Figures, number: Units) {
+  require match figures {
+    :legible(value) => written.parse_digits(10) == value
+    :damaged(digits) => are_digits_of(digits, written) and any byte in written { byte != '?' }
+    :unreadable => every byte in written { byte == '?' }
+  }
+
+  claim figures.admits(number) == writing.could_be(written, number)
+
+  if figures is :legible(_) { legible_digits_match(written, number) }
+  if figures is :damaged(digits) { damaged_digits_match(written, digits, number) }
+}
