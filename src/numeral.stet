@@ -20,10 +20,21 @@ pub data Place { figures: Figures, weight: Weight }
 
 // What a transcriber could read of one number, with the highest place first. A number that's
 // wholly lost has no places.
-pub data Reading {
-  places: List<Place> = [],
-  fraction_places: Size = 0,
-  has_signs: Bool = false,  // The first place counts zodiacal signs of 30 degrees.
+pub type Reading {
+  pub readonly places: List<Place> = [],
+  pub readonly fraction_places: Size = 0,
+  pub readonly has_signs: Bool = false,  // The first place counts zodiacal signs of 30 degrees.
+}
+  claim @fraction_places < max(@places.size, 1)
+  claim if @has_signs { @places.size == @fraction_places + 2 }
+  claim every at, place in @places { place.weight == writing.weight(at, @places.size, @has_signs) }
+
+// The reading says all that the text does, and no more.
+pub spec fn Reading.is_read_from(self, text: [u8]) -> Bool {
+  @fraction_places == writing.fraction(text).size
+    and @is_legible() == writing.is_legible(text)
+    and @is_lost() == writing.is_lost(text)
+    and every value: Units { @admits(value) == writing.agrees(text, value) }
 }
 
 pub table Malformed | message: Str {
@@ -33,8 +44,11 @@ pub table Malformed | message: Str {
 }
 
 fn parse_figures(text: Str) -> Figures {
-  // A place with a question mark is never read as a number.
-  claim if succeeds and text.has('?') { result is not :legible(_) }
+  // A place with a question mark is never read as a number, and any other place is.
+  claim if succeeds { (result is :legible(_)) == not text.has('?') }
+  claim if succeeds {
+    (result is :unreadable) == every byte in text.bytes { byte == '?' }
+  }
 
   // What's read agrees with just the numbers that have the digits that were written.
   claim every number: Units {
@@ -55,6 +69,8 @@ fn parse_figures(text: Str) -> Figures {
 
 // Reads 347;10,35, or the same number as 5,47;10,35 or as 11s 17;10,35.
 pub fn parse(text: Str) -> Reading {
+  claim if succeeds { result.is_read_from(text) }
+
   if text == "?" { return Reading {} }
 
   (whole, fraction) = text.cut(';')
@@ -64,8 +80,15 @@ pub fn parse(text: Str) -> Reading {
   whole_places = parts.size
   if fraction is some(rest) { parts.append(rest.split(',').list()) }
 
+  prove parts.size == writing.place_count(text) and has_signs == writing.has_signs(text)
+  prove every at, part in parts { part.trim_chars(" ") == writing.place(text, at) }
+
   var places = List<Place>(), weight: i128 = 1
   for at, part in reverse parts {
+    invariant places.size == parts.size - at
+    invariant if at > 0 { weight == writing.weight(at - 1, parts.size, has_signs) }
+    invariant every done, place in places { is_place_of(place, text, parts.size - 1 - done) }
+
     places.push(Place {
       figures: parse_figures(part.trim_chars(" ")),
       weight: Weight.of(weight) else fail Malformed.too_many_places,
@@ -74,7 +97,18 @@ pub fn parse(text: Str) -> Reading {
     weight *= if has_signs and at == 1 { 30 } else { 60 }
   }
 
-  Reading { places: places.reversed(), fraction_places: parts.size - whole_places, has_signs }
+  reading = Reading {
+    places: places.reversed(),
+    fraction_places: parts.size - whole_places,
+    has_signs,
+  }
+
+  prove every at, place in reading.places { is_place_of(place, text, at) }
+  prove every value: Units { reading.admits(value) == writing.agrees(text, value) } by {
+    agrees_place_by_place(reading, text, value)
+  }
+
+  reading
 }
 
 // Whether the scribe could have written this number in the place.
@@ -113,6 +147,16 @@ fn number_at(places: [Place], at: Size, value: Units) -> i128 {
 
 // Whether `value` agrees with all that can be read.
 pub fn Reading.admits(self, value: Units) -> Bool {
+  claim result == every at, place in @places {
+    place.figures.admits(writing.number_in(at, @places.size, @has_signs, value))
+  }
+
+  prove every at in 0..@places.size {
+    number_at(@places, at, value) == writing.number_in(at, @places.size, @has_signs, value)
+  } by {
+    numbers_are_in_place(self, at, value)
+  }
+
   every at in 0..@places.size { @places[at].figures.admits(number_at(@places, at, value)) }
 }
 
@@ -139,10 +183,29 @@ pub fn Reading.value(self) -> Units? {
   claim if any place in @places { place.figures is not :legible(_) } { result is none }
   claim if @is_lost() { result is none }
 
+  // It's the one value that a legible entry agrees with, so comparing values is as good as
+  // `admits`.
+  claim if result is some(value) { @is_legible() and @admits(value) }
+  claim every value: Units {
+    if @is_legible() and @admits(value) { result == value }
+  }
+
   if @places.is_empty() { return none }
   var total: Units = 0
-  for place in @places {
+  for at, place in @places {
+    invariant every value: Units {
+      if @admits(value) { total == worth_above(self, at, value) }
+    }
+
     :legible(number) = place.figures else return none
+    prove every value: Units {
+      if @admits(value) {
+        number >= 0 and total + place.weight * number == worth_above(self, at + 1, value) <= value
+      }
+    } by {
+      next_place_adds_its_worth(self, at, number, value)
+    }
+
     worth = try Units.of(try place.weight.checked_mul(number))
     total = try Units.of(total + worth)
   }

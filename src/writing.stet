@@ -11,3 +11,87 @@ pub spec fn restores(digits: [u8], written: [u8]) -> Bool {
   digits.size == written.size
     and every at in 0..written.size { written[at] == '?' or written[at] == digits[at] }
 }
+
+// ## Places
+
+pub spec fn has_signs(text: [u8]) -> Bool { text.cut(';').0.has('s') }
+
+pub spec fn whole_part(text: [u8]) -> List<List<u8>> {
+  text.cut(';').0.parts(if has_signs(text) { 's' } else { ',' })
+}
+
+pub spec fn fraction(text: [u8]) -> List<List<u8>> {
+  if text.cut(';').1 is some(rest) { rest.parts(',') } else { [] }
+}
+
+pub spec fn place_count(text: [u8]) -> Int { whole_part(text).size + fraction(text).size }
+
+// What's written in a place, counting from the highest.
+pub spec fn place(text: [u8], at: Int) -> [u8] {
+  ((whole_part(text) + fraction(text)).get(at) else []).trim_chars(" ")
+}
+
+// How many of this place make one of the place above it.
+pub spec fn base(at: Int, in_signs: Bool) -> Int {
+  if in_signs and at == 1 { 30 } else { 60 }
+}
+
+// What a 1 is worth in one of `count` places, in units of the last.
+pub spec fn weight(at: Int, count: Int, in_signs: Bool) -> Int {
+  decreases count - at
+  claim result >= 1
+
+  if at >= count - 1 { 1 } else { base(at + 1, in_signs) * weight(at + 1, count, in_signs) }
+}
+
+// What goes in one of `count` places when `value` is written out.
+pub spec fn number_in(at: Int, count: Int, in_signs: Bool, value: Int) -> Int {
+  above = value / weight(at, count, in_signs)
+  if at == 0 { above } else { above % base(at, in_signs) }
+}
+
+// Whether `value`, written out in the text's notation, has every digit that's legible in it.
+pub spec fn agrees(text: [u8], value: Int) -> Bool {
+  every at in 0..place_count(text) {
+    could_be(place(text, at), number_in(at, place_count(text), has_signs(text), value))
+  }
+}
+
+pub spec fn is_legible(text: [u8]) -> Bool {
+  every at in 0..place_count(text) { not place(text, at).has('?') }
+}
+
+pub spec fn is_lost(text: [u8]) -> Bool {
+  every at in 0..place_count(text) {
+    every byte in place(text, at) { byte == '?' }
+  }
+}
+
+// A value is split into places without gain or loss.
+pub proof fn places_add_up(count: Int, in_signs: Bool, value: Int) {
+  require count > 0, value >= 0
+  claim range_list(0, count)
+      .sum(at => number_in(at, count, in_signs, value) * weight(at, count, in_signs))
+    == value
+
+  first_places_add_up(count, count, in_signs, value)
+}
+
+proof fn first_places_add_up(end: Int, count: Int, in_signs: Bool, value: Int) {
+  require 0 < end <= count, value >= 0
+  decreases end
+  claim range_list(0, end)
+      .sum(at => number_in(at, count, in_signs, value) * weight(at, count, in_signs))
+    == value - value % weight(end - 1, count, in_signs)
+
+  if end > 1 {
+    first_places_add_up(end - 1, count, in_signs, value)
+    remainder_splits(value, base(end - 1, in_signs), weight(end - 1, count, in_signs))
+  }
+}
+
+pub proof fn remainder_splits(value: Int, times: Int, unit: Int) {
+  require value >= 0, times > 0, unit > 0
+  claim value % (times * unit) == value / unit % times * unit + value % unit
+  claim value % (times * unit) / unit == value / unit % times
+}
