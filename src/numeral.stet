@@ -213,24 +213,91 @@ pub fn Reading.value(self) -> Units? {
   if @admits(total) { total } else { none }
 }
 
+// The places before the semicolon, as a number of their own.
+pub fn Reading.whole_part(self) -> Reading {
+  claim every value: Units {
+    if @admits(value) { result.admits(value / 60.power(@fraction_places)) }
+  } by {
+    whole_part_keeps_its_numbers(self, result, value)
+  }
+
+  whole = @places[..@places.size - @fraction_places]
+  last = whole.last() else return self
+  prove every at, place in whole {
+    place.weight / last.weight == writing.weight(at, whole.size, @has_signs)
+  } by {
+    writing.weights_multiply(at, whole.size, @places.size, @has_signs)
+  }
+
+  Reading {
+    places: whole.map(place => Place { ..place, weight: place.weight / last.weight }),
+    has_signs: @has_signs,
+  }
+}
+
+// The places after the semicolon, which are written alike in every notation.
+pub fn Reading.fraction(self) -> [Place] { @places[@places.size - @fraction_places..] }
+
 // Whether both are wholly legible and say the same, though perhaps in different notations.
 pub fn Reading.is_same_as(self, other: Reading) -> Bool {
   claim if result { @is_legible() and other.is_legible() }
 
   if @value() is some(value) { return other.value() == value }
-  @is_legible() and self == other
+  if not @is_legible() or other.value() is not none { return false }
+  if @whole_part().value() is none { return self == other }
+  @whole_part().value() == other.whole_part().value() and @fraction() == other.fraction()
 }
 
-// Whether nothing that can be read tells the two apart. Two damaged readings are only compared if
-// they're in the same notation.
+// Whether nothing that can be read tells the two apart. If both whole parts are damaged and they're
+// in different notations, only the fractions are compared.
 pub fn Reading.may_be(self, other: Reading) -> Bool {
+  // Damage never hides a match, and a number only matches what agrees with it.
+  claim every value: Units {
+    if @fraction_places == other.fraction_places and @admits(value) and other.admits(value) {
+      result
+    }
+  } by {
+    common_value_matches(self, other, value)
+  }
+
+  claim if @value() is some(value) { result == other.admits(value) }
+  claim if other.value() is some(value) { result == @admits(value) }
+
   if @value() is some(value) { return other.admits(value) }
   if other.value() is some(value) { return @admits(value) }
-  if @places.size != other.places.size or @has_signs != other.has_signs { return false }
-  every at in 0..@places.size { @places[at].figures.may_be(other.places[at].figures) }
+  may_match(@fraction(), other.fraction())
+    and whole_parts_may_match(@whole_part(), other.whole_part())
+}
+
+fn whole_parts_may_match(ours: Reading, theirs: Reading) -> Bool {
+  if ours.value() is some(value) { return theirs.admits(value) }
+  if theirs.value() is some(value) { return ours.admits(value) }
+  ours.places.size != theirs.places.size
+    or ours.has_signs != theirs.has_signs
+    or may_match(ours.places, theirs.places)
+}
+
+fn may_match(ours: [Place], theirs: [Place]) -> Bool {
+  ours.size == theirs.size
+    and every at in 0..ours.size { ours[at].figures.may_be(theirs[at].figures) }
 }
 
 fn Figures.may_be(self, other: Figures) -> Bool {
+  claim every number: Units {
+    if @admits(number) and other.admits(number) { result }
+  } by {
+    if self is :damaged(ours) and other is :damaged(theirs) {
+      prove every power in 0..max(ours.size, theirs.size) {
+        digit_at(ours, power) is none
+          or digit_at(theirs, power) is none
+          or digit_at(ours, power) == digit_at(theirs, power)
+      } by {
+        digits_are_the_numbers(ours, power, number)
+        digits_are_the_numbers(theirs, power, number)
+      }
+    }
+  }
+
   match (self, other) {
     (:unreadable, _) | (_, :unreadable) => true
     (:legible(number), _) => other.admits(number)

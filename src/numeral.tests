@@ -56,12 +56,15 @@ test "what's written reads back the same" (value: u32) {
 test "readings are the same only if both can be read in full" {
   expect parse("47;5").is_same_as(parse("1s 17;05"))
   expect parse("1;73").is_same_as(parse("1;73")) and not parse("1;73").is_same_as(parse("2;13"))
+  expect parse("47;73").is_same_as(parse("1s 17;73"))
+  expect not parse("47;73").is_same_as(parse(each("1s 18;73", "1s 17;74", "0s 47;73", "47;7?")))
   expect not parse("1;?").is_same_as(parse(each("1;00", "1;?")))
 }
 
 test "damaged readings may be the same unless a digit tells them apart" {
-  alike = parse(each("47;35", "1s 17;35", "?;35", "47;?5", "4?;3?", "47;?"))
-  unlike = parse(each("47;45", "48;?", "47;4?", "?;25", "47;1?5"))
+  alike = parse(each("47;35", "1s 17;35", "?;35", "47;?5", "4?;3?", "47;?", "1s 17;?", "0,4?;3?"))
+  unlike =
+    parse(each("47;45", "48;?", "47;4?", "?;25", "47;1?5", "1s 18;3?", "2s ?;35", "1s 1?;4?"))
   damaged = parse("47;3?")
   expect damaged.may_be(alike) and alike.may_be(damaged)
   expect not damaged.may_be(unlike) and not unlike.may_be(damaged)

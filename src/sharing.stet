@@ -1,5 +1,6 @@
 // Finds the errors that copies have in common, which show how the copies are related.
 import ./mistakes { Mistake }
+import ./numeral { Reading }
 
 pub data SharedError {
   mistake: Mistake,
@@ -42,7 +43,15 @@ spec fn go_wrong_alike(a: Mistake, b: Mistake) -> Bool {
     and ours.reading.is_legible()
     and theirs.reading.is_legible()
     and ours.reading.value() == theirs.reading.value()
-    and (ours.reading.value() is not none or ours.reading == theirs.reading)
+    and (ours.reading.value() is not none or have_same_places(ours.reading, theirs.reading))
+}
+
+// This is for a number with a place that's out of range, such as 47;73 or 1s 17;73.
+spec fn have_same_places(a: Reading, b: Reading) -> Bool {
+  a == b
+    or (a.whole_part().value() is some(whole)
+      and b.whole_part().value() == whole
+      and a.fraction() == b.fraction())
 }
 
 fn matches_of(mistake: Mistake, all: [Mistake]) -> SharedError {

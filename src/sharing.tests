@@ -22,6 +22,13 @@ test "a damaged slip is only perhaps the same as each that it matches" {
     == ["row 2: 1 [] [0]", "row 2: 2 [] [0]"]
 }
 
+test "a slip that's damaged or out of range is matched across notations" {
+  expect shared_by(["10;00 47;3? 30;00 40;00", "0s10;00 1s17;3? 1s0;00 1s10;00"])
+    == ["row 2: 0 [] [1]"]
+  expect shared_by(["10;00 20;73 30;00 40;00", "0s10;00 0s20;73 1s0;00 1s10;00"])
+    == ["row 2: 0 [1] []"]
+}
+
 test "a carried mistake is shared once, by copies that have the same amount" {
   expect shared_by(["10 20 33 43 53 63", "10 20 33 43 53 63", "10 20 35 45 55 65"])
     == ["row 3: 0 [1] []"]

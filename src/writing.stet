@@ -95,3 +95,21 @@ pub proof fn remainder_splits(value: Int, times: Int, unit: Int) {
   claim value % (times * unit) == value / unit % times * unit + value % unit
   claim value % (times * unit) / unit == value / unit % times
 }
+
+// Leaving off the places after the first `kept` divides the others' weights alike.
+pub proof fn weights_multiply(at: Int, kept: Int, count: Int, in_signs: Bool) {
+  require 0 <= at < kept <= count
+  decreases kept - at
+  claim weight(at, count, in_signs)
+    == weight(at, kept, in_signs) * weight(kept - 1, count, in_signs)
+
+  if at < kept - 1 { weights_multiply(at + 1, kept, count, in_signs) }
+}
+
+pub proof fn weight_is_a_power(at: Int, count: Int, in_signs: Bool) {
+  require 0 <= at < count, at > 0 or not in_signs
+  decreases count - at
+  claim weight(at, count, in_signs) == 60.power(count - 1 - at)
+
+  if at < count - 1 { weight_is_a_power(at + 1, count, in_signs) }
+}

@@ -110,3 +110,93 @@ proof fn next_place_adds_its_worth(reading: Reading, at: Size, number: Int, valu
 
   writing.remainder_splits(value, writing.base(at, reading.has_signs), reading.places[at].weight)
 }
+
+// ## Comparing damaged readings
+
+spec fn decimal_digit(number: Int, power: Int) -> Int {
+  decreases power
+
+  if power <= 0 { number % 10 } else { decimal_digit(number / 10, power - 1) }
+}
+
+proof fn digits_are_the_numbers(digits: [Int?], power: Size, number: Units) {
+  require ends_in(number, digits)
+  decreases power
+  claim if digit_at(digits, power) is some(digit) { digit == decimal_digit(number, power) }
+
+  if power > 0 {
+    digits_are_the_numbers(digits[..max(digits.size - 1, 0)], power - 1, number / 10)
+  }
+}
+
+proof fn divisions_combine(value: Int, first: Int, second: Int) {
+  require value >= 0, first > 0, second > 0
+  claim value / first / second == value / (second * first)
+}
+
+proof fn whole_part_keeps_its_numbers(reading: Reading, whole: Reading, value: Units) {
+  require whole.places.size == reading.places.size - reading.fraction_places
+  require whole.has_signs == reading.has_signs
+  require every at, place in whole.places { place.figures == reading.places[at].figures }
+  claim if reading.admits(value) { whole.admits(value / 60.power(reading.fraction_places)) }
+
+  count = reading.places.size
+  kept = whole.places.size
+  in_signs = reading.has_signs
+  unit = 60.power(reading.fraction_places)
+  prove every at in 0..kept {
+    writing.number_in(at, kept, in_signs, value / unit)
+      == writing.number_in(at, count, in_signs, value)
+  } by {
+    writing.weights_multiply(at, kept, count, in_signs)
+    writing.weight_is_a_power(kept - 1, count, in_signs)
+    divisions_combine(value, unit, writing.weight(at, kept, in_signs))
+  }
+}
+
+proof fn fraction_has_the_last_places(reading: Reading, at: Size, value: Units) {
+  require reading.admits(value), at < reading.fraction_places
+  claim reading.fraction()[at].figures
+    .admits(value / 60.power(reading.fraction_places - 1 - at) % 60)
+
+  count = reading.places.size
+  writing.weight_is_a_power(count - reading.fraction_places + at, count, reading.has_signs)
+}
+
+proof fn common_whole_part_matches(ours: Reading, theirs: Reading, value: Units) {
+  require ours.admits(value), theirs.admits(value)
+  claim whole_parts_may_match(ours, theirs)
+
+  if ours.places.size == theirs.places.size and ours.has_signs == theirs.has_signs {
+    prove every at in 0..ours.places.size {
+      ours.places[at].figures.may_be(theirs.places[at].figures)
+    } by {
+      numbers_are_in_place(ours, at, value)
+    }
+  }
+}
+
+proof fn common_value_matches(ours: Reading, theirs: Reading, value: Units) {
+  claim if ours.fraction_places == theirs.fraction_places
+      and ours.admits(value)
+      and theirs.admits(value) {
+    may_match(ours.fraction(), theirs.fraction())
+      and whole_parts_may_match(ours.whole_part(), theirs.whole_part())
+  }
+
+  if ours.fraction_places == theirs.fraction_places
+      and ours.admits(value)
+      and theirs.admits(value) {
+    common_whole_part_matches(
+      ours.whole_part(),
+      theirs.whole_part(),
+      value / 60.power(ours.fraction_places),
+    )
+    prove every at in 0..ours.fraction_places {
+      ours.fraction()[at].figures.may_be(theirs.fraction()[at].figures)
+    } by {
+      fraction_has_the_last_places(ours, at, value)
+      fraction_has_the_last_places(theirs, at, value)
+    }
+  }
+}
