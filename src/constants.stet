@@ -4,6 +4,7 @@
 // a row's total only changes at fractions of a unit whose denominator is at most 2 * max_steps,
 // and under one rule there's a constant between any two of those.
 import ./numeral { Weight, max_units }
+import ./writing
 
 pub const hidden_places = 6
 pub const per_unit: i128 = 46_656_000_000  // 60 to the power of hidden_places
@@ -122,13 +123,26 @@ fn round_up(constant: Constant, weight: i128) -> i128 {
   constant + (-constant).floor_mod(weight)
 }
 
+// The constant that a text stands for, in a table with this many fraction places.
+pub spec fn written_as(text: [u8], fraction_places: Int) -> Int {
+  writing.worth(text) * 60.power(fraction_places + hidden_places - writing.fraction(text).size)
+}
+
 // Writes a constant for a table with this many fraction places, without trailing hidden zeros.
 pub fn spell(constant: Constant, fraction_places: Size) -> Text {
+  claim written_as(result, fraction_places) == constant
+  claim fraction_places <= writing.fraction(result).size <= fraction_places + hidden_places
+
   var count: i128 = constant, places = fraction_places + hidden_places
   while places > fraction_places and count % 60 == 0 {
+    invariant fraction_places <= places <= fraction_places + hidden_places and count >= 0
+    invariant count * 60.power(fraction_places + hidden_places - places) == constant
+
     count /= 60
     places -= 1
   }
 
-  numeral.spell(count, places)
+  text = numeral.spell(count, places)
+  proof writing.spelling_reads_back(text, count, places)
+  text
 }

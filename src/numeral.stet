@@ -317,31 +317,78 @@ fn digit_at(digits: [Int?], power: Size) -> Int? {
 
 // Writes `value` in the same notation as this reading.
 pub fn Reading.spell(self, value: Units) -> Text {
-  var text = ""
-  for at in 0..@places.size {
-    number = number_at(@places, at, value)
-    if at == 0 {
-      text.add("{number}")
-      continue
-    }
-
-    is_first_fraction = at == @places.size - @fraction_places
-    text.add(if is_first_fraction { ";" } else if @has_signs and at == 1 { "s " } else { "," })
-    text.add(Int(number).zero_pad(2))
+  claim if not @places.is_empty() { writing.spells(result, value, @fraction_places) }
+  claim if not @places.is_empty() {
+    writing.place_count(result) == @places.size and writing.has_signs(result) == @has_signs
   }
 
-  text
+  if @places.is_empty() { return "" }
+  numbers = List.filled_by(@places.size, at => number_at(@places, at, value))
+  prove every at, number in numbers {
+    number == writing.number_in(at, numbers.size, @has_signs, value) and number >= 0
+  } by {
+    numbers_are_in_place(self, at, value)
+  }
+
+  write_places(numbers, @fraction_places, @has_signs, proof_only(value))
 }
 
 // Writes a count of the last of `fraction_places` places, with the whole part in decimal.
 pub fn spell(count: i128, fraction_places: Size) -> Text {
   require count >= 0
+  claim writing.spells(result, count, fraction_places)
 
-  var whole = count, fraction = List<Text>()
-  for _ in 0..fraction_places {
-    fraction.push(Int(whole % 60).zero_pad(2))
+  var whole = count, numbers = List<i128>()
+  for done in 0..fraction_places {
+    invariant numbers.size == done and whole >= 0
+    invariant whole == count / writing.weight(fraction_places - done, fraction_places + 1, false)
+    invariant every at, number in numbers {
+      number == writing.number_in(fraction_places - at, fraction_places + 1, false, count)
+    }
+
+    proof divisions_combine(
+      count,
+      writing.weight(fraction_places - done, fraction_places + 1, false),
+      60,
+    )
+    numbers.push(whole % 60)
     whole /= 60
   }
 
-  if fraction.is_empty() { "{whole}" } else { "{whole};{fraction.reversed().join(",")}" }
+  numbers.push(whole)
+  write_places(numbers.reversed(), fraction_places, false, proof_only(count))
+}
+
+// Joins the numbers in the places of `value`. Each after the first has at least two digits.
+fn write_places(
+  numbers: [i128],
+  fraction_places: Size,
+  has_signs: Bool,
+  value: ProofOnly<i128>,
+) -> Text {
+  proved require value >= 0 and fraction_places < numbers.size
+  proved require if has_signs { numbers.size == fraction_places + 2 }
+  proved require every at, number in numbers {
+    number == writing.number_in(at, numbers.size, has_signs, value)
+  }
+
+  claim writing.spells(result, value, fraction_places)
+  claim writing.place_count(result) == numbers.size and writing.has_signs(result) == has_signs
+
+  places = List.filled_by(numbers.size, at => if at == 0 {
+    "{numbers[0]}"
+  } else {
+    Int(numbers[at]).zero_pad(2)
+  })
+
+  prove every at, place in places { writing.is_decimal(place, numbers[at]) } by {
+    decimal_is_digits(numbers[at])
+    if at > 0 { number_reads_back(numbers[at], 2) }
+  }
+
+  whole_places = numbers.size - fraction_places
+  whole = places[..whole_places].join(if has_signs { "s " } else { "," })
+  text = if fraction_places == 0 { whole } else { "{whole};{places[whole_places..].join(",")}" }
+  proof joined_places_come_apart(text, places, whole_places, has_signs)
+  text
 }

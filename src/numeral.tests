@@ -53,6 +53,14 @@ test "what's written reads back the same" (value: u32) {
   expect parse(text).spell(value) == text
 }
 
+test "a value is spelled in full in the notation of a damaged entry" {
+  value = 47 * 3600 + 5
+  expect parse("?;?,?").spell(value) == "47;00,05"
+  expect parse("?,4?;0,5").spell(value) == "0,47;00,05"
+  expect parse("?s?;0,5").spell(value) == "1s 17;00,05"
+  expect parse("?s?").spell(47) == "1s 17"
+}
+
 test "readings are the same only if both can be read in full" {
   expect parse("47;5").is_same_as(parse("1s 17;05"))
   expect parse("1;73").is_same_as(parse("1;73")) and not parse("1;73").is_same_as(parse("2;13"))

@@ -1,7 +1,7 @@
 // The whole report: what each rule needs, the annotated table, and the shared errors.
 import unicode
 import ./annotated
-import ./constants
+import ./constants { Constant, written_as }
 import ./fit { Fit, Verdict }
 import ./mistakes { Mistake }
 import ./search { Outcome }
@@ -62,12 +62,33 @@ fn under_rule(outcome: Outcome, copies: Synopsis) -> Text {
   text
 }
 
-fn summary(fitted: Fit, copies: Synopsis) -> Text {
-  places = copies.notation.fraction_places
+data PrintedRange { low: Text, high: Text, shortest: Text }
+
+fn printed_range(fitted: Fit, places: Size) -> PrintedRange {
+  claim written_as(result.low, places)
+    <= written_as(result.shortest, places)
+    <= written_as(result.high, places)
+
+  // Every verdict is true of every constant that a reader finds between the two ends.
+  claim every constant: Constant {
+    every finding in fitted.findings {
+      if written_as(result.low, places) <= constant <= written_as(result.high, places) {
+        fit.is_true_of(finding, fitted.method, constant)
+      }
+    }
+  }
+
   range = fitted.reported_range()
-  low = constants.spell(range.low, places)
-  high = constants.spell(range.high, places)
-  var text = "Constant: {low} to {high} (shortest: {constants.spell(range.shortest(), places)})\n"
+  PrintedRange {
+    low: constants.spell(range.low, places),
+    high: constants.spell(range.high, places),
+    shortest: constants.spell(range.shortest(), places),
+  }
+}
+
+fn summary(fitted: Fit, copies: Synopsis) -> Text {
+  range = printed_range(fitted, copies.notation.fraction_places)
+  var text = "Constant: {range.low} to {range.high} (shortest: {range.shortest})\n"
   if fitted.method.radix != 0 {
     text.add("Radix: {copies.notation.spell(fitted.method.radix)}\n")
   }

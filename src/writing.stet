@@ -67,6 +67,36 @@ pub spec fn is_lost(text: [u8]) -> Bool {
   }
 }
 
+pub spec fn is_digits(written: [u8]) -> Bool {
+  written.size > 0 and every byte in written { '0' <= byte <= '9' }
+}
+
+pub spec fn is_decimal(written: [u8], number: Int) -> Bool {
+  is_digits(written) and value_of_digits(written, 10) == number
+}
+
+// Whether the text is `value` written out in full, with this many places after the semicolon.
+pub spec fn spells(text: [u8], value: Int, fraction_places: Int) -> Bool {
+  fraction(text).size == fraction_places and every at in 0..place_count(text) {
+    is_decimal(place(text, at), number_in(at, place_count(text), has_signs(text), value))
+  }
+}
+
+// What a text with no lost digits is worth, in units of its last place.
+pub spec fn worth(text: [u8]) -> Int {
+  range_list(0, place_count(text)).sum(at => {
+    value_of_digits(place(text, at), 10) * weight(at, place_count(text), has_signs(text))
+  })
+}
+
+// Anyone who adds up the places of a number that was spelled gets that number back.
+pub proof fn spelling_reads_back(text: [u8], value: Int, fraction_places: Int) {
+  require value >= 0, spells(text, value, fraction_places)
+  claim worth(text) == value
+
+  places_add_up(place_count(text), has_signs(text), value)
+}
+
 // A value is split into places without gain or loss.
 pub proof fn places_add_up(count: Int, in_signs: Bool, value: Int) {
   require count > 0, value >= 0

@@ -200,3 +200,64 @@ proof fn common_value_matches(ours: Reading, theirs: Reading, value: Units) {
     }
   }
 }
+
+// ## Spelling
+
+proof fn decimal_is_digits(number: Int) {
+  require number >= 0
+  claim writing.is_decimal(signed_decimal(number), number)
+
+  decimal_back(number)
+}
+
+proof fn commas_come_apart(places: [[u8]]) {
+  require places.size > 0, every place in places { writing.is_digits(place) }
+  claim places.join(",").parts(',') == places
+  claim not places.join(",").has(';') and not places.join(",").has('s')
+
+  last = places.size - 1
+  if last > 0 {
+    commas_come_apart(places[..last])
+    parts_join(places[..last].join(","), ',', places[last])
+  } else {
+    parts_one(places[0], ',')
+  }
+}
+
+proof fn joined_places_come_apart(text: [u8], places: [[u8]], whole_places: Int, in_signs: Bool) {
+  require 0 < whole_places <= places.size, if in_signs { whole_places == 2 }
+  require every place in places { writing.is_digits(place) }
+  require text
+    == places[..whole_places].join(if in_signs { "s " } else { "," })
+      + if whole_places == places.size { "" } else { ";" + places[whole_places..].join(",") }
+  claim writing.has_signs(text) == in_signs and writing.place_count(text) == places.size
+  claim writing.fraction(text).size == places.size - whole_places
+  claim every at, place in places { writing.place(text, at) == place }
+
+  whole = places[..whole_places].join(if in_signs { "s " } else { "," })
+  fraction = places[whole_places..]
+  if fraction.size > 0 { commas_come_apart(fraction) }
+  if in_signs {
+    prove whole == places[0] + "s" + (" " + places[1])
+    parts_join(places[0], 's', " " + places[1])
+  } else {
+    commas_come_apart(places[..whole_places])
+  }
+
+  prove not whole.has(';') and whole.has('s') == in_signs
+  cut_join(whole, ';', fraction.join(","))
+  prove text.cut(';').0 == whole and writing.fraction(text) == fraction
+  prove writing.whole_part(text)
+    == if in_signs { [places[0], " " + places[1]] } else { places[..whole_places] }
+  prove every at, place in places { writing.place(text, at) == place } by {
+    digits_are_trimmed(place)
+  }
+}
+
+proof fn digits_are_trimmed(place: [u8]) {
+  require writing.is_digits(place)
+  claim place.trim_chars(" ") == place and (" " + place).trim_chars(" ") == place
+
+  prove place[0] != ' ' and place[place.size - 1] != ' '
+  prove (" " + place)[1] != ' ' and (" " + place)[place.size] != ' '
+}
