@@ -57,6 +57,8 @@ fn amounts_seen(observations: [Observation], method: Method, constant: Constant)
 
 // Most entries are legible, and comparing their values is much quicker than going place by place.
 fn fits(observation: Observation, expected: Units) -> Bool {
+  claim result == observation.entry.reading.admits(expected)
+
   if observation.value is some(value) { return value == expected }
   observation.entry.reading.admits(expected)
 }

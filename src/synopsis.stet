@@ -11,45 +11,101 @@ pub data Settings {
   radix: Reading? = none,  // The value at the epoch.
 }
 
-pub data Observation {
-  entry: Frozen<Entry>,  // Every fit holds every entry, and there may be thousands of fits.
-  steps: Steps,
-  value: Units?,  // This is none unless the entry is wholly legible, and less than a circle.
+pub type Observation {
+  // Every fit holds every entry, and there may be thousands of fits.
+  pub readonly entry: Frozen<Entry>,
+  pub readonly steps: Steps,
+  // This is none unless the entry is wholly legible, and less than a circle.
+  pub readonly value: Units?,
 }
+  claim if @value is some(value) { @entry.reading.value() == value }
 
 pub data Column { name: Text, observations: List<Observation> }
 
 pub data Row { argument: Size, steps: Steps }
 
-pub data Synopsis {
-  columns: List<Column>,
-  rows: List<Row>,       // Every row that any copy has, in order.
-  step: Size,            // How far the argument goes for each addition of the constant.
-  notation: Reading,     // The first entry that has places, to show how the table is written.
-  circle: Weight,        // Where the entries wrap round to zero.
-  radices: List<Units>,  // The values that the table may start from.
+pub type Synopsis {
+  pub readonly columns: List<Column>,
+  pub readonly rows: List<Row>,  // Every row that any copy has, in order.
+  pub readonly step: Size,       // How far the argument goes for each addition of the constant.
+  // The first entry that has places, to show how the table is written.
+  pub readonly notation: Reading,
+  pub readonly circle: Weight,        // Where the entries wrap round to zero.
+  pub readonly radices: List<Units>,  // The values that the table may start from.
+}
+  claim every later in 0..@rows.size {
+    every earlier in 0..later {
+      @rows[earlier].argument < @rows[later].argument and @rows[earlier].steps < @rows[later].steps
+    }
+  }
+  claim every column in @columns {
+    every each in column.observations {
+      @rows.has(Row { argument: each.entry.argument, steps: each.steps })
+    }
+  }
+  claim every column in @columns {
+    every later in 0..column.observations.size {
+      every earlier in 0..later {
+        column.observations[earlier].entry.argument < column.observations[later].entry.argument
+      }
+    }
+  }
+  // Every entry is counted in the same units.
+  claim not @notation.places.is_empty()
+  claim every column in @columns {
+    every each in column.observations { has_places(each.entry.reading, @notation.fraction_places) }
+  }
+
+spec fn has_places(reading: Reading, fraction_places: Int) -> Bool {
+  reading.places.is_empty() or reading.fraction_places == fraction_places
 }
 
 pub data Unusable { message: Text }
 
 pub fn of(witnesses: [Witness], settings: Settings = Settings {}) -> Synopsis {
+  // Each copy is a column, with all of its entries and no others.
+  claim if succeeds {
+    result.columns.size == witnesses.size and every at, column in result.columns {
+      column.name == witnesses[at].name
+        and column.observations.size == witnesses[at].entries.size
+        and every row, each in column.observations { each.entry == witnesses[at].entries[row] }
+    }
+  }
+
+  claim if succeeds {
+    every row in result.rows { row.argument == settings.epoch + row.steps * result.step }
+  }
+
+  claim if succeeds {
+    result.circle == settings.modulus * 60.power(result.notation.fraction_places)
+  }
+
+  // A table only starts from a value that's legible, or from 0 at argument 0. It's never taken to
+  // be 0 because the row at the epoch can't be read.
+  claim if succeeds {
+    every radix in result.radices {
+      if settings.radix is some(given) {
+        given.value() == radix
+      } else {
+        may_start_from(radix, result.columns, settings.epoch)
+      }
+    }
+  }
+
   notation = common_notation(witnesses)
   circle = circle_in_units(settings.modulus, notation.fraction_places)
 
-  var arguments = witnesses.flat_map(each => each.entries.map(entry => entry.argument)).sorted()
-  arguments.dedup()
+  arguments = arguments_in(witnesses)
   step = common_step(arguments, settings.epoch)
-  rows =
-    arguments.map(argument => Row { argument, steps: steps_to(argument, settings.epoch, step) })
-
-  columns = witnesses.map(each => Column {
-    name: each.name,
-    observations: each.entries.map(entry => Observation {
-      entry: Frozen.of(entry),
-      steps: steps_to(entry.argument, settings.epoch, step),
-      value: value_below(circle, entry.reading),
-    }),
-  })
+  rows = rows_at(arguments, settings.epoch, step)
+  columns = witnesses.map(each => column_of(each, settings.epoch, step, circle))
+  prove every column in columns {
+    every each in column.observations {
+      rows.has(Row { argument: each.entry.argument, steps: each.steps })
+    }
+  } by {
+    prove arguments.has(each.entry.argument)
+  }
 
   radices = if settings.radix is some(given) {
     [given_radix(given, notation.fraction_places, circle)]
@@ -60,12 +116,73 @@ pub fn of(witnesses: [Witness], settings: Settings = Settings {}) -> Synopsis {
   Synopsis { columns, rows, step, notation, circle, radices }
 }
 
+fn arguments_in(witnesses: [Witness]) -> List<Size> {
+  claim every later in 0..result.size {
+    every earlier in 0..later { result[earlier] < result[later] }
+  }
+
+  claim every each in witnesses {
+    every entry in each.entries { result.has(entry.argument) }
+  }
+
+  var arguments = witnesses.flat_map(each => each.entries.map(entry => entry.argument)).sorted()
+  arguments.dedup()
+  arguments
+}
+
+fn rows_at(arguments: [Size], epoch: Size, step: Size) -> List<Row> {
+  proved require step > 0
+    and every argument in arguments { argument >= epoch and (argument - epoch) % step == 0 }
+  claim if succeeds {
+    result.size == arguments.size and every at, row in result {
+      row.argument == arguments[at]
+        and row.argument == epoch + row.steps * step
+        and row.steps == (row.argument - epoch) / step
+    }
+  }
+
+  arguments.map(argument => Row { argument, steps: steps_to(argument, epoch, step) })
+}
+
+fn column_of(source: Witness, epoch: Size, step: Size, circle: Weight) -> Column {
+  proved require step > 0
+  claim if succeeds {
+    result.name == source.name
+      and result.observations.size == source.entries.size
+      and every at, each in result.observations {
+        each.entry == source.entries[at] and each.steps == (each.entry.argument - epoch) / step
+      }
+  }
+
+  Column {
+    name: source.name,
+    observations: source.entries.map(entry => Observation {
+      entry: Frozen.of(entry),
+      steps: steps_to(entry.argument, epoch, step),
+      value: value_below(circle, entry.reading),
+    }),
+  }
+}
+
 // A place that's left out is refused, since it may be lost and isn't known to be zero.
 fn common_notation(witnesses: [Witness]) -> Reading {
+  claim if succeeds {
+    not result.places.is_empty() and every each in witnesses {
+      every entry in each.entries { has_places(entry.reading, result.fraction_places) }
+    }
+  }
+
   var notation: Reading? = none
-  for each in witnesses {
+  for at, each in witnesses {
+    invariant if notation is some(first) { not first.places.is_empty() }
+    invariant every earlier in witnesses[..at] { are_written_like(earlier.entries, notation) }
+
     if each.entries.is_empty() { fail Unusable { message: "{each.name} has no entries" } }
-    for entry in each.entries {
+    for row, entry in each.entries {
+      invariant if notation is some(first) { not first.places.is_empty() }
+      invariant every earlier in witnesses[..at] { are_written_like(earlier.entries, notation) }
+      invariant are_written_like(each.entries[..row], notation)
+
       if entry.reading.places.is_empty() { continue }
       if notation is none { notation = entry.reading }
       if notation is some(first) and first.fraction_places != entry.reading.fraction_places {
@@ -81,7 +198,16 @@ fn common_notation(witnesses: [Witness]) -> Reading {
   notation else fail Unusable { message: "no entry can be read" }
 }
 
+spec fn are_written_like(entries: [Entry], notation: Reading?) -> Bool {
+  every entry in entries {
+    entry.reading.places.is_empty()
+      or (notation is some(first) and entry.reading.fraction_places == first.fraction_places)
+  }
+}
+
 fn circle_in_units(modulus: Modulus, fraction_places: Size) -> Weight {
+  claim if succeeds { result == modulus * 60.power(fraction_places) }
+
   var circle: Weight = modulus
   for _ in 0..fraction_places {
     circle = Weight.of(circle * 60)
@@ -92,10 +218,25 @@ fn circle_in_units(modulus: Modulus, fraction_places: Size) -> Weight {
 }
 
 fn common_step(arguments: [Size], epoch: Size) -> Size {
+  claim if succeeds {
+    result > 0
+      and every argument in arguments { argument >= epoch and (argument - epoch) % result == 0 }
+  }
+
   var step = 0
-  for argument in arguments {
+  for at, argument in arguments {
+    invariant every earlier in arguments[..at] {
+      earlier >= epoch and divides(step, earlier - epoch)
+    }
+
     if argument < epoch {
       fail Unusable { message: "row {argument} comes before --epoch" }
+    }
+
+    prove every earlier in arguments[..at] {
+      divides(step.gcd(argument - epoch), earlier - epoch)
+    } by {
+      divisors_chain(step.gcd(argument - epoch), step, earlier - epoch)
     }
 
     step = step.gcd(argument - epoch)
@@ -106,6 +247,15 @@ fn common_step(arguments: [Size], epoch: Size) -> Size {
   }
 
   step
+}
+
+spec fn divides(part: Int, whole: Int) -> Bool {
+  if part == 0 { whole == 0 } else { whole % part == 0 }
+}
+
+proof fn divisors_chain(small: Int, middle: Int, large: Int) {
+  require small >= 0, middle >= 0, large >= 0, divides(small, middle), divides(middle, large)
+  claim divides(small, large)
 }
 
 fn steps_to(argument: Size, epoch: Size, step: Size) -> Steps {
@@ -128,17 +278,34 @@ fn given_radix(given: Reading, fraction_places: Size, circle: Weight) -> Units {
     else fail Unusable { message: "--radix has to be a legible number below the modulus" }
 }
 
+spec fn may_start_from(radix: Int, columns: [Column], epoch: Int) -> Bool {
+  at_epoch = columns.flat_map(column => column.observations.filter(each => each.steps == 0))
+  is_written = any each in at_epoch { each.value is some(value) and value == radix }
+  is_row_unreadable = at_epoch.size > 0 and every each in at_epoch { each.value is none }
+  is_written or (radix == 0 and epoch == 0 and not is_row_unreadable)
+}
+
 // Copies may disagree about the row at the epoch, so each of their readings gets a try.
 fn attested_radices(columns: [Column], epoch: Size) -> List<Units> {
+  claim if succeeds {
+    every radix in result { may_start_from(radix, columns, epoch) }
+  }
+
   at_epoch = columns.flat_map(column => column.observations.filter(each => each.steps == 0))
   if at_epoch.is_empty() and epoch == 0 { return [0] }
 
   var radices = at_epoch.filter_map(each => each.value)
+  prove every radix in radices {
+    any each in at_epoch { each.value == radix }
+  }
+
   if radices.is_empty() {
     fail Unusable { message: "no copy has a usable value for row {epoch}: give one with --radix" }
   }
 
+  prove any each in at_epoch { each.value == radices[0] }
   if epoch == 0 { radices.push(0) }  // What's written in row 0 may be a slip for zero.
+  prove every radix in radices { may_start_from(radix, columns, epoch) }
   radices.sort()
   radices.dedup()
   radices
