@@ -45,15 +45,73 @@ pub type Fit {
     }
   }
 
+// The findings are those copies' entries: each of them once, in order of copy and then of row.
+pub spec fn are_all_of(findings: [Finding], copies: Synopsis) -> Bool {
+  (every finding in findings { is_from(finding, copies) })
+    and (every at, column in copies.columns { are_judged(column.observations, at, findings) })
+    and are_in_order(findings)
+}
+
+pub spec fn is_from(finding: Finding, copies: Synopsis) -> Bool {
+  copies.columns.get(finding.column) is some(column)
+    and column.observations.has(finding.observation)
+}
+
+pub spec fn are_judged(observations: [Observation], column: Int, findings: [Finding]) -> Bool {
+  every observation in observations {
+    any finding in findings {
+      finding.column == column and finding.observation == observation
+    }
+  }
+}
+
+pub spec fn are_in_order(findings: [Finding]) -> Bool {
+  every later in 0..findings.size {
+    every earlier in 0..later {
+      comes_before(
+        findings[earlier],
+        findings[later].column,
+        findings[later].observation.entry.argument,
+      )
+    }
+  }
+}
+
+pub spec fn comes_before(finding: Finding, column: Int, argument: Int) -> Bool {
+  finding.column < column
+    or (finding.column == column and finding.observation.entry.argument < argument)
+}
+
 // Judges every entry by one constant. The range has the others that give just the same table.
 pub fn Fit.around(constant: Constant, method: Method, copies: Synopsis) -> Fit {
   require Range.below(method.circle).has(constant)
   claim result.range.has(constant) and result.method == method
+  claim are_all_of(result.findings, copies)
 
   var fit = Fit { method, range: Range.below(method.circle), findings: [] }
   for at, column in copies.columns {
+    invariant are_in_order(fit.findings)
+    invariant every finding in fit.findings { is_from(finding, copies) and finding.column < at }
+    invariant every done in 0..at {
+      are_judged(copies.columns[done].observations, done, fit.findings)
+    }
+
     explanation = carries.explain(column.observations, method, constant)
     for row, observation in column.observations {
+      invariant are_in_order(fit.findings)
+      invariant every finding in fit.findings {
+        is_from(finding, copies)
+          and finding.column <= at
+          and (row == column.observations.size
+            or comes_before(finding, at, column.observations[row].entry.argument))
+      }
+
+      invariant every done in 0..at {
+        are_judged(copies.columns[done].observations, done, fit.findings)
+      }
+
+      invariant are_judged(column.observations[..row], at, fit.findings)
+
       fit.judge(at, observation, explanation.carried[row], constant)
     }
   }
@@ -70,6 +128,10 @@ fn Fit.judge(
 ) {
   require @range.has(constant)
   claim @range.has(constant) and @method == old @method
+  claim @findings.last() is some(added)
+    and @findings == old @findings + [added]
+    and added.column == column
+    and added.observation == observation
 
   reading = observation.entry.reading
   is_right = reading.admits(@method.value(constant, observation.steps))
@@ -91,6 +153,8 @@ table verdict_on(is_lost: Bool, has_carried_mistake: Bool, is_right: Bool) -> Ve
 // Takes in the range just above this one, if it has the same findings. That happens where the two
 // only differ on a slip or a place that's lost, which mustn't narrow the range.
 pub fn Fit.absorb(edit self, next: Fit) -> Bool {
+  claim @findings == old @findings and @method == old @method
+
   if next.range.low != @range.high + 1 or next.method != @method or next.findings != @findings {
     return false
   }

@@ -26,6 +26,11 @@ fn is_cheaper(a: Candidate, b: Candidate) -> Bool { a.cost < b.cost }
 
 // Returns an outcome for each rule that fits, the cheaper first.
 pub fn outcomes(copies: Synopsis) -> List<Outcome> {
+  // Each fit is under its own rule, and has a verdict on every entry.
+  claim every outcome in result {
+    every each in outcome.fits { is_fit_of(each, outcome.rule, copies) }
+  }
+
   candidates = cheapest_candidates(copies)
   var found = List<Outcome>()
   for rule in Rule.all {
@@ -36,6 +41,10 @@ pub fn outcomes(copies: Synopsis) -> List<Outcome> {
   }
 
   found.sorted_by(outcome => outcome.cost)
+}
+
+pub spec fn is_fit_of(fitted: Fit, rule: Rule, copies: Synopsis) -> Bool {
+  fitted.method.rule == rule and fit.are_all_of(fitted.findings, copies)
 }
 
 // If it takes more than a slip in every third legible entry, there's no pattern to speak of.
@@ -181,6 +190,11 @@ proof fn excess_is_no_more_after_wrapping(first: Int, second: Int, least: Int, c
 }
 
 fn joined_fits(candidates: [Candidate], copies: Synopsis) -> List<Fit> {
+  claim every each in result {
+    fit.are_all_of(each.findings, copies)
+      and any candidate in candidates { candidate.method == each.method }
+  }
+
   var fits = List<Fit>()
   for candidate in candidates.sorted_by(each => (each.method.radix, each.range.low)) {
     next = Fit.around(candidate.range.low, candidate.method, copies)
