@@ -1,15 +1,17 @@
 // The annotated table: every copy's transcription side by side, with notes in brackets.
 import unicode
 import ./fit { Finding, Fit }
+import ./method { Values }
 import ./mistakes { Mistake }
 import ./numeral { Reading, Units }
-import ./constants { Steps }
 import ./synopsis { Synopsis }
+import ./writing
 
 // `rivals` are the other fits that are just as good. Where one of them disagrees, a note says so.
 pub fn draw(best: Fit, rivals: [Fit], copies: Synopsis) -> Text {
   var lines = copies.rows.map(row => {
-    var cells: List<Text> = ["{row.argument}", computed(best, row.steps, 0, copies.notation)]
+    recomputed = spell(best.method.values(best.range, row.steps), copies.notation)
+    var cells: List<Text> = ["{row.argument}", recomputed]
     cells.grow_by(copies.columns.size, "-")
     cells
   })
@@ -31,7 +33,8 @@ pub fn draw(best: Fit, rivals: [Fit], copies: Synopsis) -> Text {
 fn disagree(ours: Fit, theirs: Fit, at: Size) -> Bool {
   finding = ours.findings[at]
   steps = finding.observation.steps
-  finding.carried != theirs.findings[at].carried or ends(ours, steps, 0) != ends(theirs, steps, 0)
+  finding.carried != theirs.findings[at].carried
+    or ours.method.values(ours.range, steps) != theirs.method.values(theirs.range, steps)
 }
 
 fn may_have_reached(mistake: Mistake, finding: Finding) -> Bool {
@@ -40,31 +43,61 @@ fn may_have_reached(mistake: Mistake, finding: Finding) -> Bool {
 }
 
 fn cell(finding: Finding, best: Fit, is_doubtful: Bool, copies: Synopsis) -> Text {
+  spec entry = finding.observation.entry
+
   // The transcription comes first and unchanged, and a note follows any entry that's wrong.
-  claim result.starts_with(finding.observation.entry.transcription)
-  claim if finding.verdict is not :accepted {
-    result.size > finding.observation.entry.transcription.size
+  claim result.starts_with(entry.transcription)
+  claim if finding.verdict is not :accepted { result.size > entry.transcription.size }
+  claim is_cell_of(result, entry.transcription)
+
+  // A slip, or an entry with a ? in it, has its correction straight after it.
+  claim if finding.verdict is :slip {
+    has_first_note(result, entry.transcription, "slip for " + correction(finding, best, copies))
+  } else if not writing.is_legible(entry.transcription) {
+    has_first_note(result, entry.transcription, "read " + correction(finding, best, copies))
+  }
+
+  // An entry that's right and legible is never corrected.
+  claim if finding.verdict is :accepted and writing.is_legible(entry.transcription) {
+    result == entry.transcription + if is_doubtful { " [doubtful]" } else { "" }
   }
 
   var remarks = notes(finding, best, copies)
   if is_doubtful { remarks.push("doubtful") }
   transcription = finding.observation.entry.transcription
+  proof if remarks.size > 0 { join_keeps_the_first(remarks) }
   if remarks.is_empty() { transcription } else { "{transcription} [{remarks.join(", ")}]" }
 }
 
+// The text is the whole transcription, with nothing more but a note in brackets.
+spec fn is_cell_of(text: [u8], transcription: [u8]) -> Bool {
+  text == transcription or (text.starts_with(transcription + " [") and text.ends_with("]"))
+}
+
+spec fn has_first_note(text: [u8], transcription: [u8], note: [u8]) -> Bool {
+  text == transcription + " [" + note + "]" or text.starts_with(transcription + " [" + note + ", ")
+}
+
+proof fn join_keeps_the_first(remarks: [[u8]]) {
+  require remarks.size > 0
+  claim remarks.join(", ") == remarks[0] or remarks.join(", ").starts_with(remarks[0] + ", ")
+
+  if remarks.size > 1 { join_keeps_the_first(remarks[..remarks.size - 1]) }
+}
+
 fn notes(finding: Finding, best: Fit, copies: Synopsis) -> List<Text> {
-  reading = finding.observation.entry.reading
-  notation = if reading.places.is_empty() { copies.notation } else { reading }
-  carried: Units = if finding.verdict is :accepted { 0 } else { finding.carried }
-  intended = computed(best, finding.observation.steps, carried, notation)
+  claim if finding.verdict is not :accepted and finding.carried != 0 {
+    result.has("carries " + signed(finding.carried, copies))
+  }
 
   var remarks = List<Text>()
   if finding.verdict is :slip {
-    remarks.push("slip for {intended}")
-  } else if finding.verdict is :lost or not reading.is_legible() {
-    remarks.push("read {intended}")
+    remarks.push("slip for {correction(finding, best, copies)}")
+  } else if finding.verdict is :lost or not finding.observation.entry.reading.is_legible() {
+    remarks.push("read {correction(finding, best, copies)}")
   }
 
+  carried = carried_by(finding)
   if finding.verdict is :carried or carried != 0 {
     remarks.push("carries {signed(carried, copies)}")
   }
@@ -72,24 +105,72 @@ fn notes(finding: Finding, best: Fit, copies: Synopsis) -> List<Text> {
   remarks
 }
 
-// What the two ends of the fit's range give for a row.
-fn ends(fitted: Fit, steps: Steps, carried: Units) -> (Units, Units) {
-  method = fitted.method
-  (method.value(fitted.range.low, steps, carried), method.value(fitted.range.high, steps, carried))
+// An accepted entry carries nothing, even among rows that do.
+fn carried_by(finding: Finding) -> Units {
+  if finding.verdict is :accepted { 0 } else { finding.carried }
 }
 
-fn computed(fitted: Fit, steps: Steps, carried: Units, notation: Reading) -> Text {
-  rule = fitted.method.rule
-  spread = rule.total(fitted.range.high, steps) - rule.total(fitted.range.low, steps)
-  if spread >= fitted.method.circle { return "any value" }
+// The X in "slip for X" or "read X", in the entry's own notation if it has one.
+fn correction(finding: Finding, best: Fit, copies: Synopsis) -> Text {
+  claim if fit.is_from(finding, copies) {
+    says(result, intended(finding, best), copies.notation.fraction_places)
+  }
 
-  (least, most) = ends(fitted, steps, carried)
-  if least == most { return notation.spell(least) }
-  "{notation.spell(least)} to {notation.spell(most)}"
+  reading = finding.observation.entry.reading
+  spell(intended(finding, best), if reading.places.is_empty() { copies.notation } else { reading })
+}
+
+// What an entry should have been.
+fn intended(finding: Finding, best: Fit) -> Values {
+  // It's what the range gives, with whatever the entry is said to carry.
+  spec carried = if finding.verdict is :accepted { 0 } else { finding.carried }
+  claim result == best.method.values(best.range, finding.observation.steps, carried)
+
+  // A slip is never corrected to a value that it agrees with. For any other entry, each value
+  // that's offered has all of its legible digits.
+  claim every value: Units {
+    if best.findings.has(finding) and value < best.method.circle and result.has(value) {
+      writing.agrees(finding.observation.entry.transcription, value)
+        == (finding.verdict is not :slip)
+    }
+  }
+
+  best.method.values(best.range, finding.observation.steps, carried_by(finding))
+}
+
+// Whether the text gives just these values.
+spec fn says(text: [u8], values: Values, places: Int) -> Bool {
+  :span(first, last) = values else return text == "any value"
+  if first == last { return writing.spells(text, first, places) }
+  any at in 0..text.size - 4 {
+    text[at..at + 4] == " to "
+      and writing.spells(text[..at], first, places)
+      and writing.spells(text[at + 4..], last, places)
+  }
+}
+
+fn spell(values: Values, notation: Reading) -> Text {
+  claim if not notation.places.is_empty() { says(result, values, notation.fraction_places) }
+
+  :span(first, last) = values else return "any value"
+  if first == last { return notation.spell(first) }
+  from = notation.spell(first)
+  to = notation.spell(last)
+  text = "{from} to {to}"
+  prove text[..from.size] == from
+    and text[from.size..from.size + 4] == " to "
+    and text[from.size + 4..] == to
+  prove if not notation.places.is_empty() { writing.place(to, 0).size > 0 and to.size > 0 }
+  text
 }
 
 // Writes a carried amount the short way round the circle.
 pub fn signed(amount: Units, copies: Synopsis) -> Text {
+  claim result.starts_with("+")
+      and writing.spells(result.bytes[1..], amount, copies.notation.fraction_places)
+    or result.starts_with("-")
+      and writing.spells(result.bytes[1..], copies.circle - amount, copies.notation.fraction_places)
+
   places = copies.notation.fraction_places
   if amount * 2 <= copies.circle { return "+{numeral.spell(amount, places)}" }
   "-{numeral.spell(copies.circle - amount, places)}"

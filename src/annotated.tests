@@ -26,6 +26,7 @@ test "a correction is written in its own copy's notation" {
 
 test "a lost place that the range doesn't settle is restored as a range" {
   expect drawn(from_files(["1 1;10\n2 2;20\n10 11;?"])).contains("11;? [read 11;40 to 11;44]")
+  expect drawn(from_files(["1 10\n2 20\n35 ?"])).contains("? [read 350 to 7]")
   expect drawn(from_files(["1 10\n2 20\n721 ?"])).contains("? [read any value]")
 }
 

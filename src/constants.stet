@@ -63,6 +63,16 @@ fn Rule.first_to_reach(self, total: i128, steps: Steps) -> i128 {
   (total * per_unit - @bias + steps - 1).floor_div(steps)
 }
 
+// As the constant goes through a range, a row's total takes every value between those at its ends.
+pub proof fn no_total_is_skipped(rule: Rule, range: Range, steps: Steps, total: Int) {
+  require rule.total(range.low, steps) <= total <= rule.total(range.high, steps)
+  claim any constant: Constant { range.has(constant) and rule.total(constant, steps) == total }
+
+  first = if steps == 0 { range.low } else { max(range.low, rule.first_to_reach(total, steps)) }
+  prove range.low <= first <= range.high
+  prove range.has(first) and rule.total(first, steps) == total
+}
+
 // The part of this range that gives a row the same total as `constant` does.
 pub fn Range.agreeing_with(self, constant: Constant, rule: Rule, steps: Steps) -> Range {
   require @has(constant)

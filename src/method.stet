@@ -1,5 +1,5 @@
 // How the author made each entry, apart from the constant itself.
-import ./constants { Constant, Rule, Steps }
+import ./constants { Constant, Range, Rule, Steps }
 import ./numeral { Units, Weight }
 
 pub data Method { rule: Rule, radix: Units, circle: Weight }
@@ -12,4 +12,74 @@ pub fn Method.value(self, constant: Constant, steps: Steps, carried: Units = 0) 
 }
 
 // How far it is from one value to another, going up and round the circle.
-pub fn Method.distance(self, from: Units, to: Units) -> Units { (to - from).floor_mod(@circle) }
+pub fn Method.distance(self, from: Units, to: Units) -> Units {
+  claim result < @circle and (from + result) % @circle == to % @circle
+
+  (to - from).floor_mod(@circle)
+}
+
+// The values that a row may have. A span goes up from `first`, and may pass zero on its way.
+pub type Values = span(first: Units, last: Units) | anything
+
+pub spec fn Values.has(self, value: Int) -> Bool {
+  :span(first, last) = self else return true
+  if first <= last { first <= value <= last } else { first <= value or value <= last }
+}
+
+pub fn Method.values(self, range: Range, steps: Steps, carried: Units = 0) -> Values {
+  claim if result is :span(first, last) { first < @circle and last < @circle }
+
+  // It has the value that each constant in the range gives, and no other.
+  claim every constant: Constant {
+    if range.has(constant) { result.has(@value(constant, steps, carried)) }
+  } by {
+    spec low = @rule.total(range.low, steps)
+    spec high = @rule.total(range.high, steps)
+    spec start = @radix + carried
+    prove low <= @rule.total(constant, steps) <= high
+    stays_in_span(start + low, start + @rule.total(constant, steps), start + high, @circle)
+  }
+
+  claim every value: Units {
+    if value < @circle and result.has(value) {
+      any constant: Constant {
+        range.has(constant) and @value(constant, steps, carried) == value
+      }
+    }
+  } by {
+    spec low = @rule.total(range.low, steps)
+    spec high = @rule.total(range.high, steps)
+    spec start = @radix + carried
+    span_is_reached(start + low, start + high, value, @circle)
+    constants.no_total_is_skipped(
+      @rule,
+      range,
+      steps,
+      low + (value - start - low).floor_mod(@circle),
+    )
+  }
+
+  if @rule.total(range.high, steps) - @rule.total(range.low, steps) >= @circle { return :anything }
+  :span(@value(range.low, steps, carried), @value(range.high, steps, carried))
+}
+
+spec fn is_in_span(value: Int, low: Int, high: Int, circle: Int) -> Bool {
+  require circle > 0
+
+  first = low % circle
+  last = high % circle
+  high - low >= circle
+    or if first <= last { first <= value <= last } else { first <= value or value <= last }
+}
+
+proof fn stays_in_span(low: Int, middle: Int, high: Int, circle: Int) {
+  require 0 <= low <= middle <= high, circle > 0
+  claim is_in_span(middle % circle, low, high, circle)
+}
+
+proof fn span_is_reached(low: Int, high: Int, value: Int, circle: Int) {
+  require 0 <= low <= high, 0 <= value < circle, is_in_span(value, low, high, circle)
+
+  spec reached = low + (value - low).floor_mod(circle)
+  claim reached <= high and reached % circle == value
+}
