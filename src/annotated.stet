@@ -1,32 +1,134 @@
 // The annotated table: every copy's transcription side by side, with notes in brackets.
+part proofs/annotated
+
 import unicode
 import ./fit { Finding, Fit }
 import ./method { Values }
 import ./mistakes { Mistake }
 import ./numeral { Reading, Units }
-import ./synopsis { Synopsis }
+import ./synopsis { Row, Synopsis }
+import ./witness { Entry }
 import ./writing
 
 // `rivals` are the other fits that are just as good. Where one of them disagrees, a note says so.
 pub fn draw(best: Fit, rivals: [Fit], copies: Synopsis) -> Text {
-  var lines = copies.rows.map(row => {
-    recomputed = spell(best.method.values(best.range, row.steps), copies.notation)
-    var cells: List<Text> = ["{row.argument}", recomputed]
-    cells.grow_by(copies.columns.size, "-")
-    cells
-  })
+  proved require fit.are_all_of(best.findings, copies)
 
-  errors = mistakes.in_fit(best)
-  for at, finding in best.findings {
-    is_doubtful = rivals.any(rival => disagree(best, rival, at))
-      or errors.any(mistake => may_have_reached(mistake, finding))
-    line = copies.rows.partition_point(row => row.steps < finding.observation.steps)
-    lines[line][2 + finding.column] = cell(finding, best, is_doubtful, copies)
-  }
-
+  var lines = grid(best, rivals, copies)
   heading: List<Text> = ["Row", "Recomputed"]
   lines.insert(0, heading + copies.columns.map(column => column.name))
   unicode.format_table(lines, [:right])
+}
+
+// Has a line for each row: its argument, its recomputed value, and then a cell for each copy.
+fn grid(best: Fit, rivals: [Fit], copies: Synopsis) -> List<List<Text>> {
+  proved require fit.are_all_of(best.findings, copies)
+  claim has_rows(result, best, copies)
+
+  // Every entry is in its own row and its own copy's column, with the notes that belong to it.
+  claim every at, finding in best.findings {
+    is_in_place(
+      result,
+      finding,
+      cell(finding, best, is_in_doubt(at, best, rivals, mistakes.in_fit(best)), copies),
+      copies,
+    )
+  }
+
+  claim every at, column in copies.columns {
+    every each in column.observations { has_entry(result, at, each.entry) }
+  }
+
+  // A row that a copy lacks has a dash.
+  claim has_dashes(result, best.findings, copies)
+
+  var lines = copies.rows.map(row => empty_line(row, best, copies))
+  errors = mistakes.in_fit(best)
+  for at, finding in best.findings {
+    invariant has_rows(lines, best, copies) and has_dashes(lines, best.findings[..at], copies)
+    invariant every done in best.findings[..at] { is_shown(lines, done, copies) }
+    invariant every done in 0..at {
+      is_in_place(
+        lines,
+        best.findings[done],
+        cell(best.findings[done], best, is_in_doubt(done, best, rivals, errors), copies),
+        copies,
+      )
+    }
+
+    line = line_of(finding, copies)
+    lines[line][2 + finding.column] =
+      cell(finding, best, is_in_doubt(at, best, rivals, errors), copies)
+  }
+
+  proof entries_are_shown(lines, best, copies)
+  lines
+}
+
+spec fn has_entry(lines: [List<Text>], column: Int, entry: Entry) -> Bool {
+  any line in lines {
+    line.get(0) == "{entry.argument}"
+      and line.get(2 + column) is some(text)
+      and is_cell_of(text, entry.transcription)
+  }
+}
+
+spec fn has_rows(lines: [List<Text>], best: Fit, copies: Synopsis) -> Bool {
+  lines.size == copies.rows.size and every at, line in lines {
+    line.size == 2 + copies.columns.size
+      and begins_row(line[0], line[1], copies.rows[at], best, copies)
+  }
+}
+
+spec fn begins_row(label: [u8], recomputed: [u8], row: Row, best: Fit, copies: Synopsis) -> Bool {
+  label == "{row.argument}"
+    and says(recomputed, best.method.values(best.range, row.steps), copies.notation.fraction_places)
+}
+
+spec fn is_in_place(lines: [List<Text>], finding: Finding, text: [u8], copies: Synopsis) -> Bool {
+  every at, row in copies.rows {
+    if row.argument == finding.observation.entry.argument {
+      lines.get(at) is some(line) and line.get(2 + finding.column) == text
+    }
+  }
+}
+
+spec fn has_dashes(lines: [List<Text>], findings: [Finding], copies: Synopsis) -> Bool {
+  every at, row in copies.rows {
+    every column in 0..copies.columns.size {
+      (lines.get(at) is some(line) and line.get(2 + column) == "-") or any finding in findings {
+        finding.column == column and finding.observation.entry.argument == row.argument
+      }
+    }
+  }
+}
+
+fn empty_line(row: Row, best: Fit, copies: Synopsis) -> List<Text> {
+  claim result.size == 2 + copies.columns.size
+    and begins_row(result[0], result[1], row, best, copies)
+  claim every at in 2..result.size { result[at] == "-" }
+
+  var cells: List<Text> = [
+    "{row.argument}",
+    spell(best.method.values(best.range, row.steps), copies.notation),
+  ]
+  cells.grow_by(copies.columns.size, "-")
+  cells
+}
+
+fn line_of(finding: Finding, copies: Synopsis) -> Size {
+  proved require fit.is_from(finding, copies)
+  claim result < copies.rows.size
+  claim every at, row in copies.rows {
+    (row.argument == finding.observation.entry.argument) == (at == result)
+  }
+
+  copies.rows.partition_point(row => row.steps < finding.observation.steps)
+}
+
+fn is_in_doubt(at: Size, best: Fit, rivals: [Fit], errors: [Mistake]) -> Bool {
+  rivals.any(rival => disagree(best, rival, at))
+    or errors.any(mistake => may_have_reached(mistake, best.findings[at]))
 }
 
 // Whether two fits would put different notes on an entry.
@@ -76,13 +178,6 @@ spec fn is_cell_of(text: [u8], transcription: [u8]) -> Bool {
 
 spec fn has_first_note(text: [u8], transcription: [u8], note: [u8]) -> Bool {
   text == transcription + " [" + note + "]" or text.starts_with(transcription + " [" + note + ", ")
-}
-
-proof fn join_keeps_the_first(remarks: [[u8]]) {
-  require remarks.size > 0
-  claim remarks.join(", ") == remarks[0] or remarks.join(", ").starts_with(remarks[0] + ", ")
-
-  if remarks.size > 1 { join_keeps_the_first(remarks[..remarks.size - 1]) }
 }
 
 fn notes(finding: Finding, best: Fit, copies: Synopsis) -> List<Text> {
