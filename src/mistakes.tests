@@ -24,6 +24,13 @@ test "a carried mistake may have begun in rows that are lost, missing or damaged
     == [Mistake { column: 1, kind: :carried(3), row: 6, earliest: 3 }]
 }
 
+test "a mistake in a copy's first row has nothing to do with the copy before it" {
+  expect found_in([sound, sound, "10 20 30 40 50 60 73 83", "13 23 33 43 53 63 73 83"]) == [
+    Mistake { column: 2, kind: :carried(3), row: 7, earliest: 7 },
+    Mistake { column: 3, kind: :carried(3), row: 1, earliest: 0 },
+  ]
+}
+
 test "a slip is found among the rows that carry a mistake" {
   [carried, slip] = found_in(["10 23 33 43 99 63 73 83", sound]) else panic("expected two errors")
   expect carried.row == 2 and slip.row == 5
