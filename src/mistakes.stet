@@ -1,4 +1,5 @@
 // Turns the verdicts on entries into a list of errors, in which a carried mistake counts once.
+import ./constants { Constant }
 import ./fit { Finding, Fit }
 import ./numeral { Units }
 import ./witness { Entry }
@@ -114,6 +115,7 @@ spec fn is_change_at(mistake: Mistake, fitted: Fit, at: Int) -> Bool {
   changes_at(fitted.findings, at)
     and mistake.column == finding.column
     and mistake.row == finding.observation.entry.argument
+    and (not fit.are_in_order(fitted.findings) or may_start_at(mistake.earliest, fitted, at))
     and match mistake.kind {
       :slip(_) => false
       :carried(amount) => finding.carried != 0
@@ -143,20 +145,75 @@ fn change_at(fitted: Fit, at: Size) -> Mistake? {
     column: finding.column,
     kind: if finding.carried == 0 { :put_right } else { :carried(amount) },
     row: finding.observation.entry.argument,
-    earliest: earliest_start(above, finding, fitted),
+    earliest: earliest_start(fitted, at),
   }
 }
 
-// The argument just after the copy's last entry that shows that the mistake wasn't there yet.
-fn earliest_start(above: [Finding], first_to_show: Finding, fitted: Fit) -> Size {
-  for finding in reverse above {
-    if finding.column != first_to_show.column { break }
-    with_mistake =
-      fitted.method.value(fitted.range.low, finding.observation.steps, first_to_show.carried)
-    if finding.verdict is not :slip and not finding.observation.entry.reading.admits(with_mistake) {
+// The entry is sound, and doesn't fit the mistake under any constant in the range.
+spec fn rules_out(finding: Finding, carried: Units, fitted: Fit) -> Bool {
+  finding.verdict is not :slip and every constant: Constant {
+    if fitted.range.has(constant) {
+      not finding.observation.entry.reading.admits(
+        fitted.method.value(constant, finding.observation.steps, carried)
+      )
+    }
+  }
+}
+
+// `earliest` is just after the last of the copy's entries above this one that rules its mistake
+// out.
+spec fn may_start_at(earliest: Int, fitted: Fit, at: Int) -> Bool {
+  shown = fitted.findings.get(at) else return false
+  last_clear = fitted.findings[..at].last_where(finding => {
+    finding.column == shown.column and rules_out(finding, shown.carried, fitted)
+  })
+
+  earliest == if last_clear is some(finding) { finding.observation.entry.argument + 1 } else { 0 }
+}
+
+fn earliest_start(fitted: Fit, at: Size) -> Size {
+  require at < fitted.findings.size
+  claim if fit.are_in_order(fitted.findings) { may_start_at(result, fitted, at) }
+
+  shown = fitted.findings[at]
+  for above, finding in reverse fitted.findings[..at] {
+    invariant every later in above..at {
+      not rules_out(fitted.findings[later], shown.carried, fitted)
+    }
+
+    if finding.column != shown.column { break }
+    if finding.verdict is not :slip and not may_carry(finding, shown.carried, fitted) {
       return finding.observation.entry.argument + 1
     }
   }
 
   0
+}
+
+// Tries one constant for each value that the range gives the row.
+fn may_carry(finding: Finding, carried: Units, fitted: Fit) -> Bool {
+  spec reading = finding.observation.entry.reading
+  claim result == any constant: Constant {
+    fitted.range.has(constant)
+      and reading.admits(fitted.method.value(constant, finding.observation.steps, carried))
+  }
+
+  steps = finding.observation.steps
+  var constant = fitted.range.low
+  loop {
+    invariant fitted.range.has(constant)
+    invariant every tried: Constant {
+      if fitted.range.low <= tried < constant {
+        not reading.admits(fitted.method.value(tried, steps, carried))
+      }
+    }
+
+    if finding.observation.entry.reading.admits(fitted.method.value(constant, steps, carried)) {
+      return true
+    }
+
+    alike = fitted.range.agreeing_with(constant, fitted.method.rule, steps)
+    if alike.high == fitted.range.high { return false }
+    constant = alike.high + 1
+  }
 }

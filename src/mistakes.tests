@@ -24,6 +24,13 @@ test "a carried mistake may have begun in rows that are lost, missing or damaged
     == [Mistake { column: 1, kind: :carried(3), row: 6, earliest: 3 }]
 }
 
+test "a carried mistake may have begun in a damaged row if any constant in the range lets it" {
+  // Row 2 is 20 or 21, so with the mistake it's 19 or 20.
+  odd_rows = "10 - 31 - 52 - 73"
+  expect found_in([odd_rows, odd_rows, "10 2? 30 - 51 - 72"])
+    == [Mistake { column: 2, kind: :carried(359), row: 3, earliest: 2 }]
+}
+
 test "a mistake in a copy's first row has nothing to do with the copy before it" {
   expect found_in([sound, sound, "10 20 30 40 50 60 73 83", "13 23 33 43 53 63 73 83"]) == [
     Mistake { column: 2, kind: :carried(3), row: 7, earliest: 7 },
