@@ -32,3 +32,7 @@ test "a carried mistake starts at the first entry that shows it, even a damaged 
   expect by_tens("10 ?1 31 41") == Explanation { carried: [0, 1, 1, 1], cost: carry_cost }
   expect by_tens("10 2? 31 41") == Explanation { carried: [0, 0, 1, 1], cost: carry_cost }
 }
+
+test "an amount that only shows in damaged entries isn't carried" {
+  expect by_tens("10 20 ?3 ?3") == Explanation { carried: [0, 0, 0, 0], cost: 2 * slip_cost }
+}

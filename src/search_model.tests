@@ -52,6 +52,16 @@ fn file_of(entries: [Written]) -> Text {
 
 // Keeps the least cost for each amount that might be being carried.
 fn least_cost(entries: [Written], numerator: Int, rule: Rule) -> Int {
+  // Only an amount that shows in a legible entry can be carried.
+  var is_shown = [false; circle]
+  is_shown[0] = true
+  for row, entry in entries {
+    if entry is Written { tens: some(tens), units: some(units) } {
+      is_shown[(10 * tens + units - computed(numerator, rule, arguments[row])).floor_mod(circle)] =
+        true
+    }
+  }
+
   var costs = [4; circle]
   costs[0] = 0
   for row, entry in entries {
@@ -59,7 +69,8 @@ fn least_cost(entries: [Written], numerator: Int, rule: Rule) -> Int {
     total = computed(numerator, rule, arguments[row])
     for carried in 0..circle {
       value = (total + carried) % circle
-      is_right = (entry.tens is none or entry.tens == value / 10)
+      is_right = is_shown[carried]
+        and (entry.tens is none or entry.tens == value / 10)
         and (entry.units is none or entry.units == value % 10)
       costs[carried] = min(costs[carried], after_new_mistake) + if is_right { 0 } else { 3 }
     }
