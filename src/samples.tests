@@ -2,7 +2,7 @@
 import ./synopsis { Settings, Synopsis }
 import ./witness { Witness }
 
-const names: List<Text> = ["A", "B", "C", "D"]
+pub const names: List<Text> = ["A", "B", "C", "D"]
 
 // Each text is the contents of one copy's file.
 pub fn from_files(texts: [Str], settings: Settings = Settings {}) -> Synopsis {

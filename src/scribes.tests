@@ -68,6 +68,12 @@ fn Shape.write(self, value: Int, notation: Notation) -> Text {
   }
 }
 
+// The report puts no zeros in front.
+pub fn Shape.print(self, value: Int, notation: Notation) -> Text {
+  text = @write(value, notation)
+  if notation is :decimal { text.trim_prefix("0").trim_prefix("0") } else { text }
+}
+
 // Whether two texts in one notation differ only where one of them has a ?.
 pub fn look_alike(a: Str, b: Str) -> Bool {
   a == "?" or b == "?" or every at in 0..a.size { a[at] == b[at] or a[at] == '?' or b[at] == '?' }
