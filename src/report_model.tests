@@ -5,8 +5,9 @@ import ./constants { per_unit }
 import ./fit { Fit }
 import ./report
 import ./samples { names }
-import ./scribes { Copy, Line, Tradition, parts }
+import ./scribes { Copy, Line, Notation, Tradition, parts }
 import ./search
+import ./synopsis { Synopsis }
 
 type Verdict = accepted | carrying | slip | lost
 
@@ -143,5 +144,163 @@ test "each copy's counts and errors are those of the fit that they're listed und
 
     printed = section(text, "Under {outcome.rule.name}")
     expect printed.filter(line => names.has(line[0]) or line[0].starts_with("Radix")) == expected
+  }
+}
+
+// The fits that are as good as any, with the one that the table is annotated by first.
+fn best_accounts(lined_up: Synopsis, made: Tradition, copies: [Copy]) -> List<Account> {
+  outcomes = search.outcomes(lined_up)
+  best = outcomes.filter(each => each.cost == outcomes[0].cost).sorted_by(each => Int(each.rule))
+  expect best[0].fits.all(each => width(each) <= width(best[0].fits[0]))
+  best.flat_map(each => each.fits).map(each => account_of(each, made, copies))
+}
+
+fn width(fitted: Fit) -> i128 { fitted.range.high - fitted.range.low }
+
+fn Judged.restored(self, carried: Int, notation: Notation, made: Tradition) -> Text {
+  circle = made.shape.circle
+  least = @values[0] + carried
+  most = @values[@values.size - 1] + carried
+  if most - least >= circle { return "any value" }
+  from = made.shape.print(least % circle, notation)
+  if least == most { from } else { "{from} to {made.shape.print(most % circle, notation)}" }
+}
+
+fn is_doubtful(source: Size, at: Size, accounts: [Account], made: Tradition) -> Bool {
+  entry = accounts[0].entries[source][at]
+  is_disputed = accounts.any(account => {
+    other = account.entries[source][at]
+    other.carried != entry.carried
+      or other.verdict != entry.verdict
+      or other.restored(0, :decimal, made) != entry.restored(0, :decimal, made)
+  })
+
+  is_disputed or accounts[0].errors.any(error => {
+    error.source == source and error.earliest <= entry.line.argument < error.row
+  })
+}
+
+fn cell_of(entry: Judged, in_doubt: Bool, notation: Notation, made: Tradition) -> Text {
+  carried = if entry.verdict is :accepted { 0 } else { entry.carried }
+  restored = entry.restored(carried, notation, made)
+  var notes = List<Text>()
+  if entry.verdict is :slip { notes.push("slip for {restored}") }
+  if entry.verdict is not :slip and entry.line.text.has('?') { notes.push("read {restored}") }
+  if carried != 0 { notes.push("carries {signed(carried, made)}") }
+  if in_doubt { notes.push("doubtful") }
+  entry.line.text + if notes.is_empty() { "" } else { " [{notes.join(", ")}]" }
+}
+
+test "the annotated table has each entry in its place, with just the notes that it needs" (
+  made: Tradition,
+) {
+  set_time_limit(120s)
+  copies = made.copies()
+  lined_up = made.lined_up(copies) else return
+  text = report.on(lined_up) else return
+  accounts = best_accounts(lined_up, made, copies)
+
+  var expected: List<List<Text>> = [["Row", "Recomputed"] + names[..copies.size]]
+  for row in Set.of(copies.flat_map(each => each.lines.map(line => line.argument)))
+      .keys()
+      .sorted() {
+    var cells = List<Text>(), recomputed = ""
+    for source, entries in accounts[0].entries {
+      at = entries.find_where(entry => entry.line.argument == row) else {
+        cells.push("-")
+        continue
+      }
+
+      entry = entries[at]
+      recomputed = entry.restored(0, copies[0].notation, made)
+      notation = copies[if entry.line.text == "?" { 0 } else { source }].notation
+      cells.push(cell_of(entry, is_doubtful(source, at, accounts, made), notation, made))
+    }
+
+    expected.push(["{row}", recomputed] + cells)
+  }
+
+  expect section(text, "Annotated table") == expected
+}
+
+type Likeness = same | perhaps | different
+
+fn likeness(a: Error, b: Error, copies: [Copy]) -> Likeness {
+  if a.source == b.source or max(a.earliest, b.earliest) > min(a.row, b.row) { return :different }
+  match (a.fault, b.fault) {
+    (:carry(ours), :carry(theirs)) if ours == theirs => if a.row == b.row
+        and a.earliest == b.earliest {
+      :same
+    } else {
+      :perhaps
+    }
+    (:slip(ours), :slip(theirs))
+      if may_match(
+        ours,
+        theirs,
+        copies[a.source].notation == copies[b.source].notation,
+      ) => if ours.text.has('?') or theirs.text.has('?') { :perhaps } else { :same }
+    else => :different
+  }
+}
+
+fn may_match(a: Line, b: Line, is_one_notation: Bool) -> Bool {
+  if is_one_notation { return scribes.look_alike(a.text, b.text) }
+  (our_whole, our_fraction) = a.text.cut(';')
+  (their_whole, their_fraction) = b.text.cut(';')
+  if our_whole.has('?') and their_whole.has('?') {
+    return scribes.look_alike(our_fraction else "", their_fraction else "")
+  }
+
+  any value in 0..a.agrees.size { a.agrees[value] and b.agrees[value] }
+}
+
+// The line that lists `first` as a shared error.
+fn shared_line(first: Error, accounts: [Account], made: Tradition, copies: [Copy]) -> List<Text> {
+  errors = accounts[0].errors
+  same = [first] + errors.filter(each => likeness(first, each, copies) is :same)
+  perhaps = errors.filter(each => likeness(first, each, copies) is :perhaps)
+  in_doubt = accounts.any(account => same.any(each => not account.errors.has(each)))
+  [
+    first.description(made) + if in_doubt { " [doubtful]" } else { "" },
+    names_of(same),
+    names_of(perhaps),
+  ].filter(cell => not cell.is_empty())
+}
+
+fn names_of(errors: [Error]) -> Text {
+  Set.of(errors.map(each => names[each.source])).keys().join(", ")
+}
+
+test "every two copies that share an error or may are listed together, and no others" (
+  made: Tradition,
+) {
+  set_time_limit(120s)
+  copies = made.copies()
+  lined_up = made.lined_up(copies) else return
+  text = report.on(lined_up) else return
+  accounts = best_accounts(lined_up, made, copies)
+  errors = accounts[0].errors
+
+  // The first line is the heading, or says that there are none.
+  printed = section(text, "Shared errors")[1..]
+  listed = printed.map(line => {
+    errors.first_where(each => shared_line(each, accounts, made, copies) == line)
+      else panic("no error calls for the line {line}")
+  })
+
+  expect listed.map(each => each.row).is_sorted()
+  expect listed.all(first => errors.any(each => likeness(first, each, copies) is not :different))
+  for a in errors {
+    lines_with_a =
+      listed.filter(first => first == a or likeness(first, a, copies) is not :different)
+    lines_sure_of_a = listed.count(first => first == a or likeness(first, a, copies) is :same)
+    expect lines_sure_of_a <= 1
+    for b in errors {
+      if likeness(a, b, copies) is :same { expect lines_sure_of_a == 1 }
+      if likeness(a, b, copies) is :perhaps {
+        expect lines_with_a.any(first => first == b or likeness(first, b, copies) is not :different)
+      }
+    }
   }
 }
