@@ -304,3 +304,18 @@ test "every two copies that share an error or may are listed together, and no ot
     }
   }
 }
+
+test "the heading gives the rule that needs the fewest errors, and the step" (made: Tradition) {
+  set_time_limit(120s)
+  copies = made.copies()
+  lined_up = made.lined_up(copies) else return
+  outcomes = search.outcomes(lined_up)
+  text = report.on(lined_up)
+  expect (text is none) == outcomes.is_empty()
+  lines = (text else return).lines()
+
+  best = outcomes.filter(each => outcomes.all(other => each.cost <= other.cost))
+  habit = if best is [only] { only.rule.name } else { "undecided" }
+  expect lines[0].starts_with("Rounding habit: {habit}")
+  expect lines[1] == "Constants are for a step of {made.step_shown(copies)} in the argument."
+}

@@ -38,6 +38,13 @@ test "a slip in one copy's radix isn't blamed on the other" {
   expect found.cost == slip_cost and found.fits[0].method.radix == 7
 }
 
+test "each of two radices that fit equally well keeps its range in one piece" {
+  copies = from_files(["5 3\n6 13\n7 23\n11 ?", "5 4\n6 14\n7 24"], Settings { epoch: 5 })
+  fits = outcomes(copies)[0].fits
+  expect fits.map(each => each.method.radix) == [3, 4]
+  expect fits.all(each => each.range == Range { low: 10 * per_unit, high: 21 * per_unit / 2 - 1 })
+}
+
 test "ranges that fit equally well are all kept" {
   // 10 1/2 makes row 3 a slip, and 10 makes row 2 one.
   expect outcomes(from_entries(["10 21 30"]))[0].fits.size == 2

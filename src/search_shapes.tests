@@ -80,6 +80,14 @@ test "the search finds the least cost and just its constants, whatever the table
     outcome = found.first_where(each => each.rule == rule) else continue
     expect outcome.cost == least
     expect outcome.fits.all(fit => radices.has(Int(fit.method.radix)))
+
+    // Two ranges that touch are one, unless they explain the copies differently.
+    for lower in outcome.fits {
+      for upper in outcome.fits.filter(each => each.range.low == lower.range.high + 1) {
+        expect upper.method != lower.method or upper.findings != lower.findings
+      }
+    }
+
     for trial in under_rule {
       constant = trial.constant * per_unit / parts
       holders =
