@@ -45,6 +45,7 @@ fn grid(best: Fit, rivals: [Fit], copies: Synopsis) -> List<List<Text>> {
   var lines = copies.rows.map(row => empty_line(row, best, copies))
   errors = mistakes.in_fit(best)
   for at, finding in best.findings {
+    // Each entry has a cell of its own, so filling one in leaves all the others alone.
     invariant has_rows(lines, best, copies) and has_dashes(lines, best.findings[..at], copies)
     invariant every done in best.findings[..at] { is_shown(lines, done, copies) }
     invariant every done in 0..at {

@@ -91,23 +91,14 @@ pub fn Fit.around(constant: Constant, method: Method, copies: Synopsis) -> Fit {
   var fit = Fit { method, range: Range.below(method.circle), findings: [] }
   for at, column in copies.columns {
     invariant are_in_order(fit.findings)
-    invariant every finding in fit.findings { is_from(finding, copies) and finding.column < at }
-    invariant every done in 0..at {
-      are_judged(copies.columns[done].observations, done, fit.findings)
-    }
 
     explanation = carries.explain(column.observations, method, constant)
     for row, observation in column.observations {
-      invariant are_in_order(fit.findings)
       invariant every finding in fit.findings {
         is_from(finding, copies)
           and finding.column <= at
           and (row == column.observations.size
             or comes_before(finding, at, column.observations[row].entry.argument))
-      }
-
-      invariant every done in 0..at {
-        are_judged(copies.columns[done].observations, done, fit.findings)
       }
 
       invariant are_judged(column.observations[..row], at, fit.findings)

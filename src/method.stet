@@ -32,12 +32,6 @@ pub fn Method.values(self, range: Range, steps: Steps, carried: Units = 0) -> Va
   // It has the value that each constant in the range gives, and no other.
   claim every constant: Constant {
     if range.has(constant) { result.has(@value(constant, steps, carried)) }
-  } by {
-    spec low = @rule.total(range.low, steps)
-    spec high = @rule.total(range.high, steps)
-    spec start = @radix + carried
-    prove low <= @rule.total(constant, steps) <= high
-    stays_in_span(start + low, start + @rule.total(constant, steps), start + high, @circle)
   }
 
   claim every value: Units {
@@ -70,11 +64,6 @@ spec fn is_in_span(value: Int, low: Int, high: Int, circle: Int) -> Bool {
   last = high % circle
   high - low >= circle
     or if first <= last { first <= value <= last } else { first <= value or value <= last }
-}
-
-proof fn stays_in_span(low: Int, middle: Int, high: Int, circle: Int) {
-  require 0 <= low <= middle <= high, circle > 0
-  claim is_in_span(middle % circle, low, high, circle)
 }
 
 proof fn span_is_reached(low: Int, high: Int, value: Int, circle: Int) {

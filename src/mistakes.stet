@@ -47,28 +47,6 @@ pub fn in_fit(fitted: Fit) -> List<Mistake> {
 
   var found = List<Mistake>()
   for at, finding in fitted.findings {
-    invariant every done in findings[..at] {
-      if done.verdict is :slip {
-        any mistake in found { is_slip_in(mistake, done) }
-      }
-    }
-
-    invariant every done in 0..at {
-      if changes_at(findings, done) {
-        any mistake in found { is_change_at(mistake, fitted, done) }
-      }
-    }
-
-    invariant every mistake in found {
-      any done in 0..at {
-        is_slip_in(mistake, findings[done]) or is_change_at(mistake, fitted, done)
-      }
-    }
-
-    invariant found.size
-      == findings[..at].count(each => each.verdict is :slip)
-        + range_list(0, at).count(done => changes_at(findings, done))
-
     if change_at(fitted, at) is some(change) { found.push(change) }
     if finding.verdict is :slip {
       entry = finding.observation.entry

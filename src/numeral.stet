@@ -128,6 +128,7 @@ fn has_digits(number: i128, digits: [Int?]) -> Bool {
 
   var rest = number
   for at, digit in reverse digits {
+    // The digits that are left have to match what's left of the number.
     invariant ends_in(number, digits) == ends_in(rest, digits[..at])
 
     if digit is some(written) and rest % 10 != written { return false }
@@ -346,11 +347,6 @@ pub fn spell(count: i128, fraction_places: Size) -> Text {
       number == writing.number_in(fraction_places - at, fraction_places + 1, false, count)
     }
 
-    proof divisions_combine(
-      count,
-      writing.weight(fraction_places - done, fraction_places + 1, false),
-      60,
-    )
     numbers.push(whole % 60)
     whole /= 60
   }
@@ -383,7 +379,6 @@ fn write_places(
 
   prove every at, place in places { writing.is_decimal(place, numbers[at]) } by {
     decimal_is_digits(numbers[at])
-    if at > 0 { number_reads_back(numbers[at], 2) }
   }
 
   whole_places = numbers.size - fraction_places

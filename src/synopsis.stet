@@ -103,8 +103,6 @@ pub fn of(witnesses: [Witness], settings: Settings = Settings {}) -> Synopsis {
     every each in column.observations {
       rows.has(Row { argument: each.entry.argument, steps: each.steps })
     }
-  } by {
-    prove arguments.has(each.entry.argument)
   }
 
   radices = if settings.radix is some(given) {
@@ -174,12 +172,8 @@ fn common_notation(witnesses: [Witness]) -> Reading {
 
   var notation: Reading? = none
   for at, each in witnesses {
-    invariant if notation is some(first) { not first.places.is_empty() }
-    invariant every earlier in witnesses[..at] { are_written_like(earlier.entries, notation) }
-
     if each.entries.is_empty() { fail Unusable { message: "{each.name} has no entries" } }
     for row, entry in each.entries {
-      invariant if notation is some(first) { not first.places.is_empty() }
       invariant every earlier in witnesses[..at] { are_written_like(earlier.entries, notation) }
       invariant are_written_like(each.entries[..row], notation)
 
@@ -233,12 +227,6 @@ fn common_step(arguments: [Size], epoch: Size) -> Size {
       fail Unusable { message: "row {argument} comes before --epoch" }
     }
 
-    prove every earlier in arguments[..at] {
-      divides(step.gcd(argument - epoch), earlier - epoch)
-    } by {
-      divisors_chain(step.gcd(argument - epoch), step, earlier - epoch)
-    }
-
     step = step.gcd(argument - epoch)
   }
 
@@ -251,11 +239,6 @@ fn common_step(arguments: [Size], epoch: Size) -> Size {
 
 spec fn divides(part: Int, whole: Int) -> Bool {
   if part == 0 { whole == 0 } else { whole % part == 0 }
-}
-
-proof fn divisors_chain(small: Int, middle: Int, large: Int) {
-  require small >= 0, middle >= 0, large >= 0, divides(small, middle), divides(middle, large)
-  claim divides(small, large)
 }
 
 fn steps_to(argument: Size, epoch: Size, step: Size) -> Steps {
@@ -303,7 +286,6 @@ fn attested_radices(columns: [Column], epoch: Size) -> List<Units> {
     fail Unusable { message: "no copy has a usable value for row {epoch}: give one with --radix" }
   }
 
-  prove any each in at_epoch { each.value == radices[0] }
   if epoch == 0 { radices.push(0) }  // What's written in row 0 may be a slip for zero.
   prove every radix in radices { may_start_from(radix, columns, epoch) }
   radices.sort()

@@ -17,18 +17,6 @@ proof fn entries_are_shown(lines: [List<Text>], best: Fit, copies: Synopsis) {
   claim every at, column in copies.columns {
     every each in column.observations { has_entry(lines, at, each.entry) }
   }
-
-  prove every finding in best.findings {
-    has_entry(lines, finding.column, finding.observation.entry)
-  } by {
-    spec row = Row {
-      argument: finding.observation.entry.argument,
-      steps: finding.observation.steps,
-    }
-
-    prove copies.rows.has(row)
-    if copies.rows.find(row) is some(at) { prove lines[at].get(0) == "{row.argument}" }
-  }
 }
 
 proof fn join_keeps_the_first(remarks: [[u8]]) {

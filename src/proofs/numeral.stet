@@ -19,18 +19,12 @@ spec fn are_digits_of(digits: [Int?], written: [u8]) -> Bool {
   }
 }
 
-proof fn last_digit_comes_off(number: Int, width: Int) {
-  require number >= 0, width >= 2
-  claim zero_padded(number, width) == zero_padded(number / 10, width - 1) + [48 + number % 10]
-}
-
 proof fn damaged_digits_match(written: [u8], digits: [Int?], number: Int) {
   require number >= 0, written.size > 0, are_digits_of(digits, written)
   claim ends_in(number, digits) == writing.restores(zero_padded(number, written.size), written)
 
   last = written.size - 1
   if last > 0 {
-    last_digit_comes_off(number, written.size)
     damaged_digits_match(written[..last], digits[..last], number / 10)
   }
 }
@@ -40,10 +34,7 @@ proof fn legible_digits_match(written: [u8], number: Int) {
   claim (value_of_digits(written, 10) == number) == (zero_padded(number, written.size) == written)
 
   last = written.size - 1
-  if last > 0 {
-    last_digit_comes_off(number, written.size)
-    legible_digits_match(written[..last], number / 10)
-  }
+  if last > 0 { legible_digits_match(written[..last], number / 10) }
 }
 
 proof fn figures_are_as_written(written: [u8], figures: Figures, number: Units) {
@@ -84,15 +75,6 @@ proof fn agrees_place_by_place(reading: Reading, text: [u8], value: Units) {
     reading.has_signs == writing.has_signs(text)
   require every at, place in reading.places { is_place_of(place, text, at) }
   claim reading.admits(value) == writing.agrees(text, value)
-
-  prove every at, place in reading.places {
-    place.figures.admits(number_at(reading.places, at, value)) == writing.could_be(
-      writing.place(text, at),
-      writing.number_in(at, reading.places.size, reading.has_signs, value),
-    )
-  } by {
-    numbers_are_in_place(reading, at, value)
-  }
 }
 
 // The part of `value` that's written in the places above this one.
@@ -163,19 +145,6 @@ proof fn fraction_has_the_last_places(reading: Reading, at: Size, value: Units) 
   writing.weight_is_a_power(count - reading.fraction_places + at, count, reading.has_signs)
 }
 
-proof fn common_whole_part_matches(ours: Reading, theirs: Reading, value: Units) {
-  require ours.admits(value), theirs.admits(value)
-  claim whole_parts_may_match(ours, theirs)
-
-  if ours.places.size == theirs.places.size and ours.has_signs == theirs.has_signs {
-    prove every at in 0..ours.places.size {
-      ours.places[at].figures.may_be(theirs.places[at].figures)
-    } by {
-      numbers_are_in_place(ours, at, value)
-    }
-  }
-}
-
 proof fn common_value_matches(ours: Reading, theirs: Reading, value: Units) {
   claim if ours.fraction_places == theirs.fraction_places
       and ours.admits(value)
@@ -187,16 +156,10 @@ proof fn common_value_matches(ours: Reading, theirs: Reading, value: Units) {
   if ours.fraction_places == theirs.fraction_places
       and ours.admits(value)
       and theirs.admits(value) {
-    common_whole_part_matches(
-      ours.whole_part(),
-      theirs.whole_part(),
-      value / 60.power(ours.fraction_places),
-    )
     prove every at in 0..ours.fraction_places {
       ours.fraction()[at].figures.may_be(theirs.fraction()[at].figures)
     } by {
       fraction_has_the_last_places(ours, at, value)
-      fraction_has_the_last_places(theirs, at, value)
     }
   }
 }
@@ -206,8 +169,6 @@ proof fn common_value_matches(ours: Reading, theirs: Reading, value: Units) {
 proof fn decimal_is_digits(number: Int) {
   require number >= 0
   claim writing.is_decimal(signed_decimal(number), number)
-
-  decimal_back(number)
 }
 
 proof fn commas_come_apart(places: [[u8]]) {
@@ -216,12 +177,7 @@ proof fn commas_come_apart(places: [[u8]]) {
   claim not places.join(",").has(';') and not places.join(",").has('s')
 
   last = places.size - 1
-  if last > 0 {
-    commas_come_apart(places[..last])
-    parts_join(places[..last].join(","), ',', places[last])
-  } else {
-    parts_one(places[0], ',')
-  }
+  if last > 0 { commas_come_apart(places[..last]) }
 }
 
 proof fn joined_places_come_apart(text: [u8], places: [[u8]], whole_places: Int, in_signs: Bool) {
@@ -236,7 +192,6 @@ proof fn joined_places_come_apart(text: [u8], places: [[u8]], whole_places: Int,
 
   whole = places[..whole_places].join(if in_signs { "s " } else { "," })
   fraction = places[whole_places..]
-  if fraction.size > 0 { commas_come_apart(fraction) }
   if in_signs {
     prove whole == places[0] + "s" + (" " + places[1])
     parts_join(places[0], 's', " " + places[1])
@@ -247,8 +202,6 @@ proof fn joined_places_come_apart(text: [u8], places: [[u8]], whole_places: Int,
   prove not whole.has(';') and whole.has('s') == in_signs
   cut_join(whole, ';', fraction.join(","))
   prove text.cut(';').0 == whole and writing.fraction(text) == fraction
-  prove writing.whole_part(text)
-    == if in_signs { [places[0], " " + places[1]] } else { places[..whole_places] }
   prove every at, place in places { writing.place(text, at) == place } by {
     digits_are_trimmed(place)
   }
@@ -258,6 +211,5 @@ proof fn digits_are_trimmed(place: [u8]) {
   require writing.is_digits(place)
   claim place.trim_chars(" ") == place and (" " + place).trim_chars(" ") == place
 
-  prove place[0] != ' ' and place[place.size - 1] != ' '
   prove (" " + place)[1] != ' ' and (" " + place)[place.size] != ' '
 }
