@@ -26,7 +26,8 @@ fn is_cheaper(a: Candidate, b: Candidate) -> Bool { a.cost < b.cost }
 
 // Returns an outcome for each rule that fits, the cheaper first.
 pub fn outcomes(copies: Synopsis) -> List<Outcome> {
-  // Each fit is under its own rule, and has a verdict on every entry.
+  // Each fit is under its own rule, uses the table's circle and one of its radices, and has a
+  // verdict on every entry.
   claim every outcome in result {
     every each in outcome.fits { is_fit_of(each, outcome.rule, copies) }
   }
@@ -44,7 +45,13 @@ pub fn outcomes(copies: Synopsis) -> List<Outcome> {
 }
 
 pub spec fn is_fit_of(fitted: Fit, rule: Rule, copies: Synopsis) -> Bool {
-  fitted.method.rule == rule and fit.are_all_of(fitted.findings, copies)
+  fitted.method.rule == rule
+    and is_method_of(fitted.method, copies)
+    and fit.are_all_of(fitted.findings, copies)
+}
+
+pub spec fn is_method_of(method: Method, copies: Synopsis) -> Bool {
+  method.circle == copies.circle and copies.radices.has(method.radix)
 }
 
 // If it takes more than a slip in every third legible entry, there's no pattern to speak of.
@@ -58,22 +65,33 @@ fn max_cost(copies: Synopsis) -> Int {
 
 // Each range that's returned gives just one table, and has its exact cost.
 fn cheapest_candidates(copies: Synopsis) -> List<Candidate> {
+  claim every each in result { is_method_of(each.method, copies) }
+
   // With no legible entry, nothing would narrow the search.
   if max_cost(copies) == 0 { return [] }
 
   var limits = List.filled(Rule.all.size, max_cost(copies))
   var pending = Heap<Candidate>(), found = List<Candidate>()
   for rule in Rule.all {
+    invariant every each in pending.items() { is_method_of(each.method, copies) }
+
     for radix in copies.radices {
+      invariant every each in pending.items() { is_method_of(each.method, copies) }
+
       method = Method { rule, radix, circle: copies.circle }
       pending.push(Candidate { method, range: Range.below(copies.circle), cost: 0 }, is_cheaper)
     }
   }
 
   while pending.pop(is_cheaper) is some(Candidate { method, range, cost: least_cost }) {
+    invariant every each in pending.items() { is_method_of(each.method, copies) }
+    invariant every each in found { is_method_of(each.method, copies) }
+
     if least_cost > limits[Int(method.rule)] { continue }
     if halves(range, method.rule, copies) is some((lower, upper)) {
       for half in [lower, upper] {
+        invariant every each in pending.items() { is_method_of(each.method, copies) }
+
         cost = cost_at_least(half, method, copies)
         pending.push(Candidate { method, range: half, cost }, is_cheaper)
       }
