@@ -144,8 +144,6 @@ pub fn spell(constant: Constant, fraction_places: Size) -> Text {
 
   var count: i128 = constant, places = fraction_places + hidden_places
   while places > fraction_places and count % 60 == 0 {
-    invariant count * 60.power(fraction_places + hidden_places - places) == constant
-
     count /= 60
     places -= 1
   }

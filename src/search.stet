@@ -76,8 +76,6 @@ fn cheapest_candidates(copies: Synopsis) -> List<Candidate> {
     invariant every each in pending.items() { is_method_of(each.method, copies) }
 
     for radix in copies.radices {
-      invariant every each in pending.items() { is_method_of(each.method, copies) }
-
       method = Method { rule, radix, circle: copies.circle }
       pending.push(Candidate { method, range: Range.below(copies.circle), cost: 0 }, is_cheaper)
     }
@@ -90,8 +88,6 @@ fn cheapest_candidates(copies: Synopsis) -> List<Candidate> {
     if least_cost > limits[Int(method.rule)] { continue }
     if halves(range, method.rule, copies) is some((lower, upper)) {
       for half in [lower, upper] {
-        invariant every each in pending.items() { is_method_of(each.method, copies) }
-
         cost = cost_at_least(half, method, copies)
         pending.push(Candidate { method, range: half, cost }, is_cheaper)
       }

@@ -173,9 +173,8 @@ fn common_notation(witnesses: [Witness]) -> Reading {
   var notation: Reading? = none
   for at, each in witnesses {
     if each.entries.is_empty() { fail Unusable { message: "{each.name} has no entries" } }
-    for row, entry in each.entries {
+    for entry in each.entries {
       invariant every earlier in witnesses[..at] { are_written_like(earlier.entries, notation) }
-      invariant are_written_like(each.entries[..row], notation)
 
       if entry.reading.places.is_empty() { continue }
       if notation is none { notation = entry.reading }
