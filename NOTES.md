@@ -15,7 +15,8 @@
 4. An entry that fits the pattern is never called a slip, so the author's rounding isn't blamed on
    a copyist.
 5. A mistake that's carried into later rows is one error, and not one for each row.
-6. Copies are only said to share an error if they go wrong in the same way at the same place.
+6. Copies are only said to share an error if they go wrong in the same way at the same place. No two
+   copies that share one, or may, are left out.
 
 ## Other rules that a user would notice
 - An entry is the radix plus a multiple of the exact constant, truncated or rounded once. A half
@@ -36,5 +37,11 @@
   widest range. Five are listed for each rule, and the rest are counted.
 - If one constant explains a copy equally well in two ways, such as four slips or three carried
   mistakes, only one is shown.
+- Two copies have the same carried mistake if it first shows in the same row, and may have begun as
+  early in both. If those stretches only overlap, they perhaps share it.
+- A copy's error may be on several lines of the shared errors, but is under `In` with others on just
+  one.
+- Slips are compared across notations. If both have a damaged whole part and their notations differ,
+  only their fractions are compared.
 - If the row at the epoch is there but can't be read, `--radix` has to be given.
 - A file that's given twice is refused.

@@ -70,30 +70,53 @@ Each copy's column has the transcription as it was typed, or `-` for a row that 
 | `read X` | X restores what can't be read. Whatever is legible agrees with it. |
 | `slip for X` | The entry breaks the pattern, and the rows around it call for X. |
 | `carries +D` | An earlier mistake has put this stretch out by D. Any X beside it includes D. |
-| `X to Y` | The range of constants doesn't settle the value. |
-| `doubtful` | Another explanation is just as good, and differs here. |
+| `X to Y` | The range of constants, before its ends are rounded, gives every value from X up to Y, which may pass zero. |
+| `doubtful` | Another range is just as good and differs here, or a carried mistake may already have begun. |
 
 Under shared errors, `Perhaps in` names copies that are wrong there too, but where too much is lost
-to say that the error is the same.
+to say that the error is the same. A line is `doubtful` if another range is just as good, and doesn't
+give the error to every copy under `In`.
 
 ## What's proved, and what's tested
-Proved, for calls that return:
-- Every constant in a range, however many places it has, reproduces all that's legible of every
-  entry accepted under that rule. It reproduces each carrying entry once the stated amount is added,
-  and no entry that's called a slip.
-- A place with a `?` is never read as a number, and its entry is never given a value. Making a place
-  unreadable never rules out a value that the entry agreed with.
-- Each entry's cell in the table begins with its stored transcription, and has more after it unless
-  the entry is accepted.
-- Errors are only grouped as the same if they're at the same row, with the same legible number or the
-  same carried amount.
+The proofs cover calls that return. They run from the text of each file to the text of the report's
+numbers and cells. What a written number means is defined in src/writing.stet, apart from the code.
+
+Proved:
+- **Reading.** Each line that isn't blank or a comment becomes one entry, with its argument and its
+  transcription as typed. An entry agrees with just the values that have its legible digits, so a `?`
+  is never read as a number, and making a place unreadable never rules a value out. The radix is the
+  one given, or a legible entry at the epoch, or zero if the epoch is 0. It isn't taken to be zero
+  when the copies have that row and none of them can be read.
+- **Ranges.** Every entry gets a verdict under each range. Every constant between the ends as they're
+  spelled, however many places it has, reproduces all that's legible of every accepted entry. It
+  reproduces each carrying entry once its amount is added, and no entry that's called a slip. The
+  `shortest` constant is between the ends.
+- **Corrections.** Each slip has a `slip for X`, and each other entry with a `?` has a `read X`. X,
+  like `Recomputed`, spells just the values that the range gives, with any carried amount added.
+  Every value in a `read X` has all the entry's legible digits, and none in a `slip for X` does. A
+  legible entry that's accepted gets no correction.
+- **The table.** Each entry's cell is in its own row and its own copy's column, and is its
+  transcription with at most a note in brackets after it. A row that a copy lacks has `-`.
+- **Each copy's errors.** The list has each slip, and one error for each change in what the copy
+  carries, with its row and amount. It has nothing else.
+- **Shared errors.** Errors are only grouped as the same if they're at the same row, with the same
+  legible number or the same carried amount. Any two like that are together under `In`, unless one
+  may have begun earlier than the other. Any two that may be the same are on a line together, which
+  includes two slips at one row that both agree with some value. `Perhaps in` only has errors that
+  could be at the same row, and never one that's ruled out by its carried amount or by a wholly
+  legible number whose places are in range.
 
 Only tested:
-- That the search finds the explanations with the fewest errors, and all of their constants. It's
-  compared with a model that tries every constant on small tables.
-- Splitting a value into places and matching damaged digits, which the first rule above relies on.
-- Reading the files, working out the corrections, listing each copy's errors, finding every shared
-  one, and printing the report. A script checks printed ranges against exact fractions, at the
-  largest number of places and steps.
+- **Choosing the explanation:** that the search finds those with the fewest errors and all of their
+  constants, and tells a carried mistake from a run of slips. The proofs above hold of whatever it
+  chooses. It's compared with models that try every constant on small tables, with a radix, an epoch,
+  a step, up to one place after the semicolon, missing rows and all three notations.
+- **`doubtful`,** the counts, the rounding habit, which range the table is annotated by, and when two
+  damaged slips are told apart. A model checks the printed report for those on the same tables.
+- **Putting the report together** from its cells and numbers, including the `Radix` line, the
+  `carries` notes, the wording of errors and the names of copies. A script also reads back every
+  printed range and correction with exact fractions, at up to 11 places and up to 100,000 rows.
+- That valid input is accepted, that `shortest` is the shortest, opening the files, the options and
+  the exit codes. These mostly have just examples.
 
-Overflow is checked at run time wherever it isn't proved impossible.
+Overflow and indexes are checked at run time wherever they aren't proved safe.
