@@ -1,6 +1,8 @@
 #!/usr/bin/env python3
 """Checks that the built program answers promptly when the copies disagree or can hardly be read."""
 import os
+import random
+import re
 import subprocess
 from fractions import Fraction
 
@@ -29,3 +31,27 @@ assert run.returncode == 1 and "try each copy alone" in run.stderr, run
 # All but the first row is lost.
 run = collate(["12;11,27"] + ["?"] * 1460)
 assert "Constant: 12;11,27 to 12;11,27,59" in run.stdout, run
+
+def faded(entry, how):
+    whole, _, fraction = entry.partition(";")
+    return {"all": "?", "degrees": f"?;{fraction}", "seconds": f"{entry[:-2]}?"}[how]
+
+
+# However far a second constant is from the first, from a hidden place up to whole degrees.
+chance = random.Random(1)
+for power in range(-2, 6):
+    first = Fraction(chance.randrange(360 * 60**4), 60**2)
+    second = first + Fraction(chance.randrange(100, 600), 600) * Fraction(10) ** power
+    sound = table(first, 730)
+    assert collate(sound, table(second, 730)).returncode in (0, 1)
+
+    # Two sound copies decide the constant, and so they're left with no errors.
+    run = collate(sound, sound, table(second, 730))
+    assert re.search(r"^A +730 .*\nB +730 ", run.stdout, re.M), run
+
+# Whichever part of the entries has faded, and wherever the few legible ones are.
+for how in "all", "degrees", "seconds":
+    for legible in [0], range(10), [486, 730, 1460]:
+        entries = table(Fraction(chance.randrange(360 * 60**4), 60**2), 1461)
+        run = collate([x if at in legible else faded(x, how) for at, x in enumerate(entries)])
+        assert run.returncode == 0 and "slip for" not in run.stdout, (how, legible)
