@@ -36,3 +36,28 @@ test "a carried mistake starts at the first entry that shows it, even a damaged 
 test "an amount that only shows in damaged entries isn't carried" {
   expect by_tens("10 20 ?3 ?3") == Explanation { carried: [0, 0, 0, 0], cost: 2 * slip_cost }
 }
+
+type Entry = sound | over(u8) | tens_lost | units_lost | lost
+
+// The search drops a range by this cost, so it would miss a constant that did better.
+test "no constant costs less than its range does" (
+  entries: [Entry; 8],
+  low: u8,
+  width: u8,
+  rule: constants.Rule,
+) {
+  texts = List.filled_by(8, at => match entries[at] {
+    :sound => "{at + 1}0"
+    :over(more) => "{at + 1}{more % 4}"
+    :tens_lost => "?1"
+    :units_lost => "{at + 1}?"
+    :lost => "?"
+  })
+
+  observations = samples.from_entries(["0 {texts.join(" ")}"]).columns[0].observations
+  method = Method { rule, radix: 350, circle: 360 }
+  tried =
+    List.filled_by(1 + Int(width) % 32, at => (570 + Int(low) % 64 + at) * constants.per_unit / 60)
+  least = cost_at_least(observations, method, Range { low: tried[0], high: tried[tried.size - 1] })
+  expect tried.all(constant => least <= explain(observations, method, constant).cost)
+}

@@ -57,6 +57,13 @@ pub fn Method.values(self, range: Range, steps: Steps, carried: Units = 0) -> Va
   :span(@value(range.low, steps, carried), @value(range.high, steps, carried))
 }
 
+// Lists the values that the range gives a row, each of them once.
+pub fn Method.each_value(self, range: Range, steps: Steps) -> List<Units> {
+  least = @rule.total(range.low, steps)
+  count = min(@rule.total(range.high, steps) - least + 1, @circle)
+  List.filled_by(Int(count), more => (@radix + least + more) % @circle)
+}
+
 spec fn is_in_span(value: Int, low: Int, high: Int, circle: Int) -> Bool {
   require circle > 0
 

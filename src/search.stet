@@ -6,7 +6,7 @@ import ./constants { Constant, Range, Rule, Steps }
 import ./fit { Fit }
 import ./method { Method }
 import ./numeral { Units }
-import ./synopsis { Synopsis }
+import ./synopsis { Observation, Synopsis }
 
 // A rule is given up once it's this many slips behind the other. The wrong rule fits a long table
 // about equally badly with very many constants, and the best of those is slow to find and no use.
@@ -118,24 +118,37 @@ fn halves(range: Range, rule: Rule, copies: Synopsis) -> (Range, Range)? {
 
 data Point { steps: Steps, value: Units }
 
+// A range is narrow once it leaves every row's total within about this many units.
+const narrow_spread = 4
+
+// Breaks are quick to count in any range. But they miss half the errors in a copy that's wrong
+// throughout, and all those in damaged entries, so a narrow range gets a closer look.
+fn cost_at_least(range: Range, method: Method, copies: Synopsis) -> Int {
+  furthest = copies.rows[copies.rows.size - 1].steps
+  is_narrow = (range.high - range.low) * furthest <= narrow_spread * constants.per_unit
+  copies.columns.sum(column => {
+    for_breaks = breaks_in(column.observations, range, method) * slip_cost
+    if not is_narrow { return for_breaks }
+    max(for_breaks, carries.cost_at_least(column.observations, method, range))
+  })
+}
+
 // Counts the places where one legible entry can't follow the one before. Each needs an error,
 // though one slip accounts for the breaks on both sides of it.
-fn cost_at_least(range: Range, method: Method, copies: Synopsis) -> Int {
-  var errors = 0
-  for column in copies.columns {
-    var previous: Point? = Point { steps: 0, value: method.radix }
-    for observation in column.observations {
-      point = Point { steps: observation.steps, value: observation.value else continue }
-      if previous is some(earlier) and not may_follow(earlier, point, range, method) {
-        errors += 1
-        previous = none
-      } else {
-        previous = point
-      }
+fn breaks_in(observations: [Observation], range: Range, method: Method) -> Int {
+  var breaks = 0
+  var previous: Point? = Point { steps: 0, value: method.radix }
+  for observation in observations {
+    point = Point { steps: observation.steps, value: observation.value else continue }
+    if previous is some(earlier) and not may_follow(earlier, point, range, method) {
+      breaks += 1
+      previous = none
+    } else {
+      previous = point
     }
   }
 
-  errors * slip_cost
+  breaks
 }
 
 fn may_follow(earlier: Point, later: Point, range: Range, method: Method) -> Bool {
