@@ -82,7 +82,8 @@ pub spec fn comes_before(finding: Finding, column: Int, argument: Int) -> Bool {
     or (finding.column == column and finding.observation.entry.argument < argument)
 }
 
-// Judges every entry by one constant. The range has the others that give just the same table.
+// Judges every entry by one constant. The range has the others that give the same values to the
+// rows that can be read.
 pub fn Fit.around(constant: Constant, method: Method, copies: Synopsis) -> Fit {
   require Range.below(method.circle).has(constant)
   claim result.range.has(constant) and result.method == method
@@ -128,7 +129,10 @@ fn Fit.judge(
   is_right = reading.admits(@method.value(constant, observation.steps))
   has_mistake = carried != 0 and reading.admits(@method.value(constant, observation.steps, carried))
   verdict = verdict_on(reading.is_lost(), has_mistake, is_right)
-  @range = @range.agreeing_with(constant, @method.rule, observation.steps)
+  if verdict is not :lost {
+    @range = @range.agreeing_with(constant, @method.rule, observation.steps)
+  }
+
   @findings.push(Finding { column, observation, carried, verdict })
 }
 

@@ -63,13 +63,15 @@ fn max_cost(copies: Synopsis) -> Int {
   legible * slip_cost / 3
 }
 
-// Each range that's returned gives just one table, and has its exact cost.
+// Each range that's returned gives just one value to every row that can be read, and has its exact
+// cost.
 fn cheapest_candidates(copies: Synopsis) -> List<Candidate> {
   claim every each in result { is_method_of(each.method, copies) }
 
   // With no legible entry, nothing would narrow the search.
   if max_cost(copies) == 0 { return [] }
 
+  readable = readable_steps(copies)
   var limits = List.filled(Rule.all.size, max_cost(copies))
   var pending = Heap<Candidate>(), found = List<Candidate>()
   for rule in Rule.all {
@@ -86,9 +88,9 @@ fn cheapest_candidates(copies: Synopsis) -> List<Candidate> {
     invariant every each in found { is_method_of(each.method, copies) }
 
     if least_cost > limits[Int(method.rule)] { continue }
-    if halves(range, method.rule, copies) is some((lower, upper)) {
+    if halves(range, method.rule, readable) is some((lower, upper)) {
       for half in [lower, upper] {
-        cost = cost_at_least(half, method, copies)
+        cost = cost_at_least(half, method, copies, furthest: readable[readable.size - 1])
         pending.push(Candidate { method, range: half, cost }, is_cheaper)
       }
 
@@ -107,10 +109,21 @@ fn cheapest_candidates(copies: Synopsis) -> List<Candidate> {
   found.filter(each => each.cost <= limits[Int(each.method.rule)])
 }
 
-// Returns none if every constant in the range gives the same table.
-fn halves(range: Range, rule: Rule, copies: Synopsis) -> (Range, Range)? {
-  for row in reverse copies.rows {
-    if range.split(rule, row.steps) is some(both) { return both }
+// The rows at which some copy has something legible, in order. No other tells two constants apart.
+fn readable_steps(copies: Synopsis) -> List<Steps> {
+  var steps = copies.columns.flat_map(column => {
+    column.observations.filter(each => not each.entry.reading.is_lost()).map(each => each.steps)
+  })
+
+  steps.sort()
+  steps.dedup()
+  steps
+}
+
+// Returns none if every constant in the range gives those rows the same values.
+fn halves(range: Range, rule: Rule, rows: [Steps]) -> (Range, Range)? {
+  for steps in reverse rows {
+    if range.split(rule, steps) is some(both) { return both }
   }
 
   none
@@ -118,13 +131,12 @@ fn halves(range: Range, rule: Rule, copies: Synopsis) -> (Range, Range)? {
 
 data Point { steps: Steps, value: Units }
 
-// A range is narrow once it leaves every row's total within about this many units.
+// A range is narrow once it leaves the furthest readable row's total within about this many units.
 const narrow_spread = 4
 
 // Breaks are quick to count in any range. But they miss half the errors in a copy that's wrong
 // throughout, and all those in damaged entries, so a narrow range gets a closer look.
-fn cost_at_least(range: Range, method: Method, copies: Synopsis) -> Int {
-  furthest = copies.rows[copies.rows.size - 1].steps
+fn cost_at_least(range: Range, method: Method, copies: Synopsis, furthest: Steps) -> Int {
   is_narrow = (range.high - range.low) * furthest <= narrow_spread * constants.per_unit
   copies.columns.sum(column => {
     for_breaks = breaks_in(column.observations, range, method) * slip_cost
