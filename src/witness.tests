@@ -14,3 +14,8 @@ test "damaged input is read or refused, and never crashes" (position: u8, byte: 
   input[Int(position) % input.size] = byte
   _ = parse("A", input.utf8_lossy()) catch e { expect 1 <= e.line_number <= 5 }
 }
+
+test "a comment ends with its line, in a file from an old Mac too" {
+  entries = parse("A", "1 10 # faint\r2 20\r3 37\r4 40\r").entries
+  expect entries.map(entry => entry.transcription) == ["10", "20", "37", "40"]
+}
