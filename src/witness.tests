@@ -19,3 +19,24 @@ test "a comment ends with its line, in a file from an old Mac too" {
   entries = parse("A", "1 10 # faint\r2 20\r3 37\r4 40\r").entries
   expect entries.map(entry => entry.transcription) == ["10", "20", "37", "40"]
 }
+
+table LineEnd | text: Str {
+  unix        | "\n"
+  windows     | "\r\n"
+  old_mac     | "\r"
+}
+
+data Line { has_entry: Bool, has_comment: Bool, end: LineEnd }
+
+test "every line that an editor sees is read and numbered, however it ends" (lines: List<Line>) {
+  var file = "", arguments = List<Int>()
+  for at, line in lines {
+    file.add(if line.has_entry { "{at} 13;10" } else { " " })
+    file.add(if line.has_comment { "# faint{line.end.text}" } else { line.end.text })
+    if line.has_entry { arguments.push(at) }
+  }
+
+  expect parse("A", file).entries.map(entry => Int(entry.argument)) == arguments
+  expect parse("A", file + "oops") fails BadLine { line_number, .. }
+    and line_number == lines.size + 1
+}
