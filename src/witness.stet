@@ -55,9 +55,17 @@ const blank = ascii_set(" \t")
 
 fn parse_argument(text: Str) -> Size? { Size.of(try text.parse_digits(10)) }
 
+// A line may end with LF, CR LF or CR.
+fn with_line_feeds(text: Str) -> Text {
+  claim not result.bytes.has('\r')
+
+  text.replace("\r\n", "\n").replace("\r", "\n")
+}
+
 pub fn parse(name: Str, text: Str) -> Witness {
   // There's one entry for each line that isn't blank or a comment, in order and as it was typed.
-  spec written = text.trim_prefix("\u{feff}").lines().filter(line => has_entry(line))
+  spec written =
+    with_line_feeds(text).trim_prefix("\u{feff}").lines().filter(line => has_entry(line))
   claim if succeeds {
     result.name == name
       and result.entries.size == written.size
@@ -65,7 +73,8 @@ pub fn parse(name: Str, text: Str) -> Witness {
   }
 
   var entries = List<Entry>()
-  lines = text.trim_prefix("\u{feff}").lines()
+  plain = with_line_feeds(text)
+  lines = plain.trim_prefix("\u{feff}").lines()
   for index, line in lines {
     spec done = lines[..index].filter(each => has_entry(each))
 
