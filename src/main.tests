@@ -5,6 +5,7 @@ fn with_tool(scene: fn()) {
   files = [
     ("paris.txt", "1 10;30\n2 21;00\n3 31;50\n4 42;00\n"),
     ("paris.old", "1 10;30\n2 21;00\n"),
+    ("paris.txt.bak", "1 10;30\n2 21;00\n"),
     ("oxford", "1 0s 10;30\n2 0s 21;?\n3 1s 1;50\n4 1s 12;00\n"),
     ("hours", "1321 20;00\n1341 7;00\n1361 18;00\n1381 5;00\n"),
     ("squares", "1 1\n2 4\n3 9\n4 16\n5 25\n"),
@@ -30,6 +31,19 @@ test "copies in different notations share a slip" with scenarios {
 test "copies with the same short name keep their paths" with scenarios {
   with_tool(() => {
     expect run_command("paris.txt paris.old").stdout.contains("\nparis.old  ")
+  })
+}
+
+// The names over the columns of the annotated table.
+fn names_in(report: Str) -> List<Text> {
+  heading = report.lines().first_where(line => line.starts_with("Row ")) else panic("no table")
+  heading.words().list()[2..].map(name => "{name}")
+}
+
+test "a copy's short name isn't the path that another is called by" with scenarios {
+  with_tool(() => {
+    expect names_in(run_command("paris.txt paris.old paris.txt.bak").stdout)
+      == ["paris.txt", "paris.old", "paris.txt.bak"]
   })
 }
 
