@@ -47,6 +47,23 @@ test "a copy's short name isn't the path that another is called by" with scenari
   })
 }
 
+const paths: List<Text> = [
+  "p", "p.a", "p.b", "p.a.a", "p.a.a.b", ".p", "q", "d/p", "d/p.a", "d/q.a",
+]
+
+test "every copy has a name of its own, which is part of its path" (is_given: [Bool; 10])
+    with scenarios {
+  given = paths.filter(path => paths.find(path) is some(at) and is_given[at])
+  if given.is_empty() { return }
+
+  files = given.map(path => (path[..], "1 10\n2 20\n".bytes))
+  scenarios.run(main, autostart: false, files: files, () => {
+    names = names_in(run_command(given.join(" ")).stdout)
+    expect Set.of(names).size == given.size
+    for at, name in names { expect given[at].contains(name) }
+  })
+}
+
 expect short_name("scans/v1.2/paris.7286.txt") == "paris.7286"
 
 test "the options describe a table of hours that starts from a radix" with scenarios {
