@@ -56,7 +56,8 @@ fn read_witness(file: cli.File, name: Str) -> Witness {
 // A copy is called after its file, by the whole path if the short name would be ambiguous.
 fn name_of(file: cli.File, files: [cli.File]) -> Text {
   name = short_name("{file}")
-  if files.count(each => short_name("{each}") == name) > 1 { "{file}" } else { name }
+  answering = files.count(each => short_name("{each}") == name or "{each}" == name)
+  if answering > 1 { "{file}" } else { name }
 }
 
 fn short_name(path: Str) -> Text {
