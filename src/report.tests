@@ -65,6 +65,14 @@ test "a table with a radix gets a hint, until its epoch is given" {
   expect with_epoch.contains("Radix: 107") and not with_epoch.contains("--epoch")
 }
 
+test "the hint is given though the first row is lost, or the radix is miscopied" {
+  lost = from_files(["20 ?\n21 117\n22 127\n23 137\n24 147"])
+  expect text_on(lost).contains("use --epoch or --radix")
+
+  miscopied = from_files(["20 101\n21 117\n22 127\n23 137\n24 147"], Settings { epoch: 20 })
+  expect text_on(miscopied).contains("use --epoch or --radix")
+}
+
 test "ranges that aren't listed are counted" {
   expect text_on(from_files(["1 ?\n7 70"])).contains("In all, 7 ranges fit equally well.")
 }
