@@ -114,3 +114,22 @@ test "whatever befalls a copy, each of its entries is printed unchanged in its r
     if not is_wrong { expect not cell.contains("slip") }
   }
 }
+
+type Radix = Int where 0 <= it < 360
+
+test "just the tables that start from a radix get the hint, whatever befalls their first row" (
+  radix: Radix,
+  fates: [Fate; 2],
+) {
+  copies = fates.map(fate => {
+    List
+      .filled_by(
+        12,
+        at => written(radix * 60 + (at + 1) * 617, if at == 0 { fate } else { :sound }),
+      )
+      .join(" ")
+  })
+
+  text = text_on(from_entries(copies.map(each => each[..])))
+  expect text.contains("use --epoch or --radix") == (radix != 0)
+}
