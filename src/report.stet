@@ -2,7 +2,7 @@
 import unicode
 import ./annotated
 import ./constants { Constant, written_as }
-import ./fit { Fit, Verdict }
+import ./fit { Finding, Fit, Verdict }
 import ./mistakes { Mistake }
 import ./search { Outcome }
 import ./sharing
@@ -43,13 +43,21 @@ fn heading(outcomes: [Outcome], best: Fit, copies: Synopsis) -> Text {
   }
 
   var text = "Rounding habit: {habit}\nConstants are for a step of {copies.step} in the argument.\n"
-  if best.findings.all(finding => finding.carried != 0) {
+  if not best.findings.any(confirms_radix) {
     text.add(
       "Every copy is out from its first row. If the table has a radix, use --epoch or --radix.\n"
     )
   }
 
   text
+}
+
+// The entry at the epoch only states the radix, and a damaged one may fit by chance.
+fn confirms_radix(finding: Finding) -> Bool {
+  finding.verdict is :accepted
+    and finding.carried == 0
+    and finding.observation.steps > 0
+    and finding.observation.value is not none
 }
 
 fn under_rule(outcome: Outcome, copies: Synopsis) -> Text {
