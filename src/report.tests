@@ -133,3 +133,30 @@ test "just the tables that start from a radix get the hint, whatever befalls the
   text = text_on(from_entries(copies.map(each => each[..])))
   expect text.contains("use --epoch or --radix") == (radix != 0)
 }
+
+// The lines under "Shared errors", with a | between their cells.
+fn shared_in(copies: [Str]) -> List<Text> {
+  list = text_on(from_entries(copies)).cut_text("Shared errors\n").1 else panic("there's no list")
+  list.lines()[1..].map(line => {
+    line.split_text("  ").filter(cell => not cell.is_blank()).map(cell => cell.trim()).join(" | ")
+  })
+}
+
+const by_tens = "10 20 30 40 50 60 70 80 90"
+
+test "a copy that breaks off just after a carried mistake perhaps shares it" {
+  expect shared_in([by_tens, "10 20 33 43 53 63 73 83 93", "10 20 33"])
+    == ["+3 carried from row 3 | B | C"]
+}
+
+test "a copy with too little of a carried mistake to call it one perhaps shares it" {
+  expect shared_in([by_tens, "10 20 33 43 53 60 70 80 90", "10 20 33 ? 53 60 70 80 90"])
+    == ["+3 carried from row 3 | B | C"]
+  expect shared_in([by_tens, "10 20 33 43 53 63 73 83 93", "10 20 ?3 ?3 ?3 ?3 ?3 ?3 ?3"])
+    == ["+3 carried from row 3 | B | C"]
+}
+
+test "a copy that only shows the sum of two carried mistakes perhaps shares the second" {
+  expect shared_in([by_tens, "10 20 33 43 58 68 78 88 98", "- - - - - 68 78 88 98"])
+    == ["+5 carried from row 5 | B | C"]
+}
