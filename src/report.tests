@@ -1,4 +1,5 @@
 import ./samples { from_entries, from_files }
+import ./scribes
 import ./synopsis { Settings }
 
 fn text_on(copies: Synopsis) -> Text { on(copies) else panic("nothing fits") }
@@ -159,4 +160,38 @@ test "a copy with too little of a carried mistake to call it one perhaps shares 
 test "a copy that only shows the sum of two carried mistakes perhaps shares the second" {
   expect shared_in([by_tens, "10 20 33 43 58 68 78 88 98", "- - - - - 68 78 88 98"])
     == ["+5 carried from row 5 | B | C"]
+}
+
+type Copying = right | slip(scribes.Amount) | carry(scribes.Amount) | put_right
+type Wear = whole | torn_off | lost | digit_lost(Bool)
+
+fn worn(entry: Str, wear: Wear) -> Text {
+  match wear {
+    :whole => entry
+    :torn_off => "-"
+    :lost => "?"
+    :digit_lost(is_last) => if is_last { "{entry[..2]}?" } else { "{entry[..1]}?{entry[2..]}" }
+  }
+}
+
+test "a worn copy that still shows an error is listed with the copy that it once matched" (
+  rows: [(Copying, Wear); 9],
+) {
+  var entries = List<Text>(), carried = 0
+  for at, (copying, _) in rows {
+    if copying is :carry(amount) { carried += amount.units }
+    if copying is :put_right { carried = 0 }
+    slip = if copying is :slip(amount) { amount.units } else { 0 }
+    entries.push((25 * (at + 1) + carried + slip).zero_pad(3))
+  }
+
+  if rows.all(row => row.1 is :torn_off) { return }
+  sound = "25 50 75 100 125 150 175 200 225"
+  remains = List.filled_by(9, at => worn(entries[at], rows[at].1)).join(" ")
+  copies: List<Str> = [sound, sound, entries.join(" "), remains]
+  text = on(from_entries(copies)) else return
+  summary = text.lines().first_where(line => line.starts_with("D ")) else panic("there's no D")
+  if summary.contains(" row ") {
+    expect shared_in(copies).any(line => line.has('C') and line.has('D'))
+  }
 }
