@@ -39,6 +39,9 @@
   mistakes, only one is shown.
 - Two copies have the same carried mistake if it first shows in the same row, and may have begun as
   early in both. If those stretches only overlap, they perhaps share it.
+- An error may be a trace of another copy's carried mistake if it gives the same wrong numbers where
+  that mistake runs, and no sound entry tells the two copies apart there. They perhaps share it. A
+  copy that only shows the sum of several mistakes is listed with the last of them.
 - A copy's error may be on several lines of the shared errors, but is under `In` with others on just
   one.
 - Slips are compared across notations. If both have a damaged whole part and their notations differ,

@@ -74,7 +74,8 @@ Each copy's column has the transcription as it was typed, or `-` for a row that 
 | `doubtful` | Another range is just as good and differs here, or a carried mistake may already have begun. |
 
 Under shared errors, `Perhaps in` names copies that are wrong there too, but where too much is lost
-to say that the error is the same. A line is `doubtful` if another range is just as good, and doesn't
+to say that the error is the same. That includes a copy in which a gap has left only traces of
+another's carried mistake, such as a fragment that ends on the first wrong number. A line is `doubtful` if another range is just as good, and doesn't
 give the error to every copy under `In`.
 
 ## What's proved, and what's tested
@@ -102,9 +103,10 @@ Proved:
 - **Shared errors.** Errors are only grouped as the same if they're at the same row, with the same
   legible number or the same carried amount. Any two like that are together under `In`, unless one
   may have begun earlier than the other. Any two that may be the same are on a line together, which
-  includes two slips at one row that both agree with some value. `Perhaps in` only has errors that
-  could be at the same row, and never one that's ruled out by its carried amount or by a wholly
-  legible number whose places are in range.
+  includes two slips at one row that both agree with some value. So is each trace that's found with
+  its carried mistake, though finding traces is only tested. Apart from those, `Perhaps in` only has
+  errors that could be at the same row, and never one that's ruled out by its carried amount or by a
+  wholly legible number whose places are in range.
 
 Only tested:
 - **Choosing the explanation:** that the search finds those with the fewest errors and all of their

@@ -169,7 +169,7 @@ fn earliest_start(fitted: Fit, at: Size) -> Size {
 }
 
 // Tries one constant for each value that the range gives the row.
-fn may_carry(finding: Finding, carried: Units, fitted: Fit) -> Bool {
+pub fn may_carry(finding: Finding, carried: Units, fitted: Fit) -> Bool {
   spec reading = finding.observation.entry.reading
   claim result == any constant: Constant {
     fitted.range.has(constant)

@@ -3,6 +3,7 @@ import unicode
 import ./annotated
 import ./constants { Constant, written_as }
 import ./fit { Finding, Fit, Verdict }
+import ./gaps
 import ./mistakes { Mistake }
 import ./search { Outcome }
 import ./sharing
@@ -124,7 +125,8 @@ fn describe(mistake: Mistake, copies: Synopsis) -> Text {
 }
 
 fn shared_errors(best: Fit, rivals: [Fit], copies: Synopsis) -> Text {
-  errors = sharing.shared_errors(mistakes.in_fit(best))
+  all = mistakes.in_fit(best)
+  errors = sharing.shared_errors(all, gaps.lookalikes(all, best))
   if errors.is_empty() { return "None.\n" }
 
   in_rivals = rivals.map(rival => mistakes.in_fit(rival))
@@ -135,7 +137,7 @@ fn shared_errors(best: Fit, rivals: [Fit], copies: Synopsis) -> Text {
     lines.push([
       describe(error.mistake, copies) + if is_doubtful { " [doubtful]" } else { "" },
       names(shared, copies),
-      names(error.perhaps, copies),
+      names(error.perhaps.filter(each => shared.all(sure => sure.column != each.column)), copies),
     ])
   }
 

@@ -153,13 +153,18 @@ test "a copy that breaks off just after a carried mistake perhaps shares it" {
 test "a copy with too little of a carried mistake to call it one perhaps shares it" {
   expect shared_in([by_tens, "10 20 33 43 53 60 70 80 90", "10 20 33 ? 53 60 70 80 90"])
     == ["+3 carried from row 3 | B | C"]
-  expect shared_in([by_tens, "10 20 33 43 53 63 73 83 93", "10 20 ?3 ?3 ?3 ?3 ?3 ?3 ?3"])
-    == ["+3 carried from row 3 | B | C"]
+  expect shared_in([by_tens, by_tens, "10 20 33 43 53 63 73 83 93", "10 20 ?3 ?3 ?3 ?3 ?3 ?3 ?3"])
+    == ["+3 carried from row 3 | C | D"]
 }
 
 test "a copy that only shows the sum of two carried mistakes perhaps shares the second" {
   expect shared_in([by_tens, "10 20 33 43 58 68 78 88 98", "- - - - - 68 78 88 98"])
     == ["+5 carried from row 5 | B | C"]
+}
+
+test "copies with one slip are listed once, though only one of them may be carrying it" {
+  copies: List<Str> = [by_tens, "10 20 33 40 50 60", "10 20 33", "- - 33 43 53 63"]
+  expect shared_in(copies) == ["slip at row 3 (33) | B, C | D"]
 }
 
 type Copying = right | slip(scribes.Amount) | carry(scribes.Amount) | put_right

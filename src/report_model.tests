@@ -22,6 +22,10 @@ fn may_carry(line: Line, value: Int, amount: Int, made: Tradition) -> Bool {
   line.agrees[(value + amount) % made.shape.circle]
 }
 
+fn Judged.may_have(self, amount: Int, made: Tradition) -> Bool {
+  @values.any(value => may_carry(@line, value, amount, made))
+}
+
 fn verdict_on(line: Line, value: Int, carried: Int, made: Tradition) -> Verdict {
   if not line.text.bytes.any(byte => byte.is_digit()) { return :lost }
   if carried != 0 and may_carry(line, value, carried, made) { return :carrying }
@@ -64,7 +68,7 @@ fn errors_in(entries: [Judged], source: Int, made: Tradition) -> List<Error> {
     if entry.carried != carried {
       var earliest = 0
       for above in entries[..at] {
-        may_have_it = above.values.any(value => may_carry(above.line, value, entry.carried, made))
+        may_have_it = above.may_have(entry.carried, made)
         if above.verdict is not :slip and not may_have_it { earliest = above.line.argument + 1 }
       }
 
@@ -225,27 +229,77 @@ test "the annotated table has each entry in its place, with just the notes that 
 
 type Likeness = same | perhaps | different
 
-fn likeness(a: Error, b: Error, copies: [Copy]) -> Likeness {
+fn Account.likeness(self, a: Error, b: Error, made: Tradition) -> Likeness {
+  plain = plain_likeness(a, b, made)
+  is_hidden = a != b and @errors.any(twin => {
+    (twin == a or plain_likeness(a, twin, made) is :same)
+      and (@may_be_trace(twin, b, made) or @may_be_trace(b, twin, made))
+  })
+
+  if plain is :different and is_hidden { :perhaps } else { plain }
+}
+
+fn in_one_notation(a: Error, b: Error, made: Tradition) -> Bool {
+  made.scribes[a.source].notation == made.scribes[b.source].notation
+}
+
+fn plain_likeness(a: Error, b: Error, made: Tradition) -> Likeness {
   if a.source == b.source or max(a.earliest, b.earliest) > min(a.row, b.row) { return :different }
   match (a.fault, b.fault) {
-    (:carry(ours), :carry(theirs)) if ours == theirs => if a.row == b.row
-        and a.earliest == b.earliest {
-      :same
-    } else {
-      :perhaps
+    (:carry(ours), :carry(theirs)) if ours == theirs => {
+      if a.row == b.row and a.earliest == b.earliest { :same } else { :perhaps }
     }
-    (:slip(ours), :slip(theirs))
-      if may_match(
-        ours,
-        theirs,
-        copies[a.source].notation == copies[b.source].notation,
-      ) => if ours.text.has('?') or theirs.text.has('?') { :perhaps } else { :same }
+    (:slip(ours), :slip(theirs)) if may_match(ours, theirs, in_one_notation(a, b, made)) => {
+      if ours.text.has('?') or theirs.text.has('?') { :perhaps } else { :same }
+    }
     else => :different
   }
 }
 
+fn Account.first_entry(self, error: Error) -> Judged {
+  @entries[error.source].first_where(each => each.line.argument == error.row) else panic("no row")
+}
+
+// The row at which the copy next changes what it carries.
+fn Account.end_of(self, error: Error) -> Int {
+  changes = @errors.filter(each => each.source == error.source and each.fault is not :slip(_))
+  changes.map(each => each.row).first_where(row => row > error.row) else Int.max_value()
+}
+
+// Whether `trace` may be what a gap has left of the carried mistake `run`.
+fn Account.may_be_trace(self, trace: Error, run: Error, made: Tradition) -> Bool {
+  if run.source == trace.source or run.fault is not :carry(_) or trace.fault is :put_right {
+    return false
+  }
+
+  total = @first_entry(run).carried
+  here = @first_entry(trace)
+  is_slip = trace.fault is :slip(_)
+  agrees = if is_slip { here.may_have(total, made) } else { here.carried == total }
+  from = if is_slip { run.earliest } else { run.row }
+  if not (agrees and from <= trace.row < @end_of(run)) { return false }
+
+  showing = @entries[run.source].filter(each => {
+    each.verdict is :carrying and run.row <= each.line.argument < @end_of(run)
+  })
+
+  sound = @entries[trace.source].filter(each => each.verdict is not :slip)
+  is_told_apart = showing.any(ours => sound.any(theirs => {
+    ours.line.argument == theirs.line.argument
+      and (theirs.line.argument < trace.row or theirs.carried == here.carried)
+      and not may_match(ours.line, theirs.line, in_one_notation(run, trace, made))
+  }))
+
+  trace_end = if is_slip { trace.row + 1 } else { @end_of(trace) }
+  without = sound.filter(each => not each.may_have(total, made)).map(each => each.line.argument)
+  not is_told_apart and showing.any(ours => {
+    row = ours.line.argument
+    not without.any(between => row <= between < trace.row or trace_end <= between <= row)
+  })
+}
+
 fn may_match(a: Line, b: Line, is_one_notation: Bool) -> Bool {
-  if is_one_notation { return scribes.look_alike(a.text, b.text) }
+  if is_one_notation or a.text == "?" or b.text == "?" { return scribes.look_alike(a.text, b.text) }
   (our_whole, our_fraction) = a.text.cut(';')
   (their_whole, their_fraction) = b.text.cut(';')
   if our_whole.has('?') and their_whole.has('?') {
@@ -255,11 +309,20 @@ fn may_match(a: Line, b: Line, is_one_notation: Bool) -> Bool {
   any value in 0..a.agrees.size { a.agrees[value] and b.agrees[value] }
 }
 
+// Whether the line for `first` has the other error on it.
+fn Account.names(self, first: Error, other: Error, made: Tradition) -> Bool {
+  first == other or @likeness(first, other, made) is not :different
+}
+
 // The line that lists `first` as a shared error.
-fn shared_line(first: Error, accounts: [Account], made: Tradition, copies: [Copy]) -> List<Text> {
-  errors = accounts[0].errors
-  same = [first] + errors.filter(each => likeness(first, each, copies) is :same)
-  perhaps = errors.filter(each => likeness(first, each, copies) is :perhaps)
+fn shared_line(first: Error, accounts: [Account], made: Tradition) -> List<Text> {
+  best = accounts[0]
+  errors = best.errors
+  same = [first] + errors.filter(each => best.likeness(first, each, made) is :same)
+  perhaps = errors.filter(each => {
+    best.likeness(first, each, made) is :perhaps and same.all(sure => sure.source != each.source)
+  })
+
   in_doubt = accounts.any(account => same.any(each => not account.errors.has(each)))
   [
     first.description(made) + if in_doubt { " [doubtful]" } else { "" },
@@ -280,26 +343,26 @@ test "every two copies that share an error or may are listed together, and no ot
   lined_up = made.lined_up(copies) else return
   text = report.on(lined_up) else return
   accounts = best_accounts(lined_up, made, copies)
-  errors = accounts[0].errors
+  best = accounts[0]
+  errors = best.errors
 
   // The first line is the heading, or says that there are none.
   printed = section(text, "Shared errors")[1..]
   listed = printed.map(line => {
-    errors.first_where(each => shared_line(each, accounts, made, copies) == line)
+    errors.first_where(each => shared_line(each, accounts, made) == line)
       else panic("no error calls for the line {line}")
   })
 
   expect listed.map(each => each.row).is_sorted()
-  expect listed.all(first => errors.any(each => likeness(first, each, copies) is not :different))
+  expect listed.all(first => errors.any(each => best.likeness(first, each, made) is not :different))
   for a in errors {
-    lines_with_a =
-      listed.filter(first => first == a or likeness(first, a, copies) is not :different)
-    lines_sure_of_a = listed.count(first => first == a or likeness(first, a, copies) is :same)
+    lines_with_a = listed.filter(first => best.names(first, a, made))
+    lines_sure_of_a = listed.count(first => first == a or best.likeness(first, a, made) is :same)
     expect lines_sure_of_a <= 1
     for b in errors {
-      if likeness(a, b, copies) is :same { expect lines_sure_of_a == 1 }
-      if likeness(a, b, copies) is :perhaps {
-        expect lines_with_a.any(first => first == b or likeness(first, b, copies) is not :different)
+      if best.likeness(a, b, made) is :same { expect lines_sure_of_a == 1 }
+      if best.likeness(a, b, made) is :perhaps {
+        expect lines_with_a.any(first => best.names(first, b, made))
       }
     }
   }

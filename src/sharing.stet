@@ -1,4 +1,5 @@
 // Finds the errors that copies have in common, which show how the copies are related.
+import ./gaps { Lookalikes }
 import ./mistakes { Mistake }
 import ./numeral { Reading }
 
@@ -54,7 +55,7 @@ spec fn have_same_places(a: Reading, b: Reading) -> Bool {
       and a.fraction() == b.fraction())
 }
 
-fn matches_of(mistake: Mistake, all: [Mistake]) -> SharedError {
+fn matches_of(mistake: Mistake, all: [Mistake], lookalikes: Lookalikes) -> SharedError {
   claim result.mistake == mistake
   claim every other: Mistake {
     result.same.has(other) == (all.has(other) and go_wrong_alike(mistake, other))
@@ -63,14 +64,17 @@ fn matches_of(mistake: Mistake, all: [Mistake]) -> SharedError {
   claim every other: Mistake {
     result.perhaps.has(other)
       == (all.has(other)
-        and may_go_wrong_alike(mistake, other)
+        and may_share(mistake, other, lookalikes)
         and not go_wrong_alike(mistake, other))
   }
 
+  its_own = lookalikes_of(mistake, lookalikes)
   SharedError {
     mistake,
     same: all.filter(other => is_same(mistake, other)),
-    perhaps: all.filter(other => may_be_same(mistake, other) and not is_same(mistake, other)),
+    perhaps: all.filter(other => {
+      (may_be_same(mistake, other) or its_own.has(other)) and not is_same(mistake, other)
+    }),
   }
 }
 
@@ -81,14 +85,25 @@ spec fn may_go_wrong_alike(a: Mistake, b: Mistake) -> Bool {
   a.kind is :slip(ours) and b.kind is :slip(theirs) and ours.reading.may_be(theirs.reading)
 }
 
+spec fn may_share(a: Mistake, b: Mistake, lookalikes: Lookalikes) -> Bool {
+  may_go_wrong_alike(a, b) or lookalikes_of(a, lookalikes).has(b)
+}
+
+// What looks like an error in one copy looks like it in every copy that has it.
+fn lookalikes_of(mistake: Mistake, lookalikes: Lookalikes) -> List<Mistake> {
+  lookalikes
+    .filter(pair => (pair.0 == mistake or is_same(mistake, pair.0)) and pair.1 != mistake)
+    .map(pair => pair.1)
+}
+
 // In order of row.
-pub fn shared_errors(all: [Mistake]) -> List<SharedError> {
+pub fn shared_errors(all: [Mistake], lookalikes: Lookalikes) -> List<SharedError> {
   claim every error in result {
     every other in error.same { go_wrong_alike(error.mistake, other) }
   }
 
   claim every error in result {
-    every other in error.perhaps { may_go_wrong_alike(error.mistake, other) }
+    every other in error.perhaps { may_share(error.mistake, other, lookalikes) }
   }
 
   // No error is made up, and none is listed that only one copy has.
@@ -101,7 +116,7 @@ pub fn shared_errors(all: [Mistake]) -> List<SharedError> {
 
   // No two copies that share an error are missed, and nor are two that may.
   claim every a in all {
-    every b in all { are_listed(a, b, result) }
+    every b in all { are_listed(a, b, lookalikes, result) }
   }
 
   var errors = List<SharedError>()
@@ -110,15 +125,15 @@ pub fn shared_errors(all: [Mistake]) -> List<SharedError> {
   in_order = all.sorted_by(each => (each.row, is_damaged(each), -each.earliest))
   for at, mistake in in_order {
     invariant every earlier in 0..at {
-      every other in all { are_listed(in_order[earlier], other, errors) }
+      every other in all { are_listed(in_order[earlier], other, lookalikes, errors) }
     }
 
     spec before = errors
-    list_matches(edit errors, mistake, all)
+    list_matches(edit errors, mistake, all, lookalikes)
     prove every earlier in 0..at {
-      every other in all { are_listed(in_order[earlier], other, errors) }
+      every other in all { are_listed(in_order[earlier], other, lookalikes, errors) }
     } by {
-      stay_listed(in_order[earlier], other, before, errors)
+      stay_listed(in_order[earlier], other, lookalikes, before, errors)
     }
   }
 
@@ -126,26 +141,37 @@ pub fn shared_errors(all: [Mistake]) -> List<SharedError> {
 }
 
 // If the two are alike, some line has both under "In". If they may be, some line has both.
-spec fn are_listed(a: Mistake, b: Mistake, errors: [SharedError]) -> Bool {
+spec fn are_listed(a: Mistake, b: Mistake, lookalikes: Lookalikes, errors: [SharedError]) -> Bool {
   (if go_wrong_alike(a, b) {
     any error in errors { error.is_in(a) and error.is_in(b) }
   })
-    and (if may_go_wrong_alike(a, b) {
+    and (if may_share(a, b, lookalikes) {
       any error in errors { error.names(a) and error.names(b) }
     })
 }
 
-proof fn stay_listed(a: Mistake, b: Mistake, errors: [SharedError], more: [SharedError]) {
+proof fn stay_listed(
+  a: Mistake,
+  b: Mistake,
+  lookalikes: Lookalikes,
+  errors: [SharedError],
+  more: [SharedError],
+) {
   require errors.is_prefix_of(more)
-  claim if are_listed(a, b, errors) { are_listed(a, b, more) }
+  claim if are_listed(a, b, lookalikes, errors) { are_listed(a, b, lookalikes, more) }
 }
 
 // Adds a line for the mistake, unless those so far already say all that it would.
-fn list_matches(edit errors: List<SharedError>, mistake: Mistake, all: [Mistake]) {
-  claim every other in all { are_listed(mistake, other, errors) }
-  claim errors == old errors or errors == old errors + [matches_of(mistake, all)]
+fn list_matches(
+  edit errors: List<SharedError>,
+  mistake: Mistake,
+  all: [Mistake],
+  lookalikes: Lookalikes,
+) {
+  claim every other in all { are_listed(mistake, other, lookalikes, errors) }
+  claim errors == old errors or errors == old errors + [matches_of(mistake, all, lookalikes)]
 
-  error = matches_of(mistake, all)
+  error = matches_of(mistake, all, lookalikes)
   if not is_implied(error, errors) { errors.push(error) }
 }
 

@@ -5,7 +5,8 @@ import ./search
 // may.
 fn shared_by(copies: [Str]) -> List<Text> {
   fitted = search.outcomes(samples.from_entries(copies))[0].fits[0]
-  shared_errors(mistakes.in_fit(fitted)).map(error => {
+  all = mistakes.in_fit(fitted)
+  shared_errors(all, gaps.lookalikes(all, fitted)).map(error => {
     same = error.same.map(each => each.column)
     perhaps = error.perhaps.map(each => each.column)
     "row {error.mistake.row}: {error.mistake.column} {same} {perhaps}"
@@ -61,6 +62,21 @@ test "a slip isn't shared with a carried mistake, and going back to the true val
   sound = "10 20 30 40 50 60 70 80"
   expect shared_by(["10 23 30 40 50 60 70 80", "10 23 33 43 53 63 73 83", sound]).is_empty()
   expect shared_by(["10 23 33 43 53 60 70 80", "10 25 35 45 55 60 70 80", sound]).is_empty()
+}
+
+test "a slip isn't taken for a trace of a carried mistake that its copy is seen to lack" {
+  sound = "10 20 30 40 50 60 70 80"
+  carrying = "10 20 33 43 53 63 73 83"
+  expect shared_by([carrying, "10 20 30 - 53", sound]).is_empty()
+  expect shared_by([carrying, "10 20 33 ? 50", sound]).is_empty()
+  expect shared_by([carrying, "10 20 34", sound]).is_empty()
+  expect shared_by(["10 20 30 43 53 63", "10 20 33", sound]).is_empty()
+  expect shared_by(["- - - - 53 63 73", "10 23 30 40", sound]).is_empty()
+  expect shared_by(["10 23 33 43 50 60 70", "10 - - - - - 73", sound]).is_empty()
+}
+
+test "a fragment perhaps shares a mistake that may have begun before the other copy does" {
+  expect shared_by(["- - - 43 53 63", "10 20 33", "10 20 30 40 50 60"]) == ["row 3: 1 [] [0]"]
 }
 
 test "the author's rounding isn't a shared error" {
