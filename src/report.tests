@@ -167,6 +167,11 @@ test "copies with one slip are listed once, though only one of them may be carry
   expect shared_in(copies) == ["slip at row 3 (33) | B, C | D"]
 }
 
+test "an error that's only shared under a range that the table isn't annotated by is listed" {
+  // With a constant of 10;30, both copies have 30 for 31 or 32.
+  expect shared_in(["10 ? 30 42", "10 21 30 ?"]) == ["slip at row 3 (30) [doubtful] | A, B"]
+}
+
 type Copying = right | slip(scribes.Amount) | carry(scribes.Amount) | put_right
 type Wear = whole | torn_off | lost | digit_lost(Bool)
 
