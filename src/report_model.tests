@@ -368,6 +368,25 @@ test "every two copies that share an error or may are listed together, and no ot
   }
 }
 
+test "two copies are listed together if any range that's as good has them share an error" (
+  made: Tradition,
+) {
+  set_time_limit(120s)
+  copies = made.copies()
+  lined_up = made.lined_up(copies) else return
+  text = report.on(lined_up) else return
+  printed = section(text, "Shared errors")[1..].map(line => line[1..].join(", "))
+  for account in best_accounts(lined_up, made, copies) {
+    for a in account.errors {
+      for b in account.errors.filter(each => account.likeness(a, each, made) is not :different) {
+        expect printed.any(
+          line => line.contains(names[a.source]) and line.contains(names[b.source])
+        )
+      }
+    }
+  }
+}
+
 test "the heading gives the rule that needs the fewest errors, and the step" (made: Tradition) {
   set_time_limit(120s)
   copies = made.copies()
