@@ -42,8 +42,9 @@
 - An error may be a trace of another copy's carried mistake if it gives the same wrong numbers where
   that mistake runs, and no sound entry tells the two copies apart there. They perhaps share it. A
   copy that only shows the sum of several mistakes is listed with the last of them.
-- A copy's error may be on several lines of the shared errors, but is under `In` with others on just
-  one.
+- A copy's error may be on several lines of the shared errors, but no one range puts it under `In`
+  with others twice. Another range that's as good only adds a line if it links rows of two copies that
+  aren't linked yet.
 - Slips are compared across notations. If both have a damaged whole part and their notations differ,
   only their fractions are compared.
 - If the row at the epoch is there but can't be read, `--radix` has to be given.

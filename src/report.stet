@@ -125,15 +125,25 @@ fn describe(mistake: Mistake, copies: Synopsis) -> Text {
 }
 
 fn shared_errors(best: Fit, rivals: [Fit], copies: Synopsis) -> Text {
-  all = mistakes.in_fit(best)
-  errors = sharing.shared_errors(all, gaps.lookalikes(all, best))
+  in_best = mistakes.in_fit(best)
+  var errors = sharing.shared_errors(in_best, gaps.lookalikes(in_best, best))
+  var in_fits: List<List<Mistake>> = [in_best]
+  for rival in rivals {
+    in_rival = mistakes.in_fit(rival)
+    for error in sharing.shared_errors(in_rival, gaps.lookalikes(in_rival, rival)) {
+      if error.adds_to(errors) { errors.push(error) }
+    }
+
+    in_fits.push(in_rival)
+  }
+
   if errors.is_empty() { return "None.\n" }
 
-  in_rivals = rivals.map(rival => mistakes.in_fit(rival))
+  errors.sort_by(error => error.mistake.row)
   var lines: List<List<Text>> = [["Error", "In", "Perhaps in"]]
   for error in errors {
     shared = [error.mistake] + error.same
-    is_doubtful = in_rivals.any(found => shared.any(mistake => not found.has(mistake)))
+    is_doubtful = in_fits.any(found => shared.any(mistake => not found.has(mistake)))
     lines.push([
       describe(error.mistake, copies) + if is_doubtful { " [doubtful]" } else { "" },
       names(shared, copies),

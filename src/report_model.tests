@@ -315,12 +315,10 @@ fn Account.names(self, first: Error, other: Error, made: Tradition) -> Bool {
 }
 
 // The line that lists `first` as a shared error.
-fn shared_line(first: Error, accounts: [Account], made: Tradition) -> List<Text> {
-  best = accounts[0]
-  errors = best.errors
-  same = [first] + errors.filter(each => best.likeness(first, each, made) is :same)
-  perhaps = errors.filter(each => {
-    best.likeness(first, each, made) is :perhaps and same.all(sure => sure.source != each.source)
+fn Account.shared_line(self, first: Error, accounts: [Account], made: Tradition) -> List<Text> {
+  same = [first] + @errors.filter(each => @likeness(first, each, made) is :same)
+  perhaps = @errors.filter(each => {
+    @likeness(first, each, made) is :perhaps and same.all(sure => sure.source != each.source)
   })
 
   in_doubt = accounts.any(account => same.any(each => not account.errors.has(each)))
@@ -333,6 +331,18 @@ fn shared_line(first: Error, accounts: [Account], made: Tradition) -> List<Text>
 
 fn names_of(errors: [Error]) -> Text {
   Set.of(errors.map(each => names[each.source])).keys().join(", ")
+}
+
+// The first account with a shared error that calls for the line, and that error.
+fn source_of(line: [Text], accounts: [Account], made: Tradition) -> (Int, Error)? {
+  for at, account in accounts {
+    for first in account.errors {
+      is_shared = account.errors.any(each => account.likeness(first, each, made) is not :different)
+      if is_shared and account.shared_line(first, accounts, made) == line { return (at, first) }
+    }
+  }
+
+  none
 }
 
 test "every two copies that share an error or may are listed together, and no others" (
@@ -348,13 +358,14 @@ test "every two copies that share an error or may are listed together, and no ot
 
   // The first line is the heading, or says that there are none.
   printed = section(text, "Shared errors")[1..]
-  listed = printed.map(line => {
-    errors.first_where(each => shared_line(each, accounts, made) == line)
-      else panic("no error calls for the line {line}")
-  })
+  var listed = List<Error>(), rows = List<Int>()
+  for line in printed {
+    (at, first) = source_of(line, accounts, made) else panic("no error calls for the line {line}")
+    rows.push(first.row)
+    if at == 0 { listed.push(first) }
+  }
 
-  expect listed.map(each => each.row).is_sorted()
-  expect listed.all(first => errors.any(each => best.likeness(first, each, made) is not :different))
+  expect rows.is_sorted() and Set.of(printed).size == printed.size
   for a in errors {
     lines_with_a = listed.filter(first => best.names(first, a, made))
     lines_sure_of_a = listed.count(first => first == a or best.likeness(first, a, made) is :same)

@@ -181,6 +181,21 @@ fn is_implied(error: SharedError, listed: [SharedError]) -> Bool {
     and error.perhaps.all(other => listed.any(line => line.names(mistake) and line.names(other)))
 }
 
+// Whether the line links two places in the copies that none of those listed does. It's for a line
+// from another fit, which may describe the same errors differently.
+pub fn SharedError.adds_to(self, listed: [SharedError]) -> Bool {
+  (@same + @perhaps).any(other => {
+    not listed.any(line => line.has_place_of(@mistake) and line.has_place_of(other))
+  })
+}
+
+fn SharedError.has_place_of(self, other: Mistake) -> Bool {
+  place = (other.column, other.row)
+  (@mistake.column, @mistake.row) == place
+    or @same.any(each => (each.column, each.row) == place)
+    or @perhaps.any(each => (each.column, each.row) == place)
+}
+
 fn is_damaged(mistake: Mistake) -> Bool {
   mistake.kind is :slip(entry) and not entry.reading.is_legible()
 }
