@@ -7,6 +7,21 @@
   not. If one is, the rows after it show scattered slips of one unit in the last place.
 - **How is a slip weighed against a carried mistake?** The spec doesn't say. We count a slip as 3
   and a carried mistake as 4, however far it runs, and report the explanation with the least total.
+- **Should a table with few wholly legible entries get a report?** It gets none if every entry has
+  lost a place, as in `10;? 20;? 30;?`, and only wholly legible entries count toward the errors that
+  are allowed. Damaged ones could count too, at the price of wide ranges and a slower search.
+- **May a carried amount be guessed from damaged entries?** We assume not, so `10 20 ?3 ?3 ?3 ?3` has
+  four slips, despite rule 5. The alternative is one mistake whose amount is partly unknown.
+- **May the radix be one that no copy has?** We assume not. If every copy miscopies it, the report has
+  a mistake carried from the next row, and suggests `--radix`. It could call the radix a slip instead.
+- **Is a full circle, such as `360;00`, a slip for zero?** We assume so, and copies that write it
+  share that slip. If it's a way of writing zero, it should be accepted.
+- **Should a tie within one copy be shown?** `10 20 33 40 53 63 73` is a slip and then a carried
+  mistake, or a carried mistake with a slip in it. We show one, and don't mark it as doubtful.
+- **Is a slip a whole entry, or one place?** We compare entries, so `27;30` and `27;00` for `20;00`
+  share nothing, though the first could have been copied from the second.
+- **Should damaged whole parts be compared across notations?** We only compare the fractions, so
+  `4?;30` and `0s ?;30` perhaps share a slip, though no number fits both.
 
 ## Rules that must always hold
 1. Every constant in a reported range reproduces all entries accepted under that rounding rule.
@@ -35,8 +50,6 @@
 - A rule gets no range if it's more than ten slips behind the other.
 - Among equally good fits, the table is annotated by truncation before rounding, and then by the
   widest range. Five are listed for each rule, and the rest are counted.
-- If one constant explains a copy equally well in two ways, such as four slips or three carried
-  mistakes, only one is shown.
 - Two copies have the same carried mistake if it first shows in the same row, and may have begun as
   early in both. If those stretches only overlap, they perhaps share it.
 - An error may be a trace of another copy's carried mistake if it gives the same wrong numbers where
@@ -45,7 +58,8 @@
 - A copy's error may be on several lines of the shared errors, but no one range puts it under `In`
   with others twice. Another range that's as good only adds a line if it links rows of two copies that
   aren't linked yet.
-- Slips are compared across notations. If both have a damaged whole part and their notations differ,
-  only their fractions are compared.
+- Slips are compared across notations.
+- The report suggests `--epoch` or `--radix` if every legible entry after the epoch is wrong.
 - If the row at the epoch is there but can't be read, `--radix` has to be given.
-- A file that's given twice is refused.
+- A file that's given twice is refused. A copy is called by its whole path if its short name could
+  mean another.

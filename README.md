@@ -101,13 +101,13 @@ Proved:
   transcription with at most a note in brackets after it. A row that a copy lacks has `-`.
 - **Each copy's errors.** The list has each slip, and one error for each change in what the copy
   carries, with its row and amount. It has nothing else.
-- **Shared errors.** Errors are only grouped as the same if they're at the same row, with the same
-  legible number or the same carried amount. Any two like that are together under `In`, unless one
-  may have begun earlier than the other. Any two that may be the same are on a line together, which
-  includes two slips at one row that both agree with some value. So is each trace that's found with
-  its carried mistake, though finding traces is only tested. Apart from those, `Perhaps in` only has
-  errors that could be at the same row, and never one that's ruled out by its carried amount or by a
-  wholly legible number whose places are in range.
+- **Shared errors,** under the range that the table is annotated by. Errors are only grouped as the
+  same if they're at the same row, with the same legible number or the same carried amount. Any two
+  like that are together under `In`, unless one may have begun earlier than the other. Any two that
+  may be the same are on a line together, which includes two slips at one row that both agree with
+  some value, and a carried mistake with each trace of it that's found. Traces apart, `Perhaps in`
+  only has errors that could be at the same row, and never one that's ruled out by its carried amount
+  or by a wholly legible number whose places are in range.
 
 Only tested:
 - **Choosing the explanation:** that the search finds those with the fewest errors and all of their
@@ -116,10 +116,15 @@ Only tested:
   a step, up to one place after the semicolon, missing rows and all three notations.
 - **`doubtful`,** the counts, the rounding habit, which range the table is annotated by, and when two
   damaged slips are told apart. A model checks the printed report for those on the same tables.
+- **Finding the traces** of a carried mistake, and adding the lines from other ranges. The same model
+  checks those, and a worn twin of a faulty copy has to be listed with it.
 - **Putting the report together** from its cells and numbers, including the `Radix` line, the
-  `carries` notes, the wording of errors and the names of copies. A script also reads back every
-  printed range and correction with exact fractions, at up to 11 places and up to 100,000 rows.
-- That valid input is accepted, that `shortest` is the shortest, opening the files, the options and
-  the exit codes. These mostly have just examples.
+  hint about a radix, the `carries` notes, the wording of errors and the names of copies. A script
+  also reads back every printed range and correction with exact fractions, at up to 11 places and up
+  to 100,000 rows.
+- **Speed.** A script gives it 30 seconds for each table with two constants (730 rows), or that has
+  mostly faded (1,461 rows).
+- That valid input is accepted, that a line may end with LF, CR LF or CR, that `shortest` is the
+  shortest, opening the files, the options and the exit codes. These mostly have just examples.
 
 Overflow and indexes are checked at run time wherever they aren't proved safe.
