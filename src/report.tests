@@ -172,6 +172,12 @@ test "an error that's only shared under a range that the table isn't annotated b
   expect shared_in(["10 ? 30 42", "10 21 30 ?"]) == ["slip at row 3 (30) [doubtful] | A, B"]
 }
 
+test "a slip with the first wrong number of a carried mistake perhaps shares it" {
+  copies: List<Str> = ["10 20 33 43 53 63 73", "10 20 33 40 53 63 73", "10 20 30 40 50 60 70"]
+  expect text_on(from_entries(copies)).contains("slip at row 3 (33); +3 carried from row 5")
+  expect shared_in(copies) == ["+3 carried from row 3 | A | B"]
+}
+
 type Copying = right | slip(scribes.Amount) | carry(scribes.Amount) | put_right
 type Wear = whole | torn_off | lost | digit_lost(Bool)
 
