@@ -190,24 +190,56 @@ fn worn(entry: Str, wear: Wear) -> Text {
   }
 }
 
-test "a worn copy that still shows an error is listed with the copy that it once matched" (
-  rows: [(Copying, Wear); 9],
-) {
+const by_25s = "25 50 75 100 125 150 175 200 225"
+
+// What a scribe makes of that table.
+fn copied(rows: [Copying]) -> List<Text> {
   var entries = List<Text>(), carried = 0
-  for at, (copying, _) in rows {
+  for at, copying in rows {
     if copying is :carry(amount) { carried += amount.units }
     if copying is :put_right { carried = 0 }
     slip = if copying is :slip(amount) { amount.units } else { 0 }
     entries.push((25 * (at + 1) + carried + slip).zero_pad(3))
   }
 
+  entries
+}
+
+// A copy's counts and errors, under the first range.
+fn summary_of(name: Str, text: Str) -> Text {
+  text.lines().first_where(line => line.starts_with("{name} ")) else panic("there's no {name}")
+}
+
+test "a worn copy that still shows an error is listed with the copy that it once matched" (
+  rows: [(Copying, Wear); 9],
+) {
   if rows.all(row => row.1 is :torn_off) { return }
-  sound = "25 50 75 100 125 150 175 200 225"
+  entries = copied(rows.map(row => row.0))
   remains = List.filled_by(9, at => worn(entries[at], rows[at].1)).join(" ")
-  copies: List<Str> = [sound, sound, entries.join(" "), remains]
+  copies: List<Str> = [by_25s, by_25s, entries.join(" "), remains]
   text = on(from_entries(copies)) else return
-  summary = text.lines().first_where(line => line.starts_with("D ")) else panic("there's no D")
-  if summary.contains(" row ") {
+  if summary_of("D", text).contains(" row ") {
     expect shared_in(copies).any(line => line.has('C') and line.has('D'))
+  }
+}
+
+test "a slip is listed with any error that starts on the same number, whatever follows" (
+  above: [Copying; 3],
+  ours: [Copying; 6],
+  theirs: [Copying; 6],
+) {
+  entries = [ours, theirs].map(below => copied(copy above[..] + copy below[..]))
+  copies: List<Str> = [by_25s, by_25s, entries[0].join(" "), entries[1].join(" ")]
+  text = on(from_entries(copies)) else return
+  for row in 1..=9 {
+    slip = "slip at row {row}"
+    errors = ["C", "D"].map(name => summary_of(name, text))
+    if entries[0][row - 1] == entries[1][row - 1]
+        and errors.any(each => each.contains(slip))
+        and errors.all(each => each.contains(slip) or each.contains("carried from row {row}")) {
+      expect shared_in(copies).any(line => {
+        line.contains("row {row}") and line.has('C') and line.has('D')
+      })
+    }
   }
 }
