@@ -55,6 +55,8 @@
 - An error may be a trace of another copy's carried mistake if it gives the same wrong numbers where
   that mistake runs, and no sound entry tells the two copies apart there. They perhaps share it. A
   copy that only shows the sum of several mistakes is listed with the last of them.
+- A slip that has the very number that another copy has in the first row of a carried mistake perhaps
+  shares that mistake, whatever the later rows show. Both entries have to be wholly legible.
 - A copy's error may be on several lines of the shared errors, but no one range puts it under `In`
   with others twice. Another range that's as good only adds a line if it links rows of two copies that
   aren't linked yet.

@@ -75,9 +75,9 @@ Each copy's column has the transcription as it was typed, or `-` for a row that 
 
 Under shared errors, `Perhaps in` names copies that are wrong there too, but where too much is lost
 to say that the error is the same. That includes a copy in which a gap has left only traces of
-another's carried mistake, such as a fragment that ends on the first wrong number. The list draws on
-every range that's as good as the best. A line is `doubtful` if one of them doesn't give the error to
-every copy under `In`.
+another's carried mistake, and one whose slip has the very number that such a mistake starts on. The
+list draws on every range that's as good as the best. A line is `doubtful` if one of them doesn't give
+the error to every copy under `In`.
 
 ## What's proved, and what's tested
 The proofs cover calls that return. They run from the text of each file to the text of the report's

@@ -17,7 +17,8 @@ pub fn lookalikes(all: [Mistake], fitted: Fit) -> Lookalikes {
   for run in stretches {
     if run.mistake.kind is not :carried(_) { continue }
     for other in stretches {
-      if may_be_trace(other, run, fitted) {
+      if other.mistake.column == run.mistake.column { continue }
+      if has_first_number(other, run, fitted.findings) or may_be_trace(other, run, fitted) {
         pairs.append([(run.mistake, other.mistake), (other.mistake, run.mistake)])
       }
     }
@@ -45,6 +46,14 @@ fn stretch_of(mistake: Mistake, findings: [Finding]) -> Stretch {
   Stretch { mistake, first, end }
 }
 
+// Whether the error is a slip with the very number that the run starts on. Later rows can't tell
+// the two apart, since one scribe may have copied that number and the other added to it.
+fn has_first_number(other: Stretch, run: Stretch, findings: [Finding]) -> Bool {
+  other.mistake.kind is :slip(entry)
+    and other.mistake.row == run.mistake.row
+    and entry.reading.is_same_as(findings[run.first].observation.entry.reading)
+}
+
 fn may_be_trace(other: Stretch, run: Stretch, fitted: Fit) -> Bool {
   findings = fitted.findings[..]
   carried = findings[run.first].carried
@@ -60,8 +69,7 @@ fn may_be_trace(other: Stretch, run: Stretch, fitted: Fit) -> Bool {
     and next.column == run.mistake.column
     and row_of(next) <= row
 
-  other.mistake.column != run.mistake.column
-    and agrees
+  agrees
     and not is_over
     and not are_told_apart(other, run, findings)
     and shows_nearby(other, run, fitted)

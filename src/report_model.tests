@@ -275,6 +275,13 @@ fn Account.may_be_trace(self, trace: Error, run: Error, made: Tradition) -> Bool
   total = @first_entry(run).carried
   here = @first_entry(trace)
   is_slip = trace.fault is :slip(_)
+  if is_slip
+      and trace.row == run.row
+      and here.line.value is not none
+      and here.line.value == @first_entry(run).line.value {
+    return true
+  }
+
   agrees = if is_slip { here.may_have(total, made) } else { here.carried == total }
   from = if is_slip { run.earliest } else { run.row }
   if not (agrees and from <= trace.row < @end_of(run)) { return false }

@@ -58,9 +58,17 @@ test "two damaged slips may be the same, though each may be another copy's" {
     == ["row 2: 0 [] [1]", "row 2: 3 [] [2]", "row 2: 1 [] [0, 2]"]
 }
 
-test "a slip isn't shared with a carried mistake, and going back to the true values isn't shared" {
+test "a slip only perhaps shares a carried mistake that starts on the very same number" {
   sound = "10 20 30 40 50 60 70 80"
-  expect shared_by(["10 23 30 40 50 60 70 80", "10 23 33 43 53 63 73 83", sound]).is_empty()
+  carrying = "10 23 33 43 53 63 73 83"
+  expect shared_by([carrying, each("10 23 30 40 50 60 70 80", "10 023 ? 40"), sound])
+    == ["row 2: 0 [] [1]"]
+  expect shared_by([carrying, each("10 24 30 40", "10 ?3 30 40", "10 20 33 40", "10 20 23"), sound])
+    .is_empty()
+}
+
+test "going back to the true values isn't shared" {
+  sound = "10 20 30 40 50 60 70 80"
   expect shared_by(["10 23 33 43 53 60 70 80", "10 25 35 45 55 60 70 80", sound]).is_empty()
 }
 
@@ -68,7 +76,7 @@ test "a slip isn't taken for a trace of a carried mistake that its copy is seen 
   sound = "10 20 30 40 50 60 70 80"
   carrying = "10 20 33 43 53 63 73 83"
   expect shared_by([carrying, "10 20 30 - 53", sound]).is_empty()
-  expect shared_by([carrying, "10 20 33 ? 50", sound]).is_empty()
+  expect shared_by([carrying, "10 20 - 43 ? 60", sound]).is_empty()
   expect shared_by([carrying, "10 20 34", sound]).is_empty()
   expect shared_by(["10 20 30 43 53 63", "10 20 33", sound]).is_empty()
   expect shared_by(["- - - - 53 63 73", "10 23 30 40", sound]).is_empty()
