@@ -214,6 +214,42 @@ pub fn Reading.value(self) -> Units? {
   if @admits(total) { total } else { none }
 }
 
+// The number that's written, with each place or digit that's lost taken from `model`. There's none
+// if a place is out of range.
+pub fn Reading.filled_from(self, model: Units) -> Units? {
+  claim if result is some(value) { @admits(value) }
+
+  var total: Units = 0
+  for at, place in @places {
+    number = try place.figures.filled_from(number_at(@places, at, model))
+    total = try Units.of(total + try Units.of(try place.weight.checked_mul(number)))
+  }
+
+  if @admits(total) { total } else { none }
+}
+
+fn Figures.filled_from(self, model: i128) -> i128? {
+  match self {
+    :legible(number) => number
+    :unreadable => model
+    :damaged(digits) => {
+      var number: i128 = 0
+      for at, digit in digits {
+        number = try Units.of(number * 10 + (digit else digit_of(model, digits.size - 1 - at)))
+      }
+
+      number
+    }
+  }
+}
+
+// The digit for this power of ten.
+fn digit_of(number: i128, power: Size) -> Int {
+  var rest = number
+  for _ in 0..power { rest /= 10 }
+  Int(rest % 10)
+}
+
 // The places before the semicolon, as a number of their own.
 pub fn Reading.whole_part(self) -> Reading {
   claim every value: Units {

@@ -61,6 +61,20 @@ test "a value is spelled in full in the notation of a damaged entry" {
   expect parse("?s?").spell(47) == "1s 17"
 }
 
+fn filled(text: Str, model: Str) -> Text? {
+  value = parse(model).value() else panic("the model is legible")
+  spell(try parse(text).filled_from(value), 1)
+}
+
+test filled {
+  "31;?", "30;51"    => "31;51"
+  "?;?7", "130;51"   => "130;57"
+  "?3;2?", "130;51"  => "33;21"
+  "1?3;00", "5;51"   => "103;00"
+  "2s ?;10", "47;51" => "77;10"
+  "31;7?", "30;51"   => none
+}
+
 test "readings are the same only if both can be read in full" {
   expect parse("47;5").is_same_as(parse("1s 17;05"))
   expect parse("1;73").is_same_as(parse("1;73")) and not parse("1;73").is_same_as(parse("2;13"))

@@ -2,11 +2,12 @@
 // starts from every constant below a full circle, and drops a range once it's sure to cost too
 // much.
 import ./carries { slip_cost }
-import ./constants { Constant, Range, Rule, Steps }
+import ./constants { Constant, Range, Rule, Steps, per_unit }
 import ./fit { Fit }
 import ./method { Method }
 import ./numeral { Units }
 import ./synopsis { Observation, Synopsis }
+import ./windows { Window }
 
 // A rule is given up once it's this many slips behind the other. The wrong rule fits a long table
 // about equally badly with very many constants, and the best of those is slow to find and no use.
@@ -129,15 +130,13 @@ fn halves(range: Range, rule: Rule, rows: [Steps]) -> (Range, Range)? {
   none
 }
 
-data Point { steps: Steps, value: Units }
-
 // A range is narrow once it leaves the furthest readable row's total within about this many units.
 const narrow_spread = 4
 
 // Breaks are quick to count in any range. But they miss half the errors in a copy that's wrong
-// throughout, and all those in damaged entries, so a narrow range gets a closer look.
+// throughout, and some of those in damaged entries, so a narrow range gets a closer look.
 fn cost_at_least(range: Range, method: Method, copies: Synopsis, furthest: Steps) -> Int {
-  is_narrow = (range.high - range.low) * furthest <= narrow_spread * constants.per_unit
+  is_narrow = (range.high - range.low) * furthest <= narrow_spread * per_unit
   copies.columns.sum(column => {
     for_breaks = breaks_in(column.observations, range, method) * slip_cost
     if not is_narrow { return for_breaks }
@@ -145,87 +144,56 @@ fn cost_at_least(range: Range, method: Method, copies: Synopsis, furthest: Steps
   })
 }
 
-// Counts the places where one legible entry can't follow the one before. Each needs an error,
+// Where a copy's running total may be at one row, with the hidden places that the entry leaves out.
+data Point { steps: Steps, total: Window }
+
+// Counts the places where an entry can't follow those since the last break. Each needs an error,
 // though one slip accounts for the breaks on both sides of it.
 fn breaks_in(observations: [Observation], range: Range, method: Method) -> Int {
+  start = method.radix * per_unit + method.rule.bias
   var breaks = 0
-  var previous: Point? = Point { steps: 0, value: method.radix }
+  var previous: Point? = Point {
+    steps: 0,
+    total: Window { period: method.circle * per_unit, least: start, spread: 0 },
+  }
+
   for observation in observations {
-    point = Point { steps: observation.steps, value: observation.value else continue }
-    if previous is some(earlier) and not may_follow(earlier, point, range, method) {
-      breaks += 1
-      previous = none
-    } else {
-      previous = point
-    }
+    window = observation.window else continue
+    point = Point { steps: observation.steps, total: window.in_parts(per_unit) }
+    previous = if previous is some(earlier) { following(earlier, point, range) } else { point }
+    if previous is none { breaks += 1 }
   }
 
   breaks
 }
 
-fn may_follow(earlier: Point, later: Point, range: Range, method: Method) -> Bool {
+// Narrows the later point to what can be reached from the earlier.
+fn following(earlier: Point, later: Point, range: Range) -> Point? {
   require earlier.steps <= later.steps
 
-  // It never sees a break between two entries that some constant in the range reproduces.
+  // It never sees a break between entries that some constant in the range reproduces, whatever
+  // they carry.
   claim every constant: Constant {
-    every carried: Units {
-      if range.has(constant)
-          and method.value(constant, earlier.steps, carried) == earlier.value
-          and method.value(constant, later.steps, carried) == later.value {
-        result
-      }
-    }
-  }
-
-  // The first bound of each pair is the tighter for a wide range, and the second for a narrow one.
-  rule = method.rule
-  gap = later.steps - earlier.steps
-  least = max(
-    Rule.truncation.total(range.low, gap),
-    rule.total(range.low, later.steps) - rule.total(range.high, earlier.steps),
-  )
-
-  most = min(
-    Rule.truncation.total(range.high, gap) + 1,
-    rule.total(range.high, later.steps) - rule.total(range.low, earlier.steps),
-  )
-
-  excess = (later.value - earlier.value - least).floor_mod(method.circle)
-  prove every constant: Constant {
-    every carried: Units {
-      if range.has(constant)
-          and method.value(constant, earlier.steps, carried) == earlier.value
-          and method.value(constant, later.steps, carried) == later.value {
-        excess <= most - least
+    every total: i128 {
+      every next: i128 {
+        if range.has(constant)
+            and next == total + constant * (later.steps - earlier.steps)
+            and earlier.total.has(total)
+            and later.total.has(next) {
+          result is some(point) and point.steps == later.steps and point.total.has(next)
+        }
       }
     }
   } by {
-    spec first = rule.total(constant, earlier.steps)
-    spec second = rule.total(constant, later.steps)
-    totals_stay_between_the_ends(rule, range, constant, earlier.steps)
-    totals_stay_between_the_ends(:truncation, range, constant, gap)
-
-    // The two totals differ by an amount within the bounds, and the circle can only reduce that.
-    prove least <= second - first <= most
-    excess_is_no_more_after_wrapping(
-      method.radix + first + carried,
-      method.radix + second + carried,
-      least,
-      method.circle,
-    )
+    spec steps = later.steps - earlier.steps
+    if range.has(constant) {
+      prove range.low * steps <= constant * steps <= range.high * steps
+    }
   }
 
-  excess <= most - least
-}
-
-proof fn totals_stay_between_the_ends(rule: Rule, range: Range, constant: Constant, steps: Steps) {
-  require range.has(constant)
-  claim rule.total(range.low, steps) <= rule.total(constant, steps) <= rule.total(range.high, steps)
-}
-
-proof fn excess_is_no_more_after_wrapping(first: Int, second: Int, least: Int, circle: Int) {
-  require first >= 0, second >= 0, circle > 0, least <= second - first
-  claim (second % circle - first % circle - least).floor_mod(circle) <= second - first - least
+  gap = later.steps - earlier.steps
+  reached = earlier.total.plus(range.low * gap, range.high * gap)
+  Point { steps: later.steps, total: try reached.meet(later.total) }
 }
 
 fn joined_fits(candidates: [Candidate], copies: Synopsis) -> List<Fit> {

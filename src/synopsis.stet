@@ -1,6 +1,7 @@
 // Sets the copies side by side, and works out the shape of the table that they have in common.
 import ./constants { Steps, max_steps }
 import ./numeral { Reading, Units, Weight }
+import ./windows { Window }
 import ./witness { Entry, Witness }
 
 pub type Modulus = Int where it >= 1
@@ -17,6 +18,7 @@ pub type Observation {
   pub readonly steps: Steps,
   // This is none unless the entry is wholly legible, and less than a circle.
   pub readonly value: Units?,
+  pub readonly window: Frozen<Window>?,  // Has every value that it admits.
 }
   claim if @value is some(value) { @entry.reading.value() == value }
 
@@ -158,6 +160,7 @@ fn column_of(source: Witness, epoch: Size, step: Size, circle: Weight) -> Column
       entry: Frozen.of(entry),
       steps: steps_to(entry.argument, epoch, step),
       value: value_below(circle, entry.reading),
+      window: windows.of(entry.reading, circle).map(window => Frozen.of(window)),
     }),
   }
 }
