@@ -9,6 +9,7 @@ fn with_tool(scene: fn()) {
     ("oxford", "1 0s 10;30\n2 0s 21;?\n3 1s 1;50\n4 1s 12;00\n"),
     ("hours", "1321 20;00\n1341 7;00\n1361 18;00\n1381 5;00\n"),
     ("squares", "1 1\n2 4\n3 9\n4 16\n5 25\n"),
+    ("faded", "1 ?;17\n2 ?;34\n3 ?;51\n4 ?;08\n"),
     ("typo", "1 10;30\n2 21;O0\n"),
   ]
 
@@ -77,10 +78,11 @@ test "the options describe a table of hours that starts from a radix" with scena
   })
 }
 
-test "a table with no pattern exits with 1" with scenarios {
+test "a table with no pattern, or no entry that counts as legible, exits with 1" with scenarios {
   with_tool(() => {
-    run = run_command("squares")
-    expect run.exit_code == 1 and run.stdout == "" and run.stderr.contains("no constant fits")
+    run = run_command(each("squares", "faded"))
+    expect run.exit_code == 1 and run.stdout == ""
+    expect run.stderr.contains("no constant fits enough legible entries")
   })
 }
 

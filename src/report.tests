@@ -74,6 +74,42 @@ test "the hint is given though the first row is lost, or the radix is miscopied"
   expect text_on(miscopied).contains("use --epoch or --radix")
 }
 
+test "a cropped table gets a report, and no hint about a radix" {
+  expect text_on(from_entries(["10;? 20;? 30;? 47;? 51;? 61;?"])) == """
+    Rounding habit: undecided, since truncation and rounding fit equally well
+    Constants are for a step of 1 in the argument.
+
+    Under truncation
+    Constant: 10;12 to 10;19,59 (shortest: 10;12)
+    Copy  Accepted  Carrying  Slips  Lost  Errors
+    A            5         0      1     0  slip at row 4 (47;?)
+
+    Under rounding
+    Constant: 10;11,54 to 10;19,49 (shortest: 10;12)
+    Copy  Accepted  Carrying  Slips  Lost  Errors
+    A            5         0      1     0  slip at row 4 (47;?)
+
+    Annotated table, by truncation
+    Row  Recomputed      A
+      1  10;12 to 10;19  10;? [read 10;12 to 10;19, doubtful]
+      2  20;24 to 20;39  20;? [read 20;24 to 20;39, doubtful]
+      3  30;36 to 30;59  30;? [read 30;36 to 30;59]
+      4  40;48 to 41;19  47;? [slip for 40;48 to 41;19]
+      5  51;00 to 51;39  51;? [read 51;00 to 51;39]
+      6  61;12 to 61;59  61;? [read 61;12 to 61;59, doubtful]
+
+    Shared errors
+    None.
+
+    """
+}
+
+test "an entry only counts as legible if all its damage is in the last place of its fraction" {
+  expect on(from_entries([each("10;1?", "10;?7", "10;??", "10;17,?", "0s10;?")])) is not none
+  expect on(from_entries([each("1?", "0,1?", "1?;?", "10;?,05", "10;1?,?", "370;?", "10;7?")]))
+    is none
+}
+
 test "ranges that aren't listed are counted" {
   expect text_on(from_files(["1 ?\n7 70"])).contains("In all, 7 ranges fit equally well.")
 }
