@@ -419,3 +419,22 @@ test "the heading gives the rule that needs the fewest errors, and the step" (ma
   expect lines[0].starts_with("Rounding habit: {habit}")
   expect lines[1] == "Constants are for a step of {made.step_shown(copies)} in the argument."
 }
+
+test "the hint about a radix is given unless an entry that counts as legible confirms it" (
+  made: Tradition,
+) {
+  set_time_limit(120s)
+  copies = made.copies()
+  lined_up = made.lined_up(copies) else return
+  text = report.on(lined_up) else return
+  is_confirmed = best_accounts(lined_up, made, copies)[0].entries.any(entries => {
+    entries.any(each => {
+      each.line.counts_as_legible
+        and each.line.argument > made.first_argument()
+        and each.verdict is :accepted
+        and each.carried == 0
+    })
+  })
+
+  expect text.contains("use --epoch or --radix") == not is_confirmed
+}

@@ -27,7 +27,8 @@ pub table Amount | units: Int {
 pub type Mishap = slip(Amount) | carry(Amount) | digit_lost(u8) | all_lost | missing | out_of_range
 pub type RowIndex = Int where 0 <= it < 7
 pub type Mishaps = List<(RowIndex, Mishap)> where it.size <= 2
-pub data Scribe { notation: Notation, mishaps: Mishaps }
+pub type Wear = intact | cropped  // What befell every row of a copy after the epoch.
+pub data Scribe { notation: Notation, mishaps: Mishaps, wear: Wear }
 pub type Scribes = List<Scribe> where 1 <= it.size <= 4
 pub type Step = Int where 1 <= it <= 30
 
@@ -48,6 +49,7 @@ pub data Line {
   text: Text,
   agrees: List<Bool>,  // Whether it agrees with each value, up to two circles.
   value: Int?,         // It's none unless the entry is legible and in range.
+  counts_as_legible: Bool,
 }
 
 pub data Copy { notation: Notation, lines: List<Line> }
@@ -112,6 +114,10 @@ fn Tradition.line(self, row: Size, scribe: Scribe) -> Line? {
     if mishap is :digit_lost(which) { bytes[digits[Int(which) % digits.size]] = '?' }
   }
 
+  if row > 0 and scribe.wear is :cropped {
+    for at in digits[..2] { bytes[at] = '?' }
+  }
+
   text: Text = if here.has(:all_lost) { "?" } else { bytes.utf8_lossy() }
   Line {
     argument: @first_argument() + rows[row] * @step,
@@ -120,6 +126,7 @@ fn Tradition.line(self, row: Size, scribe: Scribe) -> Line? {
       look_alike(text, @shape.write(each, scribe.notation))
     }),
     value: if text.has('?') or value >= @shape.circle { none } else { value },
+    counts_as_legible: value < @shape.circle and not text.cut(';').0.has('?'),
   }
 }
 

@@ -69,7 +69,7 @@ test "the search finds the least cost and just its constants, whatever the table
     }
   }
 
-  legible = lines.count(line => line.argument > made.first_argument() and line.value is not none)
+  legible = lines.count(line => line.argument > made.first_argument() and line.counts_as_legible)
   least_of_all = trials.map(trial => trial.cost).min() else panic("there are constants")
   if found.first() is some(best) { expect best.cost == least_of_all }
   for rule in Rule.all {
