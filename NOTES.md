@@ -7,9 +7,6 @@
   not. If one is, the rows after it show scattered slips of one unit in the last place.
 - **How is a slip weighed against a carried mistake?** The spec doesn't say. We count a slip as 3
   and a carried mistake as 4, however far it runs, and report the explanation with the least total.
-- **Should a table with few wholly legible entries get a report?** It gets none if every entry has
-  lost a place, as in `10;? 20;? 30;?`, and only wholly legible entries count toward the errors that
-  are allowed. Damaged ones could count too, at the price of wide ranges and a slower search.
 - **May a carried amount be guessed from damaged entries?** We assume not, so `10 20 ?3 ?3 ?3 ?3` has
   four slips, despite rule 5. The alternative is one mistake whose amount is partly unknown.
 - **May the radix be one that no copy has?** We assume not. If every copy miscopies it, the report has
@@ -45,8 +42,10 @@
 - An entry with the true value is accepted even among rows that carry a mistake, though it weighs as
   a slip against that explanation.
 - A place that's out of range, such as 73 minutes or 372 degrees, is a slip and not bad input.
-- No constant fits if the errors outweigh a slip in every third wholly legible entry, or if there's
-  no such entry.
+- An entry counts as legible if it's in range, and is whole or damaged only in its last place after
+  the semicolon. So `10;?` and `10;1?` count, and `1?`, `?;17` and `370;?` don't.
+- No constant fits if the errors outweigh a slip in every third entry that counts as legible, or if
+  there's no such entry.
 - A rule gets no range if it's more than ten slips behind the other.
 - Among equally good fits, the table is annotated by truncation before rounding, and then by the
   widest range. Five are listed for each rule, and the rest are counted.
@@ -61,7 +60,8 @@
   with others twice. Another range that's as good only adds a line if it links rows of two copies that
   aren't linked yet.
 - Slips are compared across notations.
-- The report suggests `--epoch` or `--radix` if every legible entry after the epoch is wrong.
+- The report suggests `--epoch` or `--radix` if every entry after the epoch that counts as legible
+  is wrong.
 - If the row at the epoch is there but can't be read, `--radix` has to be given.
 - A file that's given twice is refused. A copy is called by its whole path if its short name could
   mean another.

@@ -178,6 +178,12 @@ pub fn Reading.is_legible(self) -> Bool {
   not @places.is_empty() and @places.all(place => place.figures is :legible(_))
 }
 
+// Whether the last place after the semicolon is the only one that's damaged.
+pub fn Reading.is_cropped(self) -> Bool {
+  @fraction_places > 0
+    and @places.find_where(place => place.figures is not :legible(_)) == @places.size - 1
+}
+
 // The number that's written. There's none if any of it is lost, or if a place is out of range, as
 // 73 minutes would be.
 pub fn Reading.value(self) -> Units? {

@@ -44,7 +44,7 @@ fn heading(outcomes: [Outcome], best: Fit, copies: Synopsis) -> Text {
   }
 
   var text = "Rounding habit: {habit}\nConstants are for a step of {copies.step} in the argument.\n"
-  if not best.findings.any(confirms_radix) {
+  if not best.findings.any(finding => confirms_radix(finding, copies)) {
     text.add(
       "Every copy is out from its first row. If the table has a radix, use --epoch or --radix.\n"
     )
@@ -53,12 +53,12 @@ fn heading(outcomes: [Outcome], best: Fit, copies: Synopsis) -> Text {
   text
 }
 
-// The entry at the epoch only states the radix, and a damaged one may fit by chance.
-fn confirms_radix(finding: Finding) -> Bool {
+// The entry at the epoch only states the radix, and a badly damaged one may fit by chance.
+fn confirms_radix(finding: Finding, copies: Synopsis) -> Bool {
   finding.verdict is :accepted
     and finding.carried == 0
     and finding.observation.steps > 0
-    and finding.observation.value is not none
+    and finding.observation.counts_as_legible(copies.circle)
 }
 
 fn under_rule(outcome: Outcome, copies: Synopsis) -> Text {

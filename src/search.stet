@@ -58,7 +58,7 @@ pub spec fn is_method_of(method: Method, copies: Synopsis) -> Bool {
 // If it takes more than a slip in every third legible entry, there's no pattern to speak of.
 fn max_cost(copies: Synopsis) -> Int {
   legible = copies.columns.sum(column => {
-    column.observations.count(each => each.steps > 0 and each.value is not none)
+    column.observations.count(each => each.steps > 0 and each.counts_as_legible(copies.circle))
   })
 
   legible * slip_cost / 3

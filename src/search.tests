@@ -51,5 +51,5 @@ test "ranges that fit equally well are all kept" {
 }
 
 test "nothing fits a table with no pattern, or with no legible entry" {
-  expect outcomes(from_entries([each("1 4 9 16 25 36", "1;? 2;? 3;?")])).is_empty()
+  expect outcomes(from_entries([each("1 4 9 16 25 36", "?;10 ?;20 ?;30")])).is_empty()
 }

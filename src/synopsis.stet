@@ -22,6 +22,13 @@ pub type Observation {
 }
   claim if @value is some(value) { @entry.reading.value() == value }
 
+// Only these entries are evidence of a pattern, or of a radix.
+pub fn Observation.counts_as_legible(self, circle: Weight) -> Bool {
+  reading = @entry.reading
+  @value is not none
+    or (reading.is_cropped() and reading.filled_from(0) is some(least) and least < circle)
+}
+
 pub data Column { name: Text, observations: List<Observation> }
 
 pub data Row { argument: Size, steps: Steps }

@@ -190,7 +190,7 @@ def check_fragments(seed):
             if fate != "missing":
                 entries[epoch + steps * step] = damaged.get(fate, entry)
             weight += FATES.get(fate, 0)
-            legible += steps > 0 and fate != "missing" and fate not in damaged
+            legible += steps > 0 and fate not in ("missing", "lost", "degrees")
 
     try:
         return read_back(collate(copies, "--epoch", str(epoch)), copies, places, epoch)

@@ -55,3 +55,9 @@ for how in "all", "degrees", "seconds":
         entries = table(Fraction(chance.randrange(360 * 60**4), 60**2), 1461)
         run = collate([x if at in legible else faded(x, how) for at, x in enumerate(entries)])
         assert run.returncode == 0 and "slip for" not in run.stdout, (how, legible)
+
+# Every entry is cropped, so there's none that's wholly legible to narrow the search.
+entries = [faded(x, "seconds") for x in table(ELONGATION, 10_000)]
+entries[4_999] = "0;00,?"
+run = collate(entries)
+assert re.search(r"^A +9999 .* slip at row 5000 \(0;00,\?\)$", run.stdout, re.M), run.stderr
