@@ -214,6 +214,62 @@ test "a slip with the first wrong number of a carried mistake perhaps shares it"
   expect shared_in(copies) == ["+3 carried from row 3 | A | B"]
 }
 
+const whole = "10;17 20;34 30;51 41;08 51;25 61;42"
+const cropped = "10;? 20;? 31;? 42;? 52;? 62;?"
+
+test "a cropped copy's carried mistake is one error, whose amount is guessed" {
+  expect text_on(from_entries([whole, cropped])) == """
+    Rounding habit: undecided, since truncation and rounding fit equally well
+    Constants are for a step of 1 in the argument.
+
+    Under truncation
+    Constant: 10;17 to 10;17,09,59 (shortest: 10;17)
+    Copy  Accepted  Carrying  Slips  Lost  Errors
+    A            6         0      0     0
+    B            2         4      0     0  +1;00 carried from row 3 (amount guessed)
+
+    Under rounding
+    Constant: 10;16,55 to 10;17,04,59 (shortest: 10;17)
+    Copy  Accepted  Carrying  Slips  Lost  Errors
+    A            6         0      0     0
+    B            2         4      0     0  +1;00 carried from row 3 (amount guessed)
+
+    Annotated table, by truncation
+    Row  Recomputed  A      B
+      1  10;17       10;17  10;? [read 10;17]
+      2  20;34       20;34  20;? [read 20;34]
+      3  30;51       30;51  31;? [read 31;51, carries +1;00, doubtful]
+      4  41;08       41;08  42;? [read 42;08, carries +1;00, doubtful]
+      5  51;25       51;25  52;? [read 52;25, carries +1;00, doubtful]
+      6  61;42       61;42  62;? [read 62;42, carries +1;00, doubtful]
+
+    Shared errors
+    None.
+
+    """
+}
+
+test "an amount is guessed from single digits too" {
+  text = text_on(from_entries(["10 20 30 40 50 60", "10 20 ?3 ?3 ?3 ?3"]))
+  expect summary_of("B", text)
+    .ends_with("2         4      0     0  +3 carried from row 3 (amount guessed)")
+  for tens in 3..=6 {
+    expect text.contains("?3 [read {tens}3, carries +3, doubtful]\n")
+  }
+}
+
+test "a guess perhaps shares a mistake of another amount, which heads the line" {
+  legible = "10;17 20;34 31;53 42;10 52;27 62;44"
+  text = text_on(from_entries([whole, cropped, legible]))
+  expect text.contains("31;? [read 31;51, carries +1;00, doubtful]  31;53 [carries +1;02]\n")
+  expect shared_in([whole, cropped, legible]) == ["+1;02 carried from row 3 | C | B"]
+}
+
+test "two equal guesses are only perhaps the same" {
+  expect shared_in([whole, cropped, cropped])
+    == ["+1;00 carried from row 3 (amount guessed) | B | C"]
+}
+
 type Copying = right | slip(scribes.Amount) | carry(scribes.Amount) | put_right
 type Wear = whole | torn_off | lost | digit_lost(Bool)
 
