@@ -335,3 +335,23 @@ test "a slip is listed with any error that starts on the same number, whatever f
     }
   }
 }
+
+type Degrees = Int where 1 <= it <= 9
+type FirstRow = Int where 1 <= it <= 29
+
+test "a cropped copy's mistake in the degrees is one error, and is never given as certain" (
+  increment: Increment,
+  degrees: Degrees,
+  first: FirstRow,
+) {
+  sound = List.filled_by(30, at => written((at + 1) * increment, :sound))
+  trimmed = List.filled_by(30, at => {
+    "{((at + 1) * increment / 60 + if at + 1 >= first { degrees } else { 0 }) % 360};?"
+  })
+
+  text = text_on(from_entries([sound.join(" "), trimmed.join(" ")]))
+  expect summary_of("B", text)
+    .ends_with("  +{degrees};00 carried from row {first} (amount guessed)")
+  expect text.count("carries") == 31 - first
+  expect text.count("carries +{degrees};00, doubtful]") == 31 - first
+}

@@ -27,7 +27,10 @@ pub table Amount | units: Int {
 pub type Mishap = slip(Amount) | carry(Amount) | digit_lost(u8) | all_lost | missing | out_of_range
 pub type RowIndex = Int where 0 <= it < 7
 pub type Mishaps = List<(RowIndex, Mishap)> where it.size <= 2
-pub type Wear = intact | cropped  // What befell every row of a copy after the epoch.
+
+// What befell every row of a copy after the epoch.
+pub type Wear = intact | cropped | digit_lost(u8)
+
 pub data Scribe { notation: Notation, mishaps: Mishaps, wear: Wear }
 pub type Scribes = List<Scribe> where 1 <= it.size <= 4
 pub type Step = Int where 1 <= it <= 30
@@ -50,6 +53,7 @@ pub data Line {
   agrees: List<Bool>,  // Whether it agrees with each value, up to two circles.
   value: Int?,         // It's none unless the entry is legible and in range.
   counts_as_legible: Bool,
+  filled: List<Int?>,  // What it comes to with its lost digits taken from each value, if in range.
 }
 
 pub data Copy { notation: Notation, lines: List<Line> }
@@ -79,6 +83,12 @@ pub fn Shape.print(self, value: Int, notation: Notation) -> Text {
 // Whether two texts in one notation differ only where one of them has a ?.
 pub fn look_alike(a: Str, b: Str) -> Bool {
   a == "?" or b == "?" or every at in 0..a.size { a[at] == b[at] or a[at] == '?' or b[at] == '?' }
+}
+
+// Replaces each ? by the digit that the model has there.
+fn fill(text: Str, model: Str) -> Text {
+  if text == "?" { return model }
+  List.filled_by(text.size, at => if text[at] == '?' { model[at] } else { text[at] }).utf8_lossy()
 }
 
 pub fn Tradition.first_argument(self) -> Size {
@@ -118,15 +128,20 @@ fn Tradition.line(self, row: Size, scribe: Scribe) -> Line? {
     for at in digits[..2] { bytes[at] = '?' }
   }
 
+  if row > 0 and scribe.wear is :digit_lost(which) { bytes[digits[Int(which) % digits.size]] = '?' }
+
   text: Text = if here.has(:all_lost) { "?" } else { bytes.utf8_lossy() }
+  spelled = List.filled_by(2 * @shape.circle, each => @shape.write(each, scribe.notation))
   Line {
     argument: @first_argument() + rows[row] * @step,
     text,
-    agrees: List.filled_by(2 * @shape.circle, each => {
-      look_alike(text, @shape.write(each, scribe.notation))
-    }),
+    agrees: spelled.map(each => look_alike(text, each)),
     value: if text.has('?') or value >= @shape.circle { none } else { value },
     counts_as_legible: value < @shape.circle and not text.cut(';').0.has('?'),
+    filled: spelled[..@shape.circle].map(model => {
+      restored = fill(text, model)
+      spelled[..@shape.circle].find_where(each => each == restored).map(at => Int(at))
+    }),
   }
 }
 

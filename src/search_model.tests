@@ -52,14 +52,13 @@ fn file_of(entries: [Written]) -> Text {
 
 // Keeps the least cost for each amount that might be being carried.
 fn least_cost(entries: [Written], numerator: Int, rule: Rule) -> Int {
-  // Only an amount that shows in a legible entry can be carried.
+  // An amount can be carried if an entry shows it, once its lost digits are filled in.
   var is_shown = [false; circle]
   is_shown[0] = true
   for row, entry in entries {
-    if entry is Written { tens: some(tens), units: some(units) } {
-      is_shown[(10 * tens + units - computed(numerator, rule, arguments[row])).floor_mod(circle)] =
-        true
-    }
+    right = computed(numerator, rule, arguments[row]) % circle
+    filled = 10 * (entry.tens else right / 10) + (entry.units else right % 10)
+    if filled < circle { is_shown[(filled - right).floor_mod(circle)] = true }
   }
 
   var costs = [4; circle]

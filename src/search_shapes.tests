@@ -6,10 +6,11 @@ import ./search
 
 // The least cost of one copy, if its rows should have these values.
 fn least_cost(lines: [Line], values: [Int], circle: Int) -> Int {
-  // Only an amount that shows in a legible entry can be carried.
+  // An amount can be carried if an entry shows it, once its lost digits are filled in.
   var amounts: List<Int> = [0]
   for at, line in lines {
-    if line.value is some(value) { amounts.push((value - values[at]).floor_mod(circle)) }
+    value = line.filled[values[at] % circle] else continue
+    amounts.push_unique((value - values[at]).floor_mod(circle))
   }
 
   var costs = amounts.map(amount => if amount == 0 { 0 } else { 4 })
