@@ -7,8 +7,6 @@
   not. If one is, the rows after it show scattered slips of one unit in the last place.
 - **How is a slip weighed against a carried mistake?** The spec doesn't say. We count a slip as 3
   and a carried mistake as 4, however far it runs, and report the explanation with the least total.
-- **May a carried amount be guessed from damaged entries?** We assume not, so `10 20 ?3 ?3 ?3 ?3` has
-  four slips, despite rule 5. The alternative is one mistake whose amount is partly unknown.
 - **May the radix be one that no copy has?** We assume not. If every copy miscopies it, the report has
   a mistake carried from the next row, and suggests `--radix`. It could call the radix a slip instead.
 - **Is a full circle, such as `360;00`, a slip for zero?** We assume so, and copies that write it
@@ -26,9 +24,11 @@
 3. A suggested correction always appears beside the transcription, which is never changed.
 4. An entry that fits the pattern is never called a slip, so the author's rounding isn't blamed on
    a copyist.
-5. A mistake that's carried into later rows is one error, and not one for each row.
+5. A mistake that's carried into later rows is one error, and not one for each row. That holds even
+   where only damaged entries show it, if a guessed amount explains them.
 6. Copies are only said to share an error if they go wrong in the same way at the same place. No two
    copies that share one, or may, are left out.
+7. A guessed amount is never presented as certain, and never puts two copies together under `In`.
 
 ## Other rules that a user would notice
 - An entry is the radix plus a multiple of the exact constant, truncated or rounded once. A half
@@ -36,9 +36,15 @@
 - The constant is for the greatest step that divides every row's distance from the epoch, and is less
   than the modulus. So a table that goes down has a constant just short of a full circle.
 - An error counts once for each copy that has it when explanations are weighed.
-- A carried mistake needs two entries that show it, and its amount has to show in a wholly legible
-  entry of that copy. Going back to the true values weighs as much as making the mistake, but is never
-  listed as shared.
+- A carried mistake needs two entries that show it, and an entry of that copy has to offer its amount.
+  Going back to the true values weighs as much as making the mistake, but is never listed as shared.
+- A damaged entry with a legible digit offers a guess: its lost places and digits are filled in from
+  the recomputed value, and if that's in range, the difference is the amount. It isn't a guess if a
+  wholly legible entry anywhere in the copy is out by as much.
+- On a tie, an amount that isn't guessed comes first, then the guess nearest zero, then the positive
+  one. Explanations with several guesses are compared by adding up how far those are from zero.
+- A mistake that's added to a guessed one is guessed too, since its amount is the difference. A cell
+  is only doubtful for that reason if the total that it carries is a guess.
 - An entry with the true value is accepted even among rows that carry a mistake, though it weighs as
   a slip against that explanation.
 - A place that's out of range, such as 73 minutes or 372 degrees, is a slip and not bad input.
@@ -54,6 +60,12 @@
 - An error may be a trace of another copy's carried mistake if it gives the same wrong numbers where
   that mistake runs, and no sound entry tells the two copies apart there. They perhaps share it. A
   copy that only shows the sum of several mistakes is listed with the last of them.
+- A guessed mistake may be a trace of another copy's carried mistake if its entries may carry that
+  amount while it runs, whatever was guessed. If that amount is a guess too, the other's legible digits
+  may correct it, so long as the entries of both still fit.
+- A slip may be a trace of a guessed mistake in the same way, or if the two entries in its row may be
+  the same wrong number.
+- A guess only heads a line of the shared errors if all the others on it are guesses.
 - A slip that has the very number that another copy has in the first row of a carried mistake perhaps
   shares that mistake, whatever the later rows show. Both entries have to be wholly legible.
 - A copy's error may be on several lines of the shared errors, but no one range puts it under `In`

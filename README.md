@@ -71,13 +71,17 @@ Each copy's column has the transcription as it was typed, or `-` for a row that 
 | `slip for X` | The entry breaks the pattern, and the rows around it call for X. |
 | `carries +D` | An earlier mistake has put this stretch out by D. Any X beside it includes D. |
 | `X to Y` | The range of constants, before its ends are rounded, gives every value from X up to Y, which may pass zero. |
-| `doubtful` | Another range is just as good and differs here, or a carried mistake may already have begun. |
+| `doubtful` | Another range is just as good and differs here, a carried mistake may already have begun, or the amount that's carried is a guess. |
+
+An error that ends in `(amount guessed)` rests on damaged entries. If `31;?` stands where `30;51`
+belongs, what's lost is filled in from the recomputed value, and the guess is `+1;00`.
 
 Under shared errors, `Perhaps in` names copies that are wrong there too, but where too much is lost
 to say that the error is the same. That includes a copy in which a gap has left only traces of
-another's carried mistake, and one whose slip has the very number that such a mistake starts on. The
-list draws on every range that's as good as the best. A line is `doubtful` if one of them doesn't give
-the error to every copy under `In`.
+another's carried mistake, and one whose slip has the very number that such a mistake starts on. A
+guessed amount is never under `In` with another copy, and perhaps shares any mistake that its entries
+may be traces of, even one of another amount. The list draws on every range that's as good as the
+best. A line is `doubtful` if one of them doesn't give the error to every copy under `In`.
 
 ## What's proved, and what's tested
 The proofs cover calls that return. They run from the text of each file to the text of the report's

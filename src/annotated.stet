@@ -128,8 +128,10 @@ fn line_of(finding: Finding, copies: Synopsis) -> Size {
 }
 
 fn is_in_doubt(at: Size, best: Fit, rivals: [Fit], errors: [Mistake]) -> Bool {
-  rivals.any(rival => disagree(best, rival, at))
-    or errors.any(mistake => may_have_reached(mistake, best.findings[at]))
+  finding = best.findings[at]
+  (finding.is_guessed and carried_by(finding) != 0)
+    or rivals.any(rival => disagree(best, rival, at))
+    or errors.any(mistake => may_have_reached(mistake, finding))
 }
 
 // Whether two fits would put different notes on an entry.

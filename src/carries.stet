@@ -9,28 +9,48 @@ pub const slip_cost = 3
 pub const carry_cost = 4
 
 pub data Explanation {
-  carried: List<Units>,  // For each entry, how far earlier mistakes have put it out.
+  carried: List<Units>,         // For each entry, how far earlier mistakes have put it out.
+  guessed: Set<Units> = Set(),  // Those amounts that no wholly legible entry shows.
   cost: Int,
 }
 
 // The best explanation so far among those that end with this amount being carried. `saving` is how
 // much less it costs than a slip in every entry, so it only changes at an entry that fits.
-data Run { carried: Units, start: Size, saving: Int, rank: Size }
+data Run {
+  carried: Units,
+  rank: Size,
+  remoteness: i128 = 0,  // How far a guess is from zero. It's 0 if the amount isn't guessed.
+  start: Size = 0,
+  saving: Int,
+  guesswork: i128 = 0,  // The remoteness of this run and of those before it.
+}
 
-// On a tie, the amount that was seen first wins.
-fn Run.beats(self, other: Run) -> Bool {
-  @saving > other.saving or (@saving == other.saving and @rank < other.rank)
+// On a tie, the explanation that guesses least wins.
+fn Run.merit(self) -> (Int, i128) { (@saving, -@guesswork) }
+
+// If that's a tie too, the amount that was seen first wins.
+fn Run.beats(self, other: Run) -> Bool { (@merit(), -@rank) > (other.merit(), -other.rank) }
+
+// The same amount, as a new mistake that's made at this entry.
+fn Run.after(self, previous: Run, start: Size) -> Run {
+  Run {
+    ..self,
+    start,
+    saving: previous.saving - carry_cost,
+    guesswork: previous.guesswork + @remoteness,
+  }
 }
 
 pub fn explain(observations: [Observation], method: Method, constant: Constant) -> Explanation {
   best = best_runs(observations, method, Range { low: constant, high: constant })
-  var carried = List<Units>()
+  var carried = List<Units>(), guessed = Set<Units>()
   while carried.size < observations.size {
     end = observations.size - carried.size
     carried.grow_by(end - best[end].start, best[end].carried)
+    if best[end].remoteness > 0 { guessed.add(best[end].carried) }
   }
 
-  Explanation { carried: carried.reversed(), cost: cost_of(best) }
+  Explanation { carried: carried.reversed(), guessed, cost: cost_of(best) }
 }
 
 // No constant in the range explains the copy for less. This tries every value that the range gives
@@ -48,13 +68,13 @@ fn cost_of(best: [Run]) -> Int {
 // if it does under any constant in the range.
 fn best_runs(observations: [Observation], method: Method, range: Range) -> List<Run> {
   var runs = runs_to_try(observations, method, range)
-  var best: List<Run> = [Run { carried: 0, start: 0, saving: 0, rank: 0 }]
+  var best: List<Run> = [runs[0]]
   for at, observation in observations {
     var leader = best[at]
-    restart = leader.saving - carry_cost
     for_each_fitting(edit runs, observation, method, range, (edit run) => {
       // On a tie the run starts later, so that it starts at the first entry that shows it.
-      if restart >= run.saving { run = Run { ..run, start: at, saving: restart } }
+      restarted = run.after(best[at], at)
+      if restarted.merit() >= run.merit() { run = restarted }
       run.saving += slip_cost
       if run.beats(leader) { leader = run }
     })
@@ -65,21 +85,43 @@ fn best_runs(observations: [Observation], method: Method, range: Range) -> List<
   best
 }
 
-// There's a run for zero, and for each amount by which a legible entry is out.
+// There's a run for zero, and for each amount that an entry offers. The legible entries go first,
+// so that an amount is only a guess if none of them shows it.
 fn runs_to_try(observations: [Observation], method: Method, range: Range) -> Map<Units, Run> {
   var runs = Map<Units, Run>()
-  runs[0] = Run { carried: 0, start: 0, saving: 0, rank: 0 }
-  for observation in observations {
-    value = observation.value else continue
-    for computed in method.each_value(range, observation.steps) {
-      carried = method.distance(computed, value)
-      if not runs.has(carried) {
-        runs[carried] = Run { carried, start: 0, saving: -carry_cost, rank: runs.size }
+  runs[0] = Run { carried: 0, rank: 0, saving: 0 }
+  for is_guess in [false, true] {
+    for observation in observations {
+      if (observation.value is none) != is_guess { continue }
+      for computed in method.each_value(range, observation.steps) {
+        carried = amount_offered(observation, computed, method) else continue
+        if runs.has(carried) { continue }
+        remoteness = if is_guess { remoteness_of(carried, method) } else { 0 }
+        runs[carried] = Run {
+          carried,
+          rank: runs.size,
+          remoteness,
+          saving: -carry_cost,
+          guesswork: remoteness,
+        }
       }
     }
   }
 
   runs
+}
+
+// How far the entry is from the recomputed value, once whatever is lost of it is filled in from
+// that value. There's no amount if that makes a number that's out of range.
+pub fn amount_offered(observation: Observation, computed: Units, method: Method) -> Units? {
+  if observation.entry.reading.is_lost() { return none }
+  value = observation.value else try observation.entry.reading.filled_from(computed)
+  if value < method.circle { method.distance(computed, value) } else { none }
+}
+
+// Puts the amounts in the order +1, -1, +2, -2 and so on.
+fn remoteness_of(amount: Units, method: Method) -> i128 {
+  min(2 * amount - 1, 2 * (method.circle - amount))
 }
 
 // A legible entry says what it would have to carry, so the other amounts needn't be tried.

@@ -1,11 +1,13 @@
 import ./samples
 
-// Explains a table that should go up by 10 a row.
-fn by_tens(entries: Str) -> Explanation {
+fn explained(entries: Str, increment: Int) -> Explanation {
   observations = samples.from_entries([entries]).columns[0].observations
   method = Method { rule: :truncation, radix: 0, circle: 360 }
-  explain(observations, method, 10 * constants.per_unit)
+  explain(observations, method, increment * constants.per_unit)
 }
+
+// Explains a table that should go up by 10 a row.
+fn by_tens(entries: Str) -> Explanation { explained(entries, 10) }
 
 test "an entry that's out by itself is a slip, even at either end" {
   entries = each("17 20 30 40", "10 27 30 40", "10 20 30 47", "10 20 ?7 40", "10 380 30 40")
@@ -33,8 +35,35 @@ test "a carried mistake starts at the first entry that shows it, even a damaged 
   expect by_tens("10 2? 31 41") == Explanation { carried: [0, 0, 1, 1], cost: carry_cost }
 }
 
-test "an amount that only shows in damaged entries isn't carried" {
-  expect by_tens("10 20 ?3 ?3") == Explanation { carried: [0, 0, 0, 0], cost: 2 * slip_cost }
+test "an amount that only shows in damaged entries is guessed, if two of them show it" {
+  expect by_tens("10 20 ?3 ?3")
+    == Explanation { carried: [0, 0, 3, 3], guessed: Set.of([3]), cost: carry_cost }
+  expect by_tens(each("10 20 30 ?3", "10 20 ?3 ?", "10 20 ?3 4?"))
+    == Explanation { carried: [0, 0, 0, 0], cost: slip_cost }
+}
+
+test "an entry offers no guess if filling it in goes out of range" {
+  // These would be 380 and 360. Both would fit an amount of -60, but neither offers that.
+  expect explained("?8? ?6?", 340) == Explanation { carried: [0, 0], cost: 2 * slip_cost }
+}
+
+test "on a tie the guess nearest zero wins, and then the positive one" {
+  // Each pair of rows offers two amounts that are 10 apart, and fits both.
+  expect explained("?0 ?7", 7).carried == [3, 3]
+  expect explained("?9 ?1", 12).carried == [357, 357]
+  expect explained("?9 ?3", 14).carried == [5, 5]
+  expect explained("?2 ?9", 7).carried == [5, 5]
+}
+
+test "on a tie an amount that a legible entry shows wins, wherever that entry is" {
+  expect by_tens("23 20 30 40 ?3 ?3")
+    == Explanation { carried: [0, 0, 0, 0, 13, 13], cost: slip_cost + carry_cost }
+
+  // A guess of +10 would fit one row more, but the next mistake may as well take that row.
+  expect by_tens("10 33 30 40 50 7? 8? ??0 110 120") == Explanation {
+    carried: [0, 0, 0, 0, 0, 13, 13, 20, 20, 20],
+    cost: slip_cost + 2 * carry_cost,
+  }
 }
 
 type Entry = sound | over(u8) | tens_lost | units_lost | lost

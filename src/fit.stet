@@ -15,7 +15,8 @@ pub type Verdict =
 pub data Finding {
   column: Size,  // Which copy it's in.
   observation: Observation,
-  carried: Units,  // What this stretch of the copy is out by.
+  carried: Units,    // What this stretch of the copy is out by.
+  is_guessed: Bool,  // No wholly legible entry of the copy shows that amount.
   verdict: Verdict,
 }
 
@@ -104,7 +105,8 @@ pub fn Fit.around(constant: Constant, method: Method, copies: Synopsis) -> Fit {
 
       invariant are_judged(column.observations[..row], at, fit.findings)
 
-      fit.judge(at, observation, explanation.carried[row], constant)
+      carried = explanation.carried[row]
+      fit.judge(at, observation, carried, explanation.guessed.has(carried), constant)
     }
   }
 
@@ -116,6 +118,7 @@ fn Fit.judge(
   column: Size,
   observation: Observation,
   carried: Units,
+  is_guessed: Bool,
   constant: Constant,
 ) {
   require @range.has(constant)
@@ -133,7 +136,7 @@ fn Fit.judge(
     @range = @range.agreeing_with(constant, @method.rule, observation.steps)
   }
 
-  @findings.push(Finding { column, observation, carried, verdict })
+  @findings.push(Finding { column, observation, carried, is_guessed, verdict })
 }
 
 // An entry with the true value is accepted even among rows that carry a mistake, since it may have

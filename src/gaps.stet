@@ -1,5 +1,6 @@
 // Each copy is explained alone, so a gap can make one error look like two different ones. What's
 // left of a carried mistake may be taken for slips, and two mistakes may be taken for their sum.
+import ./carries
 import ./fit { Finding, Fit }
 import ./mistakes { Mistake }
 import ./numeral { Units }
@@ -33,6 +34,11 @@ fn position(column: Size, row: Size, findings: [Finding]) -> Size {
   findings.partition_point(each => (each.column, row_of(each)) < (column, row))
 }
 
+fn finding_at(column: Size, row: Size, findings: [Finding]) -> read Finding? {
+  found = try findings.get(position(column, row, findings))
+  if found.column == column and row_of(found) == row { found } else { none }
+}
+
 fn stretch_of(mistake: Mistake, findings: [Finding]) -> Stretch {
   first = position(mistake.column, mistake.row, findings)
   var end = first + 1
@@ -56,33 +62,89 @@ fn has_first_number(other: Stretch, run: Stretch, findings: [Finding]) -> Bool {
 
 fn may_be_trace(other: Stretch, run: Stretch, fitted: Fit) -> Bool {
   findings = fitted.findings[..]
-  carried = findings[run.first].carried
   row = other.mistake.row
-  agrees = match other.mistake.kind {
-    :slip(_) =>
-      row >= run.mistake.earliest and mistakes.may_carry(findings[other.first], carried, fitted)
-    :carried(_) => row >= run.mistake.row and findings[other.first].carried == carried
-    :put_right => false
+  is_settled = other.mistake.kind is :carried(_) and not findings[other.first].is_guessed
+  from = if is_settled { run.mistake.row } else { run.mistake.earliest }
+  if row < from or is_over(run, row, findings) { return false }
+
+  agrees = is_hidden_in_guess(other, run, fitted)
+    or common_amounts(other, run, fitted).any(amount => shows_nearby(other, run, amount, fitted))
+  agrees and not are_told_apart(other, run, findings)
+}
+
+fn is_over(run: Stretch, row: Size, findings: [Finding]) -> Bool {
+  findings.get(run.end) is some(next) and next.column == run.mistake.column and row_of(next) <= row
+}
+
+// What's taken for a guessed run may really be several slips. So a slip may be any entry of it that
+// could be the same number, and that's wrong in a way that the slip's copy otherwise isn't.
+fn is_hidden_in_guess(other: Stretch, run: Stretch, fitted: Fit) -> Bool {
+  :slip(entry) = other.mistake.kind else return false
+  ours = finding_at(run.mistake.column, entry.argument, fitted.findings) else return false
+  entry.argument >= run.mistake.row
+    and ours.is_guessed
+    and ours.verdict is :carried
+    and ours.observation.entry.reading.may_be(entry.reading)
+    and not mistakes.may_carry(ours, fitted.findings[other.first].carried, fitted)
+}
+
+// What both copies may be out by, if the other's error is the run's.
+fn common_amounts(other: Stretch, run: Stretch, fitted: Fit) -> List<Units> {
+  ours = fitted.findings[run.first]
+  theirs = fitted.findings[other.first]
+  is_slip = other.mistake.kind is :slip(_)
+  if other.mistake.kind is :put_right { return [] }
+  if not is_slip and not theirs.is_guessed {
+    return if theirs.carried == ours.carried { [ours.carried] } else { [] }
   }
 
-  is_over = findings.get(run.end) is some(next)
-    and next.column == run.mistake.column
-    and row_of(next) <= row
+  // Where the run's amount is a guess, the other's entries may have the digits that it lacks.
+  shown = entries_showing(other, run, fitted)
+  var amounts = Set.of([ours.carried])
+  if ours.is_guessed {
+    for each in shown {
+      for value in fitted.method.each_value(fitted.range, each.observation.steps) {
+        guess = (value + ours.carried) % fitted.method.circle
+        more = carries.amount_offered(each.observation, guess, fitted.method) else continue
+        amounts.add((ours.carried + more) % fitted.method.circle)
+      }
+    }
+  }
 
-  agrees
-    and not is_over
-    and not are_told_apart(other, run, findings)
-    and shows_nearby(other, run, fitted)
+  amounts.keys().filter(amount => {
+    shown.all(each => mistakes.may_carry(each, amount, fitted))
+      and (not ours.is_guessed or may_run_in_both(amount, other, run, fitted))
+  })
+}
+
+// The error's first entry, and those after it that carry it and can't be right, until the run is
+// over.
+fn entries_showing(other: Stretch, run: Stretch, fitted: Fit) -> List<Finding> {
+  fitted.findings[other.first..other.end].filter(each => {
+    row_of(each) == other.mistake.row
+      or (each.verdict is :carried
+        and not is_over(run, row_of(each), fitted.findings)
+        and not mistakes.may_carry(each, 0, fitted))
+  })
+}
+
+// Whether a guessed run's entries may carry this amount, along with the other copy's in the same
+// rows above its error.
+fn may_run_in_both(amount: Units, other: Stretch, run: Stretch, fitted: Fit) -> Bool {
+  amount != 0 and fitted.findings[run.first..run.end].all(ours => {
+    is_lacking = row_of(ours) < other.mistake.row
+      and finding_at(other.mistake.column, row_of(ours), fitted.findings) is some(theirs)
+      and is_without(theirs, amount, fitted)
+    ours.verdict is not :carried or (mistakes.may_carry(ours, amount, fitted) and not is_lacking)
+  })
 }
 
 // Whether the other copy has a sound entry that's unlike the run's in the same row. One that's
 // after a further mistake of its own doesn't count.
 fn are_told_apart(other: Stretch, run: Stretch, findings: [Finding]) -> Bool {
   findings[run.first..run.end].any(ours => {
-    theirs = findings.get(position(other.mistake.column, row_of(ours), findings)) else return false
+    theirs = finding_at(other.mistake.column, row_of(ours), findings) else return false
     ours.verdict is :carried
-      and theirs.column == other.mistake.column
-      and row_of(theirs) == row_of(ours)
       and theirs.verdict is not :slip
       and (row_of(theirs) < other.mistake.row or theirs.carried == findings[other.first].carried)
       and not ours.observation.entry.reading.may_be(theirs.observation.entry.reading)
@@ -90,10 +152,9 @@ fn are_told_apart(other: Stretch, run: Stretch, findings: [Finding]) -> Bool {
 }
 
 // Whether the run shows between the other copy's nearest entries that can't be carrying it.
-fn shows_nearby(other: Stretch, run: Stretch, fitted: Fit) -> Bool {
+fn shows_nearby(other: Stretch, run: Stretch, carried: Units, fitted: Fit) -> Bool {
   findings = fitted.findings[..]
   column = other.mistake.column
-  carried = findings[run.first].carried
   above = findings[position(column, 0, findings)..other.first]
   below = findings[other.end..position(column + 1, 0, findings)]
   after = above.last_where(each => is_without(each, carried, fitted)).map(row_of) else -1

@@ -15,6 +15,9 @@ pub data Mistake {
   row: Size,  // The argument at which it first shows.
   // A carried mistake may have been made as early as this, in entries that are lost or spoiled.
   earliest: Size,
+  // A carried amount rests on a guess at what the copy is out by, either below this row or above
+  // it.
+  is_guessed: Bool = false,
 }
 
 // In order of copy, and then of row.
@@ -70,6 +73,7 @@ spec fn is_slip_in(mistake: Mistake, finding: Finding) -> Bool {
     and mistake.column == finding.column
     and mistake.row == entry.argument
     and mistake.earliest == entry.argument
+    and not mistake.is_guessed
 }
 
 // What the same copy's entry before this one carries. A copy starts with nothing.
@@ -81,6 +85,12 @@ spec fn carried_above(findings: [Finding], at: Int) -> Int {
   } else {
     0
   }
+}
+
+spec fn rests_on_guess(findings: [Finding], at: Int) -> Bool {
+  here = findings.get(at) else return false
+  here.is_guessed
+    or (findings.get(at - 1) is some(above) and above.column == here.column and above.is_guessed)
 }
 
 spec fn changes_at(findings: [Finding], at: Int) -> Bool {
@@ -98,7 +108,8 @@ spec fn is_change_at(mistake: Mistake, fitted: Fit, at: Int) -> Bool {
       :slip(_) => false
       :carried(amount) => finding.carried != 0
         and (carried_above(fitted.findings, at) + amount) % circle == finding.carried % circle
-      :put_right => finding.carried == 0
+        and mistake.is_guessed == rests_on_guess(fitted.findings, at)
+      :put_right => finding.carried == 0 and not mistake.is_guessed
     }
 }
 
@@ -110,10 +121,10 @@ fn change_at(fitted: Fit, at: Size) -> Mistake? {
 
   finding = fitted.findings[at]
   above = fitted.findings[..at]
-  before: Units = if above.last() is some(last) and last.column == finding.column {
-    last.carried
+  (before, was_guessed) = if above.last() is some(last) and last.column == finding.column {
+    (last.carried, last.is_guessed)
   } else {
-    0
+    (0, false)
   }
 
   if finding.carried == before { return none }
@@ -124,6 +135,7 @@ fn change_at(fitted: Fit, at: Size) -> Mistake? {
     kind: if finding.carried == 0 { :put_right } else { :carried(amount) },
     row: finding.observation.entry.argument,
     earliest: earliest_start(fitted, at),
+    is_guessed: finding.carried != 0 and (finding.is_guessed or was_guessed),
   }
 }
 

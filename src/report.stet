@@ -120,6 +120,7 @@ fn describe(mistake: Mistake, copies: Synopsis) -> Text {
   match mistake.kind {
     :slip(entry) => "slip at row {mistake.row} ({entry.transcription})"
     :carried(amount) => "{annotated.signed(amount, copies)} carried from row {mistake.row}"
+      + if mistake.is_guessed { " (amount guessed)" } else { "" }
     :put_right => "put right at row {mistake.row}"
   }
 }

@@ -12,10 +12,10 @@ import ./synopsis { Synopsis }
 type Verdict = accepted | carrying | slip | lost
 
 // What one fit makes of one entry. `values` has what each of its constants gives, lowest first.
-data Judged { line: Line, values: List<Int>, carried: Int, verdict: Verdict }
+data Judged { line: Line, values: List<Int>, carried: Int, is_guessed: Bool, verdict: Verdict }
 
 type Fault = slip(Line) | carry(Int) | put_right
-data Error { source: Int, fault: Fault, row: Int, earliest: Int }
+data Error { source: Int, fault: Fault, row: Int, earliest: Int, is_guessed: Bool = false }
 data Account { entries: List<List<Judged>>, errors: List<Error> }
 
 fn may_carry(line: Line, value: Int, amount: Int, made: Tradition) -> Bool {
@@ -41,17 +41,24 @@ fn account_of(fitted: Fit, made: Tradition, copies: [Copy]) -> Account {
   var account = Account { entries: [], errors: [] }
   for source, each in copies {
     findings = fitted.findings.filter(finding => finding.column == source)
-    entries = List.filled_by(each.lines.size, at => {
-      line = each.lines[at]
+    recomputed = each.lines.map(line => {
       steps = (line.argument - made.first_argument()) / step
-      values = constants.map(constant => {
+      constants.map(constant => {
         Int(fitted.method.radix) + scribes.total(constant, fitted.method.rule, steps)
       })
+    })
 
+    entries = List.filled_by(each.lines.size, at => {
+      line = each.lines[at]
+      values = recomputed[at]
       carried = Int(findings[at].carried)
       verdict = verdict_on(line, values[0], carried, made)
       expect values.all(value => verdict_on(line, value, carried, made) == verdict)
-      Judged { line, values, carried, verdict }
+      is_guessed = carried != 0 and every row in 0..each.lines.size {
+        each.lines[row].value != (recomputed[row][0] + carried) % made.shape.circle
+      }
+
+      Judged { line, values, carried, is_guessed, verdict }
     })
 
     account.errors.append(errors_in(entries, source, made))
@@ -74,7 +81,9 @@ fn errors_in(entries: [Judged], source: Int, made: Tradition) -> List<Error> {
 
       amount = (entry.carried - carried).floor_mod(made.shape.circle)
       fault: Fault = if entry.carried == 0 { :put_right } else { :carry(amount) }
-      errors.push(Error { source, fault, row, earliest })
+      is_guessed =
+        entry.carried != 0 and entries[max(at - 1, 0)..at + 1].any(each => each.is_guessed)
+      errors.push(Error { source, fault, row, earliest, is_guessed })
       carried = entry.carried
     }
 
@@ -106,6 +115,8 @@ fn signed(amount: Int, made: Tradition) -> Text {
 fn Error.description(self, made: Tradition) -> Text {
   match @fault {
     :slip(line) => "slip at row {@row} ({line.text})"
+    :carry(amount) if @is_guessed =>
+      "{signed(amount, made)} carried from row {@row} (amount guessed)"
     :carry(amount) => "{signed(amount, made)} carried from row {@row}"
     :put_right => "put right at row {@row}"
   }
@@ -191,7 +202,7 @@ fn cell_of(entry: Judged, in_doubt: Bool, notation: Notation, made: Tradition) -
   if entry.verdict is :slip { notes.push("slip for {restored}") }
   if entry.verdict is not :slip and entry.line.text.has('?') { notes.push("read {restored}") }
   if carried != 0 { notes.push("carries {signed(carried, made)}") }
-  if in_doubt { notes.push("doubtful") }
+  if in_doubt or (carried != 0 and entry.is_guessed) { notes.push("doubtful") }
   entry.line.text + if notes.is_empty() { "" } else { " [{notes.join(", ")}]" }
 }
 
@@ -247,7 +258,8 @@ fn plain_likeness(a: Error, b: Error, made: Tradition) -> Likeness {
   if a.source == b.source or max(a.earliest, b.earliest) > min(a.row, b.row) { return :different }
   match (a.fault, b.fault) {
     (:carry(ours), :carry(theirs)) if ours == theirs => {
-      if a.row == b.row and a.earliest == b.earliest { :same } else { :perhaps }
+      is_certain = not a.is_guessed and not b.is_guessed
+      if a.row == b.row and a.earliest == b.earliest and is_certain { :same } else { :perhaps }
     }
     (:slip(ours), :slip(theirs)) if may_match(ours, theirs, in_one_notation(a, b, made)) => {
       if ours.text.has('?') or theirs.text.has('?') { :perhaps } else { :same }
@@ -272,37 +284,70 @@ fn Account.may_be_trace(self, trace: Error, run: Error, made: Tradition) -> Bool
     return false
   }
 
-  total = @first_entry(run).carried
+  start = @first_entry(run)
   here = @first_entry(trace)
   is_slip = trace.fault is :slip(_)
   if is_slip
       and trace.row == run.row
       and here.line.value is not none
-      and here.line.value == @first_entry(run).line.value {
+      and here.line.value == start.line.value {
     return true
   }
 
-  agrees = if is_slip { here.may_have(total, made) } else { here.carried == total }
-  from = if is_slip { run.earliest } else { run.row }
-  if not (agrees and from <= trace.row < @end_of(run)) { return false }
+  is_settled = not is_slip and not here.is_guessed
+  from = if is_settled { run.row } else { run.earliest }
+  if not (from <= trace.row < @end_of(run)) { return false }
 
   showing = @entries[run.source].filter(each => {
     each.verdict is :carrying and run.row <= each.line.argument < @end_of(run)
   })
 
+  is_one_notation = in_one_notation(run, trace, made)
   sound = @entries[trace.source].filter(each => each.verdict is not :slip)
   is_told_apart = showing.any(ours => sound.any(theirs => {
     ours.line.argument == theirs.line.argument
       and (theirs.line.argument < trace.row or theirs.carried == here.carried)
-      and not may_match(ours.line, theirs.line, in_one_notation(run, trace, made))
+      and not may_match(ours.line, theirs.line, is_one_notation)
   }))
 
+  if is_told_apart { return false }
+  if is_slip and start.is_guessed and showing.any(ours => {
+    ours.line.argument == trace.row
+      and may_match(ours.line, here.line, is_one_notation)
+      and not ours.may_have(here.carried, made)
+  }) {
+    return true
+  }
+
   trace_end = if is_slip { trace.row + 1 } else { @end_of(trace) }
-  without = sound.filter(each => not each.may_have(total, made)).map(each => each.line.argument)
-  not is_told_apart and showing.any(ours => {
-    row = ours.line.argument
-    not without.any(between => row <= between < trace.row or trace_end <= between <= row)
+  shown = [here] + sound.filter(each => {
+    trace.row < each.line.argument < min(trace_end, @end_of(run))
+      and each.verdict is :carrying
+      and not each.may_have(0, made)
   })
+
+  any total in 1..made.shape.circle {
+    without = sound.filter(each => not each.may_have(total, made)).map(each => each.line.argument)
+    fits_trace = if is_settled {
+      here.carried == total
+    } else {
+      shown.all(each => each.may_have(total, made))
+    }
+
+    fits_run = if start.is_guessed and not is_settled {
+      showing.all(ours => {
+        row = ours.line.argument
+        ours.may_have(total, made) and not (row < trace.row and without.has(row))
+      })
+    } else {
+      start.carried == total
+    }
+
+    fits_trace and fits_run and showing.any(ours => {
+      row = ours.line.argument
+      not without.any(between => row <= between < trace.row or trace_end <= between <= row)
+    })
+  }
 }
 
 fn may_match(a: Line, b: Line, is_one_notation: Bool) -> Bool {
@@ -316,16 +361,18 @@ fn may_match(a: Line, b: Line, is_one_notation: Bool) -> Bool {
   any value in 0..a.agrees.size { a.agrees[value] and b.agrees[value] }
 }
 
-// Whether the line for `first` has the other error on it.
+// Whether the line for `first` has the other error on it. A guess only heads other guesses.
 fn Account.names(self, first: Error, other: Error, made: Tradition) -> Bool {
-  first == other or @likeness(first, other, made) is not :different
+  first == other
+    or (@likeness(first, other, made) is not :different
+      and (other.is_guessed or not first.is_guessed))
 }
 
 // The line that lists `first` as a shared error.
 fn Account.shared_line(self, first: Error, accounts: [Account], made: Tradition) -> List<Text> {
   same = [first] + @errors.filter(each => @likeness(first, each, made) is :same)
   perhaps = @errors.filter(each => {
-    @likeness(first, each, made) is :perhaps and same.all(sure => sure.source != each.source)
+    @names(first, each, made) and same.all(sure => sure.source != each.source)
   })
 
   in_doubt = accounts.any(account => same.any(each => not account.errors.has(each)))
@@ -344,7 +391,7 @@ fn names_of(errors: [Error]) -> Text {
 fn source_of(line: [Text], accounts: [Account], made: Tradition) -> (Int, Error)? {
   for at, account in accounts {
     for first in account.errors {
-      is_shared = account.errors.any(each => account.likeness(first, each, made) is not :different)
+      is_shared = account.errors.any(each => each != first and account.names(first, each, made))
       if is_shared and account.shared_line(first, accounts, made) == line { return (at, first) }
     }
   }

@@ -20,7 +20,7 @@ fn is_same(a: Mistake, b: Mistake) -> Bool {
 
   a.column != b.column and a.row == b.row and a.earliest == b.earliest and match (a.kind, b.kind) {
     (:slip(ours), :slip(theirs)) => ours.reading.is_same_as(theirs.reading)
-    (:carried(ours), :carried(theirs)) => ours == theirs
+    (:carried(ours), :carried(theirs)) => ours == theirs and not a.is_guessed and not b.is_guessed
     else => false
   }
 }
@@ -36,9 +36,13 @@ fn may_be_same(a: Mistake, b: Mistake) -> Bool {
 }
 
 // Two copies go wrong at the same row, by the same carried amount or with the same legible number.
+// A guess at an amount doesn't show that.
 spec fn go_wrong_alike(a: Mistake, b: Mistake) -> Bool {
   if a.column == b.column or a.row != b.row or a.earliest != b.earliest { return false }
-  if a.kind is :carried(amount) { return b.kind == :carried(amount) }
+  if a.kind is :carried(amount) {
+    return b.kind == :carried(amount) and not a.is_guessed and not b.is_guessed
+  }
+
   a.kind is :slip(ours)
     and b.kind is :slip(theirs)
     and ours.reading.is_legible()
@@ -65,6 +69,7 @@ fn matches_of(mistake: Mistake, all: [Mistake], lookalikes: Lookalikes) -> Share
     result.perhaps.has(other)
       == (all.has(other)
         and may_share(mistake, other, lookalikes)
+        and may_head(mistake, other)
         and not go_wrong_alike(mistake, other))
   }
 
@@ -73,10 +78,15 @@ fn matches_of(mistake: Mistake, all: [Mistake], lookalikes: Lookalikes) -> Share
     mistake,
     same: all.filter(other => is_same(mistake, other)),
     perhaps: all.filter(other => {
-      (may_be_same(mistake, other) or its_own.has(other)) and not is_same(mistake, other)
+      (may_be_same(mistake, other) or its_own.has(other))
+        and may_head(mistake, other)
+        and not is_same(mistake, other)
     }),
   }
 }
+
+// A guess only heads a line of other guesses. It's on the line of any other error that it matches.
+fn may_head(head: Mistake, other: Mistake) -> Bool { other.is_guessed or not head.is_guessed }
 
 // Nothing that can be read tells the two apart, in what went wrong or in where it did.
 spec fn may_go_wrong_alike(a: Mistake, b: Mistake) -> Bool {
@@ -96,7 +106,7 @@ fn lookalikes_of(mistake: Mistake, lookalikes: Lookalikes) -> List<Mistake> {
     .map(pair => pair.1)
 }
 
-// In order of row.
+// In order of row, but with the lines that a guess heads last.
 pub fn shared_errors(all: [Mistake], lookalikes: Lookalikes) -> List<SharedError> {
   claim every error in result {
     every other in error.same { go_wrong_alike(error.mistake, other) }
@@ -122,7 +132,7 @@ pub fn shared_errors(all: [Mistake], lookalikes: Lookalikes) -> List<SharedError
   var errors = List<SharedError>()
 
   // The clearest mistake in a row goes first, so that the others are listed under it.
-  in_order = all.sorted_by(each => (each.row, is_damaged(each), -each.earliest))
+  in_order = all.sorted_by(each => (each.is_guessed, each.row, is_damaged(each), -each.earliest))
   for at, mistake in in_order {
     invariant every earlier in 0..at {
       every other in all { are_listed(in_order[earlier], other, lookalikes, errors) }
@@ -145,7 +155,7 @@ spec fn are_listed(a: Mistake, b: Mistake, lookalikes: Lookalikes, errors: [Shar
   (if go_wrong_alike(a, b) {
     any error in errors { error.is_in(a) and error.is_in(b) }
   })
-    and (if may_share(a, b, lookalikes) {
+    and (if may_share(a, b, lookalikes) and may_head(a, b) {
       any error in errors { error.names(a) and error.names(b) }
     })
 }
