@@ -3,6 +3,7 @@ import ./constants { Constant, Range }
 import ./method { Method }
 import ./numeral { Units }
 import ./synopsis { Observation }
+import ./windows { Index, Window }
 
 // A carried mistake costs more than one slip and less than two, so it takes two entries to show it.
 pub const slip_cost = 3
@@ -15,7 +16,7 @@ pub data Explanation {
 }
 
 // The best explanation so far among those that end with this amount being carried. `saving` is how
-// much less it costs than a slip in every entry, so it only changes at an entry that fits.
+// much less it costs than a slip in every readable entry, so it only changes at one that fits.
 data Run {
   carried: Units,
   rank: Size,
@@ -50,28 +51,38 @@ pub fn explain(observations: [Observation], method: Method, constant: Constant) 
     if best[end].remoteness > 0 { guessed.add(best[end].carried) }
   }
 
-  Explanation { carried: carried.reversed(), guessed, cost: cost_of(best) }
+  Explanation { carried: carried.reversed(), guessed, cost: cost_of(best, observations) }
 }
 
 // No constant in the range explains the copy for less. This tries every value that the range gives
 // each row, so it's only for narrow ranges.
 pub fn cost_at_least(observations: [Observation], method: Method, range: Range) -> Int {
-  cost_of(best_runs(observations, method, range))
+  cost_of(best_runs(observations, method, range), observations)
 }
 
-fn cost_of(best: [Run]) -> Int {
-  entries = best.size - 1
-  entries * slip_cost - best[entries].saving
+fn cost_of(best: [Run], observations: [Observation]) -> Int {
+  readable = observations.count(each => not each.entry.reading.is_lost())
+  readable * slip_cost - best[observations.size].saving
 }
 
 // Item n is the last run in the best explanation of the first n entries. An entry counts as fitting
 // if it does under any constant in the range.
 fn best_runs(observations: [Observation], method: Method, range: Range) -> List<Run> {
   var runs = runs_to_try(observations, method, range)
+  var amounts = Index(runs.keys())
   var best: List<Run> = [runs[0]]
   for at, observation in observations {
     var leader = best[at]
-    for_each_fitting(edit runs, observation, method, range, (edit run) => {
+
+    // A lost entry fits every run alike, so it can't change which one leads.
+    if observation.entry.reading.is_lost() {
+      best.push(leader)
+      continue
+    }
+
+    for_each_fitting(edit amounts, observation, method, range, carried => {
+      edit run = runs[carried]
+
       // On a tie the run starts later, so that it starts at the first entry that shows it.
       restarted = run.after(best[at], at)
       if restarted.merit() >= run.merit() { run = restarted }
@@ -124,24 +135,26 @@ fn remoteness_of(amount: Units, method: Method) -> i128 {
   min(2 * amount - 1, 2 * (method.circle - amount))
 }
 
-// A legible entry says what it would have to carry, so the other amounts needn't be tried.
+// A legible entry says what it would have to carry, and a damaged one's window rules out most of
+// the amounts. Every entry may offer a different one, so trying them all would be slow.
 fn for_each_fitting(
-  edit runs: Map<Units, Run>,
+  edit amounts: Index,
   observation: Observation,
   method: Method,
   range: Range,
-  visit: fn(edit Run),
+  visit: fn(Units),
 ) {
   values = method.each_value(range, observation.steps)
   if observation.value is some(value) {
-    for computed in values { visit(edit runs[method.distance(computed, value)]) }
+    for computed in values { visit(method.distance(computed, value)) }
     return
   }
 
+  window: Window = observation.window else windows.everything
   reading = observation.entry.reading
-  for carried, edit run in runs {
+  amounts.for_each_in(window.plus(-values[0] - (values.size - 1), -values[0]), carried => {
     if values.any(computed => reading.admits((computed + carried) % method.circle)) {
-      visit(edit run)
+      visit(carried)
     }
-  }
+  })
 }

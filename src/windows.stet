@@ -5,6 +5,8 @@ import ./numeral { Reading, Units, Weight }
 // The numbers from `least` to `least + spread`, and those that are whole periods away from them.
 pub data Window { period: i128, least: i128, spread: i128 } where period > 0 and spread >= 0
 
+pub const everything = Window { period: 1, least: 0, spread: 0 }
+
 pub spec fn Window.has(self, number: Int) -> Bool { @offset(number) <= @spread }
 
 spec fn Window.offset(self, number: Int) -> Int {
@@ -101,4 +103,21 @@ proof fn overlap_is_one_piece(outer: Window, inner: Window, number: Int, reach: 
   spec turns = above_outer.floor_div(outer.period) * (outer.period / inner.period)
     - above_inner.floor_div(inner.period)
   prove reach == turns * inner.period + outer.offset(number) + inner.spread - inner.offset(number)
+}
+
+// Finds which of many numbers are in a window, by keeping them in order round each period.
+pub type Index { numbers: List<Units>, by_period: Map<i128, List<Units>> }
+
+pub fn Index.new(take numbers: List<Units>) -> Index { Index { numbers, by_period: Map() } }
+
+pub fn Index.for_each_in(edit self, window: Window, visit: fn(Units)) {
+  period = window.period
+  sorted = @by_period.get_or_insert_by(period, () => @numbers.sorted_by(each => each % period))
+  least = window.least.floor_mod(period)
+  first = sorted.partition_point(each => each % period < least)
+  for more in 0..sorted.size {
+    number = sorted[(first + more) % sorted.size]
+    if (number - least).floor_mod(period) > window.spread { return }
+    visit(number)
+  }
 }

@@ -36,3 +36,18 @@ test "a window has the value that a damaged entry once had" (
   expect circle % window.period == 0
   expect (value - window.least).floor_mod(window.period) <= window.spread
 }
+
+test "an index finds just the numbers in each window" (
+  numbers: List<u8>,
+  asked: List<(u8, i16, u8)>,
+) {
+  var index = Index(numbers.map(number => Units(number)))
+  for (period, least, spread) in asked {
+    window = Window { period: 1 + period % 16, least, spread: spread % 20 }
+    var found = List<Int>()
+    index.for_each_in(window, number => found.push(Int(number)))
+    inside =
+      numbers.filter(number => (number - window.least).floor_mod(window.period) <= window.spread)
+    expect found.sorted() == inside.map(number => Int(number)).sorted()
+  }
+}

@@ -61,3 +61,13 @@ entries = [faded(x, "seconds") for x in table(ELONGATION, 10_000)]
 entries[4_999] = "0;00,?"
 run = collate(entries)
 assert re.search(r"^A +9999 .* slip at row 5000 \(0;00,\?\)$", run.stdout, re.M), run.stderr
+
+# As many rows as there can be, with a mistake that only the cropped copy has.
+sound = table(ELONGATION, 100_000)
+ahead = [f"{(int(x.split(';')[0]) + 1) % 360};{x.split(';')[1]}" for x in sound[50_000:]]
+run = collate(sound, [faded(x, "seconds") for x in sound[:50_000] + ahead])
+assert re.search(r"^B .* 0  \+1;00,00 carried from row 50001 \(amount guessed\)$", run.stdout, re.M)
+
+# A cropped copy of another table offers a different amount in every row.
+other = [faded(x, "seconds") for x in table(ELONGATION + Fraction(3600, 7), 365)]
+assert collate(sound[:365], other).returncode == 1
