@@ -214,6 +214,14 @@ test "a slip with the first wrong number of a carried mistake perhaps shares it"
   expect shared_in(copies) == ["+3 carried from row 3 | A | B"]
 }
 
+test "carried mistakes of different amounts aren't shared, though no row tells them apart" {
+  copies: List<Str> = ["10 20 33 43", "10 20 - - 55 65", "10 20 30 40 50 60"]
+  text = text_on(from_entries(copies))
+  expect summary_of("A", text).ends_with("  +3 carried from row 3")
+  expect summary_of("B", text).ends_with("  +5 carried from row 5")
+  expect text.ends_with("Shared errors\nNone.\n")
+}
+
 const whole = "10;17 20;34 30;51 41;08 51;25 61;42"
 const cropped = "10;? 20;? 31;? 42;? 52;? 62;?"
 
