@@ -10,16 +10,73 @@ pub type Lookalikes = List<(Mistake, Mistake)>
 // An error with its entries, which are `findings[first..end]`.
 data Stretch { mistake: Mistake, first: Size, end: Size }
 
+spec fn Stretch.is_in(self, findings: [Finding]) -> Bool {
+  @first < @end <= findings.size and is_at(findings[@first], @mistake.column, @mistake.row)
+}
+
+// Whether the other error may be the carried mistake `run`, going by the entries that they start
+// at.
+pub spec fn may_stand_for(other: Mistake, run: Mistake, fitted: Fit) -> Bool {
+  run.kind is :carried(_)
+    and other.kind is not :put_right
+    and other.column != run.column
+    and (other.row >= run.earliest or other.row >= run.row)
+    and any ours in fitted.findings {
+      any theirs in fitted.findings {
+        is_at(ours, run.column, run.row)
+          and is_at(theirs, other.column, other.row)
+          and (may_carry_alike(ours, theirs, other, fitted)
+            or is_entry_of(other, run, ours, fitted))
+      }
+    }
+}
+
+spec fn is_at(finding: Finding, column: Int, row: Int) -> Bool {
+  finding.column == column and finding.observation.entry.argument == row
+}
+
+// The two copies may be out by one amount. Only a guess leaves any room for that to be another
+// amount than the one that's reported.
+spec fn may_carry_alike(ours: Finding, theirs: Finding, other: Mistake, fitted: Fit) -> Bool {
+  if other.kind is :carried(_) and not theirs.is_guessed { return theirs.carried == ours.carried }
+  any amount: Units {
+    mistakes.may_carry(theirs, amount, fitted)
+      and if ours.is_guessed {
+        ours.verdict is not :carried or mistakes.may_carry(ours, amount, fitted)
+      } else {
+        amount == ours.carried
+      }
+  }
+}
+
+// The error is a slip with the very number that the run starts on, or that may be the number in the
+// same row of a guessed run.
+spec fn is_entry_of(other: Mistake, run: Mistake, first: Finding, fitted: Fit) -> Bool {
+  :slip(entry) = other.kind else return false
+  (other.row == run.row and entry.reading.is_same_as(first.observation.entry.reading))
+    or any ours in fitted.findings {
+      is_at(ours, run.column, other.row)
+        and ours.is_guessed
+        and ours.verdict is :carried
+        and ours.observation.entry.reading.may_be(entry.reading)
+    }
+}
+
 // Pairs each carried mistake, in both orders, with the errors of other copies that may be traces of
 // it.
 pub fn lookalikes(all: [Mistake], fitted: Fit) -> Lookalikes {
+  claim every pair in result {
+    may_stand_for(pair.0, pair.1, fitted) or may_stand_for(pair.1, pair.0, fitted)
+  }
+
+  claim every pair in result { result.has((pair.1, pair.0)) }
+
   stretches = all.map(mistake => stretch_of(mistake, fitted.findings))
   var pairs = Lookalikes()
   for run in stretches {
     if run.mistake.kind is not :carried(_) { continue }
     for other in stretches {
-      if other.mistake.column == run.mistake.column { continue }
-      if has_first_number(other, run, fitted.findings) or may_be_trace(other, run, fitted) {
+      if is_lookalike(other, run, fitted) {
         pairs.append([(run.mistake, other.mistake), (other.mistake, run.mistake)])
       }
     }
@@ -28,19 +85,35 @@ pub fn lookalikes(all: [Mistake], fitted: Fit) -> Lookalikes {
   pairs
 }
 
+fn is_lookalike(other: Stretch, run: Stretch, fitted: Fit) -> Bool {
+  proved require run.mistake.kind is :carried(_)
+  proved require other.is_in(fitted.findings) and run.is_in(fitted.findings)
+  claim if result { may_stand_for(other.mistake, run.mistake, fitted) }
+
+  other.mistake.column != run.mistake.column
+    and (has_first_number(other, run, fitted.findings) or may_be_trace(other, run, fitted))
+}
+
 fn row_of(finding: Finding) -> Size { finding.observation.entry.argument }
 
 fn position(column: Size, row: Size, findings: [Finding]) -> Size {
   findings.partition_point(each => (each.column, row_of(each)) < (column, row))
 }
 
+fn find(column: Size, row: Size, findings: [Finding]) -> Size? {
+  at = position(column, row, findings)
+  found = try findings.get(at)
+  if found.column == column and row_of(found) == row { at } else { none }
+}
+
 fn finding_at(column: Size, row: Size, findings: [Finding]) -> read Finding? {
-  found = try findings.get(position(column, row, findings))
-  if found.column == column and row_of(found) == row { found } else { none }
+  findings[try find(column, row, findings)]
 }
 
 fn stretch_of(mistake: Mistake, findings: [Finding]) -> Stretch {
-  first = position(mistake.column, mistake.row, findings)
+  claim result.mistake == mistake and result.is_in(findings)
+
+  first = find(mistake.column, mistake.row, findings) else panic("every error starts at an entry")
   var end = first + 1
   while mistake.kind is :carried(_)
       and findings.get(end) is some(next)
@@ -61,6 +134,8 @@ fn has_first_number(other: Stretch, run: Stretch, findings: [Finding]) -> Bool {
 }
 
 fn may_be_trace(other: Stretch, run: Stretch, fitted: Fit) -> Bool {
+  proved require other.is_in(fitted.findings) and run.is_in(fitted.findings)
+
   findings = fitted.findings[..]
   row = other.mistake.row
   is_settled = other.mistake.kind is :carried(_) and not findings[other.first].is_guessed
@@ -80,8 +155,8 @@ fn is_over(run: Stretch, row: Size, findings: [Finding]) -> Bool {
 // could be the same number, and that's wrong in a way that the slip's copy otherwise isn't.
 fn is_hidden_in_guess(other: Stretch, run: Stretch, fitted: Fit) -> Bool {
   :slip(entry) = other.mistake.kind else return false
-  ours = finding_at(run.mistake.column, entry.argument, fitted.findings) else return false
-  entry.argument >= run.mistake.row
+  ours = finding_at(run.mistake.column, other.mistake.row, fitted.findings) else return false
+  other.mistake.row >= run.mistake.row
     and ours.is_guessed
     and ours.verdict is :carried
     and ours.observation.entry.reading.may_be(entry.reading)
@@ -90,6 +165,17 @@ fn is_hidden_in_guess(other: Stretch, run: Stretch, fitted: Fit) -> Bool {
 
 // What both copies may be out by, if the other's error is the run's.
 fn common_amounts(other: Stretch, run: Stretch, fitted: Fit) -> List<Units> {
+  proved require other.is_in(fitted.findings) and run.is_in(fitted.findings)
+  claim if not result.is_empty() {
+    other.mistake.kind is not :put_right
+      and may_carry_alike(
+        fitted.findings[run.first],
+        fitted.findings[other.first],
+        other.mistake,
+        fitted,
+      )
+  }
+
   ours = fitted.findings[run.first]
   theirs = fitted.findings[other.first]
   is_slip = other.mistake.kind is :slip(_)

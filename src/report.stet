@@ -3,7 +3,6 @@ import unicode
 import ./annotated
 import ./constants { Constant, written_as }
 import ./fit { Finding, Fit, Verdict }
-import ./gaps
 import ./mistakes { Mistake }
 import ./search { Outcome }
 import ./sharing
@@ -126,16 +125,14 @@ fn describe(mistake: Mistake, copies: Synopsis) -> Text {
 }
 
 fn shared_errors(best: Fit, rivals: [Fit], copies: Synopsis) -> Text {
-  in_best = mistakes.in_fit(best)
-  var errors = sharing.shared_errors(in_best, gaps.lookalikes(in_best, best))
-  var in_fits: List<List<Mistake>> = [in_best]
+  var errors = sharing.in_fit(best)
+  var in_fits: List<List<Mistake>> = [mistakes.in_fit(best)]
   for rival in rivals {
-    in_rival = mistakes.in_fit(rival)
-    for error in sharing.shared_errors(in_rival, gaps.lookalikes(in_rival, rival)) {
+    for error in sharing.in_fit(rival) {
       if error.adds_to(errors) { errors.push(error) }
     }
 
-    in_fits.push(in_rival)
+    in_fits.push(mistakes.in_fit(rival))
   }
 
   if errors.is_empty() { return "None.\n" }

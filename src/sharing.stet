@@ -1,4 +1,5 @@
 // Finds the errors that copies have in common, which show how the copies are related.
+import ./fit { Fit }
 import ./gaps { Lookalikes }
 import ./mistakes { Mistake }
 import ./numeral { Reading }
@@ -101,19 +102,85 @@ spec fn may_share(a: Mistake, b: Mistake, lookalikes: Lookalikes) -> Bool {
 
 // What looks like an error in one copy looks like it in every copy that has it.
 fn lookalikes_of(mistake: Mistake, lookalikes: Lookalikes) -> List<Mistake> {
+  claim every other: Mistake {
+    result.has(other)
+      == (other != mistake and any pair in lookalikes {
+        pair.1 == other and (pair.0 == mistake or go_wrong_alike(mistake, pair.0))
+      })
+  }
+
   lookalikes
     .filter(pair => (pair.0 == mistake or is_same(mistake, pair.0)) and pair.1 != mistake)
     .map(pair => pair.1)
 }
 
+pub fn in_fit(fitted: Fit) -> List<SharedError> {
+  spec found = mistakes.in_fit(fitted)
+
+  // A copy is only under "Perhaps in" if its error may be the line's, or a trace of it.
+  claim every error in result {
+    every other in error.perhaps {
+      may_go_wrong_alike(error.mistake, other) or any twin: Mistake {
+        (twin == error.mistake or go_wrong_alike(error.mistake, twin))
+          and (gaps.may_stand_for(other, twin, fitted) or gaps.may_stand_for(twin, other, fitted))
+      }
+    }
+  }
+
+  // A guess never puts two copies together under "In", and only heads a line of other guesses.
+  claim every error in result {
+    every other in error.same { not other.is_guessed and not error.mistake.is_guessed }
+  }
+
+  claim every error in result {
+    every other in error.perhaps { other.is_guessed or not error.mistake.is_guessed }
+  }
+
+  // That doesn't leave out any two errors that may be the same.
+  claim every a in found {
+    every b in found {
+      if may_go_wrong_alike(a, b) or gaps.lookalikes(found, fitted).has((a, b)) {
+        any error in result { error.names(a) and error.names(b) }
+      }
+    }
+  }
+
+  all = mistakes.in_fit(fitted)
+  lookalikes = gaps.lookalikes(all, fitted)
+  prove every each in all {
+    if each.is_guessed { each.kind is :carried(_) }
+  }
+
+  errors = shared_errors(all, lookalikes)
+  prove every a in all {
+    every b in all {
+      if may_go_wrong_alike(a, b) or lookalikes.has((a, b)) {
+        any error in errors { error.names(a) and error.names(b) }
+      }
+    }
+  } by {
+    prove if lookalikes.has((a, b)) { lookalikes.has((b, a)) and a != b }
+    prove are_listed(a, b, lookalikes, errors) and are_listed(b, a, lookalikes, errors)
+    prove if may_go_wrong_alike(a, b) or lookalikes.has((a, b)) {
+      may_share(a, b, lookalikes) and (may_head(a, b) or may_share(b, a, lookalikes))
+    }
+  }
+
+  errors
+}
+
 // In order of row, but with the lines that a guess heads last.
-pub fn shared_errors(all: [Mistake], lookalikes: Lookalikes) -> List<SharedError> {
+fn shared_errors(all: [Mistake], lookalikes: Lookalikes) -> List<SharedError> {
   claim every error in result {
     every other in error.same { go_wrong_alike(error.mistake, other) }
   }
 
   claim every error in result {
     every other in error.perhaps { may_share(error.mistake, other, lookalikes) }
+  }
+
+  claim every error in result {
+    every other in error.perhaps { may_head(error.mistake, other) }
   }
 
   // No error is made up, and none is listed that only one copy has.
@@ -150,7 +217,8 @@ pub fn shared_errors(all: [Mistake], lookalikes: Lookalikes) -> List<SharedError
   errors
 }
 
-// If the two are alike, some line has both under "In". If they may be, some line has both.
+// If the two are alike, some line has both under "In". If they may be, some line has both,
+// though a guess leaves that to the other error's line.
 spec fn are_listed(a: Mistake, b: Mistake, lookalikes: Lookalikes, errors: [SharedError]) -> Bool {
   (if go_wrong_alike(a, b) {
     any error in errors { error.is_in(a) and error.is_in(b) }

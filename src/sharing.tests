@@ -5,8 +5,7 @@ import ./search
 // may.
 fn shared_by(copies: [Str]) -> List<Text> {
   fitted = search.outcomes(samples.from_entries(copies))[0].fits[0]
-  all = mistakes.in_fit(fitted)
-  shared_errors(all, gaps.lookalikes(all, fitted)).map(error => {
+  in_fit(fitted).map(error => {
     same = error.same.map(each => each.column)
     perhaps = error.perhaps.map(each => each.column)
     "row {error.mistake.row}: {error.mistake.column} {same} {perhaps}"
