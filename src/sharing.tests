@@ -136,3 +136,7 @@ test "a mistake on top of a guess is never certainly shared, though its own entr
   expect shared_by(["10;? 20;? 31;? 42;? 52;? 63;47 74;04 84;21", legible, whole, whole])
     == ["row 3: 1 [] [0]", "row 6: 1 [] [0]"]
 }
+
+test "an entry that's wholly lost doesn't tell a copy apart from a cropped one" {
+  expect shared_by([cropped, "10;17 20;34 31;53 ?", whole]) == ["row 3: 1 [] [0]"]
+}
