@@ -303,6 +303,7 @@ pub fn Reading.may_be(self, other: Reading) -> Bool {
     common_value_matches(self, other, value)
   }
 
+  claim if @places.is_empty() or other.places.is_empty() { result }
   claim if @value() is some(value) { result == other.admits(value) }
   claim if other.value() is some(value) { result == @admits(value) }
 

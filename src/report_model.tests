@@ -5,7 +5,9 @@ import ./constants { per_unit }
 import ./fit { Fit }
 import ./report
 import ./samples { names }
-import ./scribes { Copy, Line, Notation, Tradition, parts }
+import ./scribes {
+  Amount, Copy, Line, Mishap, Notation, RowIndex, Scribe, Scribes, Shape, Tradition, Wear, parts,
+}
 import ./search
 import ./synopsis { Synopsis }
 
@@ -326,7 +328,14 @@ fn Account.may_be_trace(self, trace: Error, run: Error, made: Tradition) -> Bool
       and not each.may_have(0, made)
   })
 
-  any total in 1..made.shape.circle {
+  // A guess may be corrected by the digits that are left in any of the other copy's entries.
+  circle = made.shape.circle
+  corrected = shown.flat_map(each => each.values.filter_map(value => {
+    filled = try each.line.filled[(value + start.carried) % circle]
+    (filled - value).floor_mod(circle)
+  }))
+
+  any total in [start.carried] + corrected.filter(each => each != 0) {
     without = sound.filter(each => not each.may_have(total, made)).map(each => each.line.argument)
     fits_trace = if is_settled {
       here.carried == total
@@ -399,11 +408,7 @@ fn source_of(line: [Text], accounts: [Account], made: Tradition) -> (Int, Error)
   none
 }
 
-test "every two copies that share an error or may are listed together, and no others" (
-  made: Tradition,
-) {
-  set_time_limit(120s)
-  copies = made.copies()
+fn expect_shared_errors(made: Tradition, copies: [Copy]) {
   lined_up = made.lined_up(copies) else return
   text = report.on(lined_up) else return
   accounts = best_accounts(lined_up, made, copies)
@@ -431,6 +436,58 @@ test "every two copies that share an error or may are listed together, and no ot
       }
     }
   }
+}
+
+test "every two copies that share an error or may are listed together, and no others" (
+  made: Tradition,
+) {
+  set_time_limit(120s)
+  expect_shared_errors(made, made.copies())
+}
+
+// A copy that carries a mistake, and has lost so many rows that few are left to compare.
+data Fragment {
+  from: RowIndex,
+  amount: Amount,
+  more: (RowIndex, Mishap),
+  wear: Wear,
+  is_kept: [Bool; 13],
+}
+
+test "fragments are only listed together where a rule puts them" (
+  shape: Shape,
+  constant: u16,
+  fragments: [Fragment; 2],
+) {
+  set_time_limit(120s)
+  sound = Scribe { notation: :decimal, mishaps: [], wear: :intact }
+  var all: Scribes = [sound, sound]
+  for each in fragments {
+    all.push(Scribe {
+      ..sound,
+      mishaps: [(each.from, :carry(each.amount)), each.more],
+      wear: each.wear,
+    })
+  }
+
+  made = Tradition {
+    shape,
+    habit: :truncation,
+    constant,
+    start: :given,
+    radix: 0,
+    epoch: 0,
+    step: 1,
+    exemplar: [],
+    scribes: all,
+  }
+
+  var copies = made.copies()
+  for at, each in fragments {
+    copies[2 + at].lines.retain(line => line.argument == 0 or each.is_kept[line.argument])
+  }
+
+  expect_shared_errors(made, copies)
 }
 
 test "two copies are listed together if any range that's as good has them share an error" (
