@@ -307,6 +307,7 @@ pub fn Reading.may_be(self, other: Reading) -> Bool {
   claim if @value() is some(value) { result == other.admits(value) }
   claim if other.value() is some(value) { result == @admits(value) }
 
+  if @places.is_empty() or other.places.is_empty() { return true }
   if @value() is some(value) { return other.admits(value) }
   if other.value() is some(value) { return @admits(value) }
   may_match(@fraction(), other.fraction())
