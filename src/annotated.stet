@@ -128,6 +128,11 @@ fn line_of(finding: Finding, copies: Synopsis) -> Size {
 }
 
 fn is_in_doubt(at: Size, best: Fit, rivals: [Fit], errors: [Mistake]) -> Bool {
+  // No cell gives a guessed amount as certain.
+  claim if best.findings.get(at) is some(each) and each.is_guessed and each.carried != 0 {
+    result or each.verdict is :accepted
+  }
+
   finding = best.findings[at]
   (finding.is_guessed and carried_by(finding) != 0)
     or rivals.any(rival => disagree(best, rival, at))
@@ -166,6 +171,8 @@ fn cell(finding: Finding, best: Fit, is_doubtful: Bool, copies: Synopsis) -> Tex
   claim if finding.verdict is :accepted and writing.is_legible(entry.transcription) {
     result == entry.transcription + if is_doubtful { " [doubtful]" } else { "" }
   }
+
+  claim if is_doubtful { result.ends_with("doubtful]") }
 
   var remarks = notes(finding, best, copies)
   if is_doubtful { remarks.push("doubtful") }
