@@ -101,6 +101,16 @@ test "a guess is listed under a mistake that isn't guessed, even one that shows 
     == ["row 5: 1 [] [0]"]
 }
 
+test "two guesses that are both under a later mistake get no line of their own" {
+  expect shared_by([cropped, cropped, "10;17 20;34 - - 52;25 62;42 72;59 83;16", whole])
+    == ["row 5: 2 [] [0, 1]"]
+}
+
+test "a guess is only compared with a mistake while that runs" {
+  expect shared_by([cropped, "10;17 20;34 31;53 42;10 55;27 65;44 76;01 86;18", whole])
+    == ["row 3: 1 [] [0]"]
+}
+
 test "a guess doesn't share a mistake that its entries rule out, in any row" {
   expect shared_by([cropped, "10;17 20;34 32;51 43;08 53;25 63;42", whole]).is_empty()
   expect shared_by([cropped, "10;17 20;34 31;53 42;10", whole]).is_empty()
