@@ -1,22 +1,7 @@
 # Notes
 
 ## Open questions
-- **Are the copies always of one table?** We assume so, and look for one constant and one rounding
-  rule behind them all. A copy that was recomputed from another constant has to be run by itself.
-- **Can a starting value or a carried mistake be finer than the table's last place?** We assume
-  not. If one is, the rows after it show scattered slips of one unit in the last place.
-- **How is a slip weighed against a carried mistake?** The spec doesn't say. We count a slip as 3
-  and a carried mistake as 4, however far it runs, and report the explanation with the least total.
-- **May the radix be one that no copy has?** We assume not. If every copy miscopies it, the report has
-  a mistake carried from the next row, and suggests `--radix`. It could call the radix a slip instead.
-- **Is a full circle, such as `360;00`, a slip for zero?** We assume so, and copies that write it
-  share that slip. If it's a way of writing zero, it should be accepted.
-- **Should a tie within one copy be shown?** `10 20 33 40 53 63 73` is a slip and then a carried
-  mistake, or a carried mistake with a slip in it. We show one, and don't mark it as doubtful.
-- **Is a slip a whole entry, or one place?** We compare entries, so `27;30` and `27;00` for `20;00`
-  share nothing, though the first could have been copied from the second.
-- **Should damaged whole parts be compared across notations?** We only compare the fractions, so
-  `4?;30` and `0s ?;30` perhaps share a slip, though no number fits both.
+None.
 
 ## Rules that must always hold
 1. Every constant in a reported range reproduces all entries accepted under that rounding rule.
@@ -31,11 +16,14 @@
 7. A guessed amount is never presented as certain, and never puts two copies together under `In`.
 
 ## Other rules that a user would notice
+- The copies are of one table, with one constant and one rounding rule.
 - An entry is the radix plus a multiple of the exact constant, truncated or rounded once. A half
   rounds up.
 - The constant is for the greatest step that divides every row's distance from the epoch, and is less
   than the modulus. So a table that goes down has a constant just short of a full circle.
-- An error counts once for each copy that has it when explanations are weighed.
+- The radix and every carried amount are whole numbers of the table's last place.
+- The explanation with the least weight is reported. A slip weighs 3, and a carried mistake 4, however
+  far it runs. An error counts once for each copy that has it.
 - A carried mistake needs two entries that show it, and an entry of that copy has to offer its amount.
   Going back to the true values weighs as much as making the mistake, but is never listed as shared.
 - A damaged entry with a legible digit offers a guess: its lost places and digits are filled in from
@@ -45,9 +33,11 @@
   one. Explanations with several guesses are compared by adding up how far those are from zero.
 - A mistake that's added to a guessed one is guessed too, since its amount is the difference. A cell
   is only doubtful for that reason if the total that it carries is a guess.
+- If two explanations of one copy tie under one constant, one is shown, and the tie isn't marked.
 - An entry with the true value is accepted even among rows that carry a mistake, though it weighs as
   a slip against that explanation.
 - A place that's out of range, such as 73 minutes or 372 degrees, is a slip and not bad input.
+  So is a full circle, such as `360;00`, and copies that write it share that slip.
 - An entry counts as legible if it's in range, and is whole or damaged only in its last place after
   the semicolon. So `10;?` and `10;1?` count, and `1?`, `?;17` and `370;?` don't.
 - No constant fits if the errors outweigh a slip in every third entry that counts as legible, or if
@@ -71,7 +61,9 @@
 - A copy's error may be on several lines of the shared errors, but no one range puts it under `In`
   with others twice. Another range that's as good only adds a line if it links rows of two copies that
   aren't linked yet.
-- Slips are compared across notations.
+- Slips are compared as whole entries, and across notations. If both whole parts are damaged and
+  they're in different notations, only the fractions are compared.
+- The radix is never a value that no copy has, unless it's given, or is 0 at an epoch of 0.
 - The report suggests `--epoch` or `--radix` if every entry after the epoch that counts as legible
   is wrong.
 - If the row at the epoch is there but can't be read, `--radix` has to be given.

@@ -83,6 +83,30 @@ guessed amount is never under `In` with another copy, and perhaps shares any mis
 may be traces of, even one of another amount. The list draws on every range that's as good as the
 best. A line is `doubtful` if one of them doesn't give the error to every copy under `In`.
 
+## Limits
+- **One table.** It looks for one constant and one rounding rule behind all the copies. Run a copy by
+  itself if it was recomputed from another constant.
+- **The last place.** A radix or a carried mistake that's finer than the table's last place shows as
+  scattered slips of one unit.
+- **The weights.** A slip weighs 3 and a carried mistake 4, and the lightest explanation is reported,
+  which needn't be what happened. There's no report if the errors outweigh a slip in every third
+  legible entry. One that's only damaged in its last place after the semicolon counts as legible.
+- **Ties within a copy** aren't marked. `10 20 33 40 53 63 73` is shown as a slip and then a carried
+  mistake, though a carried mistake with a slip in it fits as well.
+- **The guess** only has the digits that are left, so a real `+1;02` is guessed as `+1;00`. Where the
+  lost part of the mistake spills into the legible places, the guess misses those rows. A cropped
+  copy that's out by `+0;30` may so get several errors for the one, or no report. Two copies that
+  have lost different digits, and have no wrong row in common, may not be found to share a mistake.
+- **A radix that every copy miscopies** is reported as a mistake carried from the next row, with a
+  hint to use `--radix`.
+- **A full circle** is a slip for zero, so a table that ends on `360;00` needs `--modulus 361`.
+- **Slips are whole entries.** `27;30` and `27;00` for `20;00` share nothing, though the first could
+  have been copied from the second.
+- **Damaged whole parts** aren't compared across notations, so `4?;30` and `0s ?;30` perhaps share a
+  slip, though no number fits both.
+- **Time.** A long table whose copies are all cropped is slow if very many constants fit it. With a
+  constant of exactly one degree, 365 rows take seconds, and 1,461 rows take over a minute.
+
 ## What's proved, and what's tested
 The proofs cover calls that return. They run from the text of each file to the text of the report's
 numbers and cells. What a written number means is defined in src/writing.stet, apart from the code.
@@ -105,29 +129,40 @@ Proved:
   transcription with at most a note in brackets after it. A row that a copy lacks has `-`.
 - **Each copy's errors.** The list has each slip, and one error for each change in what the copy
   carries, with its row and amount. It has nothing else.
+- **Guesses.** Where the explanation has marked what a copy carries as a guess, each cell that carries
+  it is `doubtful`, and any carried amount that's worked out from it is marked too. An error that's so
+  marked is never under `In` with another copy, and only heads a line of other guesses.
 - **Shared errors,** under the range that the table is annotated by. Errors are only grouped as the
   same if they're at the same row, with the same legible number or the same carried amount. Any two
-  like that are together under `In`, unless one may have begun earlier than the other. Any two that
-  may be the same are on a line together, which includes two slips at one row that both agree with
-  some value, and a carried mistake with each trace of it that's found. Traces apart, `Perhaps in`
-  only has errors that could be at the same row, and never one that's ruled out by its carried amount
-  or by a wholly legible number whose places are in range.
+  like that are together under `In`, unless one may have begun earlier than the other, or is a guess.
+  Any two that may be the same are on a line together, which includes two slips at one row that both
+  agree with some value, and a carried mistake with each trace of it that's found.
+- **`Perhaps in`** only has two kinds of error. One could be at the same row as the line's, and isn't
+  ruled out by its carried amount or by a wholly legible number whose places are in range. The other
+  is paired with an error under `In` as a carried mistake and a trace of it. A trace is no earlier than
+  the mistake may have begun. Where neither is a guess, it carries the same total, or is a slip that
+  fits that total or has the mistake's first number. Otherwise some one amount fits the entries that
+  both start at, or it's a slip that may be the guessed entry in its row.
 
 Only tested:
 - **Choosing the explanation:** that the search finds those with the fewest errors and all of their
-  constants, and tells a carried mistake from a run of slips. The proofs above hold of whatever it
-  chooses. It's compared with models that try every constant on small tables, with a radix, an epoch,
-  a step, up to one place after the semicolon, missing rows and all three notations.
-- **`doubtful`,** the counts, the rounding habit, which range the table is annotated by, and when two
-  damaged slips are told apart. A model checks the printed report for those on the same tables.
-- **Finding the traces** of a carried mistake, and adding the lines from other ranges. The same model
-  checks those, and a worn twin of a faulty copy has to be listed with it.
+  constants, and tells a carried mistake from a run of slips. So are which amounts are guesses, and
+  which entries count as legible. The proofs above hold of whatever it chooses. It's compared with
+  models that try every constant on small tables, with a radix, an epoch, a step, up to one place after
+  the semicolon, missing rows, cropped copies and all three notations. The order of guesses on a tie
+  has just examples.
+- **The other reasons for `doubtful`,** the counts, the rounding habit, which range the table is
+  annotated by, and when two damaged slips are told apart. A model checks the printed report for those
+  on the same tables.
+- **Finding the traces** of a carried mistake, ruling one out by its other rows, and adding the lines
+  from other ranges. The same model checks those, on fragments too, and a worn twin of a faulty copy
+  has to be listed with it.
 - **Putting the report together** from its cells and numbers, including the `Radix` line, the
   hint about a radix, the `carries` notes, the wording of errors and the names of copies. A script
   also reads back every printed range and correction with exact fractions, at up to 11 places and up
   to 100,000 rows.
-- **Speed.** A script gives it 30 seconds for each table with two constants (730 rows), or that has
-  mostly faded (1,461 rows).
+- **Speed.** A script gives it 30 seconds for each table with two constants (730 rows), that has
+  mostly faded (1,461 rows), or that's cropped (10,000 rows, or 100,000 beside a whole copy).
 - That valid input is accepted, that a line may end with LF, CR LF or CR, that `shortest` is the
   shortest, opening the files, the options and the exit codes. These mostly have just examples.
 
