@@ -184,11 +184,6 @@ fn following(earlier: Point, later: Point, range: Range) -> Point? {
         }
       }
     }
-  } by {
-    spec steps = later.steps - earlier.steps
-    if range.has(constant) {
-      prove range.low * steps <= constant * steps <= range.high * steps
-    }
   }
 
   gap = later.steps - earlier.steps

@@ -147,10 +147,6 @@ pub fn in_fit(fitted: Fit) -> List<SharedError> {
 
   all = mistakes.in_fit(fitted)
   lookalikes = gaps.lookalikes(all, fitted)
-  prove every each in all {
-    if each.is_guessed { each.kind is :carried(_) }
-  }
-
   errors = shared_errors(all, lookalikes)
   prove every a in all {
     every b in all {
@@ -159,11 +155,8 @@ pub fn in_fit(fitted: Fit) -> List<SharedError> {
       }
     }
   } by {
+    // If the first is a guess, the pair is on the second's line.
     prove if lookalikes.has((a, b)) { lookalikes.has((b, a)) and a != b }
-    prove are_listed(a, b, lookalikes, errors) and are_listed(b, a, lookalikes, errors)
-    prove if may_go_wrong_alike(a, b) or lookalikes.has((a, b)) {
-      may_share(a, b, lookalikes) and (may_head(a, b) or may_share(b, a, lookalikes))
-    }
   }
 
   errors

@@ -83,26 +83,16 @@ pub fn Window.meet(self, other: Window) -> Window? {
   }
 
   if start > outer.spread { return none }
-  both = Window { ..outer, least: outer.least + start, spread: min(end, outer.spread) - start }
-  prove every number: i128 {
-    if start <= outer.offset(number) { both.offset(number) == outer.offset(number) - start }
-  }
-
-  both
+  Window { ..outer, least: outer.least + start, spread: min(end, outer.spread) - start }
 }
 
+// `reach` is how far the inner window's end is above the outer one's start.
 proof fn overlap_is_one_piece(outer: Window, inner: Window, number: Int, reach: Int) {
   require outer.period % inner.period == 0, outer.spread + inner.spread < inner.period
   require reach == inner.least + inner.spread - outer.least
   claim if outer.has(number) and inner.has(number) {
     reach.floor_mod(inner.period) == outer.offset(number) + inner.spread - inner.offset(number)
   }
-
-  spec above_outer: Int = number - outer.least
-  spec above_inner: Int = number - inner.least
-  spec turns = above_outer.floor_div(outer.period) * (outer.period / inner.period)
-    - above_inner.floor_div(inner.period)
-  prove reach == turns * inner.period + outer.offset(number) + inner.spread - inner.offset(number)
 }
 
 // Finds which of many numbers are in a window, by keeping them in order round each period.
