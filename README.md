@@ -105,7 +105,7 @@ best. A line is `doubtful` if one of them doesn't give the error to every copy u
 - **Damaged whole parts** aren't compared across notations, so `4?;30` and `0s ?;30` perhaps share a
   slip, though no number fits both.
 - **Time.** A long table whose copies are all cropped is slow if very many constants fit it. With a
-  constant of exactly one degree, 365 rows take seconds, and 1,461 rows take over a minute.
+  constant of exactly one degree, 365 rows take seconds, and 1,461 rows take about a minute.
 
 ## What's proved, and what's tested
 The proofs cover calls that return. They run from the text of each file to the text of the report's
@@ -141,8 +141,8 @@ Proved:
   ruled out by its carried amount or by a wholly legible number whose places are in range. The other
   is paired with an error under `In` as a carried mistake and a trace of it. A trace is no earlier than
   the mistake may have begun. Where neither is a guess, it carries the same total, or is a slip that
-  fits that total or has the mistake's first number. Otherwise some one amount fits the entries that
-  both start at, or it's a slip that may be the guessed entry in its row.
+  fits that total or has the mistake's first number. Otherwise one amount fits the trace's first entry,
+  and the mistake's if that's a carrying one, or it's a slip that may be the guessed entry in its row.
 
 Only tested:
 - **Choosing the explanation:** that the search finds those with the fewest errors and all of their

@@ -56,7 +56,7 @@ spec fn is_entry_of(other: Mistake, run: Mistake, first: Finding, fitted: Fit) -
   (other.row == run.row and entry.reading.is_same_as(first.observation.entry.reading))
     or any ours in fitted.findings {
       is_at(ours, run.column, other.row)
-        and ours.is_guessed
+        and first.is_guessed
         and ours.verdict is :carried
         and ours.observation.entry.reading.may_be(entry.reading)
     }
@@ -157,7 +157,7 @@ fn is_hidden_in_guess(other: Stretch, run: Stretch, fitted: Fit) -> Bool {
   :slip(entry) = other.mistake.kind else return false
   ours = finding_at(run.mistake.column, other.mistake.row, fitted.findings) else return false
   other.mistake.row >= run.mistake.row
-    and ours.is_guessed
+    and fitted.findings[run.first].is_guessed
     and ours.verdict is :carried
     and ours.observation.entry.reading.may_be(entry.reading)
     and not mistakes.may_carry(ours, fitted.findings[other.first].carried, fitted)
