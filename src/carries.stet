@@ -125,9 +125,10 @@ fn runs_to_try(observations: [Observation], method: Method, range: Range) -> Map
 // How far the entry is from the recomputed value, once whatever is lost of it is filled in from
 // that value. There's no amount if that makes a number that's out of range.
 pub fn amount_offered(observation: Observation, computed: Units, method: Method) -> Units? {
+  if observation.value is some(value) { return method.distance(computed, value) }
   if observation.entry.reading.is_lost() { return none }
-  value = observation.value else try observation.entry.reading.filled_from(computed)
-  if value < method.circle { method.distance(computed, value) } else { none }
+  filled = try observation.entry.reading.filled_from(computed)
+  if filled < method.circle { method.distance(computed, filled) } else { none }
 }
 
 // Puts the amounts in the order +1, -1, +2, -2 and so on.
