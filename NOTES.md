@@ -1,10 +1,14 @@
 # Notes
 
 ## Open questions
-None.
+- Which of two ranges has "the lower radix", when each has many? I compare their lower bounds as
+  printed, counting 0 for a range that passes zero or is `any`. Then I compare the radices in
+  brackets, and then the constants.
 
 ## Rules that must always hold
 1. Every constant in a reported range reproduces all entries accepted under that rounding rule.
+   With `--find-radix` it does so with some radix between the bounds, and the shortest constant does
+   so with the radix in brackets.
 2. An unreadable place is never treated as zero. It could be anything.
 3. A suggested correction always appears beside the transcription, which is never changed.
 4. An entry that fits the pattern is never called a slip, so the author's rounding isn't blamed on
@@ -14,14 +18,19 @@ None.
 6. Copies are only said to share an error if they go wrong in the same way at the same place. No two
    copies that share one, or may, are left out.
 7. A guessed amount is never presented as certain, and never puts two copies together under `In`.
+8. With `--find-radix`, a table that was computed without a fault gets no errors, however fine its
+   radix was.
 
 ## Other rules that a user would notice
 - The copies are of one table, with one constant and one rounding rule.
-- An entry is the radix plus a multiple of the exact constant, truncated or rounded once. A half
-  rounds up.
+- An entry, even the one at the epoch, is the exact radix plus a multiple of the exact constant,
+  truncated or rounded once. A half rounds up.
 - The constant is for the greatest step that divides every row's distance from the epoch, and is less
   than the modulus. So a table that goes down has a constant just short of a full circle.
-- The radix and every carried amount are whole numbers of the table's last place.
+- Every carried amount is a whole number of the table's last place, and so is a radix that's taken
+  from the copies. One that's given has from none to six places more than the entries.
+- A radix is written in the table's notation, without trailing zero places beyond the table's own. One
+  of zero gets no `Radix:` line, unless it was sought.
 - The explanation with the least weight is reported. A slip weighs 3, and a carried mistake 4, however
   far it runs. An error counts once for each copy that has it.
 - A carried mistake needs two entries that show it, and an entry of that copy has to offer its amount.
@@ -41,10 +50,10 @@ None.
 - An entry counts as legible if it's in range, and is whole or damaged only in its last place after
   the semicolon. So `10;?` and `10;1?` count, and `1?`, `?;17` and `370;?` don't.
 - No constant fits if the errors outweigh a slip in every third entry that counts as legible, or if
-  there's no such entry.
+  there's no such entry. Those at the epoch only count with `--find-radix`.
 - A rule gets no range if it's more than ten slips behind the other.
 - Among equally good fits, the table is annotated by truncation before rounding, and then by the
-  widest range. Five are listed for each rule, and the rest are counted.
+  widest range of constants, and then by the lower radix. Five are listed for each rule, and the rest are counted.
 - Two copies have the same carried mistake if it first shows in the same row, and may have begun as
   early in both. If those stretches only overlap, they perhaps share it.
 - An error may be a trace of another copy's carried mistake if it gives the same wrong numbers where
@@ -63,9 +72,14 @@ None.
   aren't linked yet.
 - Slips are compared as whole entries, and across notations. If both whole parts are damaged and
   they're in different notations, only the fractions are compared.
-- The radix is never a value that no copy has, unless it's given, or is 0 at an epoch of 0.
+- The radix is never a value that no copy has, unless it's given or sought, or is 0 at an epoch of 0.
 - The report suggests `--epoch` or `--radix` if every entry after the epoch that counts as legible
-  is wrong.
-- If the row at the epoch is there but can't be read, `--radix` has to be given.
+  is wrong, unless the radix was sought.
+- If the row at the epoch is there but can't be read, `--radix` or `--find-radix` has to be given. The
+  refusal names both, and so does the one for a `--radix` that can't be read.
+- With `--find-radix`, a range is a connected set of pairs of a radix and a constant that judge every
+  entry alike. Its radices may pass zero, but its constants don't.
+- The radix in brackets has the fewest places in the way that the shortest constant has, so `108;00`
+  has fewer than `107;59`.
 - A file that's given twice is refused. A copy is called by its whole path if its short name could
   mean another.
