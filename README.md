@@ -54,7 +54,7 @@ copies needn't have the same rows. Every entry needs the same number of places a
 |-|-|
 | `--modulus 24` | Entries wrap round to zero here, and not at 360. If they never wrap, give a number above them all. |
 | `--epoch 1320` | The table counts from this argument, and not from 0. Its entry there is the radix, or starting value. |
-| `--radix '107;30,00'` | The value at the epoch, if no copy has it or you want to overrule them. |
+| `--radix '107;30,40'` | The exact value at the epoch. It has as many places as the entries, or up to six more. |
 
 The exit code is 0 for a report, 1 if no constant fits, 2 for input that can't be used, and 3 if
 output was lost. The arithmetic is exact, which holds for up to 11 places after the semicolon at a

@@ -84,7 +84,7 @@ test "no constant costs less than its range does" (
   })
 
   observations = samples.from_entries(["0 {texts.join(" ")}"]).columns[0].observations
-  method = Method { rule, radix: 350, circle: 360 }
+  method = Method { rule, radix: 350 * constants.per_unit, circle: 360 }
   tried =
     List.filled_by(1 + Int(width) % 32, at => (570 + Int(low) % 64 + at) * constants.per_unit / 60)
   least = cost_at_least(observations, method, Range { low: tried[0], high: tried[tried.size - 1] })

@@ -1,9 +1,10 @@
 // The constant that each row adds, and what it comes to under each rounding rule.
 //
-// Constants are whole numbers, counted six places below the table's last place. That loses nothing:
-// a row's total only changes at fractions of a unit whose denominator is at most 2 * max_steps,
-// and under one rule there's a constant between any two of those.
-import ./numeral { Weight, max_units }
+// Constants and radices are whole numbers, counted six places below the table's last place. With a
+// radix of whole units that loses nothing: a row's total only changes at fractions of a unit whose
+// denominator is at most 2 * max_steps, and under one rule there's a constant between any two of
+// those.
+import ./numeral { Reading, Weight, max_units }
 import ./writing
 
 pub const hidden_places = 6
@@ -13,21 +14,22 @@ pub const max_steps = 100_000
 // How many times a row has had the constant added.
 pub type Steps = Int where 0 <= it <= max_steps
 pub type Constant = i128 where 0 <= it < max_units * per_unit
+pub type Radix = Constant
 
 pub table Rule | bias: i128 {
   truncation   | 0
   rounding     | per_unit / 2
 }
 
-// What so many additions of the constant come to, in units.
-pub fn Rule.total(self, constant: Constant, steps: Steps) -> i128 {
+// What a radix and its additions come to, in units.
+pub fn Rule.total(self, sum: i128) -> i128 {
   // Truncation drops less than a unit. Rounding gives the nearest unit, and a half goes up.
   claim match self {
-    :truncation => 0 <= constant * steps - result * per_unit < per_unit
-    :rounding => -per_unit <= 2 * (constant * steps - result * per_unit) < per_unit
+    :truncation => 0 <= sum - result * per_unit < per_unit
+    :rounding => -per_unit <= 2 * (sum - result * per_unit) < per_unit
   }
 
-  (constant * steps + @bias) / per_unit
+  (sum + @bias).floor_div(per_unit)
 }
 
 // A constant with more places than we keep, `constant + part / parts`, gives a row the same total
@@ -35,6 +37,7 @@ pub fn Rule.total(self, constant: Constant, steps: Steps) -> i128 {
 // too.
 pub proof fn finer_constants_add_nothing(
   rule: Rule,
+  radix: Radix,
   constant: Constant,
   next: Constant,
   part: Int,
@@ -42,9 +45,9 @@ pub proof fn finer_constants_add_nothing(
   steps: Steps,
 ) {
   require next == constant + 1, 0 <= part < parts
-  claim [rule.total(constant, steps), rule.total(next, steps)].any(total => {
+  claim [rule.total(radix + constant * steps), rule.total(radix + next * steps)].any(total => {
     total * per_unit * parts
-      <= (constant * parts + part) * steps + rule.bias * parts
+      <= (constant * parts + part) * steps + (radix + rule.bias) * parts
       < (total + 1) * per_unit * parts
   })
 }
@@ -57,47 +60,61 @@ pub fn Range.below(circle: Weight) -> Range { Range { low: 0, high: circle * per
 pub fn Range.has(self, constant: Constant) -> Bool { @low <= constant <= @high }
 
 // The least constant whose total is at least `total`.
-fn Rule.first_to_reach(self, total: i128, steps: Steps) -> i128 {
+fn Rule.first_to_reach(self, total: i128, radix: Radix, steps: Steps) -> i128 {
   require steps > 0
 
-  (total * per_unit - @bias + steps - 1).floor_div(steps)
+  (total * per_unit - @bias - radix + steps - 1).floor_div(steps)
 }
 
 // As the constant goes through a range, a row's total takes every value between those at its ends.
-pub proof fn no_total_is_skipped(rule: Rule, range: Range, steps: Steps, total: Int) {
-  require rule.total(range.low, steps) <= total <= rule.total(range.high, steps)
-  claim any constant: Constant { range.has(constant) and rule.total(constant, steps) == total }
+pub proof fn no_total_is_skipped(rule: Rule, radix: Radix, range: Range, steps: Steps, total: Int) {
+  require rule.total(radix + range.low * steps) <= total <= rule.total(radix + range.high * steps)
+  claim any constant: Constant {
+    range.has(constant) and rule.total(radix + constant * steps) == total
+  }
 
-  first = if steps == 0 { range.low } else { max(range.low, rule.first_to_reach(total, steps)) }
+  first = if steps == 0 {
+    range.low
+  } else {
+    max(range.low, rule.first_to_reach(total, radix, steps))
+  }
+
   prove range.low <= first <= range.high
 }
 
 // The part of this range that gives a row the same total as `constant` does.
-pub fn Range.agreeing_with(self, constant: Constant, rule: Rule, steps: Steps) -> Range {
+pub fn Range.agreeing_with(
+  self,
+  constant: Constant,
+  rule: Rule,
+  radix: Radix,
+  steps: Steps,
+) -> Range {
   require @has(constant)
   claim every other: Constant {
-    result.has(other) == (@has(other) and rule.total(other, steps) == rule.total(constant, steps))
+    result.has(other)
+      == (@has(other) and rule.total(radix + other * steps) == rule.total(radix + constant * steps))
   }
 
   if steps == 0 { return self }
-  total = rule.total(constant, steps)
+  total = rule.total(radix + constant * steps)
   Range {
-    low: max(@low, rule.first_to_reach(total, steps)),
-    high: min(@high, rule.first_to_reach(total + 1, steps) - 1),
+    low: max(@low, rule.first_to_reach(total, radix, steps)),
+    high: min(@high, rule.first_to_reach(total + 1, radix, steps) - 1),
   }
 }
 
 // Cuts the range near its middle, where a row's total changes. Returns none if it never does.
-pub fn Range.split(self, rule: Rule, steps: Steps) -> (Range, Range)? {
-  claim (result is none) == (rule.total(@low, steps) == rule.total(@high, steps))
+pub fn Range.split(self, rule: Rule, radix: Radix, steps: Steps) -> (Range, Range)? {
+  claim (result is none) == (rule.total(radix + @low * steps) == rule.total(radix + @high * steps))
   claim if result is some((lower, upper)) {
     lower.low == @low and lower.high + 1 == upper.low and upper.high == @high
   }
 
-  least = rule.total(@low, steps)
-  most = rule.total(@high, steps)
+  least = rule.total(radix + @low * steps)
+  most = rule.total(radix + @high * steps)
   if least == most { return none }
-  cut = rule.first_to_reach((least + most + 1) / 2, steps)
+  cut = rule.first_to_reach((least + most + 1) / 2, radix, steps)
   (Range { low: @low, high: cut - 1 }, Range { low: cut, high: @high })
 }
 
@@ -137,8 +154,13 @@ pub spec fn written_as(text: [u8], fraction_places: Int) -> Int {
   writing.worth(text) * 60.power(fraction_places + hidden_places - writing.fraction(text).size)
 }
 
-// Writes a constant for a table with this many fraction places, without trailing hidden zeros.
-pub fn spell(constant: Constant, fraction_places: Size) -> Text {
+// Writes a constant or a radix for a table with this many fraction places, without trailing hidden
+// zeros.
+pub fn spell(
+  constant: Constant,
+  fraction_places: Size,
+  notation: Reading = numeral.in_decimal,
+) -> Text {
   claim written_as(result, fraction_places) == constant
   claim fraction_places <= writing.fraction(result).size <= fraction_places + hidden_places
 
@@ -148,7 +170,7 @@ pub fn spell(constant: Constant, fraction_places: Size) -> Text {
     places -= 1
   }
 
-  text = numeral.spell(count, places)
+  text = numeral.spell(count, places, notation)
   proof writing.spelling_reads_back(text, count, places)
   text
 }

@@ -133,7 +133,7 @@ fn Fit.judge(
   has_mistake = carried != 0 and reading.admits(@method.value(constant, observation.steps, carried))
   verdict = verdict_on(reading.is_lost(), has_mistake, is_right)
   if verdict is not :lost {
-    @range = @range.agreeing_with(constant, @method.rule, observation.steps)
+    @range = @range.agreeing_with(constant, @method.rule, @method.radix, observation.steps)
   }
 
   @findings.push(Finding { column, observation, carried, is_guessed, verdict })

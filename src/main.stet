@@ -2,7 +2,7 @@
 import cli
 import io
 import system
-import ./numeral { Reading }
+import ./given_radix { Given }
 import ./report
 import ./synopsis { Modulus, Settings, Synopsis, Unusable }
 import ./witness { Witness }
@@ -13,7 +13,7 @@ data Options {
   files: Files,
   modulus: Modulus = 360,  // the entries wrap round to zero at N
   epoch: Size = 0,         // the argument that the table counts from
-  radix: Text?,            // the value at the epoch, if not the one in the copies
+  radix: Text?,            // the exact value at the epoch, if not the one in the copies
 }
 
 type Files = List<cli.File> where it.size > 0
@@ -42,8 +42,8 @@ fn load(options: Options) -> Synopsis {
   synopsis.of(witnesses, settings)
 }
 
-fn parse_radix(text: Text?) -> Reading? {
-  numeral.parse(try text) catch e { fail Unusable { message: "--radix: {e.message}" } }
+fn parse_radix(text: Text?) -> Given? {
+  given_radix.parse(try text) catch e { fail Unusable { message: "--radix: {e.message}" } }
 }
 
 fn read_witness(file: cli.File, name: Str) -> Witness {

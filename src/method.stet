@@ -1,14 +1,14 @@
 // How the author made each entry, apart from the constant itself.
-import ./constants { Constant, Range, Rule, Steps }
+import ./constants { Constant, Radix, Range, Rule, Steps }
 import ./numeral { Units, Weight }
 
-pub data Method { rule: Rule, radix: Units, circle: Weight }
+pub data Method { rule: Rule, radix: Radix, circle: Weight }
 
 // The entry that belongs in a row, if mistakes above it have put it out by `carried`.
 pub fn Method.value(self, constant: Constant, steps: Steps, carried: Units = 0) -> Units {
-  claim result == (@radix + @rule.total(constant, steps) + carried) % @circle
+  claim result == (@rule.total(@radix + constant * steps) + carried) % @circle
 
-  (@radix + @rule.total(constant, steps) + carried) % @circle
+  (@rule.total(@radix + constant * steps) + carried) % @circle
 }
 
 // How far it is from one value to another, going up and round the circle.
@@ -41,27 +41,30 @@ pub fn Method.values(self, range: Range, steps: Steps, carried: Units = 0) -> Va
       }
     }
   } by {
-    spec low = @rule.total(range.low, steps)
-    spec high = @rule.total(range.high, steps)
-    spec start = @radix + carried
-    span_is_reached(start + low, start + high, value, @circle)
+    spec low = @rule.total(@radix + range.low * steps)
+    spec high = @rule.total(@radix + range.high * steps)
+    span_is_reached(carried + low, carried + high, value, @circle)
     constants.no_total_is_skipped(
       @rule,
+      @radix,
       range,
       steps,
-      low + (value - start - low).floor_mod(@circle),
+      low + (value - carried - low).floor_mod(@circle),
     )
   }
 
-  if @rule.total(range.high, steps) - @rule.total(range.low, steps) >= @circle { return :anything }
+  if @rule.total(@radix + range.high * steps) - @rule.total(@radix + range.low * steps) >= @circle {
+    return :anything
+  }
+
   :span(@value(range.low, steps, carried), @value(range.high, steps, carried))
 }
 
 // Lists the values that the range gives a row, each of them once.
 pub fn Method.each_value(self, range: Range, steps: Steps) -> List<Units> {
-  least = @rule.total(range.low, steps)
-  count = min(@rule.total(range.high, steps) - least + 1, @circle)
-  List.filled_by(Int(count), more => (@radix + least + more) % @circle)
+  least = @rule.total(@radix + range.low * steps)
+  count = min(@rule.total(@radix + range.high * steps) - least + 1, @circle)
+  List.filled_by(Int(count), more => (least + more) % @circle)
 }
 
 spec fn is_in_span(value: Int, low: Int, high: Int, circle: Int) -> Bool {

@@ -202,7 +202,7 @@ pub fn may_carry(finding: Finding, carried: Units, fitted: Fit) -> Bool {
       return true
     }
 
-    alike = fitted.range.agreeing_with(constant, fitted.method.rule, steps)
+    alike = fitted.range.agreeing_with(constant, fitted.method.rule, fitted.method.radix, steps)
     if alike.high == fitted.range.high { return false }
     constant = alike.high + 1
   }

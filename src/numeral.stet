@@ -43,7 +43,7 @@ pub table Malformed | message: Str {
   too_many_places   | "the number has too many places to compute with exactly"
 }
 
-fn parse_figures(text: Str) -> Figures {
+pub fn parse_figures(text: Str) -> Figures {
   // A place with a question mark is never read as a number, and any other place is.
   claim if succeeds { (result is :legible(_)) == not text.has('?') }
   claim if succeeds {
@@ -378,25 +378,29 @@ pub fn Reading.spell(self, value: Units) -> Text {
   write_places(numbers, @fraction_places, @has_signs, proof_only(value))
 }
 
-// Writes a count of the last of `fraction_places` places, with the whole part in decimal.
-pub fn spell(count: i128, fraction_places: Size) -> Text {
+pub const in_decimal = Reading {}
+
+// Writes a count of the last of `fraction_places` places, with the whole part as `notation` has it.
+pub fn spell(count: i128, fraction_places: Size, notation: Reading = in_decimal) -> Text {
   require count >= 0
   claim writing.spells(result, count, fraction_places)
 
-  var whole = count, numbers = List<i128>()
-  for done in 0..fraction_places {
-    invariant numbers.size == done and whole >= 0
-    invariant whole == count / writing.weight(fraction_places - done, fraction_places + 1, false)
+  size = max(notation.places.size - notation.fraction_places, 1) + fraction_places
+  var rest = count, numbers = List<i128>()
+  for done in 0..size - 1 {
+    invariant numbers.size == done and rest >= 0
+    invariant rest == count / writing.weight(size - 1 - done, size, notation.has_signs)
     invariant every at, number in numbers {
-      number == writing.number_in(fraction_places - at, fraction_places + 1, false, count)
+      number == writing.number_in(size - 1 - at, size, notation.has_signs, count)
     }
 
-    numbers.push(whole % 60)
-    whole /= 60
+    base = if notation.has_signs and done == size - 2 { 30 } else { 60 }
+    numbers.push(rest % base)
+    rest /= base
   }
 
-  numbers.push(whole)
-  write_places(numbers.reversed(), fraction_places, false, proof_only(count))
+  numbers.push(rest)
+  write_places(numbers.reversed(), fraction_places, notation.has_signs, proof_only(count))
 }
 
 // Joins the numbers in the places of `value`. Each after the first has at least two digits.

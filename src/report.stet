@@ -98,7 +98,8 @@ fn summary(fitted: Fit, copies: Synopsis) -> Text {
   range = printed_range(fitted, copies.notation.fraction_places)
   var text = "Constant: {range.low} to {range.high} (shortest: {range.shortest})\n"
   if fitted.method.radix != 0 {
-    text.add("Radix: {copies.notation.spell(fitted.method.radix)}\n")
+    radix = constants.spell(fitted.method.radix, copies.notation.fraction_places, copies.notation)
+    text.add("Radix: {radix}\n")
   }
 
   errors = mistakes.in_fit(fitted)

@@ -34,6 +34,8 @@ fn verdict_on(line: Line, value: Int, carried: Int, made: Tradition) -> Verdict 
   if may_carry(line, value, 0, made) { :accepted } else { :slip }
 }
 
+fn radix_of(fitted: Fit) -> Int { Int(fitted.method.radix * parts / per_unit) }
+
 fn account_of(fitted: Fit, made: Tradition, copies: [Copy]) -> Account {
   step = made.step_shown(copies)
   constants = List
@@ -46,7 +48,7 @@ fn account_of(fitted: Fit, made: Tradition, copies: [Copy]) -> Account {
     recomputed = each.lines.map(line => {
       steps = (line.argument - made.first_argument()) / step
       constants.map(constant => {
-        Int(fitted.method.radix) + scribes.total(constant, fitted.method.rule, steps)
+        scribes.total(radix_of(fitted), constant, fitted.method.rule, steps)
       })
     })
 
@@ -146,7 +148,7 @@ test "each copy's counts and errors are those of the fit that they're listed und
       account = account_of(fitted, made, copies)
       expect account.cost(made) == outcome.cost
       if fitted.method.radix != 0 {
-        expected.push(["Radix: {made.shape.print(Int(fitted.method.radix), copies[0].notation)}"])
+        expected.push(["Radix: {made.shape.print_radix(radix_of(fitted), copies[0].notation)}"])
       }
 
       for source, entries in account.entries {
@@ -476,6 +478,7 @@ test "fragments are only listed together where a rule puts them" (
     constant,
     start: :given,
     radix: 0,
+    has_half: false,
     epoch: 0,
     step: 1,
     exemplar: [],

@@ -1,7 +1,7 @@
 // Makes up a table and its copies for the models, on a circle small enough to try every constant.
 // It does its own arithmetic and spelling, so that it shares no mistake with the program.
 import ./constants { Rule }
-import ./numeral
+import ./given_radix
 import ./samples
 import ./synopsis { Settings, Synopsis, Unusable }
 
@@ -41,6 +41,7 @@ pub data Tradition {
   constant: u16,  // In parts of a unit.
   start: Start,
   radix: u8,
+  has_half: Bool,  // A radix that's given has half a unit more.
   epoch: u16,
   step: Step,
   exemplar: Mishaps,  // What went wrong in the copy that all the scribes worked from.
@@ -58,8 +59,9 @@ pub data Line {
 
 pub data Copy { notation: Notation, lines: List<Line> }
 
-pub fn total(constant: Int, rule: Rule, steps: Int) -> Int {
-  exact = constant * steps
+// The radix and the constant are in parts of a unit.
+pub fn total(radix: Int, constant: Int, rule: Rule, steps: Int) -> Int {
+  exact = radix + constant * steps
   exact / parts + if rule == :rounding and exact % parts >= parts / 2 { 1 } else { 0 }
 }
 
@@ -95,8 +97,16 @@ pub fn Tradition.first_argument(self) -> Size {
   if @start is :zero { 0 } else { Int(@epoch) }
 }
 
+// In parts of a unit.
 pub fn Tradition.first_value(self) -> Int {
-  if @start is :zero { 0 } else { Int(@radix) % @shape.circle }
+  if @start is :zero { return 0 }
+  Int(@radix) % @shape.circle * parts + if @start is :given and @has_half { parts / 2 } else { 0 }
+}
+
+pub fn Shape.print_radix(self, radix: Int, notation: Notation) -> Text {
+  text = @print(radix / parts, notation)
+  if radix % parts == 0 { return text }
+  "{text}{if @places == 0 { ";" } else { "," }}{radix % parts * 60 / parts}"
 }
 
 pub fn Tradition.copies(self) -> List<Copy> {
@@ -111,7 +121,7 @@ fn Tradition.line(self, row: Size, scribe: Scribe) -> Line? {
   here = mishaps.filter(each => each.0 == row).map(each => each.1)
   if here.has(:missing) or (row == 0 and @start is :zero) { return none }
 
-  var value = @first_value() + total(Int(@constant), @habit, rows[row])
+  var value = total(@first_value(), Int(@constant), @habit, rows[row])
   for (at, mishap) in mishaps {
     if mishap is :slip(amount) and at == row { value += amount.units }
     if mishap is :carry(amount) and at <= row { value += amount.units }
@@ -156,7 +166,7 @@ pub fn Tradition.step_shown(self, copies: [Copy]) -> Int {
 // Has the program read the copies. Returns none if it refuses them.
 pub fn Tradition.lined_up(self, copies: [Copy]) -> Synopsis? {
   files = copies.map(each => each.lines.map(line => "{line.argument} {line.text}\n").join(""))
-  radix = numeral.parse(@shape.write(@first_value(), :decimal))
+  radix = given_radix.parse(@shape.print_radix(@first_value(), :decimal))
   settings = Settings {
     modulus: @shape.modulus,
     epoch: @first_argument(),

@@ -5,7 +5,6 @@ import ./carries { slip_cost }
 import ./constants { Constant, Range, Rule, Steps, per_unit }
 import ./fit { Fit }
 import ./method { Method }
-import ./numeral { Units }
 import ./synopsis { Observation, Synopsis }
 import ./windows { Window }
 
@@ -89,7 +88,7 @@ fn cheapest_candidates(copies: Synopsis) -> List<Candidate> {
     invariant every each in found { is_method_of(each.method, copies) }
 
     if least_cost > limits[Int(method.rule)] { continue }
-    if halves(range, method.rule, readable) is some((lower, upper)) {
+    if halves(range, method, readable) is some((lower, upper)) {
       for half in [lower, upper] {
         cost = cost_at_least(half, method, copies, furthest: readable[readable.size - 1])
         pending.push(Candidate { method, range: half, cost }, is_cheaper)
@@ -122,9 +121,9 @@ fn readable_steps(copies: Synopsis) -> List<Steps> {
 }
 
 // Returns none if every constant in the range gives those rows the same values.
-fn halves(range: Range, rule: Rule, rows: [Steps]) -> (Range, Range)? {
+fn halves(range: Range, method: Method, rows: [Steps]) -> (Range, Range)? {
   for steps in reverse rows {
-    if range.split(rule, steps) is some(both) { return both }
+    if range.split(method.rule, method.radix, steps) is some(both) { return both }
   }
 
   none
@@ -150,7 +149,7 @@ data Point { steps: Steps, total: Window }
 // Counts the places where an entry can't follow those since the last break. Each needs an error,
 // though one slip accounts for the breaks on both sides of it.
 fn breaks_in(observations: [Observation], range: Range, method: Method) -> Int {
-  start = method.radix * per_unit + method.rule.bias
+  start = method.radix + method.rule.bias
   var breaks = 0
   var previous: Point? = Point {
     steps: 0,

@@ -1,6 +1,7 @@
 import ./constants { per_unit }
 import ./samples { from_entries, from_files }
 import ./synopsis { Settings }
+import ./numeral
 
 test "the author's rule is the one that needs no slips" {
   // These are the multiples of 10.3.
@@ -35,13 +36,13 @@ test "a table that goes down adds a constant just short of a circle" {
 test "a slip in one copy's radix isn't blamed on the other" {
   copies = from_files(["5 3\n6 17\n7 27", "5 7\n6 17\n7 27"], Settings { epoch: 5 })
   found = outcomes(copies)[0]
-  expect found.cost == slip_cost and found.fits[0].method.radix == 7
+  expect found.cost == slip_cost and found.fits[0].method.radix == 7 * per_unit
 }
 
 test "each of two radices that fit equally well keeps its range in one piece" {
   copies = from_files(["5 3\n6 13\n7 23\n11 ?", "5 4\n6 14\n7 24"], Settings { epoch: 5 })
   fits = outcomes(copies)[0].fits
-  expect fits.map(each => each.method.radix) == [3, 4]
+  expect fits.map(each => each.method.radix) == [3 * per_unit, 4 * per_unit]
   expect fits.all(each => each.range == Range { low: 10 * per_unit, high: 21 * per_unit / 2 - 1 })
 }
 

@@ -25,12 +25,12 @@ fn least_cost(lines: [Line], values: [Int], circle: Int) -> Int {
   costs.min() else panic("there are costs")
 }
 
-// It's empty if the copies don't say where the table starts.
+// They're in parts of a unit. It's empty if the copies don't say where the table starts.
 fn radices_of(made: Tradition, lines: [Line]) -> List<Int> {
   if made.start is :given { return [made.first_value()] }
 
   at_epoch = lines.filter(line => line.argument == made.first_argument())
-  var radices = at_epoch.filter_map(line => line.value)
+  var radices = at_epoch.filter_map(line => line.value).map(value => value * parts)
   if made.first_argument() == 0 and (at_epoch.is_empty() or not radices.is_empty()) {
     radices.push(0)
   }
@@ -59,7 +59,7 @@ test "the search finds the least cost and just its constants, whatever the table
       for constant in 0..circle * parts {
         cost = copies.sum(each => {
           values = each.lines.map(line => {
-            radix + scribes.total(constant, rule, (line.argument - made.first_argument()) / step)
+            scribes.total(radix, constant, rule, (line.argument - made.first_argument()) / step)
           })
 
           least_cost(each.lines, values, circle)
@@ -80,7 +80,9 @@ test "the search finds the least cost and just its constants, whatever the table
     expect found.any(each => each.rule == rule) == is_reported
     outcome = found.first_where(each => each.rule == rule) else continue
     expect outcome.cost == least
-    expect outcome.fits.all(fit => radices.has(Int(fit.method.radix)))
+    expect outcome.fits.all(
+      fit => radices.any(radix => radix * per_unit / parts == fit.method.radix)
+    )
 
     // Two ranges that touch are one, unless they explain the copies differently.
     for lower in outcome.fits {
@@ -91,8 +93,9 @@ test "the search finds the least cost and just its constants, whatever the table
 
     for trial in under_rule {
       constant = trial.constant * per_unit / parts
-      holders =
-        outcome.fits.count(fit => fit.method.radix == trial.radix and fit.range.has(constant))
+      holders = outcome.fits.count(
+        fit => fit.method.radix == trial.radix * per_unit / parts and fit.range.has(constant)
+      )
       expect holders == if trial.cost == least { 1 } else { 0 }
     }
   }

@@ -1,6 +1,7 @@
 // Sets the copies side by side, and works out the shape of the table that they have in common.
-import ./constants { Steps, max_steps }
+import ./constants { Radix, Steps, hidden_places, max_steps, per_unit }
 import ./numeral { Reading, Units, Weight }
+import ./given_radix { Given }
 import ./windows { Window }
 import ./witness { Entry, Witness }
 
@@ -8,8 +9,8 @@ pub type Modulus = Int where it >= 1
 
 pub data Settings {
   modulus: Modulus = 360,
-  epoch: Size = 0,         // The argument at which nothing has been added yet.
-  radix: Reading? = none,  // The value at the epoch.
+  epoch: Size = 0,       // The argument at which nothing has been added yet.
+  radix: Given? = none,  // The value at the epoch.
 }
 
 pub type Observation {
@@ -40,7 +41,7 @@ pub type Synopsis {
   // The first entry that has places, to show how the table is written.
   pub readonly notation: Reading,
   pub readonly circle: Weight,        // Where the entries wrap round to zero.
-  pub readonly radices: List<Units>,  // The values that the table may start from.
+  pub readonly radices: List<Radix>,  // The values that the table may start from.
 }
   claim every later in 0..@rows.size {
     every earlier in 0..later {
@@ -92,11 +93,11 @@ pub fn of(witnesses: [Witness], settings: Settings = Settings {}) -> Synopsis {
   // A table only starts from a value that's legible, or from 0 at argument 0. It's never taken to
   // be 0 because the row at the epoch can't be read.
   claim if succeeds {
-    every radix in result.radices {
+    every start in result.radices {
       if settings.radix is some(given) {
-        given.value() == radix
+        given.is_worth(start, result.notation.fraction_places)
       } else {
-        may_start_from(radix, result.columns, settings.epoch)
+        may_start_from(start, result.columns, settings.epoch)
       }
     }
   }
@@ -115,7 +116,7 @@ pub fn of(witnesses: [Witness], settings: Settings = Settings {}) -> Synopsis {
   }
 
   radices = if settings.radix is some(given) {
-    [given_radix(given, notation.fraction_places, circle)]
+    [checked_radix(given, notation.fraction_places, settings.modulus)]
   } else {
     attested_radices(columns, settings.epoch)
   }
@@ -261,24 +262,26 @@ fn value_below(circle: Weight, reading: Reading) -> Units? {
   if value < circle { value } else { none }
 }
 
-fn given_radix(given: Reading, fraction_places: Size, circle: Weight) -> Units {
-  if given.fraction_places != fraction_places {
-    fail Unusable { message: "--radix needs as many places after the semicolon as the entries" }
+fn checked_radix(given: Given, fraction_places: Size, modulus: Modulus) -> Radix {
+  if not (fraction_places <= given.fraction.size <= fraction_places + hidden_places) {
+    fail Unusable {
+      message: "--radix needs as many places after the semicolon as the entries, or up to six more",
+    }
   }
 
-  value_below(circle, given)
+  given.count(fraction_places, modulus)
     else fail Unusable { message: "--radix has to be a legible number below the modulus" }
 }
 
 spec fn may_start_from(radix: Int, columns: [Column], epoch: Int) -> Bool {
   at_epoch = columns.flat_map(column => column.observations.filter(each => each.steps == 0))
-  is_written = any each in at_epoch { each.value is some(value) and value == radix }
+  is_written = any each in at_epoch { each.value is some(value) and value * per_unit == radix }
   is_row_unreadable = at_epoch.size > 0 and every each in at_epoch { each.value is none }
   is_written or (radix == 0 and epoch == 0 and not is_row_unreadable)
 }
 
 // Copies may disagree about the row at the epoch, so each of their readings gets a try.
-fn attested_radices(columns: [Column], epoch: Size) -> List<Units> {
+fn attested_radices(columns: [Column], epoch: Size) -> List<Radix> {
   claim if succeeds {
     every radix in result { may_start_from(radix, columns, epoch) }
   }
@@ -286,9 +289,9 @@ fn attested_radices(columns: [Column], epoch: Size) -> List<Units> {
   at_epoch = columns.flat_map(column => column.observations.filter(each => each.steps == 0))
   if at_epoch.is_empty() and epoch == 0 { return [0] }
 
-  var radices = at_epoch.filter_map(each => each.value)
+  var radices: List<Radix> = at_epoch.filter_map(each => each.value).map(value => value * per_unit)
   prove every radix in radices {
-    any each in at_epoch { each.value == radix }
+    any each in at_epoch { each.value is some(value) and value * per_unit == radix }
   }
 
   if radices.is_empty() {

@@ -1,0 +1,46 @@
+// Reads the radix that an editor gives, which may have more places than the entries do.
+import ./constants { Constant, hidden_places }
+import ./numeral { Figures, Reading, Weight }
+
+// A radix as it's typed. It may have too many places for one Reading.
+pub data Given { whole: Reading, fraction: List<Figures> }
+
+pub fn parse(text: Str) -> Given {
+  (whole, fraction) = text.cut(';')
+  parts = if fraction is some(rest) { rest.split(',').list() } else { [] }
+  Given {
+    whole: numeral.parse(whole),
+    fraction: parts.map(part => numeral.parse_figures(part.trim_chars(" "))),
+  }
+}
+
+// What a legible number comes to, in units of its last place.
+pub spec fn worth(whole: Int, fraction: [Figures]) -> Int {
+  some(:legible(last)) = fraction.last() else return whole
+  worth(whole, fraction[..fraction.size - 1]) * 60 + last
+}
+
+// All of it is legible, and it comes to this many of a constant's last place.
+pub spec fn Given.is_worth(self, count: Int, fraction_places: Int) -> Bool {
+  whole = @whole.value() else return false
+  (every figures in @fraction { figures is :legible(_) })
+    and count
+      == worth(whole, @fraction) * 60.power(fraction_places + hidden_places - @fraction.size)
+}
+
+// Counts it in the same units as a constant. There's no count if any of it is lost or out of range.
+pub fn Given.count(self, fraction_places: Size, modulus: Weight) -> Constant? {
+  require @fraction.size <= fraction_places + hidden_places
+  claim if result is some(count) { @is_worth(count, fraction_places) }
+
+  var count: i128 = try @whole.value()
+  if count >= modulus { return none }
+  for figures in @fraction {
+    :legible(number) = figures else return none
+    if number >= 60 { return none }
+    count = count * 60 + number
+  }
+
+  for _ in @fraction.size..fraction_places + hidden_places { count *= 60 }
+  count
+}
