@@ -83,7 +83,7 @@ spec fn has_rows(lines: [List<Text>], best: Fit, copies: Synopsis) -> Bool {
 
 spec fn begins_row(label: [u8], recomputed: [u8], row: Row, best: Fit, copies: Synopsis) -> Bool {
   label == "{row.argument}"
-    and says(recomputed, best.method.values(best.range, row.steps), copies.notation.fraction_places)
+    and says(recomputed, best.method.values(best.pairs, row.steps), copies.notation.fraction_places)
 }
 
 spec fn is_in_place(lines: [List<Text>], finding: Finding, text: [u8], copies: Synopsis) -> Bool {
@@ -111,7 +111,7 @@ fn empty_line(row: Row, best: Fit, copies: Synopsis) -> List<Text> {
 
   var cells: List<Text> = [
     "{row.argument}",
-    spell(best.method.values(best.range, row.steps), copies.notation),
+    spell(best.method.values(best.pairs, row.steps), copies.notation),
   ]
   cells.grow_by(copies.columns.size, "-")
   cells
@@ -144,7 +144,7 @@ fn disagree(ours: Fit, theirs: Fit, at: Size) -> Bool {
   finding = ours.findings[at]
   steps = finding.observation.steps
   finding.carried != theirs.findings[at].carried
-    or ours.method.values(ours.range, steps) != theirs.method.values(theirs.range, steps)
+    or ours.method.values(ours.pairs, steps) != theirs.method.values(theirs.pairs, steps)
 }
 
 fn may_have_reached(mistake: Mistake, finding: Finding) -> Bool {
@@ -229,7 +229,7 @@ fn correction(finding: Finding, best: Fit, copies: Synopsis) -> Text {
 fn intended(finding: Finding, best: Fit) -> Values {
   // It's what the range gives, with whatever the entry is said to carry.
   spec carried = if finding.verdict is :accepted { 0 } else { finding.carried }
-  claim result == best.method.values(best.range, finding.observation.steps, carried)
+  claim result == best.method.values(best.pairs, finding.observation.steps, carried)
 
   // A slip is never corrected to a value that it agrees with. For any other entry, each value
   // that's offered has all of its legible digits.
@@ -240,7 +240,7 @@ fn intended(finding: Finding, best: Fit) -> Values {
     }
   }
 
-  best.method.values(best.range, finding.observation.steps, carried_by(finding))
+  best.method.values(best.pairs, finding.observation.steps, carried_by(finding))
 }
 
 // Whether the text gives just these values.

@@ -1,7 +1,9 @@
-// Tells slips from mistakes that are carried into later rows, for one copy and a known constant.
-import ./constants { Constant, Range }
+// Tells slips from mistakes that are carried into later rows, for one copy and a known radix and
+// constant.
+import ./constants { Range }
 import ./method { Method }
 import ./numeral { Units }
+import ./patches { Pair, Patch }
 import ./synopsis { Observation }
 import ./windows { Index, Window }
 
@@ -42,8 +44,9 @@ fn Run.after(self, previous: Run, start: Size) -> Run {
   }
 }
 
-pub fn explain(observations: [Observation], method: Method, constant: Constant) -> Explanation {
-  best = best_runs(observations, method, Range { low: constant, high: constant })
+pub fn explain(observations: [Observation], method: Method, pair: Pair) -> Explanation {
+  point = Patch.with_radix(pair.radix, Range { low: pair.constant, high: pair.constant })
+  best = best_runs(observations, method, [point])
   var carried = List<Units>(), guessed = Set<Units>()
   while carried.size < observations.size {
     end = observations.size - carried.size
@@ -54,10 +57,10 @@ pub fn explain(observations: [Observation], method: Method, constant: Constant) 
   Explanation { carried: carried.reversed(), guessed, cost: cost_of(best, observations) }
 }
 
-// No constant in the range explains the copy for less. This tries every value that the range gives
-// each row, so it's only for narrow ranges.
-pub fn cost_at_least(observations: [Observation], method: Method, range: Range) -> Int {
-  cost_of(best_runs(observations, method, range), observations)
+// No pair explains the copy for less. This tries every value that the pairs give each row, so it's
+// only for small patches.
+pub fn cost_at_least(observations: [Observation], method: Method, pairs: [Patch]) -> Int {
+  cost_of(best_runs(observations, method, pairs), observations)
 }
 
 fn cost_of(best: [Run], observations: [Observation]) -> Int {
@@ -66,9 +69,9 @@ fn cost_of(best: [Run], observations: [Observation]) -> Int {
 }
 
 // Item n is the last run in the best explanation of the first n entries. An entry counts as fitting
-// if it does under any constant in the range.
-fn best_runs(observations: [Observation], method: Method, range: Range) -> List<Run> {
-  var runs = runs_to_try(observations, method, range)
+// if it does under any of the pairs.
+fn best_runs(observations: [Observation], method: Method, pairs: [Patch]) -> List<Run> {
+  var runs = runs_to_try(observations, method, pairs)
   var amounts = Index(runs.keys())
   var best: List<Run> = [runs[0]]
   for at, observation in observations {
@@ -80,7 +83,7 @@ fn best_runs(observations: [Observation], method: Method, range: Range) -> List<
       continue
     }
 
-    for_each_fitting(edit amounts, observation, method, range, carried => {
+    for_each_fitting(edit amounts, observation, method, pairs, carried => {
       edit run = runs[carried]
 
       // On a tie the run starts later, so that it starts at the first entry that shows it.
@@ -98,13 +101,13 @@ fn best_runs(observations: [Observation], method: Method, range: Range) -> List<
 
 // There's a run for zero, and for each amount that an entry offers. The legible entries go first,
 // so that an amount is only a guess if none of them shows it.
-fn runs_to_try(observations: [Observation], method: Method, range: Range) -> Map<Units, Run> {
+fn runs_to_try(observations: [Observation], method: Method, pairs: [Patch]) -> Map<Units, Run> {
   var runs = Map<Units, Run>()
   runs[0] = Run { carried: 0, rank: 0, saving: 0 }
   for is_guess in [false, true] {
     for observation in observations {
       if (observation.value is none) != is_guess { continue }
-      for computed in method.each_value(range, observation.steps) {
+      for computed in method.each_value(pairs, observation.steps) {
         carried = amount_offered(observation, computed, method) else continue
         if runs.has(carried) { continue }
         remoteness = if is_guess { remoteness_of(carried, method) } else { 0 }
@@ -142,10 +145,10 @@ fn for_each_fitting(
   edit amounts: Index,
   observation: Observation,
   method: Method,
-  range: Range,
+  pairs: [Patch],
   visit: fn(Units),
 ) {
-  values = method.each_value(range, observation.steps)
+  values = method.each_value(pairs, observation.steps)
   if observation.value is some(value) {
     for computed in values { visit(method.distance(computed, value)) }
     return

@@ -2,8 +2,8 @@ import ./samples
 
 fn explained(entries: Str, increment: Int) -> Explanation {
   observations = samples.from_entries([entries]).columns[0].observations
-  method = Method { rule: :truncation, radix: 0, circle: 360 }
-  explain(observations, method, increment * constants.per_unit)
+  method = Method { rule: :truncation, circle: 360 }
+  explain(observations, method, Pair { radix: 0, constant: increment * constants.per_unit })
 }
 
 // Explains a table that should go up by 10 a row.
@@ -84,9 +84,13 @@ test "no constant costs less than its range does" (
   })
 
   observations = samples.from_entries(["0 {texts.join(" ")}"]).columns[0].observations
-  method = Method { rule, radix: 350 * constants.per_unit, circle: 360 }
+  method = Method { rule, circle: 360 }
+  radix = 350 * constants.per_unit
   tried =
     List.filled_by(1 + Int(width) % 32, at => (570 + Int(low) % 64 + at) * constants.per_unit / 60)
-  least = cost_at_least(observations, method, Range { low: tried[0], high: tried[tried.size - 1] })
-  expect tried.all(constant => least <= explain(observations, method, constant).cost)
+  range = Range { low: tried[0], high: tried[tried.size - 1] }
+  least = cost_at_least(observations, method, [Patch.with_radix(radix, range)])
+  expect tried.all(
+    constant => least <= explain(observations, method, Pair { radix, constant }).cost
+  )
 }

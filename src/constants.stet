@@ -66,22 +66,6 @@ fn Rule.first_to_reach(self, total: i128, radix: Radix, steps: Steps) -> i128 {
   (total * per_unit - @bias - radix + steps - 1).floor_div(steps)
 }
 
-// As the constant goes through a range, a row's total takes every value between those at its ends.
-pub proof fn no_total_is_skipped(rule: Rule, radix: Radix, range: Range, steps: Steps, total: Int) {
-  require rule.total(radix + range.low * steps) <= total <= rule.total(radix + range.high * steps)
-  claim any constant: Constant {
-    range.has(constant) and rule.total(radix + constant * steps) == total
-  }
-
-  first = if steps == 0 {
-    range.low
-  } else {
-    max(range.low, rule.first_to_reach(total, radix, steps))
-  }
-
-  prove range.low <= first <= range.high
-}
-
 // The part of this range that gives a row the same total as `constant` does.
 pub fn Range.agreeing_with(
   self,

@@ -1,9 +1,11 @@
-// A range of constants, with a verdict on every entry. Every range that's reported comes from a
-// Fit, so the claims here hold whatever the search proposes.
+// A range of radices and constants, with a verdict on every entry. Every range that's reported
+// comes from a Fit, so the claims here hold whatever the search proposes.
 import ./carries
-import ./constants { Constant, Range }
+import ./constants { Constant, Radix, Range }
 import ./method { Method }
-import ./numeral { Units }
+import ./numeral { Reading, Units }
+import ./patches { Pair, Patch }
+import ./region { Region }
 import ./synopsis { Observation, Synopsis }
 
 pub type Verdict =
@@ -20,29 +22,28 @@ pub data Finding {
   verdict: Verdict,
 }
 
-// What each verdict says about a constant.
-pub spec fn is_true_of(finding: Finding, method: Method, constant: Constant) -> Bool {
+// What each verdict says about a pair.
+pub spec fn is_true_of(finding: Finding, method: Method, pair: Pair) -> Bool {
   reading = finding.observation.entry.reading
   steps = finding.observation.steps
   match finding.verdict {
-    :accepted => reading.admits(method.value(constant, steps, 0))
-    :carried =>
-      finding.carried != 0 and reading.admits(method.value(constant, steps, finding.carried))
-    :slip => not reading.admits(method.value(constant, steps, 0))
-      and not reading.admits(method.value(constant, steps, finding.carried))
+    :accepted => reading.admits(method.gives(pair, steps, 0))
+    :carried => finding.carried != 0 and reading.admits(method.gives(pair, steps, finding.carried))
+    :slip => not reading.admits(method.gives(pair, steps, 0))
+      and not reading.admits(method.gives(pair, steps, finding.carried))
     :lost => reading.is_lost()
   }
 }
 
 pub type Fit {
   pub readonly method: Method,
-  pub readonly range: Range,
+  pub readonly pairs: Region,
   pub readonly findings: List<Finding>,  // In order of copy, and then of row.
 }
-  // Every verdict is true of every constant in the range.
-  claim every constant: Constant {
+  // Every verdict is true of every pair.
+  claim every pair: Pair {
     every finding in @findings {
-      if @range.has(constant) { is_true_of(finding, @method, constant) }
+      if @pairs.has(pair) { is_true_of(finding, @method, pair) }
     }
   }
 
@@ -83,60 +84,81 @@ pub spec fn comes_before(finding: Finding, column: Int, argument: Int) -> Bool {
     or (finding.column == column and finding.observation.entry.argument < argument)
 }
 
-// Judges every entry by one constant. The range has the others that give the same values to the
-// rows that can be read.
-pub fn Fit.around(constant: Constant, method: Method, copies: Synopsis) -> Fit {
-  require Range.below(method.circle).has(constant)
-  claim result.range.has(constant) and result.method == method
-  claim are_all_of(result.findings, copies)
+// Judges every entry by one pair.
+pub fn findings_under(pair: Pair, method: Method, copies: Synopsis) -> List<Finding> {
+  claim are_all_of(result, copies)
+  claim every finding in result { is_true_of(finding, method, pair) }
 
-  var fit = Fit { method, range: Range.below(method.circle), findings: [] }
+  var findings = List<Finding>()
   for at, column in copies.columns {
-    invariant are_in_order(fit.findings)
+    invariant are_in_order(findings)
 
-    explanation = carries.explain(column.observations, method, constant)
+    explanation = carries.explain(column.observations, method, pair)
     for row, observation in column.observations {
-      invariant every finding in fit.findings {
+      invariant every finding in findings {
         is_from(finding, copies)
           and finding.column <= at
           and (row == column.observations.size
             or comes_before(finding, at, column.observations[row].entry.argument))
       }
 
-      invariant are_judged(column.observations[..row], at, fit.findings)
+      invariant are_judged(column.observations[..row], at, findings)
 
       carried = explanation.carried[row]
-      fit.judge(at, observation, carried, explanation.guessed.has(carried), constant)
+      findings.push(Finding {
+        column: at,
+        observation,
+        carried,
+        is_guessed: explanation.guessed.has(carried),
+        verdict: judge(
+          observation.entry.reading,
+          method.value(pair, observation.steps),
+          carried,
+          method,
+        ),
+      })
     }
   }
 
-  fit
+  findings
 }
 
-fn Fit.judge(
-  edit self,
-  column: Size,
-  observation: Observation,
-  carried: Units,
-  is_guessed: Bool,
-  constant: Constant,
-) {
-  require @range.has(constant)
-  claim @range.has(constant) and @method == old @method
-  claim @findings.last() is some(added)
-    and @findings == old @findings + [added]
-    and added.column == column
-    and added.observation == observation
+// The range has the other constants that give the same values to the rows that can be read.
+pub fn Fit.around(radix: Radix, constant: Constant, method: Method, copies: Synopsis) -> Fit {
+  require Range.below(method.circle).has(constant)
+  claim result.pairs.has(Pair { radix, constant }) and result.method == method
+  claim result.has_only(radix) and are_all_of(result.findings, copies)
 
-  reading = observation.entry.reading
-  is_right = reading.admits(@method.value(constant, observation.steps))
-  has_mistake = carried != 0 and reading.admits(@method.value(constant, observation.steps, carried))
-  verdict = verdict_on(reading.is_lost(), has_mistake, is_right)
-  if verdict is not :lost {
-    @range = @range.agreeing_with(constant, @method.rule, @method.radix, observation.steps)
+  findings = findings_under(Pair { radix, constant }, method, copies)
+  var range = Range.below(method.circle)
+  for at, finding in findings {
+    invariant range.has(constant)
+    invariant every other: Constant {
+      every done in findings[..at] {
+        if range.has(other) { is_true_of(done, method, Pair { radix, constant: other }) }
+      }
+    }
+
+    if finding.verdict is not :lost {
+      range = range.agreeing_with(constant, method.rule, radix, finding.observation.steps)
+    }
   }
 
-  @findings.push(Finding { column, observation, carried, is_guessed, verdict })
+  Fit { method, pairs: Region.of(Patch.with_radix(radix, range)), findings }
+}
+
+pub spec fn Fit.has_only(self, radix: Int) -> Bool {
+  every pair: Pair {
+    if @pairs.has(pair) { pair.radix == radix }
+  }
+}
+
+// The radix, for a fit that has just one.
+pub fn Fit.radix(self) -> Radix { @pairs.patches[0].corner().radix }
+
+fn judge(reading: Reading, value: Units, carried: Units, method: Method) -> Verdict {
+  has_mistake = carried != 0 and reading.admits((value + carried) % method.circle)
+  verdict_on(reading.is_lost(), has_mistake, reading.admits(value))
 }
 
 // An entry with the true value is accepted even among rows that carry a mistake, since it may have
@@ -153,21 +175,16 @@ table verdict_on(is_lost: Bool, has_carried_mistake: Bool, is_right: Bool) -> Ve
 pub fn Fit.absorb(edit self, next: Fit) -> Bool {
   claim @findings == old @findings and @method == old @method
 
-  if next.range.low != @range.high + 1 or next.method != @method or next.findings != @findings {
-    return false
-  }
-
-  @range = Range { low: @range.low, high: next.range.high }
-  true
+  next.method == @method and next.findings == @findings and @pairs.absorb(next.pairs)
 }
 
-// The range as it's reported.
+// The constants as they're reported.
 pub fn Fit.reported_range(self) -> Range {
   claim every constant: Constant {
-    every finding in @findings {
-      if result.has(constant) { is_true_of(finding, @method, constant) }
+    if result.has(constant) {
+      any patch in @pairs.patches { patch.range.has(constant) }
     }
   }
 
-  @range.trimmed()
+  @pairs.constants().trimmed()
 }

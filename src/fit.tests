@@ -2,8 +2,8 @@ import ./constants { per_unit }
 import ./samples
 
 fn truncated(constant: Constant, entries: Str) -> Fit {
-  method = Method { rule: :truncation, radix: 0, circle: 360 }
-  Fit.around(constant, method, samples.from_entries([entries]))
+  method = Method { rule: :truncation, circle: 360 }
+  Fit.around(0, constant, method, samples.from_entries([entries]))
 }
 
 test "every entry gets a verdict" {
@@ -13,7 +13,7 @@ test "every entry gets a verdict" {
 
 test "the range has just the constants that give the same table" {
   // Row 3 needs at least 10 1/3, and row 2 needs less than 10 1/2.
-  expect truncated(52 * per_unit / 5, "10 20 31").range
+  expect truncated(52 * per_unit / 5, "10 20 31").pairs.constants()
     == Range { low: 31 * per_unit / 3, high: 21 * per_unit / 2 - 1 }
 }
 
@@ -22,7 +22,8 @@ test "a range grows across a digit that's lost, but not across one that's legibl
   var fit = truncated(10 * per_unit, entries)
   is_absorbed = fit.absorb(truncated(21 * per_unit / 2, entries))
   expect is_absorbed == (entries == "10 2?")
-  expect fit.range.high + 1 == if is_absorbed { 11 * per_unit } else { 21 * per_unit / 2 }
+  expect fit.pairs.constants().high + 1
+    == if is_absorbed { 11 * per_unit } else { 21 * per_unit / 2 }
 }
 
 test "a range doesn't grow across a gap" {

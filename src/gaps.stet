@@ -189,7 +189,7 @@ fn common_amounts(other: Stretch, run: Stretch, fitted: Fit) -> List<Units> {
   var amounts = Set.of([ours.carried])
   if ours.is_guessed {
     for each in shown {
-      for value in fitted.method.each_value(fitted.range, each.observation.steps) {
+      for value in fitted.method.each_value(fitted.pairs.patches, each.observation.steps) {
         guess = (value + ours.carried) % fitted.method.circle
         more = carries.amount_offered(each.observation, guess, fitted.method) else continue
         amounts.add((ours.carried + more) % fitted.method.circle)

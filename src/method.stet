@@ -1,14 +1,24 @@
-// How the author made each entry, apart from the constant itself.
-import ./constants { Constant, Radix, Range, Rule, Steps }
+// How the author made each entry from the radix and the constant.
+import ./constants { Rule, Steps, per_unit }
 import ./numeral { Units, Weight }
+import ./patches { Pair, Patch, Span }
+import ./region { Region }
 
-pub data Method { rule: Rule, radix: Radix, circle: Weight }
+pub data Method { rule: Rule, circle: Weight }
 
 // The entry that belongs in a row, if mistakes above it have put it out by `carried`.
-pub fn Method.value(self, constant: Constant, steps: Steps, carried: Units = 0) -> Units {
-  claim result == (@rule.total(@radix + constant * steps) + carried) % @circle
+pub spec fn Method.gives(self, pair: Pair, steps: Int, carried: Int) -> Units {
+  (@total_of(pair, steps) + carried).floor_mod(@circle)
+}
 
-  (@rule.total(@radix + constant * steps) + carried) % @circle
+pub spec fn Method.total_of(self, pair: Pair, steps: Int) -> Int {
+  (pair.sum(steps) + @rule.bias).floor_div(per_unit)
+}
+
+pub fn Method.value(self, pair: Pair, steps: Steps, carried: Units = 0) -> Units {
+  claim result == @gives(pair, steps, carried)
+
+  (@rule.total(pair.radix + pair.constant * steps) + carried).floor_mod(@circle)
 }
 
 // How far it is from one value to another, going up and round the circle.
@@ -26,45 +36,37 @@ pub spec fn Values.has(self, value: Int) -> Bool {
   if first <= last { first <= value <= last } else { first <= value or value <= last }
 }
 
-pub fn Method.values(self, range: Range, steps: Steps, carried: Units = 0) -> Values {
+// From the least to the most that the patches give a row, in units.
+pub fn Method.totals(self, all: [Patch], steps: Steps) -> Span {
+  require all.size > 0
+
+  sums = patches.sums(all, steps)
+  Span { least: @rule.total(sums.least), most: @rule.total(sums.most) }
+}
+
+pub fn Method.values(self, pairs: Region, steps: Steps, carried: Units = 0) -> Values {
   claim if result is :span(first, last) { first < @circle and last < @circle }
 
-  // It has the value that each constant in the range gives, and no other.
-  claim every constant: Constant {
-    if range.has(constant) { result.has(@value(constant, steps, carried)) }
+  // It has the value that each pair gives, and no other.
+  claim every pair: Pair {
+    if pairs.has(pair) { result.has(@gives(pair, steps, carried)) }
   }
 
   claim every value: Units {
     if value < @circle and result.has(value) {
-      any constant: Constant {
-        range.has(constant) and @value(constant, steps, carried) == value
-      }
+      any pair: Pair { pairs.has(pair) and @gives(pair, steps, carried) == value }
     }
-  } by {
-    spec low = @rule.total(@radix + range.low * steps)
-    spec high = @rule.total(@radix + range.high * steps)
-    span_is_reached(carried + low, carried + high, value, @circle)
-    constants.no_total_is_skipped(
-      @rule,
-      @radix,
-      range,
-      steps,
-      low + (value - carried - low).floor_mod(@circle),
-    )
   }
 
-  if @rule.total(@radix + range.high * steps) - @rule.total(@radix + range.low * steps) >= @circle {
-    return :anything
-  }
-
-  :span(@value(range.low, steps, carried), @value(range.high, steps, carried))
+  Span { least, most } = @totals(pairs.patches, steps)
+  if most - least >= @circle { return :anything }
+  :span((least + carried).floor_mod(@circle), (most + carried).floor_mod(@circle))
 }
 
-// Lists the values that the range gives a row, each of them once.
-pub fn Method.each_value(self, range: Range, steps: Steps) -> List<Units> {
-  least = @rule.total(@radix + range.low * steps)
-  count = min(@rule.total(@radix + range.high * steps) - least + 1, @circle)
-  List.filled_by(Int(count), more => (least + more) % @circle)
+// Lists the values that the patches give a row, each of them once.
+pub fn Method.each_value(self, all: [Patch], steps: Steps) -> List<Units> {
+  Span { least, most } = @totals(all, steps)
+  List.filled_by(Int(min(most - least + 1, @circle)), more => (least + more).floor_mod(@circle))
 }
 
 spec fn is_in_span(value: Int, low: Int, high: Int, circle: Int) -> Bool {

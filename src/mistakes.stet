@@ -1,7 +1,7 @@
 // Turns the verdicts on entries into a list of errors, in which a carried mistake counts once.
-import ./constants { Constant }
 import ./fit { Finding, Fit }
 import ./numeral { Units }
+import ./patches { Pair }
 import ./witness { Entry }
 
 pub type Kind =
@@ -139,12 +139,12 @@ fn change_at(fitted: Fit, at: Size) -> Mistake? {
   }
 }
 
-// The entry is sound, and doesn't fit the mistake under any constant in the range.
+// The entry is sound, and doesn't fit the mistake under any pair in the range.
 spec fn rules_out(finding: Finding, carried: Units, fitted: Fit) -> Bool {
-  finding.verdict is not :slip and every constant: Constant {
-    if fitted.range.has(constant) {
+  finding.verdict is not :slip and every pair: Pair {
+    if fitted.pairs.has(pair) {
       not finding.observation.entry.reading.admits(
-        fitted.method.value(constant, finding.observation.steps, carried)
+        fitted.method.gives(pair, finding.observation.steps, carried)
       )
     }
   }
@@ -180,30 +180,20 @@ fn earliest_start(fitted: Fit, at: Size) -> Size {
   0
 }
 
-// Tries one constant for each value that the range gives the row.
 pub fn may_carry(finding: Finding, carried: Units, fitted: Fit) -> Bool {
   spec reading = finding.observation.entry.reading
-  claim result == any constant: Constant {
-    fitted.range.has(constant)
-      and reading.admits(fitted.method.value(constant, finding.observation.steps, carried))
+  claim result == any pair: Pair {
+    fitted.pairs.has(pair)
+      and reading.admits(fitted.method.gives(pair, finding.observation.steps, carried))
   }
 
-  steps = finding.observation.steps
-  var constant = fitted.range.low
-  loop {
-    invariant fitted.range.has(constant)
-    invariant every tried: Constant {
-      if fitted.range.low <= tried < constant {
-        not reading.admits(fitted.method.value(tried, steps, carried))
-      }
-    }
-
-    if finding.observation.entry.reading.admits(fitted.method.value(constant, steps, carried)) {
-      return true
-    }
-
-    alike = fitted.range.agreeing_with(constant, fitted.method.rule, fitted.method.radix, steps)
-    if alike.high == fitted.range.high { return false }
-    constant = alike.high + 1
+  totals = fitted.method.totals(fitted.pairs.patches, finding.observation.steps)
+  var total = totals.least
+  while total <= totals.most {
+    value = (total + carried).floor_mod(fitted.method.circle)
+    if finding.observation.entry.reading.admits(value) { return true }
+    total += 1
   }
+
+  false
 }

@@ -60,7 +60,13 @@ pub fn Patch.with_radix(radix: Sum, range: Range) -> Patch {
   Patch { range, floor: edge, ceiling: edge }
 }
 
-// The radices that go with a constant. Outside the range, it's where the edges would lead.
+pub fn Patch.corner(self) -> Pair {
+  claim @has(result)
+
+  Pair { radix: @floor.sum_at(@range.low, 0), constant: @range.low }
+}
+
+// The radices that go with a constant.
 pub fn Patch.radices(self, constant: Constant) -> Span {
   Span { least: @floor.sum_at(constant, 0), most: @ceiling.sum_at(constant, 0) }
 }
@@ -79,6 +85,18 @@ pub fn Patch.sums(self, steps: Steps) -> Span {
 // Adds the same to every radix.
 pub fn Patch.plus(self, more: i128) -> Patch {
   Patch { range: @range, floor: @floor.plus(more), ceiling: @ceiling.plus(more) }
+}
+
+// Whether the other has a pair that's next to one of these, or to where these edges lead at the
+// next constant. A thin patch may slope too steeply for the first of those alone.
+pub fn Patch.touches(self, other: Patch) -> Bool {
+  low = max(@range.low - 1, other.range.low)
+  high = min(@range.high + 1, other.range.high)
+  if low > high { return false }
+
+  open = @floor.not_above(@ceiling, Range { low, high }) else return false
+  reaching = @floor.not_above(other.ceiling.plus(1), open) else return false
+  other.floor.not_above(@ceiling.plus(1), reaching) is not none
 }
 
 // Its pairs that are on the edge or above it.

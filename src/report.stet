@@ -4,6 +4,7 @@ import ./annotated
 import ./constants { Constant, written_as }
 import ./fit { Finding, Fit, Verdict }
 import ./mistakes { Mistake }
+import ./patches { Pair }
 import ./search { Outcome }
 import ./sharing
 import ./synopsis { Synopsis }
@@ -77,11 +78,14 @@ fn printed_range(fitted: Fit, places: Size) -> PrintedRange {
     <= written_as(result.shortest, places)
     <= written_as(result.high, places)
 
-  // Every verdict is true of every constant that a reader finds between the two ends.
+  // Each constant that a reader finds between the two ends has a radix that makes every verdict
+  // true.
   claim every constant: Constant {
-    every finding in fitted.findings {
-      if written_as(result.low, places) <= constant <= written_as(result.high, places) {
-        fit.is_true_of(finding, fitted.method, constant)
+    if written_as(result.low, places) <= constant <= written_as(result.high, places) {
+      any pair: Pair {
+        pair.constant == constant
+          and fitted.pairs.has(pair)
+          and every finding in fitted.findings { fit.is_true_of(finding, fitted.method, pair) }
       }
     }
   }
@@ -97,8 +101,8 @@ fn printed_range(fitted: Fit, places: Size) -> PrintedRange {
 fn summary(fitted: Fit, copies: Synopsis) -> Text {
   range = printed_range(fitted, copies.notation.fraction_places)
   var text = "Constant: {range.low} to {range.high} (shortest: {range.shortest})\n"
-  if fitted.method.radix != 0 {
-    radix = constants.spell(fitted.method.radix, copies.notation.fraction_places, copies.notation)
+  if fitted.radix() != 0 {
+    radix = constants.spell(fitted.radix(), copies.notation.fraction_places, copies.notation)
     text.add("Radix: {radix}\n")
   }
 

@@ -34,13 +34,13 @@ fn verdict_on(line: Line, value: Int, carried: Int, made: Tradition) -> Verdict 
   if may_carry(line, value, 0, made) { :accepted } else { :slip }
 }
 
-fn radix_of(fitted: Fit) -> Int { Int(fitted.method.radix * parts / per_unit) }
+fn radix_of(fitted: Fit) -> Int { Int(fitted.radix() * parts / per_unit) }
 
 fn account_of(fitted: Fit, made: Tradition, copies: [Copy]) -> Account {
   step = made.step_shown(copies)
   constants = List
     .filled_by(made.shape.circle * parts, each => each)
-    .filter(each => fitted.range.has(each * per_unit / parts))
+    .filter(each => fitted.pairs.constants().has(each * per_unit / parts))
 
   var account = Account { entries: [], errors: [] }
   for source, each in copies {
@@ -147,7 +147,7 @@ test "each copy's counts and errors are those of the fit that they're listed und
     for fitted in outcome.fits.first_items(5) {
       account = account_of(fitted, made, copies)
       expect account.cost(made) == outcome.cost
-      if fitted.method.radix != 0 {
+      if fitted.radix() != 0 {
         expected.push(["Radix: {made.shape.print_radix(radix_of(fitted), copies[0].notation)}"])
       }
 
@@ -174,7 +174,7 @@ fn best_accounts(lined_up: Synopsis, made: Tradition, copies: [Copy]) -> List<Ac
   best.flat_map(each => each.fits).map(each => account_of(each, made, copies))
 }
 
-fn width(fitted: Fit) -> i128 { fitted.range.high - fitted.range.low }
+fn width(fitted: Fit) -> i128 { fitted.pairs.constants().high - fitted.pairs.constants().low }
 
 fn Judged.restored(self, carried: Int, notation: Notation, made: Tradition) -> Text {
   circle = made.shape.circle

@@ -2,9 +2,10 @@
 // starts from every constant below a full circle, and drops a range once it's sure to cost too
 // much.
 import ./carries { slip_cost }
-import ./constants { Constant, Range, Rule, Steps, per_unit }
+import ./constants { Constant, Radix, Range, Rule, Steps, per_unit }
 import ./fit { Fit }
 import ./method { Method }
+import ./patches { Pair, Patch }
 import ./synopsis { Observation, Synopsis }
 import ./windows { Window }
 
@@ -20,7 +21,7 @@ pub data Outcome {
 }
 
 // No constant in the range costs less than `cost`.
-data Candidate { method: Method, range: Range, cost: Int }
+data Candidate { method: Method, radix: Radix, range: Range, cost: Int }
 
 fn is_cheaper(a: Candidate, b: Candidate) -> Bool { a.cost < b.cost }
 
@@ -45,13 +46,13 @@ pub fn outcomes(copies: Synopsis) -> List<Outcome> {
 }
 
 pub spec fn is_fit_of(fitted: Fit, rule: Rule, copies: Synopsis) -> Bool {
-  fitted.method.rule == rule
-    and is_method_of(fitted.method, copies)
+  fitted.method == Method { rule, circle: copies.circle }
+    and (any radix in copies.radices { fitted.has_only(radix) })
     and fit.are_all_of(fitted.findings, copies)
 }
 
-pub spec fn is_method_of(method: Method, copies: Synopsis) -> Bool {
-  method.circle == copies.circle and copies.radices.has(method.radix)
+spec fn Candidate.is_for(self, copies: Synopsis) -> Bool {
+  @method.circle == copies.circle and copies.radices.has(@radix)
 }
 
 // If it takes more than a slip in every third legible entry, there's no pattern to speak of.
@@ -66,7 +67,7 @@ fn max_cost(copies: Synopsis) -> Int {
 // Each range that's returned gives just one value to every row that can be read, and has its exact
 // cost.
 fn cheapest_candidates(copies: Synopsis) -> List<Candidate> {
-  claim every each in result { is_method_of(each.method, copies) }
+  claim every each in result { each.is_for(copies) }
 
   // With no legible entry, nothing would narrow the search.
   if max_cost(copies) == 0 { return [] }
@@ -75,31 +76,34 @@ fn cheapest_candidates(copies: Synopsis) -> List<Candidate> {
   var limits = List.filled(Rule.all.size, max_cost(copies))
   var pending = Heap<Candidate>(), found = List<Candidate>()
   for rule in Rule.all {
-    invariant every each in pending.items() { is_method_of(each.method, copies) }
+    invariant every each in pending.items() { each.is_for(copies) }
 
     for radix in copies.radices {
-      method = Method { rule, radix, circle: copies.circle }
-      pending.push(Candidate { method, range: Range.below(copies.circle), cost: 0 }, is_cheaper)
+      method = Method { rule, circle: copies.circle }
+      pending.push(
+        Candidate { method, radix, range: Range.below(copies.circle), cost: 0 },
+        is_cheaper,
+      )
     }
   }
 
-  while pending.pop(is_cheaper) is some(Candidate { method, range, cost: least_cost }) {
-    invariant every each in pending.items() { is_method_of(each.method, copies) }
-    invariant every each in found { is_method_of(each.method, copies) }
+  while pending.pop(is_cheaper) is some(Candidate { method, radix, range, cost: least_cost }) {
+    invariant every each in pending.items() { each.is_for(copies) }
+    invariant every each in found { each.is_for(copies) }
 
     if least_cost > limits[Int(method.rule)] { continue }
-    if halves(range, method, readable) is some((lower, upper)) {
+    if halves(range, method.rule, radix, readable) is some((lower, upper)) {
       for half in [lower, upper] {
-        cost = cost_at_least(half, method, copies, furthest: readable[readable.size - 1])
-        pending.push(Candidate { method, range: half, cost }, is_cheaper)
+        cost = cost_at_least(radix, half, method, copies, furthest: readable[readable.size - 1])
+        pending.push(Candidate { method, radix, range: half, cost }, is_cheaper)
       }
 
       continue
     }
 
-    cost =
-      copies.columns.sum(column => carries.explain(column.observations, method, range.low).cost)
-    found.push(Candidate { method, range, cost })
+    pair = Pair { radix, constant: range.low }
+    cost = copies.columns.sum(column => carries.explain(column.observations, method, pair).cost)
+    found.push(Candidate { method, radix, range, cost })
     for rule in Rule.all {
       allowance = if rule == method.rule { 0 } else { max_slips_behind * slip_cost }
       limits[Int(rule)] = min(limits[Int(rule)], cost + allowance)
@@ -121,9 +125,9 @@ fn readable_steps(copies: Synopsis) -> List<Steps> {
 }
 
 // Returns none if every constant in the range gives those rows the same values.
-fn halves(range: Range, method: Method, rows: [Steps]) -> (Range, Range)? {
+fn halves(range: Range, rule: Rule, radix: Radix, rows: [Steps]) -> (Range, Range)? {
   for steps in reverse rows {
-    if range.split(method.rule, method.radix, steps) is some(both) { return both }
+    if range.split(rule, radix, steps) is some(both) { return both }
   }
 
   none
@@ -134,12 +138,20 @@ const narrow_spread = 4
 
 // Breaks are quick to count in any range. But they miss half the errors in a copy that's wrong
 // throughout, and some of those in damaged entries, so a narrow range gets a closer look.
-fn cost_at_least(range: Range, method: Method, copies: Synopsis, furthest: Steps) -> Int {
+fn cost_at_least(
+  radix: Radix,
+  range: Range,
+  method: Method,
+  copies: Synopsis,
+  furthest: Steps,
+) -> Int {
   is_narrow = (range.high - range.low) * furthest <= narrow_spread * per_unit
   copies.columns.sum(column => {
-    for_breaks = breaks_in(column.observations, range, method) * slip_cost
+    for_breaks = breaks_in(column.observations, radix, range, method) * slip_cost
     if not is_narrow { return for_breaks }
-    max(for_breaks, carries.cost_at_least(column.observations, method, range))
+    max(for_breaks, carries.cost_at_least(column.observations, method, [
+      Patch.with_radix(radix, range),
+    ]))
   })
 }
 
@@ -148,8 +160,8 @@ data Point { steps: Steps, total: Window }
 
 // Counts the places where an entry can't follow those since the last break. Each needs an error,
 // though one slip accounts for the breaks on both sides of it.
-fn breaks_in(observations: [Observation], range: Range, method: Method) -> Int {
-  start = method.radix + method.rule.bias
+fn breaks_in(observations: [Observation], radix: Radix, range: Range, method: Method) -> Int {
+  start = radix + method.rule.bias
   var breaks = 0
   var previous: Point? = Point {
     steps: 0,
@@ -192,16 +204,17 @@ fn following(earlier: Point, later: Point, range: Range) -> Point? {
 
 fn joined_fits(candidates: [Candidate], copies: Synopsis) -> List<Fit> {
   claim every each in result {
-    fit.are_all_of(each.findings, copies)
-      and any candidate in candidates { candidate.method == each.method }
+    fit.are_all_of(each.findings, copies) and any candidate in candidates {
+      candidate.method == each.method and each.has_only(candidate.radix)
+    }
   }
 
   var fits = List<Fit>()
-  for candidate in candidates.sorted_by(each => (each.method.radix, each.range.low)) {
-    next = Fit.around(candidate.range.low, candidate.method, copies)
+  for candidate in candidates.sorted_by(each => (each.radix, each.range.low)) {
+    next = Fit.around(candidate.radix, candidate.range.low, candidate.method, copies)
     if fits.is_empty() or not fits[fits.size - 1].absorb(next) { fits.push(next) }
   }
 
-  fits.sort_by(each => each.range.low - each.range.high)
+  fits.sort_by(each => each.pairs.constants().low - each.pairs.constants().high)
   fits
 }

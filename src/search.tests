@@ -15,7 +15,7 @@ test "the author's rule is the one that needs no slips" {
 test "neither a slip nor an unreadable place narrows the range" {
   last = each("-", "?", "40;?", "47;00")
   found = outcomes(from_entries(["10;00 20;00 30;00 {last}"]))[0]
-  expect found.fits.map(each => each.range)
+  expect found.fits.map(each => each.pairs.constants())
     == [Range { low: 600 * per_unit, high: 600 * per_unit + per_unit / 3 - 1 }]
 }
 
@@ -25,25 +25,28 @@ test "far rows fix the constant, though they've been round the circle many times
   file = "1 13;10,34\n2 26;21,09\n3 39;31,44\n30 35;17,29\n365 129;22,46\n36500 337;57,03"
   found = outcomes(from_files([file]))[0]
   expect found.rule == :truncation and found.cost == 0 and found.fits.size == 1
-  expect found.fits[0].range.has(moon)
-  expect found.fits[0].range.high - found.fits[0].range.low <= per_unit / 36500
+  expect found.fits[0].pairs.constants().has(moon)
+  expect found.fits[0].pairs.constants().high - found.fits[0].pairs.constants().low
+    <= per_unit / 36500
 }
 
 test "a table that goes down adds a constant just short of a circle" {
-  expect outcomes(from_entries(["357 354 351"]))[0].fits[0].range.low == 357 * per_unit
+  expect outcomes(from_entries(["357 354 351"]))[0].fits[0].pairs.constants().low == 357 * per_unit
 }
 
 test "a slip in one copy's radix isn't blamed on the other" {
   copies = from_files(["5 3\n6 17\n7 27", "5 7\n6 17\n7 27"], Settings { epoch: 5 })
   found = outcomes(copies)[0]
-  expect found.cost == slip_cost and found.fits[0].method.radix == 7 * per_unit
+  expect found.cost == slip_cost and found.fits[0].radix() == 7 * per_unit
 }
 
 test "each of two radices that fit equally well keeps its range in one piece" {
   copies = from_files(["5 3\n6 13\n7 23\n11 ?", "5 4\n6 14\n7 24"], Settings { epoch: 5 })
   fits = outcomes(copies)[0].fits
-  expect fits.map(each => each.method.radix) == [3 * per_unit, 4 * per_unit]
-  expect fits.all(each => each.range == Range { low: 10 * per_unit, high: 21 * per_unit / 2 - 1 })
+  expect fits.map(each => each.radix()) == [3 * per_unit, 4 * per_unit]
+  expect fits.all(
+    each => each.pairs.constants() == Range { low: 10 * per_unit, high: 21 * per_unit / 2 - 1 }
+  )
 }
 
 test "ranges that fit equally well are all kept" {

@@ -105,7 +105,7 @@ test "the search finds the least cost, and just the constants that have it" (
     expect outcome.cost == least[at]
     for tried, cost in costs[at] {
       constant = tried * per_unit / parts
-      expect outcome.fits.any(fit => fit.range.has(constant)) == (cost == least[at])
+      expect outcome.fits.any(fit => fit.pairs.constants().has(constant)) == (cost == least[at])
     }
   }
 }

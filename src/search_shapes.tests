@@ -80,21 +80,21 @@ test "the search finds the least cost and just its constants, whatever the table
     expect found.any(each => each.rule == rule) == is_reported
     outcome = found.first_where(each => each.rule == rule) else continue
     expect outcome.cost == least
-    expect outcome.fits.all(
-      fit => radices.any(radix => radix * per_unit / parts == fit.method.radix)
-    )
+    expect outcome.fits.all(fit => radices.any(radix => radix * per_unit / parts == fit.radix()))
 
     // Two ranges that touch are one, unless they explain the copies differently.
     for lower in outcome.fits {
-      for upper in outcome.fits.filter(each => each.range.low == lower.range.high + 1) {
-        expect upper.method != lower.method or upper.findings != lower.findings
+      for upper in outcome.fits.filter(
+        each => each.pairs.constants().low == lower.pairs.constants().high + 1
+      ) {
+        expect upper.radix() != lower.radix() or upper.findings != lower.findings
       }
     }
 
     for trial in under_rule {
       constant = trial.constant * per_unit / parts
       holders = outcome.fits.count(
-        fit => fit.method.radix == trial.radix * per_unit / parts and fit.range.has(constant)
+        fit => fit.radix() == trial.radix * per_unit / parts and fit.pairs.constants().has(constant)
       )
       expect holders == if trial.cost == least { 1 } else { 0 }
     }
