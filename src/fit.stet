@@ -147,6 +147,35 @@ pub fn Fit.around(radix: Radix, constant: Constant, method: Method, copies: Syno
   Fit { method, pairs: Region.of(Patch.with_radix(radix, range)), findings }
 }
 
+// The search has to have found that all these pairs judge the entries alike. That's checked here.
+pub fn Fit.throughout(take pairs: Region, method: Method, copies: Synopsis) -> Fit {
+  claim result.method == method and are_all_of(result.findings, copies)
+
+  findings = findings_under(pairs.patches[0].corner(), method, copies)
+  for at, finding in findings {
+    invariant every pair: Pair {
+      every done in findings[..at] {
+        if pairs.has(pair) { is_true_of(done, method, pair) }
+      }
+    }
+
+    if not holds_throughout(finding, pairs, method) { panic("a range judges an entry in two ways") }
+  }
+
+  Fit { method, pairs, findings }
+}
+
+fn holds_throughout(finding: Finding, pairs: Region, method: Method) -> Bool {
+  claim every pair: Pair {
+    if result and pairs.has(pair) { is_true_of(finding, method, pair) }
+  }
+
+  reading = finding.observation.entry.reading
+  if finding.verdict is :lost { return reading.is_lost() }
+  method.each_value(pairs.patches, finding.observation.steps)
+    .all(value => judge(reading, value, finding.carried, method) == finding.verdict)
+}
+
 pub spec fn Fit.has_only(self, radix: Int) -> Bool {
   every pair: Pair {
     if @pairs.has(pair) { pair.radix == radix }

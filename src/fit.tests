@@ -30,3 +30,13 @@ test "a range doesn't grow across a gap" {
   var fit = truncated(15 * per_unit, "?5")
   expect not fit.absorb(truncated(25 * per_unit, "?5"))
 }
+
+test "a range of pairs gets the verdicts that they all give" {
+  ten = Patch.with_radix(0, Range { low: 10 * per_unit, high: 11 * per_unit - 1 })
+  method = Method { rule: :truncation, circle: 360 }
+  fit = Fit.throughout(Region.of(ten), method, samples.from_entries(["10 2? ? 77"]))
+  expect fit.findings.map(each => each.verdict) == [:accepted, :accepted, :lost, :slip]
+
+  twenty = truncated(10 * per_unit, "10 20").findings[1]
+  expect not holds_throughout(twenty, Region.of(ten), method)
+}
