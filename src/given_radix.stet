@@ -14,6 +14,10 @@ pub fn parse(text: Str) -> Given {
   }
 }
 
+pub fn Given.is_legible(self) -> Bool {
+  @whole.is_legible() and @fraction.all(figures => figures is :legible(_))
+}
+
 // What a legible number comes to, in units of its last place.
 pub spec fn worth(whole: Int, fraction: [Figures]) -> Int {
   some(:legible(last)) = fraction.last() else return whole
@@ -23,7 +27,7 @@ pub spec fn worth(whole: Int, fraction: [Figures]) -> Int {
 // All of it is legible, and it comes to this many of a constant's last place.
 pub spec fn Given.is_worth(self, count: Int, fraction_places: Int) -> Bool {
   whole = @whole.value() else return false
-  (every figures in @fraction { figures is :legible(_) })
+  @is_legible()
     and count
       == worth(whole, @fraction) * 60.power(fraction_places + hidden_places - @fraction.size)
 }

@@ -12,7 +12,7 @@ import ./witness { Witness }
 data Options {
   files: Files,
   modulus: Modulus = 360,  // the entries wrap round to zero at N
-  epoch: Size = 0,         // the argument that the table counts from
+  epoch: Size?,            // the argument that the table counts from (0 by default)
   radix: Text?,            // the exact value at the epoch, if not the one in the copies
 }
 

@@ -9,8 +9,9 @@ pub type Modulus = Int where it >= 1
 
 pub data Settings {
   modulus: Modulus = 360,
-  epoch: Size = 0,       // The argument at which nothing has been added yet.
+  epoch: Size? = none,   // The argument at which nothing has been added yet.
   radix: Given? = none,  // The value at the epoch.
+  find_radix: Bool = false,
 }
 
 pub type Observation {
@@ -25,9 +26,11 @@ pub type Observation {
 
 // Only these entries are evidence of a pattern, or of a radix.
 pub fn Observation.counts_as_legible(self, circle: Weight) -> Bool {
-  reading = @entry.reading
-  @value is not none
-    or (reading.is_cropped() and reading.filled_from(0) is some(least) and least < circle)
+  @value is not none or is_cropped_below(circle, @entry.reading)
+}
+
+fn is_cropped_below(circle: Weight, reading: Reading) -> Bool {
+  reading.is_cropped() and reading.filled_from(0) is some(least) and least < circle
 }
 
 pub data Column { name: Text, observations: List<Observation> }
@@ -37,11 +40,13 @@ pub data Row { argument: Size, steps: Steps }
 pub type Synopsis {
   pub readonly columns: List<Column>,
   pub readonly rows: List<Row>,  // Every row that any copy has, in order.
-  pub readonly step: Size,       // How far the argument goes for each addition of the constant.
+  pub readonly epoch: Size,
+  pub readonly step: Size,  // How far the argument goes for each addition of the constant.
   // The first entry that has places, to show how the table is written.
   pub readonly notation: Reading,
   pub readonly circle: Weight,        // Where the entries wrap round to zero.
-  pub readonly radices: List<Radix>,  // The values that the table may start from.
+  pub readonly radices: List<Radix>,  // The values that the table may start from, if they're known.
+  pub readonly is_radix_sought: Bool,
 }
   claim every later in 0..@rows.size {
     every earlier in 0..later {
@@ -83,7 +88,18 @@ pub fn of(witnesses: [Witness], settings: Settings = Settings {}) -> Synopsis {
   }
 
   claim if succeeds {
-    every row in result.rows { row.argument == settings.epoch + row.steps * result.step }
+    every row in result.rows { row.argument == result.epoch + row.steps * result.step }
+  }
+
+  claim if succeeds {
+    result.is_radix_sought == settings.find_radix
+      and if settings.epoch is some(given) {
+        result.epoch == given
+      } else if settings.find_radix {
+        any row in result.rows { row.argument == result.epoch }
+      } else {
+        result.epoch == 0
+      }
   }
 
   claim if succeeds {
@@ -97,31 +113,64 @@ pub fn of(witnesses: [Witness], settings: Settings = Settings {}) -> Synopsis {
       if settings.radix is some(given) {
         given.is_worth(start, result.notation.fraction_places)
       } else {
-        may_start_from(start, result.columns, settings.epoch)
+        may_start_from(start, result.columns, result.epoch)
       }
     }
   }
 
+  if settings.find_radix and settings.radix is not none {
+    fail Unusable { message: "--find-radix can't be used along with --radix" }
+  }
+
   notation = common_notation(witnesses)
   circle = circle_in_units(settings.modulus, notation.fraction_places)
+  if settings.find_radix and legible_rows(witnesses, circle) < 3 {
+    fail Unusable { message: "--find-radix needs a legible entry in each of three different rows" }
+  }
 
   arguments = arguments_in(witnesses)
-  step = common_step(arguments, settings.epoch)
-  rows = rows_at(arguments, settings.epoch, step)
-  columns = witnesses.map(each => column_of(each, settings.epoch, step, circle))
+  epoch = settings.epoch else if settings.find_radix { arguments[0] } else { 0 }
+  step = common_step(arguments, epoch)
+  rows = rows_at(arguments, epoch, step)
+  columns = witnesses.map(each => column_of(each, epoch, step, circle))
   prove every column in columns {
     every each in column.observations {
       rows.has(Row { argument: each.entry.argument, steps: each.steps })
     }
   }
 
-  radices = if settings.radix is some(given) {
+  radices: List<Radix> = if settings.radix is some(given) {
     [checked_radix(given, notation.fraction_places, settings.modulus)]
+  } else if settings.find_radix {
+    []
   } else {
-    attested_radices(columns, settings.epoch)
+    attested_radices(columns, epoch)
   }
 
-  Synopsis { columns, rows, step, notation, circle, radices }
+  Synopsis {
+    columns,
+    rows,
+    epoch,
+    step,
+    notation,
+    circle,
+    radices,
+    is_radix_sought: settings.find_radix,
+  }
+}
+
+// How many rows have an entry that counts as legible.
+fn legible_rows(witnesses: [Witness], circle: Weight) -> Size {
+  var arguments = Set<Size>()
+  for each in witnesses {
+    for entry in each.entries {
+      if value_below(circle, entry.reading) is not none or is_cropped_below(circle, entry.reading) {
+        arguments.add(entry.argument)
+      }
+    }
+  }
+
+  arguments.size
 }
 
 fn arguments_in(witnesses: [Witness]) -> List<Size> {
@@ -263,6 +312,12 @@ fn value_below(circle: Weight, reading: Reading) -> Units? {
 }
 
 fn checked_radix(given: Given, fraction_places: Size, modulus: Modulus) -> Radix {
+  if not given.is_legible() {
+    fail Unusable {
+      message: "--radix has to be a legible number: use --find-radix if it isn't known",
+    }
+  }
+
   if not (fraction_places <= given.fraction.size <= fraction_places + hidden_places) {
     fail Unusable {
       message: "--radix needs as many places after the semicolon as the entries, or up to six more",
@@ -295,7 +350,9 @@ fn attested_radices(columns: [Column], epoch: Size) -> List<Radix> {
   }
 
   if radices.is_empty() {
-    fail Unusable { message: "no copy has a usable value for row {epoch}: give one with --radix" }
+    fail Unusable {
+      message: "no copy has a usable value for row {epoch}: give one with --radix, or use --find-radix",
+    }
   }
 
   if epoch == 0 { radices.push(0) }  // What's written in row 0 may be a slip for zero.

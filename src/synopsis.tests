@@ -32,7 +32,7 @@ test "a radix may have up to six more places than the entries, in any notation" 
     == [numeral.max_units * per_unit - 1]
 
   expect refusal(["1 1"], with_radix("0;0,0,0,0,0,0,0")).contains("up to six more")
-  expect refusal(["1 1;00"], with_radix(each("0;00,?", "0;00,3?", "0;00,60", "360;00,00")))
+  expect refusal(["1 1;00"], with_radix(each("0;00,60", "360;00,00")))
     .contains("a legible number below the modulus")
 }
 
@@ -53,4 +53,30 @@ test "tables that can't be computed are refused" {
   expect refusal(["1 5\n100001 5"]) == "row 100001 is more than 100,000 steps of 1 from 0"
   expect refusal(["1 5;0" + ",0".repeat(10)]) == "accepted"
   expect refusal(["1 5;0" + ",0".repeat(11)]).contains("too many places")
+}
+
+test "the refusal for a radix that's missing or unreadable names --find-radix" {
+  expect refusal([each("6 1", "5 ?\n6 1")], Settings { epoch: 5 }).contains("--find-radix")
+  expect refusal(["1 1;00"], with_radix(each("?", "1?;00", "0;00,?", "0;00,3?")))
+    == "--radix has to be a legible number: use --find-radix if it isn't known"
+}
+
+const sought = Settings { find_radix: true }
+
+test "a radix that's sought is for the lowest row of any copy, unless there's an epoch" {
+  files: List<Str> = ["1340 1\n1360 2\n1380 3", "1320 ?"]
+  lowest = from_files(files, sought)
+  expect lowest.epoch == 1320 and lowest.step == 20
+  expect from_files(files, Settings { ..sought, epoch: 0 }).epoch == 0
+  expect from_files(files, Settings { ..sought, epoch: 1310 }).step == 10
+}
+
+test "a radix is only sought if none is given, and three different rows count as legible" {
+  expect refusal(["1 1;00", "2 2;?", "3 3;1?"], sought) == "accepted"
+  expect refusal(["1 1;00"], sought).contains("three different rows")
+
+  third = each("2 2;00", "3 ?", "3 ?;00", "3 3;73", "3 370;?")
+  expect refusal(["1 1;00\n2 2;00", third], sought).contains("three different rows")
+  expect refusal(["1 1\n2 2\n3 3"], Settings { ..with_radix("0"), find_radix: true })
+    == "--find-radix can't be used along with --radix"
 }
