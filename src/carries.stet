@@ -1,6 +1,6 @@
 // Tells slips from mistakes that are carried into later rows, for one copy and a known radix and
 // constant.
-import ./constants { Range }
+import ./constants { Range, Steps }
 import ./method { Method }
 import ./numeral { Units }
 import ./patches { Pair, Patch }
@@ -63,6 +63,31 @@ pub fn cost_at_least(observations: [Observation], method: Method, pairs: [Patch]
   cost_of(best_runs(observations, method, pairs), observations)
 }
 
+// The rows where the pairs differ in a way that may change the explanation, or an entry's verdict.
+pub fn unsettled_rows(observations: [Observation], method: Method, pairs: [Patch]) -> List<Steps> {
+  amounts = runs_to_try(observations, method, pairs).keys()
+  observations.filter(each => is_unsettled(each, amounts, method, pairs)).map(each => each.steps)
+}
+
+fn is_unsettled(
+  observation: Observation,
+  amounts: [Units],
+  method: Method,
+  pairs: [Patch],
+) -> Bool {
+  reading = observation.entry.reading
+  if reading.is_lost() { return false }
+
+  values = method.each_value(pairs, observation.steps)
+  values[1..].any(value => {
+    amount_offered(observation, value, method) != amount_offered(observation, values[0], method)
+      or amounts.any(amount => {
+        reading.admits((value + amount) % method.circle)
+          != reading.admits((values[0] + amount) % method.circle)
+      })
+  })
+}
+
 fn cost_of(best: [Run], observations: [Observation]) -> Int {
   readable = observations.count(each => not each.entry.reading.is_lost())
   readable * slip_cost - best[observations.size].saving
@@ -106,7 +131,7 @@ fn runs_to_try(observations: [Observation], method: Method, pairs: [Patch]) -> M
   runs[0] = Run { carried: 0, rank: 0, saving: 0 }
   for is_guess in [false, true] {
     for observation in observations {
-      if (observation.value is none) != is_guess { continue }
+      if (observation.value is none) != is_guess or observation.entry.reading.is_lost() { continue }
       for computed in method.each_value(pairs, observation.steps) {
         carried = amount_offered(observation, computed, method) else continue
         if runs.has(carried) { continue }

@@ -14,6 +14,21 @@ pub data Costs {
 
 pub fn Costs.under(self, lift: Units) -> Int { @by_lift.get(lift) else @otherwise }
 
+pub fn Costs.least(self) -> Int { @by_lift.values().min() else @otherwise }
+
+// What several copies cost together.
+pub fn total(all: [Costs]) -> Costs {
+  otherwise = all.sum(each => each.otherwise)
+  var by_lift = Map<Units, Int>()
+  for each in all {
+    for lift, cost in each.by_lift {
+      by_lift.get_or_insert(lift, otherwise) -= each.otherwise - cost
+    }
+  }
+
+  Costs { by_lift, otherwise }
+}
+
 // No pair explains the entries for less. This tries every value that the pairs give each row, so
 // it's only for small patches.
 pub fn costs(legible: [Observation], method: Method, pairs: [Patch]) -> Costs {

@@ -6,6 +6,7 @@ import ./constants { Constant, Radix, Range, Rule, Steps, per_unit }
 import ./fit { Fit }
 import ./method { Method }
 import ./patches { Pair, Patch }
+import ./radix_search
 import ./synopsis { Observation, Synopsis }
 import ./windows { Window }
 
@@ -33,6 +34,8 @@ pub fn outcomes(copies: Synopsis) -> List<Outcome> {
     every each in outcome.fits { is_fit_of(each, outcome.rule, copies) }
   }
 
+  if copies.is_radix_sought { return radix_search.outcomes(copies) }
+
   candidates = cheapest_candidates(copies)
   var found = List<Outcome>()
   for rule in Rule.all {
@@ -47,7 +50,7 @@ pub fn outcomes(copies: Synopsis) -> List<Outcome> {
 
 pub spec fn is_fit_of(fitted: Fit, rule: Rule, copies: Synopsis) -> Bool {
   fitted.method == Method { rule, circle: copies.circle }
-    and (any radix in copies.radices { fitted.has_only(radix) })
+    and (copies.is_radix_sought or any radix in copies.radices { fitted.has_only(radix) })
     and fit.are_all_of(fitted.findings, copies)
 }
 
@@ -56,9 +59,12 @@ spec fn Candidate.is_for(self, copies: Synopsis) -> Bool {
 }
 
 // If it takes more than a slip in every third legible entry, there's no pattern to speak of.
-fn max_cost(copies: Synopsis) -> Int {
+// An entry at the epoch only counts if the radix is sought.
+pub fn max_cost(copies: Synopsis) -> Int {
   legible = copies.columns.sum(column => {
-    column.observations.count(each => each.steps > 0 and each.counts_as_legible(copies.circle))
+    column.observations.count(each => {
+      (each.steps > 0 or copies.is_radix_sought) and each.counts_as_legible(copies.circle)
+    })
   })
 
   legible * slip_cost / 3
@@ -72,7 +78,8 @@ fn cheapest_candidates(copies: Synopsis) -> List<Candidate> {
   // With no legible entry, nothing would narrow the search.
   if max_cost(copies) == 0 { return [] }
 
-  readable = readable_steps(copies)
+  // No other row tells two constants apart.
+  readable = steps_where(copies, each => not each.entry.reading.is_lost())
   var limits = List.filled(Rule.all.size, max_cost(copies))
   var pending = Heap<Candidate>(), found = List<Candidate>()
   for rule in Rule.all {
@@ -113,10 +120,10 @@ fn cheapest_candidates(copies: Synopsis) -> List<Candidate> {
   found.filter(each => each.cost <= limits[Int(each.method.rule)])
 }
 
-// The rows at which some copy has something legible, in order. No other tells two constants apart.
-fn readable_steps(copies: Synopsis) -> List<Steps> {
+// The rows at which some copy has such an entry, in order.
+pub fn steps_where(copies: Synopsis, is_wanted: fn(Observation) -> Bool) -> List<Steps> {
   var steps = copies.columns.flat_map(column => {
-    column.observations.filter(each => not each.entry.reading.is_lost()).map(each => each.steps)
+    column.observations.filter(each => is_wanted(each)).map(each => each.steps)
   })
 
   steps.sort()
@@ -146,8 +153,13 @@ fn cost_at_least(
   furthest: Steps,
 ) -> Int {
   is_narrow = (range.high - range.low) * furthest <= narrow_spread * per_unit
+  start = Point {
+    steps: 0,
+    total: Window { period: method.circle * per_unit, least: radix + method.rule.bias, spread: 0 },
+  }
+
   copies.columns.sum(column => {
-    for_breaks = breaks_in(column.observations, radix, range, method) * slip_cost
+    for_breaks = breaks_in(column.observations, range, start) * slip_cost
     if not is_narrow { return for_breaks }
     max(for_breaks, carries.cost_at_least(column.observations, method, [
       Patch.with_radix(radix, range),
@@ -156,18 +168,12 @@ fn cost_at_least(
 }
 
 // Where a copy's running total may be at one row, with the hidden places that the entry leaves out.
-data Point { steps: Steps, total: Window }
+pub data Point { steps: Steps, total: Window }
 
 // Counts the places where an entry can't follow those since the last break. Each needs an error,
 // though one slip accounts for the breaks on both sides of it.
-fn breaks_in(observations: [Observation], radix: Radix, range: Range, method: Method) -> Int {
-  start = radix + method.rule.bias
-  var breaks = 0
-  var previous: Point? = Point {
-    steps: 0,
-    total: Window { period: method.circle * per_unit, least: start, spread: 0 },
-  }
-
+pub fn breaks_in(observations: [Observation], range: Range, start: Point? = none) -> Int {
+  var breaks = 0, previous = start
   for observation in observations {
     window = observation.window else continue
     point = Point { steps: observation.steps, total: window.in_parts(per_unit) }

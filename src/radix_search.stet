@@ -1,0 +1,218 @@
+// Finds the pairs of a radix and a constant that explain the copies with the fewest errors, by
+// branch and bound. It narrows the constant, then the radix's fraction of a unit, and only then
+// picks its whole units, since those are far too many to try and only change how each copy starts.
+//
+// It only tries truncation. Rounding gives the same table with a radix half a unit lower.
+import ./carries { slip_cost }
+import ./constants { Range, Rule, Steps, per_unit }
+import ./fit { Fit, Verdict }
+import ./lifts { Costs }
+import ./method { Method }
+import ./numeral { Units }
+import ./patches { Edge, Patch }
+import ./search { Outcome }
+import ./synopsis { Observation, Synopsis }
+import ./region
+
+// In the first two stages, the pairs stand for themselves under every lift.
+type Stage =
+  | wide     // One patch, with too many constants to list the values that it gives.
+  | narrow   // The constants are close together.
+  | lifted   // The lift is chosen, but the cost doesn't count the damaged entries yet.
+  | weighed  // The cost counts every entry.
+
+// None of the pairs costs less than `cost`.
+data Candidate { stage: Stage, pairs: List<Patch>, cost: Int }
+
+fn is_cheaper(a: Candidate, b: Candidate) -> Bool { a.cost < b.cost }
+
+type Search {
+  copies: read Synopsis,
+  method: Method,
+  legible: List<List<Observation>>,  // Each copy's entries that count as legible.
+  readable_rows: List<Steps>,
+  whole_rows: List<Steps>,  // Those that have a wholly legible entry.
+}
+
+fn Search.new(copies: Synopsis) -> Search {
+  Search {
+    copies,
+    method: Method { rule: :truncation, circle: copies.circle },
+    legible: copies.columns.map(column => {
+      column.observations.filter(each => each.counts_as_legible(copies.circle))
+    }),
+    readable_rows: search.steps_where(copies, each => not each.entry.reading.is_lost()),
+    whole_rows: search.steps_where(copies, each => each.value is not none),
+  }
+}
+
+// Returns an outcome for each rule, or for neither.
+pub fn outcomes(copies: Synopsis) -> List<Outcome> {
+  claim every outcome in result {
+    every each in outcome.fits { search.is_fit_of(each, outcome.rule, copies) }
+  }
+
+  state = Search(copies)
+  found = state.cheapest()
+  cost = (found.first() else return []).cost
+  groups = state.by_findings(found)
+  Rule.all.map(rule => Outcome { rule, cost, fits: fits_under(rule, groups, copies) })
+}
+
+// Each candidate that's returned has the least cost, and all of its pairs judge the entries alike.
+fn Search.cheapest(self) -> List<Candidate> {
+  first = Edge { steps: @readable_rows[0], sum: 0 }
+  all = Patch {
+    range: Range.below(@method.circle),
+    floor: first,
+    ceiling: first.plus(per_unit - 1),
+  }
+
+  var limit = search.max_cost(@copies)
+  var pending = Heap<Candidate>(), found = List<Candidate>()
+  pending.push(Candidate { stage: :wide, pairs: [all], cost: 0 }, is_cheaper)
+  while pending.pop(is_cheaper) is some(candidate) and candidate.cost <= limit {
+    parts = @parts_of(candidate) else {
+      limit = candidate.cost
+      found.push(candidate)
+      continue
+    }
+
+    for part in parts {
+      if part.cost <= limit {
+        pending.push(Candidate { ..part, cost: max(part.cost, candidate.cost) }, is_cheaper)
+      }
+    }
+  }
+
+  found
+}
+
+// Rows that cut less than this off a narrow candidate are left until its lift is chosen. Cutting
+// first shows up errors of one unit for all the lifts together, but each part has to try them all.
+const shallow_cut = per_unit / 8
+
+// Returns none if there's nothing left to choose. The candidate's cost is exact then.
+fn Search.parts_of(self, candidate: Candidate) -> List<Candidate>? {
+  pairs = candidate.pairs
+  match candidate.stage {
+    :wide => @halves(pairs[0])
+    :narrow => if deepest_cut(pairs, @whole_rows) is some(cut) and cut.depth > shallow_cut {
+      cut.sides(pairs).map(side => @narrow(side))
+    } else {
+      @lifted(pairs)
+    }
+    :lifted => [@weighed(pairs)]
+    :weighed => {
+      rows = @copies.columns.flat_map(column => {
+        carries.unsettled_rows(column.observations, @method, pairs)
+      })
+
+      (try deepest_cut(pairs, rows)).sides(pairs).map(side => @weighed(side))
+    }
+  }
+}
+
+// Constants are narrow once they leave the last readable row's total within this many units.
+const narrow_spread = 2
+
+fn Search.halves(self, patch: Patch) -> List<Candidate> {
+  Range { low, high } = patch.range
+  length = @readable_rows[@readable_rows.size - 1] - @readable_rows[0]
+  if (high - low) * length <= narrow_spread * per_unit { return [@narrow([patch])] }
+
+  middle = low + (high - low) / 2
+  [Range { low, high: middle }, Range { low: middle + 1, high }].map(range => {
+    Candidate { stage: :wide, pairs: [Patch { ..patch, range }], cost: @wide_cost(range) }
+  })
+}
+
+// Breaks alone would let every constant through if the copies are tiny fragments. But where no two
+// rows go together, the radix can only make one row right, and each other entry is an error.
+fn Search.wide_cost(self, range: Range) -> Int {
+  for_breaks =
+    @copies.columns.sum(column => search.breaks_in(column.observations, range) * slip_cost)
+  if for_breaks > search.max_cost(@copies) or @links_two_rows(range) { return for_breaks }
+
+  var by_row = Map<Steps, Int>()
+  for entries in @legible {
+    for each in entries { by_row.increment(each.steps) }
+  }
+
+  counts = by_row.values()
+  max(for_breaks, (counts.sum() - (counts.max() else 0)) * slip_cost)
+}
+
+// Whether some constant may lead from an entry that counts as legible to one in a later row.
+fn Search.links_two_rows(self, range: Range) -> Bool {
+  @legible.any(ours => ours.any(earlier => {
+    @legible.any(theirs => theirs.any(later => {
+      earlier.steps < later.steps and search.breaks_in([earlier, later], range) == 0
+    }))
+  }))
+}
+
+fn Search.lift_costs(self, pairs: [Patch]) -> Costs {
+  lifts.total(@legible.map(entries => lifts.costs(entries, @method, pairs)))
+}
+
+fn Search.narrow(self, take pairs: List<Patch>) -> Candidate {
+  cost = @lift_costs(pairs).least()
+  Candidate { stage: :narrow, pairs, cost }
+}
+
+fn Search.lifted(self, pairs: [Patch]) -> List<Candidate> {
+  @lift_costs(pairs).by_lift.map((lift, cost) => {
+    Candidate { stage: :lifted, pairs: pairs.map(each => each.plus(lift * per_unit)), cost }
+  })
+}
+
+fn Search.weighed(self, take pairs: List<Patch>) -> Candidate {
+  cost = @copies.columns.sum(column => carries.cost_at_least(column.observations, @method, pairs))
+  Candidate { stage: :weighed, pairs, cost }
+}
+
+// An edge where a row's total goes up, and how far the row's sums reach on its nearer side.
+data Cut { edge: Edge, depth: i128 }
+
+fn Cut.sides(self, pairs: [Patch]) -> List<List<Patch>> {
+  [pairs.flat_map(each => each.up_to(@edge.plus(-1))), pairs.flat_map(each => each.from(@edge))]
+}
+
+// Returns none if the pairs give each of the rows just one total.
+fn deepest_cut(pairs: [Patch], rows: [Steps]) -> Cut? {
+  cuts = rows.filter_map(steps => {
+    sums = patches.sums(pairs, steps)
+    sum = Rule.rounding.total(sums.least + (sums.most - sums.least + 1) / 2) * per_unit
+    depth = min(sum - sums.least, sums.most + 1 - sum)
+    if depth > 0 { Cut { edge: Edge { steps, sum }, depth } } else { none }
+  })
+
+  cuts.max_by(cut => cut.depth)
+}
+
+// Puts together the patches that judge every entry alike.
+fn Search.by_findings(self, found: [Candidate]) -> List<List<Patch>> {
+  var groups = Map<List<(Units, Bool, Verdict)>, List<Patch>>()
+  for candidate in found {
+    findings = fit.findings_under(candidate.pairs[0].corner(), @method, @copies)
+    key = findings.map(each => (each.carried, each.is_guessed, each.verdict))
+    groups.get_or_insert(key, []).extend(candidate.pairs)
+  }
+
+  groups.values()
+}
+
+fn fits_under(rule: Rule, groups: [List<Patch>], copies: Synopsis) -> List<Fit> {
+  claim every each in result {
+    each.method == Method { rule, circle: copies.circle } and fit.are_all_of(each.findings, copies)
+  }
+
+  regions = groups.flat_map(group => {
+    region.connect(group.map(each => each.plus(-rule.bias)), copies.circle)
+  })
+
+  regions
+    .sorted_by(each => -each.width())
+    .map(each => Fit.throughout(each, Method { rule, circle: copies.circle }, copies))
+}
