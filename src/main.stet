@@ -14,6 +14,7 @@ data Options {
   modulus: Modulus = 360,  // the entries wrap round to zero at N
   epoch: Size?,            // the argument that the table counts from (0 by default)
   radix: Text?,            // the exact value at the epoch, if not the one in the copies
+  find_radix: Bool,        // seek the radix too, counting from the first row by default
 }
 
 type Files = List<cli.File> where it.size > 0
@@ -25,6 +26,7 @@ fn load(options: Options) -> Synopsis {
     modulus: options.modulus,
     epoch: options.epoch,
     radix: parse_radix(options.radix),
+    find_radix: options.find_radix,
   }
 
   var witnesses = List<Witness>()

@@ -69,3 +69,253 @@ test "a radix that rounds up to a full circle gives zero" with scenarios {
   text = report_on(["0 0\n1 10\n2 20"], "--radix 359;45")
   expect text.starts_with("Rounding habit: rounding") and not text.contains("[")
 }
+
+test "an unknown radix is sought along with the constant" with scenarios {
+  files: List<Text> = [
+    "1320 107;30\n1340 241;04\n1360 14;38\n1380 148;12\n1400 281;45\n1420 55;19\n",
+    "1320 107;30\n1340 241;04\n1360 14;38\n1380 148;12\n1400 281;45\n1420 55;19\n",
+  ]
+
+  expect report_on(files, "--find-radix") == """
+    Rounding habit: undecided, since the radix is unknown
+    Constants are for a step of 20 in the argument.
+    Radices are for row 1320.
+
+    Under truncation
+    Constant: 133;33,41 to 133;33,59 (shortest: 133;33,41)
+    Radix: 107;30 to 107;31 (with the shortest constant: 107;30,57)
+    Copy  Accepted  Carrying  Slips  Lost  Errors
+    A            6         0      0     0
+    B            6         0      0     0
+
+    Under rounding
+    Constant: 133;33,41 to 133;33,59 (shortest: 133;33,41)
+    Radix: 107;29,30 to 107;30,30 (with the shortest constant: 107;30,27)
+    Copy  Accepted  Carrying  Slips  Lost  Errors
+    A            6         0      0     0
+    B            6         0      0     0
+
+    Annotated table, by truncation
+     Row  Recomputed  A       B
+    1320  107;30      107;30  107;30
+    1340  241;04      241;04  241;04
+    1360  14;38       14;38   14;38
+    1380  148;12      148;12  148;12
+    1400  281;45      281;45  281;45
+    1420  55;19       55;19   55;19
+
+    Shared errors
+    None.
+
+    """
+}
+
+test "an entry at the epoch may be a slip" with scenarios {
+  files: List<Text> = [
+    "1320 8s 23;11,18\n1340 1s 07;15,05\n1360 5s 20;48,53\n1380 10s 04;22,40\n"
+      + "1400 2s 17;56,28\n1420 7s 01;30,15\n1440 11s 15;04,03\n1460 3s 28;37,51\n",
+    "1320 8s 23;11,18\n1340 1s 07;15,05\n1360 5s 20;48,53\n1380 10s 04;22,40\n"
+      + "1400 2s 17;56,28\n1420 7s 01;30,15\n1440 11s 15;04,03\n1460 3s 28;37,51\n",
+    "1320 263;41,18\n1340 37;15,05\n1360 170;48,53\n1380 304;22,40\n"
+      + "1400 77;56,28\n1420 211;31,15\n1440 345;05,03\n1460 118;38,51\n",
+  ]
+
+  expect report_on(files, "--find-radix") == """
+    Rounding habit: undecided, since the radix is unknown
+    Constants are for a step of 20 in the argument.
+    Radices are for row 1320.
+
+    Under truncation
+    Constant: 133;33,47,30,01 to 133;33,47,35,59 (shortest: 133;33,47,31)
+    Radix: 8s 23;41,18 to 8s 23;41,18,30 (with the shortest constant: 8s 23;41,18,23)
+    Copy  Accepted  Carrying  Slips  Lost  Errors
+    A            7         0      1     0  slip at row 1320 (8s 23;11,18)
+    B            7         0      1     0  slip at row 1320 (8s 23;11,18)
+    C            5         3      0     0  +0;01,00 carried from row 1420
+
+    Under rounding
+    Constant: 133;33,47,30,01 to 133;33,47,35,59 (shortest: 133;33,47,31)
+    Radix: 8s 23;41,17,30 to 8s 23;41,18 (with the shortest constant: 8s 23;41,17,53)
+    Copy  Accepted  Carrying  Slips  Lost  Errors
+    A            7         0      1     0  slip at row 1320 (8s 23;11,18)
+    B            7         0      1     0  slip at row 1320 (8s 23;11,18)
+    C            5         3      0     0  +0;01,00 carried from row 1420
+
+    Annotated table, by truncation
+     Row  Recomputed    A                                   B                                   C
+    1320  8s 23;41,18   8s 23;11,18 [slip for 8s 23;41,18]  8s 23;11,18 [slip for 8s 23;41,18]  263;41,18
+    1340  1s 07;15,05   1s 07;15,05                         1s 07;15,05                         37;15,05
+    1360  5s 20;48,53   5s 20;48,53                         5s 20;48,53                         170;48,53
+    1380  10s 04;22,40  10s 04;22,40                        10s 04;22,40                        304;22,40
+    1400  2s 17;56,28   2s 17;56,28                         2s 17;56,28                         77;56,28
+    1420  7s 01;30,15   7s 01;30,15                         7s 01;30,15                         211;31,15 [carries +0;01,00]
+    1440  11s 15;04,03  11s 15;04,03                        11s 15;04,03                        345;05,03 [carries +0;01,00]
+    1460  3s 28;37,51   3s 28;37,51                         3s 28;37,51                         118;38,51 [carries +0;01,00]
+
+    Shared errors
+    Error                           In    Perhaps in
+    slip at row 1320 (8s 23;11,18)  A, B
+
+    """
+}
+
+test "the radix may be for a row that no copy has" with scenarios {
+  files: List<Text> = [
+    "1320 ?\n1340 241;?\n1360 14;38\n1380 148;12\n1400 281;45\n1420 55;19\n" + "1440 188;53\n",
+  ]
+
+  expect report_on(files, "--find-radix --epoch 1300") == """
+    Rounding habit: undecided, since the radix is unknown
+    Constants are for a step of 20 in the argument.
+    Radices are for row 1300.
+
+    Under truncation
+    Constant: 133;33,31 to 133;33,59 (shortest: 133;33,31)
+    Radix: 333;56 to 333;58,30 (with the shortest constant: 333;58,23)
+    Copy  Accepted  Carrying  Slips  Lost  Errors
+    A            6         0      0     1
+
+    Under rounding
+    Constant: 133;33,31 to 133;33,59 (shortest: 133;33,31)
+    Radix: 333;55,30 to 333;58 (with the shortest constant: 333;57,53)
+    Copy  Accepted  Carrying  Slips  Lost  Errors
+    A            6         0      0     1
+
+    Annotated table, by truncation
+     Row  Recomputed        A
+    1320  107;30 to 107;31  ? [read 107;30 to 107;31]
+    1340  241;04 to 241;05  241;? [read 241;04 to 241;05]
+    1360  14;38             14;38
+    1380  148;12            148;12
+    1400  281;45            281;45
+    1420  55;19             55;19
+    1440  188;53            188;53
+
+    Shared errors
+    None.
+
+    """
+}
+
+test "the bounds on a radix may pass zero" with scenarios {
+  files: List<Text> = ["1 10;17\n2 20;34\n3 30;51\n4 41;09\n5 51;26\n"]
+
+  expect report_on(files, "--find-radix --epoch 0") == """
+    Rounding habit: undecided, since the radix is unknown
+    Constants are for a step of 1 in the argument.
+    Radices are for row 0.
+
+    Under truncation
+    Constant: 10;17,01 to 10;17,29 (shortest: 10;17,01)
+    Radix: 359;59,30 to 0;01 (with the shortest constant: 0;00,56)
+    Copy  Accepted  Carrying  Slips  Lost  Errors
+    A            5         0      0     0
+
+    Under rounding
+    Constant: 10;17,01 to 10;17,29 (shortest: 10;17,01)
+    Radix: 359;59 to 0;00,30 (with the shortest constant: 0;00,26)
+    Copy  Accepted  Carrying  Slips  Lost  Errors
+    A            5         0      0     0
+
+    Annotated table, by truncation
+    Row  Recomputed  A
+      1  10;17       10;17
+      2  20;34       20;34
+      3  30;51       30;51
+      4  41;09       41;09
+      5  51;26       51;26
+
+    Shared errors
+    None.
+
+    """
+}
+
+test "of two ranges that are equally wide, the one with the lower radix comes first"
+    with scenarios {
+  files: List<Text> = [
+    "1320 107;30\n1340 241;04\n1360 14;38\n1380 148;12\n1400 281;45\n",
+    "1320 107;04\n1340 240;38\n1360 14;12\n1380 147;46\n1400 281;19\n",
+  ]
+
+  expect report_on(files, "--find-radix") == """
+    Rounding habit: undecided, since the radix is unknown
+    Constants are for a step of 20 in the argument.
+    Radices are for row 1320.
+
+    Under truncation
+    Constant: 133;33,41 to 133;33,59 (shortest: 133;33,41)
+    Radix: 107;04 to 107;05 (with the shortest constant: 107;04,57)
+    Copy  Accepted  Carrying  Slips  Lost  Errors
+    A            0         5      0     0  +0;26 carried from row 1320
+    B            5         0      0     0
+    Or, just as well:
+    Constant: 133;33,41 to 133;33,59 (shortest: 133;33,41)
+    Radix: 107;30 to 107;31 (with the shortest constant: 107;30,57)
+    Copy  Accepted  Carrying  Slips  Lost  Errors
+    A            5         0      0     0
+    B            0         5      0     0  -0;26 carried from row 1320
+
+    Under rounding
+    Constant: 133;33,41 to 133;33,59 (shortest: 133;33,41)
+    Radix: 107;03,30 to 107;04,30 (with the shortest constant: 107;04,27)
+    Copy  Accepted  Carrying  Slips  Lost  Errors
+    A            0         5      0     0  +0;26 carried from row 1320
+    B            5         0      0     0
+    Or, just as well:
+    Constant: 133;33,41 to 133;33,59 (shortest: 133;33,41)
+    Radix: 107;29,30 to 107;30,30 (with the shortest constant: 107;30,27)
+    Copy  Accepted  Carrying  Slips  Lost  Errors
+    A            5         0      0     0
+    B            0         5      0     0  -0;26 carried from row 1320
+
+    Annotated table, by truncation
+     Row  Recomputed  A                                 B
+    1320  107;04      107;30 [carries +0;26, doubtful]  107;04 [doubtful]
+    1340  240;38      241;04 [carries +0;26, doubtful]  240;38 [doubtful]
+    1360  14;12       14;38 [carries +0;26, doubtful]   14;12 [doubtful]
+    1380  147;46      148;12 [carries +0;26, doubtful]  147;46 [doubtful]
+    1400  281;19      281;45 [carries +0;26, doubtful]  281;19 [doubtful]
+
+    Shared errors
+    None.
+
+    """
+}
+
+fn refusal(texts: [Text], options: Str) -> Text {
+  run = run_on(texts, options)
+  expect run.exit_code == 2 and run.stdout == ""
+  run.stderr
+}
+
+test "--find-radix needs three legible rows, and no --radix" with scenarios {
+  two_rows = "1320 107;30\n1340 241;04\n"
+  expect refusal([two_rows + "1360 ?\n", two_rows + "1360 1?;38\n"], "--find-radix")
+    .contains("three")
+  expect refusal([two_rows + "1360 14;38\n"], "--find-radix --radix 107;30").contains("along with")
+}
+
+test "a radix that's lost is refused with a mention of --find-radix" with scenarios {
+  file = "1320 ?\n1340 241;?\n1360 14;38\n1380 148;12\n1400 281;45\n1420 55;19\n1440 188;53\n"
+  expect refusal([file], "--epoch 1320").contains("--find-radix")
+}
+
+test "a far epoch may have any radix" with scenarios {
+  expect report_on(["1000 10\n1001 20\n1002 30"], "--find-radix --epoch 0")
+    .contains("(shortest: 10)\nRadix: any (with the shortest constant: 90)\n")
+}
+
+test "the radix in brackets has the fewest places, even among cropped entries" with scenarios {
+  expect report_on(["1 20;?\n2 30;?\n3 41;?\n4 51;?"], "--find-radix")
+    .contains("(shortest: 10;01)\nRadix: 20;00 to 21;00 (with the shortest constant: 20;58)\n")
+}
+
+test "ranges whose constants are a seventh of a circle apart go by their radices" with scenarios {
+  text = report_on(["1 10\n8 80\n15 150"], "--find-radix --epoch 0")
+  expect text.lines()
+      .filter(line => line.starts_with("Radix: "))
+      .first_items(5)
+      .map(line => line.words().list()[1])
+    == ["359;55", "51;21", "102;47", "154;12", "205;38"]
+}

@@ -4,7 +4,7 @@
 //
 // It only tries truncation. Rounding gives the same table with a radix half a unit lower.
 import ./carries { slip_cost }
-import ./constants { Range, Rule, Steps, per_unit }
+import ./constants { Constant, Radix, Range, Rule, Steps, per_unit }
 import ./fit { Fit, Verdict }
 import ./lifts { Costs }
 import ./method { Method }
@@ -12,6 +12,7 @@ import ./numeral { Units }
 import ./patches { Edge, Patch }
 import ./search { Outcome }
 import ./synopsis { Observation, Synopsis }
+import ./radices
 import ./region
 
 // In the first two stages, the pairs stand for themselves under every lift.
@@ -212,7 +213,14 @@ fn fits_under(rule: Rule, groups: [List<Patch>], copies: Synopsis) -> List<Fit> 
     region.connect(group.map(each => each.plus(-rule.bias)), copies.circle)
   })
 
-  regions
-    .sorted_by(each => -each.width())
-    .map(each => Fit.throughout(each, Method { rule, circle: copies.circle }, copies))
+  method = Method { rule, circle: copies.circle }
+  regions.map(each => Fit.throughout(each, method, copies)).sorted_by(each => rank(each))
+}
+
+// The widest range goes first, and then the one with the lower radix.
+fn rank(fitted: Fit) -> (i128, Radix, Radix, Constant) {
+  circle = fitted.method.circle
+  constant = fitted.reported_range().shortest()
+  lowest = radices.bounds(fitted.pairs, circle).lowest()
+  (-fitted.pairs.width(), lowest, radices.shortest(fitted.pairs, constant, circle), constant)
 }

@@ -5,6 +5,7 @@ import ./constants { Constant, written_as }
 import ./fit { Finding, Fit, Verdict }
 import ./mistakes { Mistake }
 import ./patches { Pair }
+import ./radices
 import ./search { Outcome }
 import ./sharing
 import ./synopsis { Synopsis }
@@ -37,14 +38,18 @@ pub fn on(copies: Synopsis) -> Text? {
 }
 
 fn heading(outcomes: [Outcome], best: Fit, copies: Synopsis) -> Text {
-  habit = if outcomes is [first, second] and first.cost == second.cost {
+  habit = if copies.is_radix_sought {
+    "undecided, since the radix is unknown"
+  } else if outcomes is [first, second] and first.cost == second.cost {
     "undecided, since truncation and rounding fit equally well"
   } else {
     best.method.rule.name
   }
 
   var text = "Rounding habit: {habit}\nConstants are for a step of {copies.step} in the argument.\n"
-  if not best.findings.any(finding => confirms_radix(finding, copies)) {
+  if copies.is_radix_sought {
+    text.add("Radices are for row {copies.epoch}.\n")
+  } else if not best.findings.any(finding => confirms_radix(finding, copies)) {
     text.add(
       "Every copy is out from its first row. If the table has a radix, use --epoch or --radix.\n"
     )
@@ -98,12 +103,36 @@ fn printed_range(fitted: Fit, places: Size) -> PrintedRange {
   }
 }
 
+fn spell_radix(radix: constants.Radix, copies: Synopsis) -> Text {
+  claim written_as(result, copies.notation.fraction_places) == radix
+
+  constants.spell(radix, copies.notation.fraction_places, copies.notation)
+}
+
+// There are no bounds if they'd go round the whole circle.
+data PrintedRadices { bounds: (Text, Text)?, shortest: Text }
+
+fn printed_radices(fitted: Fit, copies: Synopsis) -> PrintedRadices {
+  circle = fitted.method.circle
+  shortest = radices.shortest(fitted.pairs, fitted.reported_range().shortest(), circle)
+  PrintedRadices {
+    bounds: match radices.bounds(fitted.pairs, circle) {
+      :between(low, high) => (spell_radix(low, copies), spell_radix(high, copies))
+      :whole_circle => none
+    },
+    shortest: spell_radix(shortest, copies),
+  }
+}
+
 fn summary(fitted: Fit, copies: Synopsis) -> Text {
   range = printed_range(fitted, copies.notation.fraction_places)
   var text = "Constant: {range.low} to {range.high} (shortest: {range.shortest})\n"
-  if fitted.radix() != 0 {
-    radix = constants.spell(fitted.radix(), copies.notation.fraction_places, copies.notation)
-    text.add("Radix: {radix}\n")
+  if copies.is_radix_sought {
+    printed = printed_radices(fitted, copies)
+    bounds = if printed.bounds is some((low, high)) { "{low} to {high}" } else { "any" }
+    text.add("Radix: {bounds} (with the shortest constant: {printed.shortest})\n")
+  } else if fitted.radix() != 0 {
+    text.add("Radix: {spell_radix(fitted.radix(), copies)}\n")
   }
 
   errors = mistakes.in_fit(fitted)
