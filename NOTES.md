@@ -79,6 +79,8 @@
   refusal names both, and so does the one for a `--radix` that can't be read.
 - With `--find-radix`, a range is a connected set of pairs of a radix and a constant that judge every
   entry alike. Its radices may pass zero, but its constants don't.
+- A radix is only sought where it makes an entry right that counts as legible, or else two damaged
+  ones that open a copy. Those reach as far down as damaged entries are at least half of the copy's.
 - The radix in brackets has the fewest places in the way that the shortest constant has, so `108;00`
   has fewer than `107;59`.
 - A file that's given twice is refused. A copy is called by its whole path if its short name could

@@ -59,6 +59,10 @@ pub fn Range.below(circle: Weight) -> Range { Range { low: 0, high: circle * per
 
 pub fn Range.has(self, constant: Constant) -> Bool { @low <= constant <= @high }
 
+pub fn Range.joined(self, other: Range) -> Range {
+  Range { low: min(@low, other.low), high: max(@high, other.high) }
+}
+
 // The least constant whose total is at least `total`.
 fn Rule.first_to_reach(self, total: i128, radix: Radix, steps: Steps) -> i128 {
   require steps > 0

@@ -234,6 +234,19 @@ pub fn Reading.filled_from(self, model: Units) -> Units? {
   if @admits(total) { total } else { none }
 }
 
+// Lists the values that it admits, lowest first.
+pub fn Reading.values_below(self, limit: Weight) -> List<Units> {
+  var values: List<Units> = [0], above = limit
+  for place in @places {
+    count = Int((above + place.weight - 1) / place.weight)
+    numbers = List.filled_by(count, number => number).filter(each => place.figures.admits(each))
+    values = values.flat_map(value => numbers.map(number => value + number * place.weight))
+    above = place.weight
+  }
+
+  values.filter(value => value < limit)
+}
+
 fn Figures.filled_from(self, model: i128) -> i128? {
   match self {
     :legible(number) => number

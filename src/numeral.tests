@@ -91,3 +91,9 @@ test "damaged readings may be the same unless a digit tells them apart" {
   expect damaged.may_be(alike) and alike.may_be(damaged)
   expect not damaged.may_be(unlike) and not unlike.may_be(damaged)
 }
+
+test "the values that a reading admits can be listed" {
+  reading = parse(each("?;1?", "1?;30", "?s 2?;?5", "1,?;07", "?;73", "70;?"))
+  expect reading.values_below(70 * 60)
+    == List.filled_by(70 * 60, value => Units(value)).filter(value => reading.admits(value))
+}

@@ -9,16 +9,18 @@ import ./fit { Fit, Verdict }
 import ./lifts { Costs }
 import ./method { Method }
 import ./numeral { Units }
+import ./openings
 import ./patches { Edge, Patch }
 import ./search { Outcome }
 import ./synopsis { Observation, Synopsis }
 import ./radices
 import ./region
 
-// In the first two stages, the pairs stand for themselves under every lift.
+// In the first three stages, the pairs stand for themselves under every lift.
 type Stage =
   | wide     // One patch, with too many constants to list the values that it gives.
   | narrow   // The constants are close together.
+  | torn     // Only for the lifts that make no legible entry right.
   | lifted   // The lift is chosen, but the cost doesn't count the damaged entries yet.
   | weighed  // The cost counts every entry.
 
@@ -31,6 +33,7 @@ type Search {
   copies: read Synopsis,
   method: Method,
   legible: List<List<Observation>>,  // Each copy's entries that count as legible.
+  openings: List<Observation>,       // The damaged entries that may call for another radix.
   readable_rows: List<Steps>,
   whole_rows: List<Steps>,  // Those that have a wholly legible entry.
 }
@@ -42,6 +45,9 @@ fn Search.new(copies: Synopsis) -> Search {
     legible: copies.columns.map(column => {
       column.observations.filter(each => each.counts_as_legible(copies.circle))
     }),
+    openings: copies.columns.flat_map(
+      column => openings.damaged(column.observations, copies.circle)
+    ),
     readable_rows: search.steps_where(copies, each => not each.entry.reading.is_lost()),
     whole_rows: search.steps_where(copies, each => each.value is not none),
   }
@@ -100,8 +106,15 @@ fn Search.parts_of(self, candidate: Candidate) -> List<Candidate>? {
     :wide => @halves(pairs[0])
     :narrow => if deepest_cut(pairs, @whole_rows) is some(cut) and cut.depth > shallow_cut {
       cut.sides(pairs).map(side => @narrow(side))
-    } else {
+    } else if @openings.size < 2 {
       @lifted(pairs)
+    } else {
+      @lifted(pairs) + [@torn(pairs)]
+    }
+    :torn => if deepest_cut(pairs, @whole_rows + @openings.map(each => each.steps)) is some(cut) {
+      cut.sides(pairs).map(side => @torn(side))
+    } else {
+      @lifted_by_openings(candidate)
     }
     :lifted => [@weighed(pairs)]
     :weighed => {
@@ -162,10 +175,42 @@ fn Search.narrow(self, take pairs: List<Patch>) -> Candidate {
   Candidate { stage: :narrow, pairs, cost }
 }
 
+fn lifted_by(lift: Units, pairs: [Patch], cost: Int) -> Candidate {
+  Candidate { stage: :lifted, pairs: pairs.map(each => each.plus(lift * per_unit)), cost }
+}
+
 fn Search.lifted(self, pairs: [Patch]) -> List<Candidate> {
-  @lift_costs(pairs).by_lift.map((lift, cost) => {
-    Candidate { stage: :lifted, pairs: pairs.map(each => each.plus(lift * per_unit)), cost }
-  })
+  @lift_costs(pairs).by_lift.map((lift, cost) => lifted_by(lift, pairs, cost))
+}
+
+fn Search.torn(self, take pairs: List<Patch>) -> Candidate {
+  var range = pairs[0].range, cost = 0
+  for each in pairs { range = range.joined(each.range) }
+  for at, column in @copies.columns {
+    for_breaks = search.breaks_in(column.observations, range) * slip_cost
+    cost += max(for_breaks, lifts.costs(@legible[at], @method, pairs).otherwise)
+  }
+
+  Candidate { stage: :torn, pairs, cost }
+}
+
+// A lift can only do as well as the best of the legible entries' by fitting what that one doesn't.
+fn Search.lifted_by_openings(self, torn: Candidate) -> List<Candidate> {
+  pair = torn.pairs[0].corner()
+  costs = @lift_costs(torn.pairs)
+  least = costs.least()
+  misfits = costs.by_lift
+      .filter_map((lift, cost) => if cost == least {
+        openings.misfits(@openings, lift, @method, pair)
+      } else {
+        none
+      })
+      .min_by(each => each.size)
+    else panic("some entry counts as legible")
+
+  openings.lifts_for_two(misfits, @method, pair)
+    .filter(lift => not costs.by_lift.has(lift))
+    .map(lift => lifted_by(lift, torn.pairs, torn.cost))
 }
 
 fn Search.weighed(self, take pairs: List<Patch>) -> Candidate {

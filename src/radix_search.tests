@@ -54,3 +54,19 @@ test "a range may pass a radix of zero, but not a constant of zero" {
 test "nothing fits a table with no pattern" {
   expect search.outcomes(from_entries(["1 4 9 16 25 36"], sought)).is_empty()
 }
+
+test "damaged copies may outvote a legible one on the radix" {
+  best = best_of(from_entries(["10 20 30 40", "?3 ?3 ?3 ?3", "?3 ?3 ?3 ?3"], sought))
+  expect best.cost == carries.carry_cost
+  expect best.fits.all(each => mistakes.in_fit(each).map(error => error.column) == [0])
+
+  // They fit any radix that ends in 3 and has two digits.
+  expect best.fits.size == 7
+}
+
+test "a torn opening doesn't have its many radices tried, if the legible entries agree with it" {
+  zeros = ",0".repeat(10)
+  torn = ",?".repeat(10)
+  entries = "10;?{torn} 20;?{torn} 37;?{torn} 40;0{zeros} 50;0{zeros} 66;0{zeros} 70;0{zeros} 80;0{zeros} 90;0{zeros}"
+  expect best_of(from_entries([entries], sought)).cost == 2 * slip_cost
+}

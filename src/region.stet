@@ -103,7 +103,7 @@ pub fn Region.constants(self) -> Range {
       }
     }
 
-    range = Range { low: min(range.low, patch.range.low), high: max(range.high, patch.range.high) }
+    range = range.joined(patch.range)
   }
 
   range

@@ -6,14 +6,15 @@ import ./fit { Fit }
 import ./report
 import ./samples { names }
 import ./scribes {
-  Amount, Copy, Line, Mishap, Notation, RowIndex, Scribe, Scribes, Shape, Tradition, Wear, parts,
+  Amount, Copy, Line, Mishap, Notation, RowIndex, Scribe, Scribes, Shape, Tradition, Wear, fine,
+  parts,
 }
 import ./search
 import ./synopsis { Synopsis }
 
 type Verdict = accepted | carrying | slip | lost
 
-// What one fit makes of one entry. `values` has what each of its constants gives, lowest first.
+// What one fit makes of one entry. `values` has what each of its pairs gives, lowest first.
 data Judged { line: Line, values: List<Int>, carried: Int, is_guessed: Bool, verdict: Verdict }
 
 type Fault = slip(Line) | carry(Int) | put_right
@@ -36,20 +37,53 @@ fn verdict_on(line: Line, value: Int, carried: Int, made: Tradition) -> Verdict 
 
 fn radix_of(fitted: Fit) -> Int { Int(fitted.radix() * parts / per_unit) }
 
+// A pair for each table that the fit's range gives. The radices are some circles up, so that none
+// is negative.
+fn pairs_in(fitted: Fit, steps: [Int]) -> List<scribes.Sample> {
+  samples = scribes.sample_pairs(steps, fitted.method.rule)
+  var pairs = List<scribes.Sample>()
+  for patch in fitted.pairs.patches {
+    for whole in Int(patch.range.low) / fine..=Int(patch.range.high) / fine {
+      for sample in samples.filter(each => patch.range.has(whole * fine + each.constant)) {
+        constant = whole * fine + sample.constant
+        radices = patch.radices(constant)
+        var radix = radices.least + (sample.radix - radices.least).floor_mod(fine)
+        while radix <= radices.most {
+          pairs.push(scribes.Sample {
+            radix: Int(radix + 20 * fitted.method.circle * fine),
+            constant,
+          })
+
+          radix += fine
+        }
+      }
+    }
+  }
+
+  pairs
+}
+
 fn account_of(fitted: Fit, made: Tradition, copies: [Copy]) -> Account {
   step = made.step_shown(copies)
-  constants = List
-    .filled_by(made.shape.circle * parts, each => each)
-    .filter(each => fitted.pairs.constants().has(each * per_unit / parts))
+  all_steps =
+    copies.flat_map(each => each.lines.map(line => (line.argument - made.first_argument()) / step))
+  pairs = if made.is_sought {
+    pairs_in(fitted, Set.of(all_steps).keys())
+  } else {
+    List
+      .filled_by(made.shape.circle * parts, each => each * fine / parts)
+      .filter(each => fitted.pairs.constants().has(each))
+      .map(constant => scribes.Sample { radix: Int(fitted.radix()), constant })
+  }
 
   var account = Account { entries: [], errors: [] }
   for source, each in copies {
     findings = fitted.findings.filter(finding => finding.column == source)
     recomputed = each.lines.map(line => {
       steps = (line.argument - made.first_argument()) / step
-      constants.map(constant => {
-        scribes.total(radix_of(fitted), constant, fitted.method.rule, steps)
-      })
+      totals =
+        pairs.map(pair => scribes.total(pair.radix, pair.constant, fitted.method.rule, steps, fine))
+      Set.of(totals).keys().sorted()
     })
 
     entries = List.filled_by(each.lines.size, at => {
@@ -147,7 +181,7 @@ test "each copy's counts and errors are those of the fit that they're listed und
     for fitted in outcome.fits.first_items(5) {
       account = account_of(fitted, made, copies)
       expect account.cost(made) == outcome.cost
-      if fitted.radix() != 0 {
+      if not made.is_sought and fitted.radix() != 0 {
         expected.push(["Radix: {made.shape.print_radix(radix_of(fitted), copies[0].notation)}"])
       }
 
@@ -162,7 +196,9 @@ test "each copy's counts and errors are those of the fit that they're listed und
     }
 
     printed = section(text, "Under {outcome.rule.name}")
-    expect printed.filter(line => names.has(line[0]) or line[0].starts_with("Radix")) == expected
+    expect printed.filter(
+      line => names.has(line[0]) or (line[0].starts_with("Radix") and not made.is_sought)
+    ) == expected
   }
 }
 
@@ -170,11 +206,14 @@ test "each copy's counts and errors are those of the fit that they're listed und
 fn best_accounts(lined_up: Synopsis, made: Tradition, copies: [Copy]) -> List<Account> {
   outcomes = search.outcomes(lined_up)
   best = outcomes.filter(each => each.cost == outcomes[0].cost).sorted_by(each => Int(each.rule))
-  expect best[0].fits.all(each => width(each) <= width(best[0].fits[0]))
+  expect best[0].fits.all(each => width(each, made) <= width(best[0].fits[0], made))
   best.flat_map(each => each.fits).map(each => account_of(each, made, copies))
 }
 
-fn width(fitted: Fit) -> i128 { fitted.pairs.constants().high - fitted.pairs.constants().low }
+fn width(fitted: Fit, made: Tradition) -> i128 {
+  range = fitted.pairs.constants()
+  if made.is_sought { fitted.pairs.width() } else { range.high - range.low }
+}
 
 fn Judged.restored(self, carried: Int, notation: Notation, made: Tradition) -> Text {
   circle = made.shape.circle
@@ -479,6 +518,7 @@ test "fragments are only listed together where a rule puts them" (
     start: :given,
     radix: 0,
     has_half: false,
+    is_sought: false,
     epoch: 0,
     step: 1,
     exemplar: [],
@@ -527,7 +567,7 @@ test "the heading gives the rule that needs the fewest errors, and the step" (ma
   expect lines[1] == "Constants are for a step of {made.step_shown(copies)} in the argument."
 }
 
-test "the hint about a radix is given unless an entry that counts as legible confirms it" (
+test "the hint about a radix is given unless it's sought, or a legible entry confirms it" (
   made: Tradition,
 ) {
   set_time_limit(120s)
@@ -543,5 +583,5 @@ test "the hint about a radix is given unless an entry that counts as legible con
     })
   })
 
-  expect text.contains("use --epoch or --radix") == not is_confirmed
+  expect text.contains("use --epoch or --radix") == not (is_confirmed or made.is_sought)
 }

@@ -1,6 +1,7 @@
 // Makes up a table and its copies for the models, on a circle small enough to try every constant.
 // It does its own arithmetic and spelling, so that it shares no mistake with the program.
-import ./constants { Rule }
+import ./constants { Rule, per_unit }
+import ./fit { Fit }
 import ./given_radix
 import ./samples
 import ./synopsis { Settings, Synopsis, Unusable }
@@ -41,7 +42,8 @@ pub data Tradition {
   constant: u16,  // In parts of a unit.
   start: Start,
   radix: u8,
-  has_half: Bool,  // A radix that's given has half a unit more.
+  has_half: Bool,  // A radix that's given or sought has half a unit more.
+  is_sought: Bool,
   epoch: u16,
   step: Step,
   exemplar: Mishaps,  // What went wrong in the copy that all the scribes worked from.
@@ -60,9 +62,9 @@ pub data Line {
 pub data Copy { notation: Notation, lines: List<Line> }
 
 // The radix and the constant are in parts of a unit.
-pub fn total(radix: Int, constant: Int, rule: Rule, steps: Int) -> Int {
+pub fn total(radix: Int, constant: Int, rule: Rule, steps: Int, in_unit: Int = parts) -> Int {
   exact = radix + constant * steps
-  exact / parts + if rule == :rounding and exact % parts >= parts / 2 { 1 } else { 0 }
+  exact / in_unit + if rule == :rounding and exact % in_unit >= in_unit / 2 { 1 } else { 0 }
 }
 
 // Every value of a notation has the same width, so digits can be compared by position.
@@ -100,7 +102,8 @@ pub fn Tradition.first_argument(self) -> Size {
 // In parts of a unit.
 pub fn Tradition.first_value(self) -> Int {
   if @start is :zero { return 0 }
-  Int(@radix) % @shape.circle * parts + if @start is :given and @has_half { parts / 2 } else { 0 }
+  Int(@radix) % @shape.circle * parts
+    + if @has_half and (@start is :given or @is_sought) { parts / 2 } else { 0 }
 }
 
 pub fn Shape.print_radix(self, radix: Int, notation: Notation) -> Text {
@@ -170,8 +173,41 @@ pub fn Tradition.lined_up(self, copies: [Copy]) -> Synopsis? {
   settings = Settings {
     modulus: @shape.modulus,
     epoch: @first_argument(),
-    radix: if @start is :given { radix } else { none },
+    radix: if @start is :given and not @is_sought { radix } else { none },
+    find_radix: @is_sought,
   }
 
   samples.from_files(files.map(file => file[..]), settings) catch Unusable(_) { return none }
+}
+
+pub const fine = Int(per_unit)
+
+pub data Sample { radix: Int, constant: Int }  // In `fine` parts of a unit.
+
+// Has a radix and a constant below one unit for each table that those can give these rows. The rows
+// change their order of carrying a unit only at constants that are fractions of their distances.
+pub fn sample_pairs(steps: [Int], rule: Rule) -> List<Sample> {
+  var marks: List<Int> = [0, fine]
+  for a in steps {
+    for b in steps.filter(each => each > a) {
+      marks.append(List.filled_by(b - a, at => at * fine / (b - a)))
+    }
+  }
+
+  marks.sort()
+  marks.dedup()
+  half = if rule is :rounding { fine / 2 } else { 0 }
+  List.filled_by(marks.size - 1, at => (marks[at] + marks[at + 1]) / 2).flat_map(constant => {
+    steps.map(each => Sample { radix: (half - constant * each).floor_mod(fine), constant })
+  })
+}
+
+// Whether the fit's range has the pair, or one whose radix is whole circles away.
+pub fn is_in(pair: Sample, fitted: Fit) -> Bool {
+  fitted.pairs.patches.any(patch => {
+    radices = patch.radices(pair.constant)
+    patch.range.has(pair.constant)
+      and (pair.radix - radices.least).floor_mod(fitted.method.circle * fine)
+        <= radices.most - radices.least
+  })
 }

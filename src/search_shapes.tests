@@ -5,7 +5,7 @@ import ./scribes { Line, Tradition, parts }
 import ./search
 
 // The least cost of one copy, if its rows should have these values.
-fn least_cost(lines: [Line], values: [Int], circle: Int) -> Int {
+pub fn least_cost(lines: [Line], values: [Int], circle: Int) -> Int {
   // An amount can be carried if an entry shows it, once its lost digits are filled in.
   var amounts: List<Int> = [0]
   for at, line in lines {
@@ -41,9 +41,10 @@ fn radices_of(made: Tradition, lines: [Line]) -> List<Int> {
 data Trial { rule: Rule, radix: Int, constant: Int, cost: Int }
 
 test "the search finds the least cost and just its constants, whatever the table's shape" (
-  made: Tradition,
+  drawn: Tradition,
 ) {
   set_time_limit(120s)
+  made = Tradition { ..drawn, is_sought: false }  // radix_model.tests has the others.
   copies = made.copies()
   lines = copies.flat_map(each => each.lines)
   radices = radices_of(made, lines)
