@@ -3,7 +3,7 @@
 import ./carries
 import ./constants { Constant, Radix, Range }
 import ./method { Method }
-import ./numeral { Reading, Units }
+import ./numeral { Units }
 import ./patches { Pair, Patch }
 import ./region { Region }
 import ./synopsis { Observation, Synopsis }
@@ -24,13 +24,23 @@ pub data Finding {
 
 // What each verdict says about a pair.
 pub spec fn is_true_of(finding: Finding, method: Method, pair: Pair) -> Bool {
-  reading = finding.observation.entry.reading
-  steps = finding.observation.steps
-  match finding.verdict {
+  is_true(finding.verdict, finding.observation, finding.carried, method, pair)
+}
+
+pub spec fn is_true(
+  verdict: Verdict,
+  observation: Observation,
+  carried: Units,
+  method: Method,
+  pair: Pair,
+) -> Bool {
+  reading = observation.entry.reading
+  steps = observation.steps
+  match verdict {
     :accepted => reading.admits(method.gives(pair, steps, 0))
-    :carried => finding.carried != 0 and reading.admits(method.gives(pair, steps, finding.carried))
+    :carried => carried != 0 and reading.admits(method.gives(pair, steps, carried))
     :slip => not reading.admits(method.gives(pair, steps, 0))
-      and not reading.admits(method.gives(pair, steps, finding.carried))
+      and not reading.admits(method.gives(pair, steps, carried))
     :lost => reading.is_lost()
   }
 }
@@ -92,6 +102,10 @@ pub fn findings_under(pair: Pair, method: Method, copies: Synopsis) -> List<Find
   var findings = List<Finding>()
   for at, column in copies.columns {
     invariant are_in_order(findings)
+    invariant every finding in findings { is_true_of(finding, method, pair) }
+    invariant every done in 0..at {
+      are_judged(copies.columns[done].observations, done, findings)
+    }
 
     explanation = carries.explain(column.observations, method, pair)
     for row, observation in column.observations {
@@ -102,21 +116,17 @@ pub fn findings_under(pair: Pair, method: Method, copies: Synopsis) -> List<Find
             or comes_before(finding, at, column.observations[row].entry.argument))
       }
 
+      invariant every finding in findings { is_true_of(finding, method, pair) }
+      invariant every done in 0..at {
+        are_judged(copies.columns[done].observations, done, findings)
+      }
+
       invariant are_judged(column.observations[..row], at, findings)
 
       carried = explanation.carried[row]
-      findings.push(Finding {
-        column: at,
-        observation,
-        carried,
-        is_guessed: explanation.guessed.has(carried),
-        verdict: judge(
-          observation.entry.reading,
-          method.value(pair, observation.steps),
-          carried,
-          method,
-        ),
-      })
+      verdict = judge(observation, method.value(pair, observation.steps), carried, method)
+      is_guessed = explanation.guessed.has(carried)
+      findings.push(Finding { column: at, observation, carried, is_guessed, verdict })
     }
   }
 
@@ -127,7 +137,7 @@ pub fn findings_under(pair: Pair, method: Method, copies: Synopsis) -> List<Find
 pub fn Fit.around(radix: Radix, constant: Constant, method: Method, copies: Synopsis) -> Fit {
   require Range.below(method.circle).has(constant)
   claim result.pairs.has(Pair { radix, constant }) and result.method == method
-  claim result.has_only(radix) and are_all_of(result.findings, copies)
+  claim result.pairs.has_only(radix) and are_all_of(result.findings, copies)
 
   findings = findings_under(Pair { radix, constant }, method, copies)
   var range = Range.below(method.circle)
@@ -170,22 +180,44 @@ fn holds_throughout(finding: Finding, pairs: Region, method: Method) -> Bool {
     if result and pairs.has(pair) { is_true_of(finding, method, pair) }
   }
 
-  reading = finding.observation.entry.reading
-  if finding.verdict is :lost { return reading.is_lost() }
-  method.each_value(pairs.patches, finding.observation.steps)
-    .all(value => judge(reading, value, finding.carried, method) == finding.verdict)
-}
+  observation = finding.observation
+  if finding.verdict is :lost { return observation.entry.reading.is_lost() }
+  values = method.each_value(pairs.patches, observation.steps)
+  for at, value in values {
+    invariant every pair: Pair {
+      if values[..at].has(method.gives(pair, observation.steps, 0)) {
+        is_true_of(finding, method, pair)
+      }
+    }
 
-pub spec fn Fit.has_only(self, radix: Int) -> Bool {
-  every pair: Pair {
-    if @pairs.has(pair) { pair.radix == radix }
+    if judge(observation, value, finding.carried, method) != finding.verdict { return false }
   }
+
+  true
 }
 
 // The radix, for a fit that has just one.
-pub fn Fit.radix(self) -> Radix { @pairs.patches[0].corner().radix }
+pub fn Fit.radix(self) -> Radix {
+  claim every only: Radix {
+    if @pairs.has_only(only) { result == only }
+  }
 
-fn judge(reading: Reading, value: Units, carried: Units, method: Method) -> Verdict {
+  @pairs.patches[0].corner().radix
+}
+
+// `value` is what belongs in the entry's row.
+fn judge(observation: Observation, value: Units, carried: Units, method: Method) -> Verdict {
+  claim every pair: Pair {
+    if method.gives(pair, observation.steps, 0) == value {
+      is_true(result, observation, carried, method, pair)
+    }
+  } by {
+    prove if method.gives(pair, observation.steps, 0) == value {
+      method.gives(pair, observation.steps, carried) == (value + carried) % method.circle
+    }
+  }
+
+  reading = observation.entry.reading
   has_mistake = carried != 0 and reading.admits((value + carried) % method.circle)
   verdict_on(reading.is_lost(), has_mistake, reading.admits(value))
 }
@@ -203,6 +235,9 @@ table verdict_on(is_lost: Bool, has_carried_mistake: Bool, is_right: Bool) -> Ve
 // only differ on a slip or a place that's lost, which mustn't narrow the range.
 pub fn Fit.absorb(edit self, next: Fit) -> Bool {
   claim @findings == old @findings and @method == old @method
+  claim every radix: Radix {
+    if (old @pairs).has_only(radix) { @pairs.has_only(radix) }
+  }
 
   next.method == @method and next.findings == @findings and @pairs.absorb(next.pairs)
 }
@@ -210,9 +245,7 @@ pub fn Fit.absorb(edit self, next: Fit) -> Bool {
 // The constants as they're reported.
 pub fn Fit.reported_range(self) -> Range {
   claim every constant: Constant {
-    if result.has(constant) {
-      any patch in @pairs.patches { patch.range.has(constant) }
-    }
+    if result.has(constant) { @pairs.has_constant(constant) }
   }
 
   @pairs.constants().trimmed()

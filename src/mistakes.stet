@@ -1,5 +1,6 @@
 // Turns the verdicts on entries into a list of errors, in which a carried mistake counts once.
 import ./fit { Finding, Fit }
+import ./method
 import ./numeral { Units }
 import ./patches { Pair }
 import ./witness { Entry }
@@ -187,9 +188,18 @@ pub fn may_carry(finding: Finding, carried: Units, fitted: Fit) -> Bool {
       and reading.admits(fitted.method.gives(pair, finding.observation.steps, carried))
   }
 
-  totals = fitted.method.totals(fitted.pairs.patches, finding.observation.steps)
+  steps = finding.observation.steps
+  totals = fitted.method.totals(fitted.pairs.patches, steps)
   var total = totals.least
   while total <= totals.most {
+    invariant totals.least <= total
+    invariant every pair: Pair {
+      if fitted.pairs.has(pair) and fitted.method.total_of(pair, steps) < total {
+        not reading.admits(fitted.method.gives(pair, steps, carried))
+      }
+    }
+
+    proof method.no_total_is_skipped(fitted.method, fitted.pairs, steps, totals, total)
     value = (total + carried).floor_mod(fitted.method.circle)
     if finding.observation.entry.reading.admits(value) { return true }
     total += 1

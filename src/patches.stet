@@ -1,13 +1,17 @@
 // Sets of pairs, each a radix and a constant. What one row says of a pair is that its sum,
 // `radix + constant * steps`, lies between two limits. So the pairs that give a table are bounded
 // by straight edges, and can be cut into patches that have just one edge below and one above.
-import ./constants { Constant, Range, Steps, max_steps, per_unit }
-import ./numeral { max_units }
+part proofs/patches
+
+import ./constants { Constant, Radix, Range, Steps, max_steps, per_unit }
+import ./numeral { Weight, max_units }
 
 // The radix isn't brought round the circle, so that a patch can pass zero in one piece.
 pub data Pair { radix: i128, constant: Constant }
 
 pub spec fn Pair.sum(self, steps: Int) -> Int { @radix + @constant * steps }
+
+pub fn Pair.radix_on(self, circle: Weight) -> Radix { @radix.floor_mod(circle * per_unit) }
 
 // There's room for a few circles more than the furthest row can add.
 const max_sum = max_units * per_unit * (max_steps + 1000)
@@ -74,6 +78,11 @@ pub fn Patch.radices(self, constant: Constant) -> Span {
 pub fn Patch.sums(self, steps: Steps) -> Span {
   claim every pair: Pair {
     if @has(pair) { result.least <= pair.sum(steps) <= result.most }
+  } by {
+    edge_is_straight(@floor, @range, pair.constant, steps)
+    edge_is_straight(@ceiling, @range, pair.constant, steps)
+    prove pair.sum(steps) == pair.sum(@floor.steps) + pair.constant * (steps - @floor.steps)
+    prove pair.sum(steps) == pair.sum(@ceiling.steps) + pair.constant * (steps - @ceiling.steps)
   }
 
   Span {
@@ -87,16 +96,29 @@ pub fn Patch.plus(self, more: i128) -> Patch {
   Patch { range: @range, floor: @floor.plus(more), ceiling: @ceiling.plus(more) }
 }
 
+// They leave no constant between them, and no unit at any row.
+pub spec fn Patch.is_near(self, other: Patch) -> Bool {
+  other.range.low <= @range.high + 1 and @range.low <= other.range.high + 1 and every steps: Steps {
+    other.sums(steps).least <= @sums(steps).most + per_unit
+      and @sums(steps).least <= other.sums(steps).most + per_unit
+  }
+}
+
 // Whether the other has a pair that's next to one of these, or to where these edges lead at the
 // next constant. A thin patch may slope too steeply for the first of those alone.
 pub fn Patch.touches(self, other: Patch) -> Bool {
+  claim if result { @is_near(other) }
+
   low = max(@range.low - 1, other.range.low)
   high = min(@range.high + 1, other.range.high)
   if low > high { return false }
 
   open = @floor.not_above(@ceiling, Range { low, high }) else return false
   reaching = @floor.not_above(other.ceiling.plus(1), open) else return false
-  other.floor.not_above(@ceiling.plus(1), reaching) is not none
+  both = other.floor.not_above(@ceiling.plus(1), reaching) else return false
+  prove both.has(both.low)
+  proof meeting_is_near(self, other, both.low)
+  true
 }
 
 // Its pairs that are on the edge or above it.
@@ -134,8 +156,24 @@ pub fn Patch.up_to(self, edge: Edge) -> List<Patch> {
 // From the least to the most that any of the patches has at a row.
 pub fn sums(all: [Patch], steps: Steps) -> Span {
   require all.size > 0
+  claim every patch in all {
+    result.least <= patch.sums(steps).least and patch.sums(steps).most <= result.most
+  }
+
+  claim any patch in all { patch.sums(steps).least == result.least }
+  claim any patch in all { patch.sums(steps).most == result.most }
 
   var span = all[0].sums(steps)
-  for patch in all[1..] { span = span.joined(patch.sums(steps)) }
+  for at in 1..all.size {
+    invariant every done in 0..at {
+      span.least <= all[done].sums(steps).least and all[done].sums(steps).most <= span.most
+    }
+
+    invariant any done in 0..at { all[done].sums(steps).least == span.least }
+    invariant any done in 0..at { all[done].sums(steps).most == span.most }
+
+    span = span.joined(all[at].sums(steps))
+  }
+
   span
 }

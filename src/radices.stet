@@ -1,7 +1,8 @@
 // What the report says about the radices of a range, when the radix was sought.
 import ./constants { Constant, Radix, Range, per_unit }
+import ./method
 import ./numeral { Weight }
-import ./patches { Pair, Patch }
+import ./patches { Pair, Patch, Span }
 import ./region { Region }
 
 // They go up from `low`, and may pass zero on their way.
@@ -17,7 +18,7 @@ const bound_weight = per_unit / 60
 
 pub fn bounds(pairs: Region, circle: Weight) -> Bounds {
   claim every pair: Pair {
-    if pairs.has(pair) { result.has(pair.radix.floor_mod(circle * per_unit)) }
+    if pairs.has(pair) { result.has(pair.radix_on(circle)) }
   }
 
   // The radices that are too fine to count go on up to the next one that isn't.
@@ -25,6 +26,15 @@ pub fn bounds(pairs: Region, circle: Weight) -> Bounds {
   low = radices.least.floor_div(bound_weight) * bound_weight
   high = (radices.most.floor_div(bound_weight) + 1) * bound_weight
   turn = circle * per_unit
+  prove every pair: Pair {
+    if pairs.has(pair) {
+      method.is_in_span(pair.radix.floor_mod(turn), low, high, turn)
+    }
+  } by {
+    prove low <= pair.sum(0) <= high
+    method.span_has_all(low, high, pair.radix, turn)
+  }
+
   if high - low >= turn {
     :whole_circle
   } else {
@@ -37,26 +47,26 @@ pub fn Bounds.lowest(self) -> Radix {
   if self is :between(low, high) and (low < high or high == 0) { low } else { 0 }
 }
 
-// The least radix that pairs with the constant, among those with the fewest places.
-pub fn shortest(pairs: Region, constant: Constant, circle: Weight) -> Radix {
-  claim any pair: Pair {
-    pairs.has(pair)
-      and pair.constant == constant
-      and pair.radix.floor_mod(circle * per_unit) == result
-  }
+// Pairs the constant with the least of its radices that have the fewest places.
+pub fn shortest(pairs: Region, constant: Constant, circle: Weight) -> Pair {
+  claim pairs.has(result) and result.constant == constant
 
-  choices = pairs.patches.filter_map(patch => shortest_in(patch, constant, circle * per_unit))
-  choices.min_by(radix => (-trailing_zeros(radix), radix))
+  choices = pairs.patches.filter_map(patch => shortest_in(patch, constant, circle))
+  choices.min_by(pair => (-trailing_zeros(pair.radix_on(circle)), pair.radix_on(circle)))
     else panic("each constant in a range has a radix")
 }
 
-fn shortest_in(patch: Patch, constant: Constant, turn: i128) -> Radix? {
+fn shortest_in(patch: Patch, constant: Constant, circle: Weight) -> Pair? {
+  claim if result is some(pair) { patch.has(pair) and pair.constant == constant }
+
   if not patch.range.has(constant) { return none }
 
-  radices = patch.radices(constant)
-  low = radices.least.floor_mod(turn)
-  high = low + radices.most - radices.least
-  if high >= turn { 0 } else { Range { low, high }.shortest() }
+  Span { least, most } = patch.radices(constant)
+  turn = circle * per_unit
+  low = least.floor_mod(turn)
+  high = low + most - least
+  chosen = if high >= turn { turn } else { Range { low, high }.shortest() }
+  Pair { radix: least + chosen - low, constant }
 }
 
 // How many of its last places are zero. Zero itself has no end of them.

@@ -55,6 +55,7 @@ fn Search.new(copies: Synopsis) -> Search {
 
 // Returns an outcome for each rule, or for neither.
 pub fn outcomes(copies: Synopsis) -> List<Outcome> {
+  require copies.is_radix_sought
   claim every outcome in result {
     every each in outcome.fits { search.is_fit_of(each, outcome.rule, copies) }
   }
@@ -259,13 +260,23 @@ fn fits_under(rule: Rule, groups: [List<Patch>], copies: Synopsis) -> List<Fit> 
   })
 
   method = Method { rule, circle: copies.circle }
-  regions.map(each => Fit.throughout(each, method, copies)).sorted_by(each => rank(each))
+  var fits = List<Fit>()
+  for each in take regions {
+    invariant every fitted in fits {
+      fitted.method == method and fit.are_all_of(fitted.findings, copies)
+    }
+
+    fits.push(Fit.throughout(each, method, copies))
+  }
+
+  fits.sort_by(each => rank(each))
+  fits
 }
 
 // The widest range goes first, and then the one with the lower radix.
 fn rank(fitted: Fit) -> (i128, Radix, Radix, Constant) {
   circle = fitted.method.circle
-  constant = fitted.reported_range().shortest()
+  shortest = radices.shortest(fitted.pairs, fitted.reported_range().shortest(), circle)
   lowest = radices.bounds(fitted.pairs, circle).lowest()
-  (-fitted.pairs.width(), lowest, radices.shortest(fitted.pairs, constant, circle), constant)
+  (-fitted.pairs.width(), lowest, shortest.radix_on(circle), shortest.constant)
 }

@@ -1,16 +1,27 @@
 // What the report calls a range: a connected set of pairs, each a radix and a constant.
-import ./constants { Constant, Range, per_unit }
+part proofs/region
+
+import ./constants { Constant, Radix, Range, Steps, per_unit }
 import ./numeral { Weight }
 import ./patches { Pair, Patch, Span }
 
 pub type Region { pub readonly patches: List<Patch> }
   claim @patches.size > 0
   claim every later in 1..@patches.size {
-    any earlier in 0..later { @patches[earlier].touches(@patches[later]) }
+    any earlier in 0..later { @patches[earlier].is_near(@patches[later]) }
   }
 
 pub spec fn Region.has(self, pair: Pair) -> Bool {
   any patch in @patches { patch.has(pair) }
+}
+
+pub spec fn Region.has_constant(self, constant: Constant) -> Bool {
+  any pair: Pair { @has(pair) and pair.constant == constant }
+}
+
+// Every pair has this radix.
+pub spec fn Region.has_only(self, radix: Radix) -> Bool {
+  every patch in @patches { patch == Patch.with_radix(radix, patch.range) }
 }
 
 pub fn Region.of(patch: Patch) -> Region { Region { patches: [patch] } }
@@ -69,6 +80,10 @@ pub fn Region.absorb(edit self, next: Region) -> Bool {
     @has(pair) == ((old self).has(pair) or (result and next.has(pair)))
   }
 
+  claim every radix: Radix {
+    if (old self).has_only(radix) { @has_only(radix) }
+  }
+
   [lower] = @patches[..] else return false
   [upper] = next.patches[..] else return false
   if upper.range.low != lower.range.high + 1 or upper != (Patch { ..lower, range: upper.range }) {
@@ -86,8 +101,10 @@ pub fn Region.constants(self) -> Range {
   }
 
   claim every constant: Constant {
-    if result.has(constant) {
-      any patch in @patches { patch.range.has(constant) }
+    if result.has(constant) { @has_constant(constant) }
+  } by {
+    if @patches.first_where(each => each.range.has(constant)) is some(patch) {
+      patches.constant_has_a_radix(patch, constant)
     }
   }
 

@@ -3,6 +3,7 @@ import unicode
 import ./annotated
 import ./constants { Constant, written_as }
 import ./fit { Finding, Fit, Verdict }
+import ./method
 import ./mistakes { Mistake }
 import ./patches { Pair }
 import ./radices
@@ -82,15 +83,21 @@ fn printed_range(fitted: Fit, places: Size) -> PrintedRange {
   claim written_as(result.low, places)
     <= written_as(result.shortest, places)
     <= written_as(result.high, places)
+  claim written_as(result.shortest, places) == fitted.reported_range().shortest()
 
-  // Each constant that a reader finds between the two ends has a radix that makes every verdict
-  // true.
+  // Each constant that a reader finds between the two ends is in a pair of the fit's.
   claim every constant: Constant {
     if written_as(result.low, places) <= constant <= written_as(result.high, places) {
-      any pair: Pair {
-        pair.constant == constant
-          and fitted.pairs.has(pair)
-          and every finding in fitted.findings { fit.is_true_of(finding, fitted.method, pair) }
+      fitted.pairs.has_constant(constant)
+    }
+  }
+
+  // If the fit has one radix, every verdict is true of that with each of those constants.
+  claim every radix: constants.Radix {
+    every constant: Constant {
+      if fitted.pairs.has_only(radix)
+          and written_as(result.low, places) <= constant <= written_as(result.high, places) {
+        explains(Pair { radix, constant }, fitted)
       }
     }
   }
@@ -103,6 +110,10 @@ fn printed_range(fitted: Fit, places: Size) -> PrintedRange {
   }
 }
 
+spec fn explains(pair: Pair, fitted: Fit) -> Bool {
+  every finding in fitted.findings { fit.is_true_of(finding, fitted.method, pair) }
+}
+
 fn spell_radix(radix: constants.Radix, copies: Synopsis) -> Text {
   claim written_as(result, copies.notation.fraction_places) == radix
 
@@ -112,15 +123,55 @@ fn spell_radix(radix: constants.Radix, copies: Synopsis) -> Text {
 // There are no bounds if they'd go round the whole circle.
 data PrintedRadices { bounds: (Text, Text)?, shortest: Text }
 
+// Whether a reader finds the radix between the bounds, which may pass zero.
+spec fn PrintedRadices.enclose(self, radix: Int, places: Int) -> Bool {
+  some((first, last)) = @bounds else return true
+  low = written_as(first, places)
+  high = written_as(last, places)
+  if low <= high { low <= radix <= high } else { low <= radix or radix <= high }
+}
+
 fn printed_radices(fitted: Fit, copies: Synopsis) -> PrintedRadices {
+  spec places = copies.notation.fraction_places
+
+  // Every verdict is true of the shortest constant, with the radix in brackets as it's spelled.
+  claim every radix: constants.Radix {
+    if radix == written_as(result.shortest, places) {
+      explains(Pair { radix, constant: fitted.reported_range().shortest() }, fitted)
+    }
+  }
+
+  // Each pair's radix is between the bounds, and makes every verdict true with its constant.
+  claim every pair: Pair {
+    if fitted.pairs.has(pair) {
+      result.enclose(pair.radix_on(fitted.method.circle), places)
+        and explains(Pair { ..pair, radix: pair.radix_on(fitted.method.circle) }, fitted)
+    }
+  } by {
+    turns_change_no_verdict(pair, fitted)
+  }
+
   circle = fitted.method.circle
   shortest = radices.shortest(fitted.pairs, fitted.reported_range().shortest(), circle)
+  proof turns_change_no_verdict(shortest, fitted)
   PrintedRadices {
     bounds: match radices.bounds(fitted.pairs, circle) {
       :between(low, high) => (spell_radix(low, copies), spell_radix(high, copies))
       :whole_circle => none
     },
-    shortest: spell_radix(shortest, copies),
+    shortest: spell_radix(shortest.radix_on(circle), copies),
+  }
+}
+
+proof fn turns_change_no_verdict(pair: Pair, fitted: Fit) {
+  spec turned = Pair { ..pair, radix: pair.radix_on(fitted.method.circle) }
+  claim if fitted.pairs.has(pair) { explains(turned, fitted) }
+
+  prove every finding in fitted.findings {
+    fit.is_true_of(finding, fitted.method, turned) == fit.is_true_of(finding, fitted.method, pair)
+  } by {
+    method.turns_change_no_value(fitted.method, pair, finding.observation.steps, 0)
+    method.turns_change_no_value(fitted.method, pair, finding.observation.steps, finding.carried)
   }
 }
 

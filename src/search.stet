@@ -50,7 +50,7 @@ pub fn outcomes(copies: Synopsis) -> List<Outcome> {
 
 pub spec fn is_fit_of(fitted: Fit, rule: Rule, copies: Synopsis) -> Bool {
   fitted.method == Method { rule, circle: copies.circle }
-    and (copies.is_radix_sought or any radix in copies.radices { fitted.has_only(radix) })
+    and (copies.is_radix_sought or any radix in copies.radices { fitted.pairs.has_only(radix) })
     and fit.are_all_of(fitted.findings, copies)
 }
 
@@ -211,7 +211,7 @@ fn following(earlier: Point, later: Point, range: Range) -> Point? {
 fn joined_fits(candidates: [Candidate], copies: Synopsis) -> List<Fit> {
   claim every each in result {
     fit.are_all_of(each.findings, copies) and any candidate in candidates {
-      candidate.method == each.method and each.has_only(candidate.radix)
+      candidate.method == each.method and each.pairs.has_only(candidate.radix)
     }
   }
 
