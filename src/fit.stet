@@ -102,10 +102,6 @@ pub fn findings_under(pair: Pair, method: Method, copies: Synopsis) -> List<Find
   var findings = List<Finding>()
   for at, column in copies.columns {
     invariant are_in_order(findings)
-    invariant every finding in findings { is_true_of(finding, method, pair) }
-    invariant every done in 0..at {
-      are_judged(copies.columns[done].observations, done, findings)
-    }
 
     explanation = carries.explain(column.observations, method, pair)
     for row, observation in column.observations {
@@ -142,7 +138,6 @@ pub fn Fit.around(radix: Radix, constant: Constant, method: Method, copies: Syno
   findings = findings_under(Pair { radix, constant }, method, copies)
   var range = Range.below(method.circle)
   for at, finding in findings {
-    invariant range.has(constant)
     invariant every other: Constant {
       every done in findings[..at] {
         if range.has(other) { is_true_of(done, method, Pair { radix, constant: other }) }
@@ -162,13 +157,7 @@ pub fn Fit.throughout(take pairs: Region, method: Method, copies: Synopsis) -> F
   claim result.method == method and are_all_of(result.findings, copies)
 
   findings = findings_under(pairs.patches[0].corner(), method, copies)
-  for at, finding in findings {
-    invariant every pair: Pair {
-      every done in findings[..at] {
-        if pairs.has(pair) { is_true_of(done, method, pair) }
-      }
-    }
-
+  for finding in findings {
     if not holds_throughout(finding, pairs, method) { panic("a range judges an entry in two ways") }
   }
 
@@ -183,13 +172,7 @@ fn holds_throughout(finding: Finding, pairs: Region, method: Method) -> Bool {
   observation = finding.observation
   if finding.verdict is :lost { return observation.entry.reading.is_lost() }
   values = method.each_value(pairs.patches, observation.steps)
-  for at, value in values {
-    invariant every pair: Pair {
-      if values[..at].has(method.gives(pair, observation.steps, 0)) {
-        is_true_of(finding, method, pair)
-      }
-    }
-
+  for value in values {
     if judge(observation, value, finding.carried, method) != finding.verdict { return false }
   }
 

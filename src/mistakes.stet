@@ -167,11 +167,7 @@ fn earliest_start(fitted: Fit, at: Size) -> Size {
   claim if fit.are_in_order(fitted.findings) { may_start_at(result, fitted, at) }
 
   shown = fitted.findings[at]
-  for above, finding in reverse fitted.findings[..at] {
-    invariant every later in above..at {
-      not rules_out(fitted.findings[later], shown.carried, fitted)
-    }
-
+  for finding in reverse fitted.findings[..at] {
     if finding.column != shown.column { break }
     if finding.verdict is not :slip and not may_carry(finding, shown.carried, fitted) {
       return finding.observation.entry.argument + 1
@@ -192,7 +188,6 @@ pub fn may_carry(finding: Finding, carried: Units, fitted: Fit) -> Bool {
   totals = fitted.method.totals(fitted.pairs.patches, steps)
   var total = totals.least
   while total <= totals.most {
-    invariant totals.least <= total
     invariant every pair: Pair {
       if fitted.pairs.has(pair) and fitted.method.total_of(pair, steps) < total {
         not reading.admits(fitted.method.gives(pair, steps, carried))

@@ -81,8 +81,6 @@ pub fn Patch.sums(self, steps: Steps) -> Span {
   } by {
     edge_is_straight(@floor, @range, pair.constant, steps)
     edge_is_straight(@ceiling, @range, pair.constant, steps)
-    prove pair.sum(steps) == pair.sum(@floor.steps) + pair.constant * (steps - @floor.steps)
-    prove pair.sum(steps) == pair.sum(@ceiling.steps) + pair.constant * (steps - @ceiling.steps)
   }
 
   Span {
@@ -116,7 +114,6 @@ pub fn Patch.touches(self, other: Patch) -> Bool {
   open = @floor.not_above(@ceiling, Range { low, high }) else return false
   reaching = @floor.not_above(other.ceiling.plus(1), open) else return false
   both = other.floor.not_above(@ceiling.plus(1), reaching) else return false
-  prove both.has(both.low)
   proof meeting_is_near(self, other, both.low)
   true
 }
@@ -164,16 +161,7 @@ pub fn sums(all: [Patch], steps: Steps) -> Span {
   claim any patch in all { patch.sums(steps).most == result.most }
 
   var span = all[0].sums(steps)
-  for at in 1..all.size {
-    invariant every done in 0..at {
-      span.least <= all[done].sums(steps).least and all[done].sums(steps).most <= span.most
-    }
-
-    invariant any done in 0..at { all[done].sums(steps).least == span.least }
-    invariant any done in 0..at { all[done].sums(steps).most == span.most }
-
-    span = span.joined(all[at].sums(steps))
-  }
+  for at in 1..all.size { span = span.joined(all[at].sums(steps)) }
 
   span
 }

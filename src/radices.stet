@@ -31,7 +31,6 @@ pub fn bounds(pairs: Region, circle: Weight) -> Bounds {
       method.is_in_span(pair.radix.floor_mod(turn), low, high, turn)
     }
   } by {
-    prove low <= pair.sum(0) <= high
     method.span_has_all(low, high, pair.radix, turn)
   }
 

@@ -11,10 +11,10 @@ import ./method { Method }
 import ./numeral { Units }
 import ./openings
 import ./patches { Edge, Patch }
-import ./search { Outcome }
-import ./synopsis { Observation, Synopsis }
 import ./radices
 import ./region
+import ./search { Outcome }
+import ./synopsis { Observation, Synopsis }
 
 // In the first three stages, the pairs stand for themselves under every lift.
 type Stage =
@@ -261,13 +261,7 @@ fn fits_under(rule: Rule, groups: [List<Patch>], copies: Synopsis) -> List<Fit> 
 
   method = Method { rule, circle: copies.circle }
   var fits = List<Fit>()
-  for each in take regions {
-    invariant every fitted in fits {
-      fitted.method == method and fit.are_all_of(fitted.findings, copies)
-    }
-
-    fits.push(Fit.throughout(each, method, copies))
-  }
+  for each in take regions { fits.push(Fit.throughout(each, method, copies)) }
 
   fits.sort_by(each => rank(each))
   fits

@@ -153,7 +153,6 @@ fn printed_radices(fitted: Fit, copies: Synopsis) -> PrintedRadices {
 
   circle = fitted.method.circle
   shortest = radices.shortest(fitted.pairs, fitted.reported_range().shortest(), circle)
-  proof turns_change_no_verdict(shortest, fitted)
   PrintedRadices {
     bounds: match radices.bounds(fitted.pairs, circle) {
       :between(low, high) => (spell_radix(low, copies), spell_radix(high, copies))
@@ -171,7 +170,6 @@ proof fn turns_change_no_verdict(pair: Pair, fitted: Fit) {
     fit.is_true_of(finding, fitted.method, turned) == fit.is_true_of(finding, fitted.method, pair)
   } by {
     method.turns_change_no_value(fitted.method, pair, finding.observation.steps, 0)
-    method.turns_change_no_value(fitted.method, pair, finding.observation.steps, finding.carried)
   }
 }
 

@@ -57,7 +57,6 @@ proof fn value_is_reached(
     span_is_reached(totals.least + carried, totals.most + carried, value, method.circle)
     spec total = totals.least + (value - carried - totals.least).floor_mod(method.circle)
     no_total_is_skipped(method, pairs, steps, totals, total)
-    prove (total + carried).floor_mod(method.circle) == value
   }
 }
 
@@ -66,6 +65,5 @@ pub proof fn turns_change_no_value(method: Method, pair: Pair, steps: Steps, car
   claim method.gives(turned, steps, carried) == method.gives(pair, steps, carried)
 
   spec turns = pair.radix.floor_div(method.circle * per_unit)
-  prove pair.radix == turned.radix + turns * method.circle * per_unit
   prove method.total_of(pair, steps) == method.total_of(turned, steps) + turns * method.circle
 }

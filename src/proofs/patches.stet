@@ -19,10 +19,6 @@ proof fn edge_is_straight(edge: Edge, range: Range, constant: Constant, steps: S
 proof fn edge_is_gentle(edge: Edge, constant: Constant, next: Constant, steps: Steps) {
   require constant - 1 <= next <= constant + 1
   claim -max_steps <= edge.sum_at(next, steps) - edge.sum_at(constant, steps) <= max_steps
-
-  prove next == constant - 1 or next == constant or next == constant + 1
-  prove edge.sum_at(next, steps) - edge.sum_at(constant, steps)
-    == (next - constant) * (steps - edge.steps)
 }
 
 proof fn radix_adds_up(edge: Edge, constant: Constant, steps: Steps) {
@@ -39,17 +35,13 @@ proof fn meeting_is_near(ours: Patch, theirs: Patch, constant: Constant) {
   prove every steps: Steps { theirs.sums(steps).least <= ours.sums(steps).most + per_unit } by {
     edge_is_straight(theirs.floor, theirs.range, constant, steps)
     edge_is_straight(ours.ceiling, ours.range, inside, steps)
-    edge_is_gentle(ours.ceiling, constant, inside, steps)
-    radix_adds_up(theirs.floor, constant, steps)
-    radix_adds_up(ours.ceiling, constant, steps)
+    edge_is_gentle(ours.ceiling, constant, inside, steps)  // They may meet just outside our range.
   }
 
   prove every steps: Steps { ours.sums(steps).least <= theirs.sums(steps).most + per_unit } by {
     edge_is_straight(theirs.ceiling, theirs.range, constant, steps)
     edge_is_straight(ours.floor, ours.range, inside, steps)
     edge_is_gentle(ours.floor, constant, inside, steps)
-    radix_adds_up(theirs.ceiling, constant, steps)
-    radix_adds_up(ours.floor, constant, steps)
   }
 }
 
@@ -57,10 +49,6 @@ pub proof fn constant_has_a_radix(patch: Patch, constant: Constant) {
   require patch.range.has(constant)
   claim patch.radices(constant).least <= patch.radices(constant).most
   claim patch.has(Pair { radix: patch.radices(constant).least, constant })
-
-  spec slope = patch.floor.steps - patch.ceiling.steps
-  prove if slope >= 0 { patch.range.low * slope <= constant * slope }
-  prove if slope < 0 { patch.range.high * slope <= constant * slope }
 }
 
 // The row's sums reach into the unit that begins at `start`.
