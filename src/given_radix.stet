@@ -1,11 +1,25 @@
 // Reads the radix that an editor gives, which may have more places than the entries do.
 import ./constants { Constant, hidden_places }
-import ./numeral { Figures, Reading, Weight }
+import ./numeral { Figures, Reading, Units, Weight }
+import ./writing
 
 // A radix as it's typed. It may have too many places for one Reading.
 pub data Given { whole: Reading, fraction: List<Figures> }
 
 pub fn parse(text: Str) -> Given {
+  spec written = writing.fraction(text)
+  claim if succeeds { result.whole.is_read_from(text.bytes.cut(';').0) }
+  claim if succeeds {
+    result.fraction.size == written.size and every at, figures in result.fraction {
+      every number: Units {
+        if figures is :legible(read_as) {
+          (number == read_as) == writing.could_be(written[at].trim_chars(" "), number)
+            and not written[at].trim_chars(" ").has('?')
+        }
+      }
+    }
+  }
+
   (whole, fraction) = text.cut(';')
   parts = if fraction is some(rest) { rest.split(',').list() } else { [] }
   Given {
