@@ -131,7 +131,8 @@ fn runs_to_try(observations: [Observation], method: Method, pairs: [Patch]) -> M
   runs[0] = Run { carried: 0, rank: 0, saving: 0 }
   for is_guess in [false, true] {
     for observation in observations {
-      if (observation.value is none) != is_guess or observation.entry.reading.is_lost() { continue }
+      if (observation.value is none) != is_guess { continue }
+      if is_guess and observation.entry.reading.is_lost() { continue }
       for computed in method.each_value(pairs, observation.steps) {
         carried = amount_offered(observation, computed, method) else continue
         if runs.has(carried) { continue }

@@ -52,7 +52,7 @@ pub spec fn Method.are_ends_of(self, totals: Span, all: [Patch], steps: Steps) -
 }
 
 // From the least to the most that the patches give a row, in units.
-pub fn Method.totals(self, all: [Patch], steps: Steps) -> Span {
+pub inline fn Method.totals(self, all: [Patch], steps: Steps) -> Span {
   require all.size > 0
   claim every pair: Pair {
     every patch in all {

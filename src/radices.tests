@@ -319,3 +319,17 @@ test "ranges whose constants are a seventh of a circle apart go by their radices
       .map(line => line.words().list()[1])
     == ["359;55", "51;21", "102;47", "154;12", "205;38"]
 }
+
+test "a range that passes a radix of zero comes before one that's as wide" with scenarios {
+  text = report_on(["0 0\n1 10\n2 20", "0 5\n1 15\n2 25"], "--find-radix")
+  expect text.lines().filter(line => line.starts_with("Radix: ")) == [
+    "Radix: 0 to 1 (with the shortest constant: 0)",
+    "Radix: 5 to 6 (with the shortest constant: 5)",
+    "Radix: 359;30 to 0;30 (with the shortest constant: 0)",
+    "Radix: 4;30 to 5;30 (with the shortest constant: 5)",
+  ]
+}
+
+test "a row that's lost far from the others may have any value" with scenarios {
+  expect report_on(["0 0\n1 10\n2 20\n100000 ?"], "--find-radix").contains("? [read any value]")
+}

@@ -59,7 +59,7 @@ pub fn Window.plus(self, least: i128, most: i128) -> Window {
 }
 
 // Has every number that's in both, and perhaps others.
-pub fn Window.meet(self, other: Window) -> Window? {
+pub inline fn Window.meet(self, other: Window) -> Window? {
   require max(@period, other.period) % min(@period, other.period) == 0
   claim every number: i128 {
     if @has(number) and other.has(number) { result is some(both) and both.has(number) }
