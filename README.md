@@ -55,6 +55,16 @@ copies needn't have the same rows. Every entry needs the same number of places a
 | `--modulus 24` | Entries wrap round to zero here, and not at 360. If they never wrap, give a number above them all. |
 | `--epoch 1320` | The table counts from this argument, and not from 0. Its entry there is the radix, or starting value. |
 | `--radix '107;30,40'` | The exact value at the epoch. It has as many places as the entries, or up to six more. |
+| `--find-radix` | Seek the radix along with the constant. The epoch is then the lowest argument, unless it's given. |
+
+Which to use depends on what you know of the radix:
+- **It's zero, or just what the copies have at the epoch.** Use neither option. If the author's radix
+  was really finer, you'll see false slips of one unit, shared by all the copies, and perhaps the wrong
+  rounding habit.
+- **You know it in full,** from a heading or another table. Use `--radix`. That's the only way to learn
+  the rounding habit of a table whose radix is finer than its entries.
+- **It's lost, or may have had more places,** as in most tables of collected years. Use `--find-radix`.
+  It needs a legible entry in each of three different rows, and can't be used along with `--radix`.
 
 The exit code is 0 for a report, 1 if no constant fits, 2 for input that can't be used, and 3 if
 output was lost. The arithmetic is exact, which holds for up to 11 places after the semicolon at a
@@ -70,8 +80,19 @@ Each copy's column has the transcription as it was typed, or `-` for a row that 
 | `read X` | X restores what can't be read. Whatever is legible agrees with it. |
 | `slip for X` | The entry breaks the pattern, and the rows around it call for X. |
 | `carries +D` | An earlier mistake has put this stretch out by D. Any X beside it includes D. |
-| `X to Y` | The range of constants, before its ends are rounded, gives every value from X up to Y, which may pass zero. |
+| `X to Y` | The range, before its ends are rounded, gives every value from X up to Y, which may pass zero. |
 | `doubtful` | Another range is just as good and differs here, a carried mistake may already have begun, or the amount that's carried is a guess. |
+
+With `--find-radix`, a range is a connected set of pairs, each a radix and a constant, and has a line
+for its radices:
+
+    Constant: 133;33,41 to 133;33,59 (shortest: 133;33,41)
+    Radix: 107;30 to 107;31 (with the shortest constant: 107;30,57)
+
+The bounds are rounded outward and may pass zero. They're `any` if they'd go round the whole circle.
+Each constant fits with some radix between them, but not with every one. The radix in brackets fits with
+the shortest constant, and you can give it to `--radix`, along with the same epoch. The rounding habit
+is always undecided, since rounding fits wherever truncation does, with a radix half a unit lower.
 
 An error that ends in `(amount guessed)` rests on damaged entries. If `31;?` stands where `30;51`
 belongs, what's lost is filled in from the recomputed value, and the guess is `+1;00`.
@@ -86,8 +107,9 @@ best. A line is `doubtful` if one of them doesn't give the error to every copy u
 ## Limits
 - **One table.** It looks for one constant and one rounding rule behind all the copies. Run a copy by
   itself if it was recomputed from another constant.
-- **The last place.** A radix or a carried mistake that's finer than the table's last place shows as
-  scattered slips of one unit.
+- **The last place.** A carried mistake that's finer than the table's last place shows as scattered
+  slips of one unit. So does a finer radix, unless it's given or sought. Constants are tried to six
+  places beyond the table's, which with a finer `--radix` may be too few for tens of thousands of rows.
 - **The weights.** A slip weighs 3 and a carried mistake 4, and the lightest explanation is reported,
   which needn't be what happened. There's no report if the errors outweigh a slip in every third
   legible entry. One that's only damaged in its last place after the semicolon counts as legible.
@@ -98,7 +120,9 @@ best. A line is `doubtful` if one of them doesn't give the error to every copy u
   copy that's out by `+0;30` may so get several errors for the one, or no report. Two copies that
   have lost different digits, and have no wrong row in common, may not be found to share a mistake.
 - **A radix that every copy miscopies** is reported as a mistake carried from the next row, with a
-  hint to use `--radix`.
+  hint to use `--radix`. With `--find-radix` it's a slip.
+- **A radix that's sought** has to make a legible entry right, or two damaged ones that a copy opens
+  with. A mistake that every copy carries from its first row is taken for part of the radix.
 - **A full circle** is a slip for zero, so a table that ends on `360;00` needs `--modulus 361`.
 - **Slips are whole entries.** `27;30` and `27;00` for `20;00` share nothing, though the first could
   have been copied from the second.
@@ -106,6 +130,14 @@ best. A line is `doubtful` if one of them doesn't give the error to every copy u
   slip, though no number fits both.
 - **Time.** A long table whose copies are all cropped is slow if very many constants fit it. With a
   constant of exactly one degree, 365 rows take seconds, and 1,461 rows take about a minute.
+- **Time with `--find-radix`.** Six copies of 100 rows, one of them cropped, take under a second. Six
+  of 10,000 rows take seconds, and three of 100,000 take from ten seconds to half a minute. A wholly
+  cropped table without errors takes seconds at most, up to 1,461 rows at exactly one degree a row, or
+  10,000 otherwise. With carried mistakes in the cropped place, six copies of 100 rows can take 20
+  seconds, and one of 1,461 rows a minute.
+- **Very many equal ranges** are slow to find with `--find-radix`. A copy of 100 rows that has lost all
+  its fractions, and disagrees with the only other from its first row, takes 20 seconds if there are
+  three places. With more it may run out of time or memory, so run the legible copy alone.
 
 ## What's proved, and what's tested
 The proofs cover calls that return. They run from the text of each file to the text of the report's
@@ -114,13 +146,17 @@ numbers and cells. What a written number means is defined in src/writing.stet, a
 Proved:
 - **Reading.** Each line that isn't blank or a comment becomes one entry, with its argument and its
   transcription as typed. An entry agrees with just the values that have its legible digits, so a `?`
-  is never read as a number, and making a place unreadable never rules a value out. The radix is the
-  one given, or a legible entry at the epoch, or zero if the epoch is 0. It isn't taken to be zero
-  when the copies have that row and none of them can be read.
-- **Ranges.** Every entry gets a verdict under each range. Every constant between the ends as they're
-  spelled, however many places it has, reproduces all that's legible of every accepted entry. It
-  reproduces each carrying entry once its amount is added, and no entry that's called a slip. The
-  `shortest` constant is between the ends.
+  is never read as a number, and making a place unreadable never rules a value out. Unless it's
+  sought, the radix is the one given, or a legible entry at the epoch, or zero if the epoch is 0. It
+  isn't taken to be zero when the copies have that row and none of them can be read.
+- **Ranges.** Every entry gets a verdict under each range. With a known radix, every constant between
+  the ends as they're spelled, however many places it has, reproduces all that's legible of every
+  accepted entry. It reproduces each carrying entry once its amount is added, and no entry that's called
+  a slip. The `shortest` constant is between the ends.
+- **A radix that's sought.** The shortest constant does all that with the radix in brackets. So does
+  each constant between the ends that has up to six more places than the table, with some radix between
+  the bounds as they're spelled. That a range's pairs all give the same verdicts is checked on every
+  run, which would stop sooner than print one that doesn't.
 - **Corrections.** Each slip has a `slip for X`, and each other entry with a `?` has a `read X`. X,
   like `Recomputed`, spells just the values that the range gives, with any carried amount added.
   Every value in a `read X` has all the entry's legible digits, and none in a `slip for X` does. A
@@ -151,6 +187,12 @@ Only tested:
   models that try every constant on small tables, with a radix, an epoch, a step, up to one place after
   the semicolon, missing rows, cropped copies and all three notations. The order of guesses on a tie
   has just examples.
+- **Seeking the radix:** that the search finds the lightest pairs and all of them, and joins them into
+  connected ranges. A model tries every radix, with every constant on a circle of 12, and with those
+  near the author's on larger ones. Generated tables without a fault get no errors, with radices and
+  constants far finer than the program counts. A script checks with exact fractions that the bounds are
+  tight, that the radix in brackets has the fewest places, and that `--radix` accepts it. The order of
+  ranges that are equally wide, and `any`, have just examples.
 - **The other reasons for `doubtful`,** the counts, the rounding habit, which range the table is
   annotated by, and when two damaged slips are told apart. A model checks the printed report for those
   on the same tables.
@@ -163,6 +205,8 @@ Only tested:
   to 100,000 rows.
 - **Speed.** A script gives it 30 seconds for each table with two constants (730 rows), that has
   mostly faded (1,461 rows), or that's cropped (10,000 rows, or 100,000 beside a whole copy).
+  With `--find-radix` it has as long for six faulty copies of 100 rows, two of 10,000 rows, or two
+  cropped ones of 365.
 - That valid input is accepted, that a line may end with LF, CR LF or CR, that `shortest` is the
   shortest, opening the files, the options and the exit codes. These mostly have just examples.
 
