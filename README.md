@@ -131,7 +131,7 @@ best. A line is `doubtful` if one of them doesn't give the error to every copy u
 - **Time.** A long table whose copies are all cropped is slow if very many constants fit it. With a
   constant of exactly one degree, 365 rows take seconds, and 1,461 rows take about a minute.
 - **Time with `--find-radix`.** Six copies of 100 rows, one of them cropped, take under a second. Six
-  of 10,000 rows take seconds, and three of 100,000 take from ten seconds to half a minute. A wholly
+  of 10,000 rows take seconds, and three of 100,000 take up to half a minute. A wholly
   cropped table without errors takes seconds at most, up to 1,461 rows at exactly one degree a row, or
   10,000 otherwise. With carried mistakes in the cropped place, six copies of 100 rows can take 20
   seconds, and one of 1,461 rows a minute.
