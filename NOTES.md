@@ -1,9 +1,9 @@
 # Notes
 
 ## Open questions
-- Which of two ranges has "the lower radix", when each has many? I compare their lower bounds as
-  printed, counting 0 for a range that passes zero or is `any`. Then I compare the radices in
-  brackets, and then the constants.
+- How is a daily constant written if the table has more than six places? Constants always have the
+  table's own places, so I round it to six and fill the rest with zeros. Stopping at six would keep
+  those zeros from looking like computed places.
 
 ## Rules that must always hold
 1. Every constant in a reported range reproduces all entries accepted under that rounding rule.
@@ -20,6 +20,8 @@
 7. A guessed amount is never presented as certain, and never puts two copies together under `In`.
 8. With `--find-radix`, a table that was computed without a fault gets no errors, however fine its
    radix was.
+9. `--days` and `--turns` only add the `Daily constant:` lines. The ranges for the table's own step, the
+   annotated table and the shared errors are the same with them as without.
 
 ## Other rules that a user would notice
 - The copies are of one table, with one constant and one rounding rule.
@@ -54,6 +56,13 @@
 - A rule gets no range if it's more than ten slips behind the other.
 - Among equally good fits, the table is annotated by truncation before rounding, and then by the
   widest range of constants, and then by the lower radix. Five are listed for each rule, and the rest are counted.
+- Where ranges have many radices, the one with the lower radix has the lower of their lower bounds as
+  printed, counting 0 for a range that passes zero or is `any`. On a tie the radices in brackets are
+  compared, and then the constants.
+- Each end of a daily constant is that end of the `Constant:` line as it's printed, plus the turns times
+  the modulus, divided by the days. It's rounded to the nearest sixth place, a half going up, and doesn't
+  wrap. Like any constant, it has a decimal whole part, and no trailing zero places beyond the table's own.
+- `--turns` without `--days` is refused, even if it's 0.
 - Two copies have the same carried mistake if it first shows in the same row, and may have begun as
   early in both. If those stretches only overlap, they perhaps share it.
 - An error may be a trace of another copy's carried mistake if it gives the same wrong numbers where
