@@ -143,16 +143,17 @@ pub spec fn written_as(text: [u8], fraction_places: Int) -> Int {
 }
 
 // Writes a constant or a radix for a table with this many fraction places, without trailing hidden
-// zeros.
+// zeros. A daily constant doesn't wrap, so it may be too large for a Constant.
 pub fn spell(
-  constant: Constant,
+  constant: i128,
   fraction_places: Size,
   notation: Reading = numeral.in_decimal,
 ) -> Text {
+  require constant >= 0
   claim written_as(result, fraction_places) == constant
   claim fraction_places <= writing.fraction(result).size <= fraction_places + hidden_places
 
-  var count: i128 = constant, places = fraction_places + hidden_places
+  var count = constant, places = fraction_places + hidden_places
   while places > fraction_places and count % 60 == 0 {
     count /= 60
     places -= 1
