@@ -1,23 +1,6 @@
 // Runs the real main on tables whose radix is finer than their entries, or unknown.
-import server/scenarios { CommandResult, run_command }
-import ./main
-import ./samples { names }
-
-fn run_on(texts: [Text], options: Str) -> CommandResult {
-  var run = CommandResult {}
-  files = List.filled_by(texts.size, at => (names[at][..], texts[at].bytes))
-  scenarios.run(main.main, autostart: false, files: files, () => {
-    run = run_command("{names[..texts.size].join(" ")} {options}")
-  })
-
-  run
-}
-
-fn report_on(texts: [Text], options: Str) -> Text {
-  run = run_on(texts, options)
-  expect run.exit_code == 0 and run.stderr == ""
-  run.stdout
-}
+import server/scenarios
+import ./commands { refusal, report_on }
 
 test "a finer radix is truncated or rounded at the epoch too" with scenarios {
   files: List<Text> = [
@@ -281,12 +264,6 @@ test "of two ranges that are equally wide, the one with the lower radix comes fi
     None.
 
     """
-}
-
-fn refusal(texts: [Text], options: Str) -> Text {
-  run = run_on(texts, options)
-  expect run.exit_code == 2 and run.stdout == ""
-  run.stderr
 }
 
 test "--find-radix needs three legible rows, and no --radix" with scenarios {
