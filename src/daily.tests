@@ -1,3 +1,5 @@
+import server/scenarios
+import ./commands { refusal, report_on }
 import ./numeral { max_units }
 
 fn spelled(constant: Constant, circle: Weight, places: Size, days: Days, turns: Turns) -> Text {
@@ -23,4 +25,252 @@ test "the largest constant takes the most turns, and keeps the table's places" {
     == "36000360;00,00,00,00,00,00,00,00,00,00,00"
   expect spelled(largest, max_units, 11, days: 100_000, turns: 100_000)
     == "360;00,12,57,36,00,00,00,00,00,00,00"
+}
+
+test "each rule's range gets a daily constant" with scenarios {
+  files: List<Text> = [
+    "30 29;34,09\n60 59;08,17\n90 88;42,26\n120 118;16,34\n150 147;50,43\n180 177;24,52\n",
+  ]
+
+  expect report_on(files, "--days 30") == """
+    Rounding habit: rounding
+    Constants are for a step of 30 in the argument.
+
+    Under rounding
+    Constant: 29;34,08,35 to 29;34,08,37,29 (shortest: 29;34,08,35)
+    Daily constant: 0;59,08,17,10 to 0;59,08,17,14,58
+    Copy  Accepted  Carrying  Slips  Lost  Errors
+    A            6         0      0     0
+
+    Under truncation
+    Constant: 29;34,08,40 to 29;34,08,44,59 (shortest: 29;34,08,40)
+    Daily constant: 0;59,08,17,20 to 0;59,08,17,29,58
+    Copy  Accepted  Carrying  Slips  Lost  Errors
+    A            5         0      1     0  slip at row 30 (29;34,09)
+
+    Annotated table, by rounding
+    Row  Recomputed  A
+     30  29;34,09    29;34,09
+     60  59;08,17    59;08,17
+     90  88;42,26    88;42,26
+    120  118;16,34   118;16,34
+    150  147;50,43   147;50,43
+    180  177;24,52   177;24,52
+
+    Shared errors
+    None.
+
+    """
+}
+
+test "a turn is added, and a slip and a lost place are reported as ever" with scenarios {
+  files: List<Text> = [
+    "1 35;17\n2 70;35\n3 105;52\n4 141;10\n5 176;27\n6 211;45\n",
+    "1 35;17\n2 70;?\n3 105;52\n4 141;40\n5 176;27\n6 211;45\n",
+  ]
+
+  expect report_on(files, "--days 30 --turns 1") == """
+    Rounding habit: undecided, since truncation and rounding fit equally well
+    Constants are for a step of 1 in the argument.
+
+    Under truncation
+    Constant: 35;17,30 to 35;17,35,59 (shortest: 35;17,30)
+    Daily constant: 13;10,35 to 13;10,35,11,58
+    Copy  Accepted  Carrying  Slips  Lost  Errors
+    A            6         0      0     0
+    B            5         0      1     0  slip at row 4 (141;40)
+
+    Under rounding
+    Constant: 35;17,25 to 35;17,29,59 (shortest: 35;17,25)
+    Daily constant: 13;10,34,50 to 13;10,34,59,58
+    Copy  Accepted  Carrying  Slips  Lost  Errors
+    A            6         0      0     0
+    B            5         0      1     0  slip at row 4 (141;40)
+
+    Annotated table, by truncation
+    Row  Recomputed  A       B
+      1  35;17       35;17   35;17
+      2  70;35       70;35   70;? [read 70;35]
+      3  105;52      105;52  105;52
+      4  141;10      141;10  141;40 [slip for 141;10]
+      5  176;27      176;27  176;27
+      6  211;45      211;45  211;45
+
+    Shared errors
+    None.
+
+    """
+}
+
+test "a daily constant follows a sought radix, and isn't written in signs" with scenarios {
+  files: List<Text> = [
+    "1320 9s 18;02,53\n1340 9s 18;11,42\n1360 9s 18;20,31\n"
+      + "1380 9s 18;29,20\n1400 9s 18;38,09\n1420 9s 18;46,58\n",
+  ]
+
+  expect report_on(files, "--find-radix --days 7305 --turns 20") == """
+    Rounding habit: undecided, since the radix is unknown
+    Constants are for a step of 20 in the argument.
+    Radices are for row 1320.
+
+    Under truncation
+    Constant: 0;08,48,49 to 0;08,49,11 (shortest: 0;08,49)
+    Radix: 9s 18;02,53 to 9s 18;02,54 (with the shortest constant: 9s 18;02,53)
+    Daily constant: 0;59,08,19,37,14,25 to 0;59,08,19,37,25,15
+    Copy  Accepted  Carrying  Slips  Lost  Errors
+    A            6         0      0     0
+
+    Under rounding
+    Constant: 0;08,48,49 to 0;08,49,11 (shortest: 0;08,49)
+    Radix: 9s 18;02,52,30 to 9s 18;02,53,30 (with the shortest constant: 9s 18;02,53)
+    Daily constant: 0;59,08,19,37,14,25 to 0;59,08,19,37,25,15
+    Copy  Accepted  Carrying  Slips  Lost  Errors
+    A            6         0      0     0
+
+    Annotated table, by truncation
+     Row  Recomputed   A
+    1320  9s 18;02,53  9s 18;02,53
+    1340  9s 18;11,42  9s 18;11,42
+    1360  9s 18;20,31  9s 18;20,31
+    1380  9s 18;29,20  9s 18;29,20
+    1400  9s 18;38,09  9s 18;38,09
+    1420  9s 18;46,58  9s 18;46,58
+
+    Shared errors
+    None.
+
+    """
+}
+
+test "a daily constant follows a given radix" with scenarios {
+  files: List<Text> = ["1 330;45,00\n2 330;30,25\n3 330;15,50\n4 330;01,14\n5 329;46,39\n"]
+  expect report_on(files, "--epoch 1 --radix 330;45,00,04 --days 365 --turns 0") == """
+    Rounding habit: undecided, since truncation and rounding fit equally well
+    Constants are for a step of 1 in the argument.
+
+    Under truncation
+    Constant: 359;45,24,58 to 359;45,24,58,39 (shortest: 359;45,24,58)
+    Radix: 330;45,00,04
+    Daily constant: 0;59,08,17,15,17,16 to 0;59,08,17,15,23,40
+    Copy  Accepted  Carrying  Slips  Lost  Errors
+    A            5         0      0     0
+
+    Under rounding
+    Constant: 359;45,24,43 to 359;45,24,48,39 (shortest: 359;45,24,43)
+    Radix: 330;45,00,04
+    Daily constant: 0;59,08,17,12,49,19 to 0;59,08,17,13,45,02
+    Copy  Accepted  Carrying  Slips  Lost  Errors
+    A            5         0      0     0
+
+    Annotated table, by truncation
+    Row  Recomputed  A
+      1  330;45,00   330;45,00
+      2  330;30,25   330;30,25
+      3  330;15,50   330;15,50
+      4  330;01,14   330;01,14
+      5  329;46,39   329;46,39
+
+    Shared errors
+    None.
+
+    """
+}
+
+test "a turn is as large as the modulus" with scenarios {
+  files: List<Text> = ["1 6;00\n2 12;00\n3 18;00\n4 0;00\n"]
+  expect report_on(files, "--modulus 24 --days 10 --turns 1") == """
+    Rounding habit: undecided, since truncation and rounding fit equally well
+    Constants are for a step of 1 in the argument.
+
+    Under truncation
+    Constant: 6;00 to 6;00,14 (shortest: 6;00)
+    Daily constant: 3;00 to 3;00,01,24
+    Copy  Accepted  Carrying  Slips  Lost  Errors
+    A            4         0      0     0
+
+    Under rounding
+    Constant: 5;59,53 to 6;00,07 (shortest: 6;00)
+    Daily constant: 2;59,59,18 to 3;00,00,42
+    Copy  Accepted  Carrying  Slips  Lost  Errors
+    A            4         0      0     0
+
+    Annotated table, by truncation
+    Row  Recomputed  A
+      1  6;00        6;00
+      2  12;00       12;00
+      3  18;00       18;00
+      4  0;00        0;00
+
+    Shared errors
+    None.
+
+    """
+}
+
+test "each range that's as good has its own daily constant" with scenarios {
+  files: List<Text> = ["1 5;00\n2 5;00\n3 5;00\n"]
+  expect report_on(files, "--find-radix --days 2") == """
+    Rounding habit: undecided, since the radix is unknown
+    Constants are for a step of 1 in the argument.
+    Radices are for row 1.
+
+    Under truncation
+    Constant: 0;00 to 0;00,29 (shortest: 0;00)
+    Radix: 5;00 to 5;01 (with the shortest constant: 5;00)
+    Daily constant: 0;00 to 0;00,14,30
+    Copy  Accepted  Carrying  Slips  Lost  Errors
+    A            3         0      0     0
+    Or, just as well:
+    Constant: 359;59,31 to 359;59,59 (shortest: 359;59,31)
+    Radix: 5;00 to 5;01 (with the shortest constant: 5;00,58)
+    Daily constant: 179;59,45,30 to 179;59,59,30
+    Copy  Accepted  Carrying  Slips  Lost  Errors
+    A            3         0      0     0
+
+    Under rounding
+    Constant: 0;00 to 0;00,29 (shortest: 0;00)
+    Radix: 4;59,30 to 5;00,30 (with the shortest constant: 5;00)
+    Daily constant: 0;00 to 0;00,14,30
+    Copy  Accepted  Carrying  Slips  Lost  Errors
+    A            3         0      0     0
+    Or, just as well:
+    Constant: 359;59,31 to 359;59,59 (shortest: 359;59,31)
+    Radix: 4;59,30 to 5;00,30 (with the shortest constant: 5;00,28)
+    Daily constant: 179;59,45,30 to 179;59,59,30
+    Copy  Accepted  Carrying  Slips  Lost  Errors
+    A            3         0      0     0
+
+    Annotated table, by truncation
+    Row  Recomputed  A
+      1  5;00        5;00
+      2  5;00        5;00
+      3  5;00        5;00
+
+    Shared errors
+    None.
+
+    """
+}
+
+const short_table: List<Text> = ["1 10;17\n2 20;34\n3 30;51\n"]
+
+test "--turns is refused without --days, even if it's 0" with scenarios {
+  expect refusal(short_table, "--turns {each(0, 1)}").contains("--turns needs --days")
+}
+
+test "a value outside its limits is refused by its option's name" with scenarios {
+  for days in ["0", "-1", "100001", "365.25", "99999999999999999999"] {
+    expect refusal(short_table, "--days {days}").starts_with("collate: --days ")
+  }
+
+  for turns in ["-1", "100001", "0.5", "99999999999999999999"] {
+    expect refusal(short_table, "--days 1 --turns {turns}").starts_with("collate: --turns ")
+  }
+}
+
+test "the limits themselves are accepted" with scenarios {
+  expect report_on(short_table, "--days 1 --turns 100000")
+    .contains("\nDaily constant: 36000010;17 to 36000010;17,19\n")
+  expect report_on(short_table, "--days 100000 --turns 0")
+    .contains("\nDaily constant: 0;00,00,22,12,43,12 to 0;00,00,22,13,24,14\n")
 }

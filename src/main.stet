@@ -2,6 +2,7 @@
 import cli
 import io
 import system
+import ./daily { Days, Period, Turns }
 import ./given_radix { Given }
 import ./report
 import ./synopsis { Modulus, Settings, Synopsis, Unusable }
@@ -15,7 +16,9 @@ data Options {
   epoch: Size?,            // the argument that the table counts from (0 by default)
   radix: Text?,            // the exact value at the epoch, if not the one in the copies
   find_radix: Bool,        // seek the radix too, counting from the first row by default
-}
+  days: Days?,             // give the constant for one day too, if the report's step has N days
+  turns: Turns?,           // the full circles that this step drops (0 by default)
+} where turns is none or days is not none, "--turns needs --days"
 
 type Files = List<cli.File> where it.size > 0
 
@@ -82,7 +85,8 @@ fn main() -> u8 {
     }
   }
 
-  text = report.on(copies) else return report_error(
+  period = options.days.map(days => Period { days, turns: options.turns else 0 })
+  text = report.on(copies, period) else return report_error(
     1,
     "no constant fits enough legible entries: check --modulus and --epoch, or try each copy alone",
   )

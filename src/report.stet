@@ -2,6 +2,7 @@
 import unicode
 import ./annotated
 import ./constants { Constant, written_as }
+import ./daily { Period }
 import ./fit { Finding, Fit, Verdict }
 import ./method
 import ./mistakes { Mistake }
@@ -14,8 +15,8 @@ import ./synopsis { Synopsis }
 // A very sparse table can be fitted by thousands of ranges. Those after these are only counted.
 const max_fits_listed = 5
 
-// Returns none if no constant fits the copies.
-pub fn on(copies: Synopsis) -> Text? {
+// Returns none if no constant fits the copies. With a period, each range gets a daily constant.
+pub fn on(copies: Synopsis, period: Period? = none) -> Text? {
   outcomes = search.outcomes(copies)
   least_cost = (try outcomes.first()).cost
   best_fits = outcomes.filter(each => each.cost == least_cost).flat_map(each => each.fits)
@@ -23,7 +24,7 @@ pub fn on(copies: Synopsis) -> Text? {
   rivals = best_fits[1..]
 
   var sections: List<Text> = [heading(outcomes, best, copies)]
-  for outcome in outcomes { sections.push(under_rule(outcome, copies)) }
+  for outcome in outcomes { sections.push(under_rule(outcome, copies, period)) }
   for rule in constants.Rule.all {
     if outcomes.all(each => each.rule != rule) {
       sections.push("Under {rule.name}\nEvery constant needs too many errors.\n")
@@ -67,8 +68,8 @@ fn confirms_radix(finding: Finding, copies: Synopsis) -> Bool {
     and finding.observation.counts_as_legible(copies.circle)
 }
 
-fn under_rule(outcome: Outcome, copies: Synopsis) -> Text {
-  listed = outcome.fits.first_items(max_fits_listed).map(each => summary(each, copies))
+fn under_rule(outcome: Outcome, copies: Synopsis, period: Period?) -> Text {
+  listed = outcome.fits.first_items(max_fits_listed).map(each => summary(each, copies, period))
   var text = "Under {outcome.rule.name}\n{listed.join("Or, just as well:\n")}"
   if outcome.fits.size > listed.size {
     text.add("In all, {outcome.fits.size} ranges fit equally well.\n")
@@ -173,7 +174,15 @@ proof fn turns_change_no_verdict(pair: Pair, fitted: Fit) {
   }
 }
 
-fn summary(fitted: Fit, copies: Synopsis) -> Text {
+fn printed_daily(fitted: Fit, copies: Synopsis, period: Period) -> (Text, Text) {
+  places = copies.notation.fraction_places
+  range = fitted.reported_range()
+  low = period.per_day(range.low, copies.circle, places)
+  high = period.per_day(range.high, copies.circle, places)
+  (constants.spell(low, places), constants.spell(high, places))
+}
+
+fn summary(fitted: Fit, copies: Synopsis, period: Period?) -> Text {
   range = printed_range(fitted, copies.notation.fraction_places)
   var text = "Constant: {range.low} to {range.high} (shortest: {range.shortest})\n"
   if copies.is_radix_sought {
@@ -182,6 +191,11 @@ fn summary(fitted: Fit, copies: Synopsis) -> Text {
     text.add("Radix: {bounds} (with the shortest constant: {printed.shortest})\n")
   } else if fitted.radix() != 0 {
     text.add("Radix: {spell_radix(fitted.radix(), copies)}\n")
+  }
+
+  if period is some(given) {
+    (low, high) = printed_daily(fitted, copies, given)
+    text.add("Daily constant: {low} to {high}\n")
   }
 
   errors = mistakes.in_fit(fitted)
