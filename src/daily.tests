@@ -1,6 +1,8 @@
 import server/scenarios
 import ./commands { refusal, report_on }
 import ./numeral { max_units }
+import ./report
+import ./scribes { Tradition }
 
 fn spelled(constant: Constant, circle: Weight, places: Size, days: Days, turns: Turns) -> Text {
   constants.spell(Period { days, turns }.per_day(constant, circle, places), places)
@@ -273,4 +275,21 @@ test "the limits themselves are accepted" with scenarios {
     .contains("\nDaily constant: 36000010;17 to 36000010;17,19\n")
   expect report_on(short_table, "--days 100000 --turns 0")
     .contains("\nDaily constant: 0;00,00,22,12,43,12 to 0;00,00,22,13,24,14\n")
+}
+
+test "a period adds one line to each range, and changes nothing else" (
+  made: Tradition,
+  period: Period,
+) {
+  set_time_limit(120s)
+  lined_up = made.lined_up(made.copies()) else return
+  plain = report.on(lined_up)
+  text = report.on(lined_up, period)
+  expect (text is none) == (plain is none)
+
+  lines = (text else return).lines()
+  expect lines.filter(line => not line.starts_with("Daily ")) == (plain else return).lines()
+  for at in 1..lines.size {
+    expect lines[at - 1].starts_with("Daily ") == lines[at].starts_with("Copy  Accepted")
+  }
 }
