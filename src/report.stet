@@ -84,6 +84,8 @@ fn printed_range(fitted: Fit, places: Size) -> PrintedRange {
   claim written_as(result.low, places)
     <= written_as(result.shortest, places)
     <= written_as(result.high, places)
+  claim written_as(result.low, places) == fitted.reported_range().low
+  claim written_as(result.high, places) == fitted.reported_range().high
   claim written_as(result.shortest, places) == fitted.reported_range().shortest()
 
   // Each constant that a reader finds between the two ends is in a pair of the fit's.
@@ -174,16 +176,9 @@ proof fn turns_change_no_verdict(pair: Pair, fitted: Fit) {
   }
 }
 
-fn printed_daily(fitted: Fit, copies: Synopsis, period: Period) -> (Text, Text) {
-  places = copies.notation.fraction_places
-  range = fitted.reported_range()
-  low = period.per_day(range.low, copies.circle, places)
-  high = period.per_day(range.high, copies.circle, places)
-  (constants.spell(low, places), constants.spell(high, places))
-}
-
 fn summary(fitted: Fit, copies: Synopsis, period: Period?) -> Text {
-  range = printed_range(fitted, copies.notation.fraction_places)
+  places = copies.notation.fraction_places
+  range = printed_range(fitted, places)
   var text = "Constant: {range.low} to {range.high} (shortest: {range.shortest})\n"
   if copies.is_radix_sought {
     printed = printed_radices(fitted, copies)
@@ -194,7 +189,7 @@ fn summary(fitted: Fit, copies: Synopsis, period: Period?) -> Text {
   }
 
   if period is some(given) {
-    (low, high) = printed_daily(fitted, copies, given)
+    (low, high) = given.spell(fitted.reported_range(), copies.circle, places)
     text.add("Daily constant: {low} to {high}\n")
   }
 
