@@ -56,8 +56,10 @@ copies needn't have the same rows. Every entry needs the same number of places a
 | `--epoch 1320` | The table counts from this argument, and not from 0. Its entry there is the radix, or starting value. |
 | `--radix '107;30,40'` | The exact value at the epoch. It has as many places as the entries, or up to six more. |
 | `--find-radix` | Seek the radix along with the constant. The epoch is then the lowest argument, unless it's given. |
+| `--days 7305` | Give the constant for one day too. This is how many days the report's step has, from 1 to 100,000. |
+| `--turns 20` | How many full circles that step drops, from 0 to 100,000. It's 0 unless it's given, and needs `--days`. |
 
-Which to use depends on what you know of the radix:
+Whether to use `--radix` or `--find-radix` depends on what you know of the radix:
 - **It's zero, or just what the copies have at the epoch.** Use neither option. If the author's radix
   was really finer, you'll see false slips of one unit, shared by all the copies, and perhaps the wrong
   rounding habit.
@@ -103,6 +105,29 @@ another's carried mistake, and one whose slip has the very number that such a mi
 guessed amount is never under `In` with another copy, and perhaps shares any mistake that its entries
 may be traces of, even one of another amount. The list draws on every range that's as good as the
 best. A line is `doubtful` if one of them doesn't give the error to every copy under `In`.
+
+## The constant for one day
+To look a table up in the lists of known parameters, run it once without `--days`, and choose two whole
+numbers from that report:
+- **`--days`** is the number of days in the step that it names in `Constants are for a step of 20`. If
+  the argument counts Julian years, that's 20 × 365¼ = 7305, and for Egyptian years it's 7300. Go by
+  that line and not by the rows: years 1, 21 and 41 have a step of 1, unless the epoch is 1.
+- **`--turns`** is the number of full circles that the constant leaves out. Multiply a rough daily
+  motion by the days, take away the constant, divide by the modulus, and use the nearest whole number.
+  The Sun goes about 0;59,08 a day, or 7199½ degrees in 7305 days. With a constant of 0;08,49, that's
+  20 turns. In 365 days it goes 359;45, which is all in the constant, so that's 0 turns.
+
+With `--days 7305 --turns 20`, each range that's listed gets one more line, after any `Radix:` line:
+
+    Constant: 0;08,48,49 to 0;08,49,11 (shortest: 0;08,49)
+    Daily constant: 0;59,08,19,37,14,25 to 0;59,08,19,37,25,15
+
+Each end is that end of the `Constant:` line, plus the turns times the modulus, divided by the days. It
+doesn't wrap at the modulus. It's rounded to the nearest sixth place, a half going up, and not inward, so
+recompute a table from the `Constant:` line. If the table has more than six places, the rest are zeros.
+
+If a table goes down, count its rough daily motion as just short of a full circle. The Moon's node goes
+back 0;03,11 a day, which is 359;56,49, so a step of 365 days takes `--turns 364`.
 
 ## Limits
 - **One table.** It looks for one constant and one rounding rule behind all the copies. Run a copy by
@@ -157,6 +182,10 @@ Proved:
   each constant between the ends that has up to six more places than the table, with some radix between
   the bounds as they're spelled. That a range's pairs all give the same verdicts is checked on every
   run, which would stop sooner than print one that doesn't.
+- **Daily constants.** Each end, as it's spelled, is that end of the constant's range as it's spelled,
+  with the turns added, divided by the days and rounded to the nearest sixth place, a half going up.
+  Each constant in the range that has up to six more places than the table gives a daily constant, so
+  rounded, between those ends.
 - **Corrections.** Each slip has a `slip for X`, and each other entry with a `?` has a `read X`. X,
   like `Recomputed`, spells just the values that the range gives, with any carried amount added.
   Every value in a `read X` has all the entry's legible digits, and none in a `slip for X` does. A
@@ -203,6 +232,9 @@ Only tested:
   hint about a radix, the `carries` notes, the wording of errors and the names of copies. A script
   also reads back every printed range and correction with exact fractions, at up to 11 places and up
   to 100,000 rows.
+- **The `Daily constant:` line:** that each listed range gets its own, with no needless zeros, and that
+  `--days` changes nothing else in the report. A script works the lines out with exact fractions, up to
+  the limits on places, rows, days and turns.
 - **Speed.** A script gives it 30 seconds for each table with two constants (730 rows), that has
   mostly faded (1,461 rows), or that's cropped (10,000 rows, or 100,000 beside a whole copy).
   With `--find-radix` it has as long for six faulty copies of 100 rows, two of 10,000 rows, or two
