@@ -165,49 +165,52 @@ back 0;03,11 a day, which is 359;56,49, so a step of 365 days takes `--turns 364
   three places. With more it may run out of time or memory, so run the legible copy alone.
 
 ## What's proved, and what's tested
-The proofs cover calls that return. They run from the text of each file to the text of the report's
-numbers and cells. What a written number means is defined in src/writing.stet, apart from the code.
+The proofs say that the report's numbers and cells are true to the explanation that the program chose.
+It's only tested that this is the best explanation, that the pieces are printed where they belong, and
+that a report comes at all. What a written number means is defined in src/writing.stet, apart from the code.
 
 Proved:
 - **Reading.** Each line that isn't blank or a comment becomes one entry, with its argument and its
   transcription as typed. An entry agrees with just the values that have its legible digits, so a `?`
-  is never read as a number, and making a place unreadable never rules a value out. Unless it's
-  sought, the radix is the one given, or a legible entry at the epoch, or zero if the epoch is 0. It
-  isn't taken to be zero when the copies have that row and none of them can be read.
-- **Ranges.** Every entry gets a verdict under each range. With a known radix, every constant between
-  the ends as they're spelled, however many places it has, reproduces all that's legible of every
-  accepted entry. It reproduces each carrying entry once its amount is added, and no entry that's called
-  a slip. The `shortest` constant is between the ends.
-- **A radix that's sought.** The shortest constant does all that with the radix in brackets. So does
-  each constant between the ends that has up to six more places than the table, with some radix between
-  the bounds as they're spelled. That a range's pairs all give the same verdicts is checked on every
-  run, which would stop sooner than print one that doesn't.
-- **Daily constants.** Each end, as it's spelled, is that end of the constant's range as it's spelled,
-  with the turns added, divided by the days and rounded to the nearest sixth place, a half going up.
-  Each constant in the range that has up to six more places than the table gives a daily constant, so
-  rounded, between those ends.
-- **Corrections.** Each slip has a `slip for X`, and each other entry with a `?` has a `read X`. X,
-  like `Recomputed`, spells just the values that the range gives, with any carried amount added.
-  Every value in a `read X` has all the entry's legible digits, and none in a `slip for X` does. A
-  legible entry that's accepted gets no correction.
+  is never read as a number, and making a place unreadable never rules a value out.
+- **A radix that isn't sought** is the one given, or a wholly legible entry at the epoch, or zero if the
+  epoch is 0. It isn't taken to be zero when the copies have that row and none of them can be read.
+- **Ranges.** Under each range, every entry is accepted, carrying, a slip or lost. With a known radix,
+  every constant between the printed ends, however many places it has, reproduces all that's legible of
+  every accepted entry. It reproduces each carrying entry once its amount is added, and no entry that's
+  called a slip. The `shortest` constant is between the ends.
+- **With `--find-radix`,** the shortest constant reproduces those same entries, and no slip, with the radix
+  in brackets. So does each constant between the ends that has up to six more places than the table, with
+  some radix between the printed bounds. This rests on a check that's made on every run: the program
+  stops sooner than print a range that judges an entry in two ways.
+- **Daily constants.** Each end is that end of the printed range, with the turns added, divided by the
+  days and rounded to the nearest sixth place, a half going up. Any constant in the printed range, with up
+  to six more places than the table, gives a daily constant between them when it's rounded that way.
+  But the range was rounded inward, so **a parameter just outside the daily ends may still be the author's.**
+- **Corrections.** Each slip has a `slip for X`, and each other entry with a `?` has a `read X`. X gives
+  just the values that the range does, with any carried amount added, and `Recomputed` gives them with
+  none. Every value in a `read X` has all the entry's legible digits, and none in a `slip for X` does. An
+  accepted entry without a `?` gets no correction.
 - **The table.** Each entry's cell is in its own row and its own copy's column, and is its
   transcription with at most a note in brackets after it. A row that a copy lacks has `-`.
 - **Each copy's errors.** The list has each slip, and one error for each change in what the copy
   carries, with its row and amount. It has nothing else.
-- **Guesses.** Where the explanation has marked what a copy carries as a guess, each cell that carries
-  it is `doubtful`, and any carried amount that's worked out from it is marked too. An error that's so
-  marked is never under `In` with another copy, and only heads a line of other guesses.
-- **Shared errors,** under the range that the table is annotated by. Errors are only grouped as the
-  same if they're at the same row, with the same legible number or the same carried amount. Any two
-  like that are together under `In`, unless one may have begun earlier than the other, or is a guess.
-  Any two that may be the same are on a line together, which includes two slips at one row that both
-  agree with some value, and a carried mistake with each trace of it that's found.
-- **`Perhaps in`** only has two kinds of error. One could be at the same row as the line's, and isn't
-  ruled out by its carried amount or by a wholly legible number whose places are in range. The other
-  is paired with an error under `In` as a carried mistake and a trace of it. A trace is no earlier than
-  the mistake may have begun. Where neither is a guess, it carries the same total, or is a slip that
-  fits that total or has the mistake's first number. Otherwise one amount fits the trace's first entry,
-  and the mistake's if that's a carrying one, or it's a slip that may be the guessed entry in its row.
+- **Guesses.** Once an amount is marked as a guess, each cell that carries it is `doubtful`, and any
+  amount that's worked out from it is a guess too. A guess is never under `In` with another copy, and
+  only heads a line of other guesses.
+
+Proved of the shared errors, for the range that the table is annotated by:
+- **`In`** only groups errors at the same row that have the same wholly legible number, or the same
+  carried amount. It groups any two like that, unless one may have begun earlier than the other, or is
+  a guess.
+- **`Perhaps in`** only has an error that may be the line's, or where one of the two may be a trace of the
+  other's carried mistake. An error may be the line's if it could be at the same row, and neither its
+  amount nor a wholly legible number that's in range rules that out. A trace is no earlier than the
+  mistake may have begun, and its first entry fits that mistake.
+- **No two copies that may share an error are left out** is the rule, and only part of it is proved.
+  These are always on a line together: two slips at one row that could be the same number, two carried
+  mistakes with the same reported amount that may have begun at the same row, and a carried mistake with
+  each trace of it that's found. Finding the traces is only tested, and some are missed (see REVIEWS.md).
 
 Only tested:
 - **Choosing the explanation:** that the search finds those with the fewest errors and all of their
