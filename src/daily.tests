@@ -254,6 +254,128 @@ test "each range that's as good has its own daily constant" with scenarios {
     """
 }
 
+test "a daily constant's ends are rounded inward, so that they fit every row" with scenarios {
+  files: List<Text> = ["1 0;08,49\n2 0;17,38\n3 0;26,27\n4 0;35,16\n5 0;44,05\n6 0;52,54\n"]
+
+  expect report_on(files, "--days 7305 --turns 20") == """
+    Rounding habit: undecided, since truncation and rounding fit equally well
+    Constants are for a step of 1 in the argument.
+
+    Under truncation
+    Constant: 0;08,49 to 0;08,49,09,59 (shortest: 0;08,49)
+    Daily constant: 0;59,08,19,37,19,51 to 0;59,08,19,37,24,45
+    Copy  Accepted  Carrying  Slips  Lost  Errors
+    A            6         0      0     0
+
+    Under rounding
+    Constant: 0;08,48,55 to 0;08,49,04,59 (shortest: 0;08,49)
+    Daily constant: 0;59,08,19,37,17,23 to 0;59,08,19,37,22,17
+    Copy  Accepted  Carrying  Slips  Lost  Errors
+    A            6         0      0     0
+
+    Annotated table, by truncation
+    Row  Recomputed  A
+      1  0;08,49     0;08,49
+      2  0;17,38     0;17,38
+      3  0;26,27     0;26,27
+      4  0;35,16     0;35,16
+      5  0;44,05     0;44,05
+      6  0;52,54     0;52,54
+
+    Shared errors
+    None.
+
+    """
+}
+
+test "a range with fewer than two six-place daily constants gets a further place" with scenarios {
+  files: List<Text> = [
+    "1 0;08,48,58,47\n2 0;17,37,57,33\n3 0;26,26,56,20\n"
+      + "4 0;35,15,55,06\n5 0;44,04,53,53\n6 0;52,53,52,39\n",
+  ]
+
+  expect report_on(files, "--days 7305 --turns 20") == """
+    Rounding habit: rounding
+    Constants are for a step of 1 in the argument.
+
+    Under rounding
+    Constant: 0;08,48,58,46,30 to 0;08,48,58,46,34,59 (shortest: 0;08,48,58,46,30)
+    Daily constant: 0;59,08,19,37,19,13,56 to 0;59,08,19,37,19,13,57
+    Copy  Accepted  Carrying  Slips  Lost  Errors
+    A            6         0      0     0
+
+    Under truncation
+    Constant: 0;08,48,58,46,24 to 0;08,48,58,46,29,59 (shortest: 0;08,48,58,46,24)
+    Daily constant: 0;59,08,19,37,19,13,53 to 0;59,08,19,37,19,13,55
+    Copy  Accepted  Carrying  Slips  Lost  Errors
+    A            0         6      0     0  +0;00,00,00,01 carried from row 1
+
+    Annotated table, by rounding
+    Row  Recomputed     A
+      1  0;08,48,58,47  0;08,48,58,47
+      2  0;17,37,57,33  0;17,37,57,33
+      3  0;26,26,56,20  0;26,26,56,20
+      4  0;35,15,55,06  0;35,15,55,06
+      5  0;44,04,53,53  0;44,04,53,53
+      6  0;52,53,52,39  0;52,53,52,39
+
+    Shared errors
+    None.
+
+    """
+}
+
+test "a table with more than six places has its daily constants worked out to those"
+    with scenarios {
+  files: List<Text> = [
+    "1 0;59,08,19,37,19,13,56,00\n2 1;58,16,39,14,38,27,52,00\n"
+      + "3 2;57,24,58,51,57,41,48,00\n4 3;56,33,18,29,16,55,44,00\n"
+      + "5 4;55,41,38,06,36,09,40,00\n6 5;54,49,57,43,55,23,36,00\n",
+  ]
+
+  expect report_on(files, "--days 1") == """
+    Rounding habit: undecided, since truncation and rounding fit equally well
+    Constants are for a step of 1 in the argument.
+
+    Under truncation
+    Constant: 0;59,08,19,37,19,13,56,00 to 0;59,08,19,37,19,13,56,00,09,59 (shortest: 0;59,08,19,37,19,13,56,00)
+    Daily constant: 0;59,08,19,37,19,13,56,00 to 0;59,08,19,37,19,13,56,00,09
+    Copy  Accepted  Carrying  Slips  Lost  Errors
+    A            6         0      0     0
+
+    Under rounding
+    Constant: 0;59,08,19,37,19,13,55,59,55 to 0;59,08,19,37,19,13,56,00,04,59 (shortest: 0;59,08,19,37,19,13,56,00)
+    Daily constant: 0;59,08,19,37,19,13,55,59,55 to 0;59,08,19,37,19,13,56,00,04
+    Copy  Accepted  Carrying  Slips  Lost  Errors
+    A            6         0      0     0
+
+    Annotated table, by truncation
+    Row  Recomputed                 A
+      1  0;59,08,19,37,19,13,56,00  0;59,08,19,37,19,13,56,00
+      2  1;58,16,39,14,38,27,52,00  1;58,16,39,14,38,27,52,00
+      3  2;57,24,58,51,57,41,48,00  2;57,24,58,51,57,41,48,00
+      4  3;56,33,18,29,16,55,44,00  3;56,33,18,29,16,55,44,00
+      5  4;55,41,38,06,36,09,40,00  4;55,41,38,06,36,09,40,00
+      6  5;54,49,57,43,55,23,36,00  5;54,49,57,43,55,23,36,00
+
+    Shared errors
+    None.
+
+    """
+}
+
+test "the author's parameter is between the ends, though the Constant line stops short of it"
+    with scenarios {
+  daily = numeral.parse("0;03,36,22,31,53,20").value() else panic("it's legible")
+  rows = List.filled_by(20, at => {
+    "{at + 1} {numeral.spell((at + 1) * 365 * daily / 60.pow(4) % (360 * 3600), 2)}\n"
+  })
+
+  line =
+    report_on([rows.join("")], "--days 365").lines().first_where(each => each.starts_with("Daily"))
+  expect line == "Daily constant: 0;03,36,22,31,50,58 to 0;03,36,22,31,53,25"
+}
+
 const short_table: List<Text> = ["1 10;17\n2 20;34\n3 30;51\n"]
 
 test "--turns is refused without --days, even if it's 0" with scenarios {
