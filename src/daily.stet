@@ -8,6 +8,17 @@ pub type Turns = Int where 0 <= it <= 100_000
 // How many days there are in the table's step, and how many full circles its constant drops.
 pub data Period { days: Days, turns: Turns }
 
+// The constant for the table's step that a daily one adds up to. Both are counted alike, but a
+// daily constant may be more than a circle.
+pub spec fn Period.over_step(self, daily: Int, circle: Int) -> Int {
+  daily * @days - @turns * circle * per_unit
+}
+
+// Whether it needs no more than `count` places, in a table that has `places`.
+pub spec fn is_writable(daily: Int, count: Int, places: Int) -> Bool {
+  daily % 60.power(places + hidden_places - count) == 0
+}
+
 // Whether `daily` has at most six places, and is the nearest such amount to one that adds up to the
 // step's whole motion over its days. A half goes up.
 spec fn Period.is_daily(

@@ -176,6 +176,32 @@ proof fn turns_change_no_verdict(pair: Pair, fitted: Fit) {
   }
 }
 
+fn daily_ends(fitted: Fit, period: Period, places: Size) -> (Text, Text) {
+  spec circle = fitted.method.circle
+
+  // Each daily constant that a reader finds between the ends adds up to a constant of the fit's.
+  claim every listed: i128 {
+    if written_as(result.0, places) <= listed <= written_as(result.1, places) {
+      any constant: Constant {
+        constant == period.over_step(listed, circle) and fitted.pairs.has_constant(constant)
+      }
+    }
+  }
+
+  // An editor never misses a six-place parameter that adds up to one of them.
+  claim every listed: i128 {
+    every pair: Pair {
+      if fitted.pairs.has(pair)
+          and pair.constant == period.over_step(listed, circle)
+          and daily.is_writable(listed, 6, places) {
+        written_as(result.0, places) <= listed <= written_as(result.1, places)
+      }
+    }
+  }
+
+  period.spell(fitted.reported_range(), fitted.method.circle, places)
+}
+
 fn summary(fitted: Fit, copies: Synopsis, period: Period?) -> Text {
   places = copies.notation.fraction_places
   range = printed_range(fitted, places)
@@ -189,7 +215,7 @@ fn summary(fitted: Fit, copies: Synopsis, period: Period?) -> Text {
   }
 
   if period is some(given) {
-    (low, high) = given.spell(fitted.reported_range(), copies.circle, places)
+    (low, high) = daily_ends(fitted, given, places)
     text.add("Daily constant: {low} to {high}\n")
   }
 
