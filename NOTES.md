@@ -1,14 +1,13 @@
 # Notes
 
 ## Open questions
-- How is a daily constant written if the table has more than six places? Constants always have the
-  table's own places, so I round it to six and fill the rest with zeros. Stopping at six would keep
-  those zeros from looking like computed places.
+None.
 
 ## Rules that must always hold
 1. Every constant in a reported range reproduces all entries accepted under that rounding rule.
    With `--find-radix` it does so with some radix between the bounds, and the shortest constant does
-   so with the radix in brackets.
+   so with the radix in brackets. That goes for a daily range too, and no six-place daily parameter of
+   a range falls outside its daily ends.
 2. An unreadable place is never treated as zero. It could be anything.
 3. A suggested correction always appears beside the transcription, which is never changed.
 4. An entry that fits the pattern is never called a slip, so the author's rounding isn't blamed on
@@ -59,9 +58,8 @@
 - Where ranges have many radices, the one with the lower radix has the lower of their lower bounds as
   printed, counting 0 for a range that passes zero or is `any`. On a tie the radices in brackets are
   compared, and then the constants.
-- Each end of a daily constant is that end of the `Constant:` line as it's printed, plus the turns times
-  the modulus, divided by the days. It's rounded to the nearest sixth place, a half going up, and doesn't
-  wrap. Like any constant, it has a decimal whole part, and no trailing zero places beyond the table's own.
+- Like any constant, a daily one has a decimal whole part, and no trailing zero places beyond the
+  table's own. So one end may be written with fewer places than the other.
 - `--turns` without `--days` is refused, even if it's 0.
 - Two copies have the same carried mistake if it first shows in the same row, and may have begun as
   early in both. If those stretches only overlap, they perhaps share it.

@@ -120,11 +120,15 @@ numbers from that report:
 With `--days 7305 --turns 20`, each range that's listed gets one more line, after any `Radix:` line:
 
     Constant: 0;08,48,49 to 0;08,49,11 (shortest: 0;08,49)
-    Daily constant: 0;59,08,19,37,14,25 to 0;59,08,19,37,25,15
+    Daily constant: 0;59,08,19,37,13,56 to 0;59,08,19,37,25,44
 
-Each end is that end of the `Constant:` line, plus the turns times the modulus, divided by the days. It
-doesn't wrap at the modulus. It's rounded to the nearest sixth place, a half going up, and not inward, so
-recompute a table from the `Constant:` line. If the table has more than six places, the rest are zeros.
+Each of the range's constants, before the `Constant:` line rounds them, has the turns times the modulus
+added, and is divided by the days. The result doesn't wrap at the modulus. The ends are the lowest and
+highest of those that can be written in six places, or in the table's own if it has more. So every
+number between them fits the table, and a six-place parameter that's outside them isn't in the range.
+
+If that gives fewer than two numbers, the ends have the fewest further places that give two, up to six
+more than the table has. Failing that, the line is `Daily constant: too narrow to write`.
 
 If a table goes down, count its rough daily motion as just short of a full circle. The Moon's node goes
 back 0;03,11 a day, which is 359;56,49, so a step of 365 days takes `--turns 364`.
@@ -183,10 +187,10 @@ Proved:
   in brackets. So does each constant between the ends that has up to six more places than the table, with
   some radix between the printed bounds. This rests on a check that's made on every run: the program
   stops sooner than print a range that judges an entry in two ways.
-- **Daily constants.** Each end is that end of the printed range, with the turns added, divided by the
-  days and rounded to the nearest sixth place, a half going up. Any constant in the printed range, with up
-  to six more places than the table, gives a daily constant between them when it's rounded that way.
-  But the range was rounded inward, so **a parameter just outside the daily ends may still be the author's.**
+- **Daily constants.** Every number between the ends, with up to six more places than the table, adds up
+  over the days to one of the range's constants, with the turns. No six-place parameter that does so is
+  outside them. The ends are the lowest and highest in the fewest places that give two numbers, from six
+  or the table's own, and a range is only too narrow to write if none do.
 - **Corrections.** Each slip has a `slip for X`, and each other entry with a `?` has a `read X`. X gives
   just the values that the range does, with any carried amount added, and `Recomputed` gives them with
   none. Every value in a `read X` has all the entry's legible digits, and none in a `slip for X` does. An
@@ -236,8 +240,8 @@ Only tested:
   also reads back every printed range and correction with exact fractions, at up to 11 places and up
   to 100,000 rows.
 - **The `Daily constant:` line:** that each listed range gets its own, with no needless zeros, and that
-  `--days` changes nothing else in the report. A script works the lines out with exact fractions, up to
-  the limits on places, rows, days and turns.
+  `--days` changes nothing else in the report. A script works the lines out from the entries with exact
+  fractions, up to the limits on places, rows, days and turns.
 - **Speed.** A script gives it 30 seconds for each table with two constants (730 rows), that has
   mostly faded (1,461 rows), or that's cropped (10,000 rows, or 100,000 beside a whole copy).
   With `--find-radix` it has as long for six faulty copies of 100 rows, two of 10,000 rows, or two

@@ -1,6 +1,10 @@
 // The constant for one day, which is what the lists of known parameters give.
-import ./constants { Constant, Range, hidden_places, per_unit, written_as }
+import ./constants { Range, hidden_places, per_unit, written_as }
 import ./numeral { Weight }
+import ./patches { Span }
+import ./writing
+
+const listed_places = 6  // The lists give this many places after the semicolon.
 
 pub type Days = Int where 1 <= it <= 100_000
 pub type Turns = Int where 0 <= it <= 100_000
@@ -19,49 +23,109 @@ pub spec fn is_writable(daily: Int, count: Int, places: Int) -> Bool {
   daily % 60.power(places + hidden_places - count) == 0
 }
 
-// Whether `daily` has at most six places, and is the nearest such amount to one that adds up to the
-// step's whole motion over its days. A half goes up.
-spec fn Period.is_daily(
-  self,
-  daily: Int,
-  constant: Int,
-  circle: Int,
-  fraction_places: Int,
-) -> Bool {
-  sixth = 60.power(fraction_places + hidden_places - 6)
-  excess = daily * @days - (constant + @turns * circle * per_unit)
-  daily % sixth == 0 and -sixth * @days < 2 * excess <= sixth * @days
+// Whether the daily constant adds up to one in the range, and can be written in `count` places.
+spec fn Period.lists(self, daily: Int, count: Int, range: Range, circle: Int, places: Int) -> Bool {
+  is_writable(daily, count, places) and range.low <= @over_step(daily, circle) <= range.high
 }
 
-// Rounds to the sixth place after the semicolon. The result is counted as `constant` is, but may be
-// more than a circle.
-fn Period.per_day(self, constant: Constant, circle: Weight, fraction_places: Size) -> i128 {
-  claim @is_daily(result, constant, circle, fraction_places)
-
-  // A constant is counted six places below the table's last, so this is a 1 in the sixth place.
-  var sixth: Weight = 1
-  for _ in 0..fraction_places { sixth *= 60 }
-
-  motion = constant + circle * per_unit * @turns
-  (motion.div_round(sixth * @days, :half_up) else never) * sixth
-}
-
-// Writes the daily constants for a range's two ends.
-pub fn Period.spell(self, range: Range, circle: Weight, places: Size) -> (Text, Text) {
-  claim @is_daily(written_as(result.0, places), range.low, circle, places)
-  claim @is_daily(written_as(result.1, places), range.high, circle, places)
-
-  // An editor never misses a known parameter, rounded to six places, whose constant is in the
-  // range.
-  claim every constant: Constant {
-    every listed: i128 {
-      if range.has(constant) and @is_daily(listed, constant, circle, places) {
-        written_as(result.0, places) <= listed <= written_as(result.1, places)
+// Whether that many places give fewer than two numbers.
+spec fn Period.is_too_narrow(self, count: Int, range: Range, circle: Int, places: Int) -> Bool {
+  every low: Int {
+    every high: Int {
+      if @lists(low, count, range, circle, places) and @lists(high, count, range, circle, places) {
+        low == high
       }
     }
   }
+}
 
-  low = @per_day(range.low, circle, places)
-  high = @per_day(range.high, circle, places)
-  (constants.spell(low, places), constants.spell(high, places))
+// Whether they're the lowest and the highest that can be written in `count` places.
+spec fn Period.are_ends(
+  self,
+  low: Int,
+  high: Int,
+  count: Int,
+  range: Range,
+  circle: Int,
+  places: Int,
+) -> Bool {
+  low < high
+    and @lists(low, count, range, circle, places)
+    and @lists(high, count, range, circle, places)
+    and every daily: Int {
+      if @lists(daily, count, range, circle, places) { low <= daily <= high }
+    }
+}
+
+// Returns none if `count` places give fewer than two numbers.
+fn Period.ends_in(self, count: Size, range: Range, circle: Weight, places: Size) -> Span? {
+  require places <= count <= places + hidden_places
+  claim if result is some(ends) {
+    0 <= ends.least and @are_ends(ends.least, ends.most, count, range, circle, places)
+  } else {
+    @is_too_narrow(count, range, circle, places)
+  }
+
+  last_place: i128 = 60.pow(places + hidden_places - count)
+  dropped = circle * per_unit * @turns
+  first = (range.low + dropped - 1).floor_div(last_place * @days) + 1
+  last = (range.high + dropped).floor_div(last_place * @days)
+  prove every daily: Int {
+    @lists(daily, count, range, circle, places)
+      == (daily % last_place == 0 and first <= daily / last_place <= last)
+  }
+
+  if first < last { Span { least: first * last_place, most: last * last_place } } else { none }
+}
+
+// Writes the lowest and the highest of the range's daily constants. Returns none if they're too
+// close together to write.
+pub fn Period.spell(self, range: Range, circle: Weight, places: Size) -> (Text, Text)? {
+  spec fewest = max(listed_places, places)
+
+  // They have six places or the table's own, or else the fewest more that give two numbers.
+  claim if result is some((low, high)) {
+    any count in fewest..places + hidden_places + 1 {
+      @are_ends(written_as(low, places), written_as(high, places), count, range, circle, places)
+        and every fewer in fewest..count { @is_too_narrow(fewer, range, circle, places) }
+    }
+  } else {
+    @is_too_narrow(places + hidden_places, range, circle, places)
+  }
+
+  // No six-place number of the range's is outside them.
+  claim every daily: Int {
+    if result is some((low, high))
+        and is_writable(daily, 6, places)
+        and range.low <= @over_step(daily, circle) <= range.high {
+      written_as(low, places) <= daily <= written_as(high, places)
+    }
+  }
+
+  for count in max(listed_places, places)..places + hidden_places + 1 {
+    invariant every fewer in fewest..count { @is_too_narrow(fewer, range, circle, places) }
+
+    if @ends_in(count, range, circle, places) is some(ends) {
+      prove every daily: Int {
+        if is_writable(daily, 6, places) { is_writable(daily, count, places) }
+      } by {
+        more_places_write_it(daily, 6, count, places)
+      }
+
+      return (constants.spell(ends.least, places), constants.spell(ends.most, places))
+    }
+  }
+
+  none
+}
+
+proof fn more_places_write_it(daily: Int, count: Int, more: Int, places: Int) {
+  require count <= more <= places + hidden_places
+  decreases more - count
+  claim if is_writable(daily, count, places) { is_writable(daily, more, places) }
+
+  if count < more {
+    writing.remainder_splits(max(daily, -daily), 60, 60.power(places + hidden_places - count - 1))
+    more_places_write_it(daily, count + 1, more, places)
+  }
 }

@@ -4,29 +4,44 @@ import ./numeral { max_units }
 import ./report
 import ./scribes { Tradition }
 
-fn spelled(constant: Constant, circle: Weight, places: Size, days: Days, turns: Turns) -> Text {
-  constants.spell(Period { days, turns }.per_day(constant, circle, places), places)
+fn spelled(range: Range, circle: Weight, places: Size, days: Days, turns: Turns = 0) -> Text? {
+  (low, high) = try Period { days, turns }.spell(range, circle, places)
+  "{low} to {high}"
 }
 
 test "the turns are added before dividing, and the result doesn't wrap" {
-  expect spelled(6 * per_unit, 24, 0, days: 10, turns: 1) == "3"
-  expect spelled(15 * per_unit, 360, 0, days: 2, turns: 3) == "547;30"
+  range = Range { low: 6 * per_unit, high: 16 * per_unit }
+  expect spelled(range, 24, 0, days: 10, turns: 1) == "3 to 4"
+  expect spelled(range, 360, 0, days: 2, turns: 3) == "543 to 548"
 }
 
-test "a half of the sixth place goes up, and anything less goes down" {
-  expect spelled(1, 360, 0, days: 2, turns: 0) == "0;00,00,00,00,00,01"
-  expect spelled(1, 360, 0, days: 3, turns: 0) == "0"
-  expect spelled(2, 360, 0, days: 3, turns: 0) == "0;00,00,00,00,00,01"
-  expect spelled(150, 360 * 60, 1, days: 1, turns: 0) == "0;00,00,00,00,00,03"
-  expect spelled(149, 360 * 60, 1, days: 1, turns: 0) == "0;00,00,00,00,00,02"
+test "an end is kept if it can be written, and otherwise moves inward" {
+  expected = "0;00,00,00,00,00,01 to 0;00,00,00,00,00,02"
+  expect spelled(Range { low: each(1, 2, 3), high: each(6, 7, 8) }, 360, 0, days: 3) == expected
+  expect spelled(Range { low: each(1, 60), high: each(120, 179) }, 360 * 60, 1, days: 1) == expected
 }
 
-test "the largest constant takes the most turns, and keeps the table's places" {
-  largest = max_units * per_unit - 1
+test "further places are only used until they give two numbers" {
+  expect spelled(Range { low: 3_599, high: 3_660 }, 360 * 3600, 2, days: 1)
+    == "0;00,00,00,00,00,01 to 0;00,00,00,00,00,01,01"
+  expect spelled(Range { low: 3_599, high: 3_659 }, 360 * 3600, 2, days: 1)
+    == "0;00,00,00,00,00,00,59,59 to 0;00,00,00,00,00,01,00,59"
+  expect spelled(Range { low: each(3, 4), high: 5 }, 360 * 3600, 2, days: 3) is none
+}
+
+test "the largest constants take the most turns, and keep the table's places" {
+  largest = Range { low: (max_units - 2) * per_unit, high: max_units * per_unit - 1 }
+  nines = ",59".repeat(9)
   expect spelled(largest, max_units, 11, days: 1, turns: 100_000)
-    == "36000360;00,00,00,00,00,00,00,00,00,00,00"
+    == "36000359;59{nines},58 to 36000359;59{nines},59"
   expect spelled(largest, max_units, 11, days: 100_000, turns: 100_000)
-    == "360;00,12,57,36,00,00,00,00,00,00,00"
+    == "360;00,12,57,35{nines},56 to 360;00,12,57,35{nines},59"
+}
+
+test "a range that has fewer than two daily constants in any places says so" with scenarios {
+  // Under truncation, the constant is between 10 + 1/100,000 and 10 + 1/99,999.
+  files: List<Text> = ["1 10\n100 280\n1000 280\n10000 280\n99999 270\n100000 281\n"]
+  expect report_on(files, "--days 100000").contains("\nDaily constant: too narrow to write\n")
 }
 
 test "each rule's range gets a daily constant" with scenarios {
@@ -40,13 +55,13 @@ test "each rule's range gets a daily constant" with scenarios {
 
     Under rounding
     Constant: 29;34,08,35 to 29;34,08,37,29 (shortest: 29;34,08,35)
-    Daily constant: 0;59,08,17,10 to 0;59,08,17,14,58
+    Daily constant: 0;59,08,17,10 to 0;59,08,17,14,59,59
     Copy  Accepted  Carrying  Slips  Lost  Errors
     A            6         0      0     0
 
     Under truncation
     Constant: 29;34,08,40 to 29;34,08,44,59 (shortest: 29;34,08,40)
-    Daily constant: 0;59,08,17,20 to 0;59,08,17,29,58
+    Daily constant: 0;59,08,17,20 to 0;59,08,17,29,59,59
     Copy  Accepted  Carrying  Slips  Lost  Errors
     A            5         0      1     0  slip at row 30 (29;34,09)
 
@@ -77,14 +92,14 @@ test "a turn is added, and a slip and a lost place are reported as ever" with sc
 
     Under truncation
     Constant: 35;17,30 to 35;17,35,59 (shortest: 35;17,30)
-    Daily constant: 13;10,35 to 13;10,35,11,58
+    Daily constant: 13;10,35 to 13;10,35,11,59,59,59
     Copy  Accepted  Carrying  Slips  Lost  Errors
     A            6         0      0     0
     B            5         0      1     0  slip at row 4 (141;40)
 
     Under rounding
     Constant: 35;17,25 to 35;17,29,59 (shortest: 35;17,25)
-    Daily constant: 13;10,34,50 to 13;10,34,59,58
+    Daily constant: 13;10,34,50 to 13;10,34,59,59,59,59
     Copy  Accepted  Carrying  Slips  Lost  Errors
     A            6         0      0     0
     B            5         0      1     0  slip at row 4 (141;40)
@@ -118,14 +133,14 @@ test "a daily constant follows a sought radix, and isn't written in signs" with 
     Under truncation
     Constant: 0;08,48,49 to 0;08,49,11 (shortest: 0;08,49)
     Radix: 9s 18;02,53 to 9s 18;02,54 (with the shortest constant: 9s 18;02,53)
-    Daily constant: 0;59,08,19,37,14,25 to 0;59,08,19,37,25,15
+    Daily constant: 0;59,08,19,37,13,56 to 0;59,08,19,37,25,44
     Copy  Accepted  Carrying  Slips  Lost  Errors
     A            6         0      0     0
 
     Under rounding
     Constant: 0;08,48,49 to 0;08,49,11 (shortest: 0;08,49)
     Radix: 9s 18;02,52,30 to 9s 18;02,53,30 (with the shortest constant: 9s 18;02,53)
-    Daily constant: 0;59,08,19,37,14,25 to 0;59,08,19,37,25,15
+    Daily constant: 0;59,08,19,37,13,56 to 0;59,08,19,37,25,44
     Copy  Accepted  Carrying  Slips  Lost  Errors
     A            6         0      0     0
 
@@ -153,14 +168,14 @@ test "a daily constant follows a given radix" with scenarios {
     Under truncation
     Constant: 359;45,24,58 to 359;45,24,58,39 (shortest: 359;45,24,58)
     Radix: 330;45,00,04
-    Daily constant: 0;59,08,17,15,17,16 to 0;59,08,17,15,23,40
+    Daily constant: 0;59,08,17,15,17,16 to 0;59,08,17,15,23,50
     Copy  Accepted  Carrying  Slips  Lost  Errors
     A            5         0      0     0
 
     Under rounding
     Constant: 359;45,24,43 to 359;45,24,48,39 (shortest: 359;45,24,43)
     Radix: 330;45,00,04
-    Daily constant: 0;59,08,17,12,49,19 to 0;59,08,17,13,45,02
+    Daily constant: 0;59,08,17,12,49,19 to 0;59,08,17,13,45,12
     Copy  Accepted  Carrying  Slips  Lost  Errors
     A            5         0      0     0
 
@@ -186,13 +201,13 @@ test "a turn is as large as the modulus" with scenarios {
 
     Under truncation
     Constant: 6;00 to 6;00,14 (shortest: 6;00)
-    Daily constant: 3;00 to 3;00,01,24
+    Daily constant: 3;00 to 3;00,01,29,59,59,59
     Copy  Accepted  Carrying  Slips  Lost  Errors
     A            4         0      0     0
 
     Under rounding
     Constant: 5;59,53 to 6;00,07 (shortest: 6;00)
-    Daily constant: 2;59,59,18 to 3;00,00,42
+    Daily constant: 2;59,59,15 to 3;00,00,44,59,59,59
     Copy  Accepted  Carrying  Slips  Lost  Errors
     A            4         0      0     0
 
@@ -219,26 +234,26 @@ test "each range that's as good has its own daily constant" with scenarios {
     Under truncation
     Constant: 0;00 to 0;00,29 (shortest: 0;00)
     Radix: 5;00 to 5;01 (with the shortest constant: 5;00)
-    Daily constant: 0;00 to 0;00,14,30
+    Daily constant: 0;00 to 0;00,14,59,59,59,59
     Copy  Accepted  Carrying  Slips  Lost  Errors
     A            3         0      0     0
     Or, just as well:
     Constant: 359;59,31 to 359;59,59 (shortest: 359;59,31)
     Radix: 5;00 to 5;01 (with the shortest constant: 5;00,58)
-    Daily constant: 179;59,45,30 to 179;59,59,30
+    Daily constant: 179;59,45,00,00,00,01 to 179;59,59,59,59,59,59
     Copy  Accepted  Carrying  Slips  Lost  Errors
     A            3         0      0     0
 
     Under rounding
     Constant: 0;00 to 0;00,29 (shortest: 0;00)
     Radix: 4;59,30 to 5;00,30 (with the shortest constant: 5;00)
-    Daily constant: 0;00 to 0;00,14,30
+    Daily constant: 0;00 to 0;00,14,59,59,59,59
     Copy  Accepted  Carrying  Slips  Lost  Errors
     A            3         0      0     0
     Or, just as well:
     Constant: 359;59,31 to 359;59,59 (shortest: 359;59,31)
     Radix: 4;59,30 to 5;00,30 (with the shortest constant: 5;00,28)
-    Daily constant: 179;59,45,30 to 179;59,59,30
+    Daily constant: 179;59,45,00,00,00,01 to 179;59,59,59,59,59,59
     Copy  Accepted  Carrying  Slips  Lost  Errors
     A            3         0      0     0
 
@@ -394,9 +409,9 @@ test "a value outside its limits is refused by its option's name" with scenarios
 
 test "the limits themselves are accepted" with scenarios {
   expect report_on(short_table, "--days 1 --turns 100000")
-    .contains("\nDaily constant: 36000010;17 to 36000010;17,19\n")
+    .contains("\nDaily constant: 36000010;17 to 36000010;17,19,59,59,59,59\n")
   expect report_on(short_table, "--days 100000 --turns 0")
-    .contains("\nDaily constant: 0;00,00,22,12,43,12 to 0;00,00,22,13,24,14\n")
+    .contains("\nDaily constant: 0;00,00,22,12,43,12 to 0;00,00,22,13,26,23\n")
 }
 
 test "a period adds one line to each range, and changes nothing else" (

@@ -176,12 +176,13 @@ proof fn turns_change_no_verdict(pair: Pair, fitted: Fit) {
   }
 }
 
-fn daily_ends(fitted: Fit, period: Period, places: Size) -> (Text, Text) {
+fn daily_ends(fitted: Fit, period: Period, places: Size) -> (Text, Text)? {
   spec circle = fitted.method.circle
 
   // Each daily constant that a reader finds between the ends adds up to a constant of the fit's.
-  claim every listed: i128 {
-    if written_as(result.0, places) <= listed <= written_as(result.1, places) {
+  claim every listed: Int {
+    if result is some((low, high))
+        and written_as(low, places) <= listed <= written_as(high, places) {
       any constant: Constant {
         constant == period.over_step(listed, circle) and fitted.pairs.has_constant(constant)
       }
@@ -189,17 +190,20 @@ fn daily_ends(fitted: Fit, period: Period, places: Size) -> (Text, Text) {
   }
 
   // An editor never misses a six-place parameter that adds up to one of them.
-  claim every listed: i128 {
+  claim every listed: Int {
     every pair: Pair {
-      if fitted.pairs.has(pair)
+      if result is some((low, high))
+          and fitted.pairs.has(pair)
           and pair.constant == period.over_step(listed, circle)
           and daily.is_writable(listed, 6, places) {
-        written_as(result.0, places) <= listed <= written_as(result.1, places)
+        written_as(low, places) <= listed <= written_as(high, places)
       }
     }
+  } by {
+    prove if fitted.pairs.has(pair) { fitted.pairs.constants().has(pair.constant) }
   }
 
-  period.spell(fitted.reported_range(), fitted.method.circle, places)
+  period.spell(fitted.pairs.constants(), fitted.method.circle, places)
 }
 
 fn summary(fitted: Fit, copies: Synopsis, period: Period?) -> Text {
@@ -215,8 +219,10 @@ fn summary(fitted: Fit, copies: Synopsis, period: Period?) -> Text {
   }
 
   if period is some(given) {
-    (low, high) = daily_ends(fitted, given, places)
-    text.add("Daily constant: {low} to {high}\n")
+    text.add(match daily_ends(fitted, given, places) {
+      some((low, high)) => "Daily constant: {low} to {high}\n"
+      none => "Daily constant: too narrow to write\n"
+    })
   }
 
   errors = mistakes.in_fit(fitted)

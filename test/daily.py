@@ -1,5 +1,5 @@
 #!/usr/bin/env python3
-"""Works out each daily constant from the report without --days, with exact fractions."""
+"""Works out each range's daily constants from the entries that it accepts, with exact fractions."""
 import math
 import os
 import random
@@ -26,13 +26,48 @@ def collate(*options):
     return subprocess.check_output([os.environ["PROGRAM"], "A", *map(str, options)], text=True)
 
 
+def furthest(inside, outside, is_in):
+    while abs(outside - inside) > 1:
+        middle = (inside + outside) // 2
+        inside, outside = (middle, outside) if is_in(middle) else (inside, middle)
+    return inside
+
+
+def constants_of(block, rule, rows, modulus, places, is_sought):
+    """The least and the most that give every row but the slips what the shortest constant does.
+
+    They're counted six places below the table's last, since no daily constant is any finer.
+    """
+    unit, scale = 60**6, 60 ** (places + 6)
+    shortest = int(parse(re.search(r"shortest: (\S+)\)", block)[1]) * scale)
+    radix = re.search(r"^Radix: .*?([\d;,]+)\)?$", block, re.M)
+    start = int(parse(radix[1] if radix else "0") * scale) + (rule == "rounding") * unit // 2
+    slips = set(map(int, re.findall(r"slip at row (\d+)", block)))
+    steps = [row - is_sought * rows[0] for row in rows if row not in slips]
+    floors = [(at, (start + shortest * at) // unit * unit) for at in steps]
+
+    def fits(constant):
+        starts = [floor - constant * at for at, floor in floors]
+        return max(starts) <= (max(starts) if is_sought else start) < min(starts) + unit
+
+    reach = 2 * unit // (steps[-1] - steps[0]) + 1
+    beyond = max(shortest - reach, -1), min(shortest + reach, modulus * scale)
+    return [Fraction(furthest(shortest, end, fits), scale) for end in beyond]
+
+
+def daily_line(ends, modulus, places, days, turns):
+    low, high = ((end + turns * modulus) / days for end in ends)
+    for count in range(max(6, places), places + 7):
+        first, last = math.ceil(low * 60**count), math.floor(high * 60**count)
+        if first < last:
+            texts = (spell(Fraction(end, 60**count), places) for end in (first, last))
+            return f"Daily constant: {' to '.join(texts)}\n"
+    return "Daily constant: too narrow to write\n"
+
+
 def check(chance, modulus, places, rows, days, turns):
     def any_value():
         return Fraction(chance.randrange(modulus * 60 ** (places + 2)), 60 ** (places + 2))
-
-    def daily(end):
-        exact = (parse(end) + turns * modulus) / days
-        return spell(Fraction(math.floor(exact * 60**6 + Fraction(1, 2)), 60**6), places)
 
     constant, radix = any_value(), any_value()
     options = chance.choice([[], ["--find-radix"], ["--radix", spell(radix, places)]])
@@ -41,13 +76,14 @@ def check(chance, modulus, places, rows, days, turns):
             units = math.floor(((radix if options else 0) + constant * row) % modulus * 60**places)
             file.write(f"{row} {spell(Fraction(units, 60**places), places)}\n")
 
-    options += ["--modulus", modulus]
-    expected, count = re.subn(
-        r"Constant: (\S+) to (\S+) .*\n(Radix: .*\n)?",
-        lambda found: f"{found[0]}Daily constant: {daily(found[1])} to {daily(found[2])}\n",
-        collate(*options),
-    )
+    def with_daily_line(found):
+        rule = re.findall(r"^Under (\w+)", found.string[: found.start()], re.M)[-1]
+        ends = constants_of(found[0], rule, rows, modulus, places, "--find-radix" in options)
+        return found[1] + daily_line(ends, modulus, places, days, turns) + found[2]
 
+    options += ["--modulus", modulus]
+    range_pattern = r"(Constant: .*\n(?:Radix: .*\n)?)(Copy .*\nA .*\n)"
+    expected, count = re.subn(range_pattern, with_daily_line, collate(*options))
     report = collate(*options, "--days", days, "--turns", turns)
     assert count > 0 and report == expected, (options, days, turns, report[:2000])
 
