@@ -278,6 +278,50 @@ test "two equal guesses are only perhaps the same" {
     == ["+1;00 carried from row 3 (amount guessed) | B | C"]
 }
 
+test "a slip elsewhere in the copy doesn't make a guess certain" {
+  legible = "10;17 20;34 30;51 42;08 52;25 62;42"
+  expect text_on(from_entries([whole, legible, "10;17 21;34 30;51 42;? 52;? 62;?"])) == """
+    Rounding habit: undecided, since truncation and rounding fit equally well
+    Constants are for a step of 1 in the argument.
+
+    Under truncation
+    Constant: 10;17 to 10;17,09,59 (shortest: 10;17)
+    Copy  Accepted  Carrying  Slips  Lost  Errors
+    A            6         0      0     0
+    B            3         3      0     0  +1;00 carried from row 4
+    C            2         3      1     0  slip at row 2 (21;34); +1;00 carried from row 4 (amount guessed)
+
+    Under rounding
+    Constant: 10;16,55 to 10;17,04,59 (shortest: 10;17)
+    Copy  Accepted  Carrying  Slips  Lost  Errors
+    A            6         0      0     0
+    B            3         3      0     0  +1;00 carried from row 4
+    C            2         3      1     0  slip at row 2 (21;34); +1;00 carried from row 4 (amount guessed)
+
+    Annotated table, by truncation
+    Row  Recomputed  A      B                      C
+      1  10;17       10;17  10;17                  10;17
+      2  20;34       20;34  20;34                  21;34 [slip for 20;34]
+      3  30;51       30;51  30;51                  30;51
+      4  41;08       41;08  42;08 [carries +1;00]  42;? [read 42;08, carries +1;00, doubtful]
+      5  51;25       51;25  52;25 [carries +1;00]  52;? [read 52;25, carries +1;00, doubtful]
+      6  61;42       61;42  62;42 [carries +1;00]  62;? [read 62;42, carries +1;00, doubtful]
+
+    Shared errors
+    Error                     In  Perhaps in
+    +1;00 carried from row 4  B   C
+
+    """
+}
+
+test "an amount that's legible in one stretch is still a guess in another" {
+  text = text_on(from_entries([by_tens, "13 23 33 40 50 60 ?3 ?3 ?3"]))
+  expect summary_of("B", text).ends_with(
+    "  +3 carried from row 1; put right at row 4; +3 carried from row 7 (amount guessed)"
+  )
+  expect text.count("carries +3]") == 3 and text.count("carries +3, doubtful]") == 3
+}
+
 type Copying = right | slip(scribes.Amount) | carry(scribes.Amount) | put_right
 type Wear = whole | torn_off | lost | digit_lost(Bool)
 
