@@ -407,3 +407,19 @@ test "a cropped copy's mistake in the degrees is one error, and is never given a
   expect text.count("carries") == 31 - first
   expect text.count("carries +{degrees};00, doubtful]") == 31 - first
 }
+
+test "an amount is a guess just if no wholly legible entry carries it in its own stretch" (
+  rows: [(Copying, Bool); 9],
+) {
+  entries = copied(rows.map(row => row.0))
+  remains = List.filled_by(9, at => if rows[at].1 { "??{entries[at][2..]}" } else { entries[at] })
+  copies = from_entries([by_25s, by_25s, by_25s, remains.join(" ")])
+  findings = (search.outcomes(copies).first() else return).fits[0].findings[27..]
+  for stretch in findings.chunks_by(each => each.carried) {
+    is_shown = stretch.any(each => {
+      each.verdict is :carried and not each.observation.entry.transcription.has('?')
+    })
+
+    expect stretch.all(each => each.is_guessed == (each.carried != 0 and not is_shown))
+  }
+}

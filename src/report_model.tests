@@ -94,6 +94,7 @@ fn account_of(fitted: Fit, made: Tradition, copies: [Copy]) -> Account {
       expect values.all(value => verdict_on(line, value, carried, made) == verdict)
       is_guessed = carried != 0 and every row in 0..each.lines.size {
         each.lines[row].value != (recomputed[row][0] + carried) % made.shape.circle
+          or findings[min(row, at)..max(row, at) + 1].any(between => between.carried != carried)
       }
 
       Judged { line, values, carried, is_guessed, verdict }
