@@ -16,7 +16,8 @@ None.
    where only damaged entries show it, if a guessed amount explains them.
 6. Copies are only said to share an error if they go wrong in the same way at the same place. No two
    copies that share one, or may, are left out.
-7. A guessed amount is never presented as certain, and never puts two copies together under `In`.
+7. A guessed amount is never presented as certain, and never puts two copies together under `In`. An
+   amount is a guess unless a wholly legible entry shows it in the stretch that carries it.
 8. With `--find-radix`, a table that was computed without a fault gets no errors, however fine its
    radix was.
 9. `--days` and `--turns` only add the `Daily constant:` lines. The ranges for the table's own step, the
@@ -37,10 +38,10 @@ None.
 - A carried mistake needs two entries that show it, and an entry of that copy has to offer its amount.
   Going back to the true values weighs as much as making the mistake, but is never listed as shared.
 - A damaged entry with a legible digit offers a guess: its lost places and digits are filled in from
-  the recomputed value, and if that's in range, the difference is the amount. It isn't a guess if a
-  wholly legible entry anywhere in the copy is out by as much.
-- On a tie, an amount that isn't guessed comes first, then the guess nearest zero, then the positive
-  one. Explanations with several guesses are compared by adding up how far those are from zero.
+  the recomputed value, and if that's in range, the difference is the amount.
+- On a tie, an amount that a wholly legible entry anywhere in the copy is out by comes first, even where
+  it's a guess. Then comes the guess nearest zero, and then the positive one. Explanations with several
+  of those other guesses are compared by adding up how far they are from zero.
 - A mistake that's added to a guessed one is guessed too, since its amount is the difference. A cell
   is only doubtful for that reason if the total that it carries is a guess.
 - If two explanations of one copy tie under one constant, one is shown, and the tie isn't marked.

@@ -96,8 +96,9 @@ Each constant fits with some radix between them, but not with every one. The rad
 the shortest constant, and you can give it to `--radix`, along with the same epoch. The rounding habit
 is always undecided, since rounding fits wherever truncation does, with a radix half a unit lower.
 
-An error that ends in `(amount guessed)` rests on damaged entries. If `31;?` stands where `30;51`
-belongs, what's lost is filled in from the recomputed value, and the guess is `+1;00`.
+An error that ends in `(amount guessed)` rests on damaged entries, since no wholly legible entry shows
+the amount in the stretch that carries it. If `31;?` stands where `30;51` belongs, what's lost is filled
+in from the recomputed value, and the guess is `+1;00`.
 
 Under shared errors, `Perhaps in` names copies that are wrong there too, but where too much is lost
 to say that the error is the same. That includes a copy in which a gap has left only traces of
@@ -199,9 +200,11 @@ Proved:
   transcription with at most a note in brackets after it. A row that a copy lacks has `-`.
 - **Each copy's errors.** The list has each slip, and one error for each change in what the copy
   carries, with its row and amount. It has nothing else.
-- **Guesses.** Once an amount is marked as a guess, each cell that carries it is `doubtful`, and any
-  amount that's worked out from it is a guess too. A guess is never under `In` with another copy, and
-  only heads a line of other guesses.
+- **Guesses.** An amount is marked as a guess just if no wholly legible entry shows it in the stretch that
+  carries it, going by one radix and constant of the range. Passing that mark on to the entries is only
+  tested. Once it's there, each cell that carries the amount is `doubtful`, and any amount that's worked
+  out from it is a guess too. A guess is never under `In` with another copy, and only heads a line of
+  other guesses.
 
 Proved of the shared errors, for the range that the table is annotated by:
 - **`In`** only groups errors at the same row that have the same wholly legible number, or the same
@@ -218,8 +221,8 @@ Proved of the shared errors, for the range that the table is annotated by:
 
 Only tested:
 - **Choosing the explanation:** that the search finds those with the fewest errors and all of their
-  constants, and tells a carried mistake from a run of slips. So are which amounts are guesses, and
-  which entries count as legible. The proofs above hold of whatever it chooses. It's compared with
+  constants, and tells a carried mistake from a run of slips. So is which entries count as
+  legible. The proofs above hold of whatever it chooses. It's compared with
   models that try every constant on small tables, with a radix, an epoch, a step, up to one place after
   the semicolon, missing rows, cropped copies and all three notations. The order of guesses on a tie
   has just examples.

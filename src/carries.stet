@@ -12,8 +12,7 @@ pub const slip_cost = 3
 pub const carry_cost = 4
 
 pub data Explanation {
-  carried: List<Units>,         // For each entry, how far earlier mistakes have put it out.
-  guessed: Set<Units> = Set(),  // Those amounts that no wholly legible entry shows.
+  carried: List<Units>,  // For each entry, how far earlier mistakes have put it out.
   cost: Int,
 }
 
@@ -22,7 +21,7 @@ pub data Explanation {
 data Run {
   carried: Units,
   rank: Size,
-  remoteness: i128 = 0,  // How far a guess is from zero. It's 0 if the amount isn't guessed.
+  remoteness: i128 = 0,  // How far the amount is from zero, if only damaged entries offer it.
   start: Size = 0,
   saving: Int,
   guesswork: i128 = 0,  // The remoteness of this run and of those before it.
@@ -47,14 +46,90 @@ fn Run.after(self, previous: Run, start: Size) -> Run {
 pub fn explain(observations: [Observation], method: Method, pair: Pair) -> Explanation {
   point = Patch.with_radix(pair.radix, Range { low: pair.constant, high: pair.constant })
   best = best_runs(observations, method, [point])
-  var carried = List<Units>(), guessed = Set<Units>()
+  var carried = List<Units>()
   while carried.size < observations.size {
     end = observations.size - carried.size
     carried.grow_by(end - best[end].start, best[end].carried)
-    if best[end].remoteness > 0 { guessed.add(best[end].carried) }
   }
 
-  Explanation { carried: carried.reversed(), guessed, cost: cost_of(best, observations) }
+  Explanation { carried: carried.reversed(), cost: cost_of(best, observations) }
+}
+
+// Says for each entry whether the amount that it carries is a guess.
+pub fn guesses(
+  observations: [Observation],
+  carried: [Units],
+  method: Method,
+  pair: Pair,
+) -> List<Bool> {
+  require carried.size == observations.size
+  claim result.size == carried.size
+  claim every at in 0..carried.size {
+    result[at] == is_guess(at, observations, carried, method, pair)
+  }
+
+  var found = List<Bool>()
+  while found.size < carried.size {
+    invariant found.size <= carried.size
+    invariant if 0 < found.size < carried.size { carried[found.size - 1] != carried[found.size] }
+    invariant every at in 0..found.size {
+      found[at] == is_guess(at, observations, carried, method, pair)
+    }
+
+    start = found.size
+    amount = carried[start]
+    end = end_of_stretch(start, carried)
+    is_shown = any row in start..end {
+      observations[row].value == method.value(pair, observations[row].steps, amount)
+    }
+
+    prove every at in start..end {
+      is_guess(at, observations, carried, method, pair) == (amount != 0 and not is_shown)
+    } by {
+      stretch_has_just_its_rows(at, start, end, carried)
+    }
+
+    found.grow_by(end - start, amount != 0 and not is_shown)
+  }
+
+  found
+}
+
+fn end_of_stretch(start: Size, carried: [Units]) -> Size {
+  require start < carried.size
+  claim start < result <= carried.size and carried.get(result) != carried[start]
+  claim every at in start..result { carried[at] == carried[start] }
+
+  var end = start + 1
+  while end < carried.size and carried[end] == carried[start] { end += 1 }
+  end
+}
+
+// An amount is a guess unless a wholly legible entry shows it in the stretch that carries it.
+spec fn is_guess(
+  at: Int,
+  observations: [Observation],
+  carried: [Units],
+  method: Method,
+  pair: Pair,
+) -> Bool {
+  amount = carried.get(at) else return false
+  amount != 0 and not any row, each in observations {
+    each.value == method.gives(pair, each.steps, amount) and are_in_one_stretch(at, row, carried)
+  }
+}
+
+spec fn are_in_one_stretch(at: Int, row: Int, carried: [Units]) -> Bool {
+  every between in min(at, row)..max(at, row) + 1 { carried.get(between) == carried.get(at) }
+}
+
+proof fn stretch_has_just_its_rows(at: Int, start: Int, end: Int, carried: [Units]) {
+  require 0 <= start <= at < end <= carried.size
+  require every row in start..end { carried[row] == carried[start] }
+  require carried.get(start - 1) != carried[start], carried.get(end) != carried[start]
+  claim every row in 0..carried.size {
+    are_in_one_stretch(at, row, carried) == (start <= row < end)
+  }
 }
 
 // No pair explains the copy for less. This tries every value that the pairs give each row, so it's
@@ -125,18 +200,18 @@ fn best_runs(observations: [Observation], method: Method, pairs: [Patch]) -> Lis
 }
 
 // There's a run for zero, and for each amount that an entry offers. The legible entries go first,
-// so that an amount is only a guess if none of them shows it.
+// so that an amount that any of them shows wins a tie.
 fn runs_to_try(observations: [Observation], method: Method, pairs: [Patch]) -> Map<Units, Run> {
   var runs = Map<Units, Run>()
   runs[0] = Run { carried: 0, rank: 0, saving: 0 }
-  for is_guess in [false, true] {
+  for is_damaged in [false, true] {
     for observation in observations {
-      if (observation.value is none) != is_guess { continue }
-      if is_guess and observation.entry.reading.is_lost() { continue }
+      if (observation.value is none) != is_damaged { continue }
+      if is_damaged and observation.entry.reading.is_lost() { continue }
       for computed in method.each_value(pairs, observation.steps) {
         carried = amount_offered(observation, computed, method) else continue
         if runs.has(carried) { continue }
-        remoteness = if is_guess { remoteness_of(carried, method) } else { 0 }
+        remoteness = if is_damaged { remoteness_of(carried, method) } else { 0 }
         runs[carried] = Run {
           carried,
           rank: runs.size,

@@ -9,6 +9,13 @@ fn explained(entries: Str, increment: Int) -> Explanation {
 // Explains a table that should go up by 10 a row.
 fn by_tens(entries: Str) -> Explanation { explained(entries, 10) }
 
+fn guesses_by_tens(entries: Str) -> List<Bool> {
+  observations = samples.from_entries([entries]).columns[0].observations
+  method = Method { rule: :truncation, circle: 360 }
+  pair = Pair { radix: 0, constant: 10 * constants.per_unit }
+  guesses(observations, by_tens(entries).carried, method, pair)
+}
+
 test "an entry that's out by itself is a slip, even at either end" {
   entries = each("17 20 30 40", "10 27 30 40", "10 20 30 47", "10 20 ?7 40", "10 380 30 40")
   expect by_tens(entries) == Explanation { carried: [0, 0, 0, 0], cost: slip_cost }
@@ -36,8 +43,8 @@ test "a carried mistake starts at the first entry that shows it, even a damaged 
 }
 
 test "an amount that only shows in damaged entries is guessed, if two of them show it" {
-  expect by_tens("10 20 ?3 ?3")
-    == Explanation { carried: [0, 0, 3, 3], guessed: Set.of([3]), cost: carry_cost }
+  expect by_tens("10 20 ?3 ?3") == Explanation { carried: [0, 0, 3, 3], cost: carry_cost }
+  expect guesses_by_tens("10 20 ?3 ?3") == [false, false, true, true]
   expect by_tens(each("10 20 30 ?3", "10 20 ?3 ?", "10 20 ?3 4?"))
     == Explanation { carried: [0, 0, 0, 0], cost: slip_cost }
 }
@@ -58,6 +65,7 @@ test "on a tie the guess nearest zero wins, and then the positive one" {
 test "on a tie an amount that a legible entry shows wins, wherever that entry is" {
   expect by_tens("23 20 30 40 ?3 ?3")
     == Explanation { carried: [0, 0, 0, 0, 13, 13], cost: slip_cost + carry_cost }
+  expect guesses_by_tens("23 20 30 40 ?3 ?3") == [false, false, false, false, true, true]
 
   // A guess of +10 would fit one row more, but the next mistake may as well take that row.
   expect by_tens("10 33 30 40 50 7? 8? ??0 110 120") == Explanation {

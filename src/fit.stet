@@ -18,7 +18,7 @@ pub data Finding {
   column: Size,  // Which copy it's in.
   observation: Observation,
   carried: Units,    // What this stretch of the copy is out by.
-  is_guessed: Bool,  // No wholly legible entry of the copy shows that amount.
+  is_guessed: Bool,  // No wholly legible entry of the stretch shows that amount.
   verdict: Verdict,
 }
 
@@ -104,6 +104,7 @@ pub fn findings_under(pair: Pair, method: Method, copies: Synopsis) -> List<Find
     invariant are_in_order(findings)
 
     explanation = carries.explain(column.observations, method, pair)
+    guesses = carries.guesses(column.observations, explanation.carried, method, pair)
     for row, observation in column.observations {
       invariant every finding in findings {
         is_from(finding, copies)
@@ -121,7 +122,7 @@ pub fn findings_under(pair: Pair, method: Method, copies: Synopsis) -> List<Find
 
       carried = explanation.carried[row]
       verdict = judge(observation, method.value(pair, observation.steps), carried, method)
-      is_guessed = explanation.guessed.has(carried)
+      is_guessed = guesses[row]
       findings.push(Finding { column: at, observation, carried, is_guessed, verdict })
     }
   }
