@@ -322,6 +322,58 @@ test "an amount that's legible in one stretch is still a guess in another" {
   expect text.count("carries +3]") == 3 and text.count("carries +3, doubtful]") == 3
 }
 
+const adds_62 = "10;17 20;34 30;51 42;10 52;27 62;44"
+
+test "a cropped copy perhaps shares a mistake that it adds to one of its own" {
+  expect text_on(from_entries([whole, adds_62, "10;17 22;34 32;51 44;? 54;? 64;?"])) == """
+    Rounding habit: undecided, since truncation and rounding fit equally well
+    Constants are for a step of 1 in the argument.
+
+    Under truncation
+    Constant: 10;17 to 10;17,09,59 (shortest: 10;17)
+    Copy  Accepted  Carrying  Slips  Lost  Errors
+    A            6         0      0     0
+    B            3         3      0     0  +1;02 carried from row 4
+    C            1         5      0     0  +2;00 carried from row 2; +1;00 carried from row 4 (amount guessed)
+
+    Under rounding
+    Constant: 10;16,55 to 10;17,04,59 (shortest: 10;17)
+    Copy  Accepted  Carrying  Slips  Lost  Errors
+    A            6         0      0     0
+    B            3         3      0     0  +1;02 carried from row 4
+    C            1         5      0     0  +2;00 carried from row 2; +1;00 carried from row 4 (amount guessed)
+
+    Annotated table, by truncation
+    Row  Recomputed  A      B                      C
+      1  10;17       10;17  10;17                  10;17
+      2  20;34       20;34  20;34                  22;34 [carries +2;00]
+      3  30;51       30;51  30;51                  32;51 [carries +2;00]
+      4  41;08       41;08  42;10 [carries +1;02]  44;? [read 44;08, carries +3;00, doubtful]
+      5  51;25       51;25  52;27 [carries +1;02]  54;? [read 54;25, carries +3;00, doubtful]
+      6  61;42       61;42  62;44 [carries +1;02]  64;? [read 64;42, carries +3;00, doubtful]
+
+    Shared errors
+    Error                     In  Perhaps in
+    +1;02 carried from row 4  B   C
+
+    """
+}
+
+test "it makes no difference which copy has the earlier mistake, or if the trace is a slip" {
+  expected: List<Text> = ["+1;02 carried from row 4 | B | C"]
+  expect shared_in([
+    whole,
+    "10;17 22;34 32;51 44;10 54;27 64;44",
+    "10;17 20;34 30;51 42;? 52;? 62;?",
+  ]) == expected
+  expect shared_in([whole, adds_62, "10;17 22;34 32;51 44;10"]) == expected
+}
+
+test "a mistake of its own doesn't link a copy whose entries rule the other's out" {
+  rest = each("45;? 55;? 65;?", "44;11", "44;10 53;25 63;42", "43;08 54;? 64;?", "43;08 54;27")
+  expect shared_in([whole, adds_62, "10;17 22;34 32;51 {rest}"]).is_empty()
+}
+
 type Copying = right | slip(scribes.Amount) | carry(scribes.Amount) | put_right
 type Wear = whole | torn_off | lost | digit_lost(Bool)
 
