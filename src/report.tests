@@ -475,3 +475,41 @@ test "an amount is a guess just if no wholly legible entry carries it in its own
     expect stretch.all(each => each.is_guessed == (each.carried != 0 and not is_shown))
   }
 }
+
+type Minutes = Int where 0 <= it < 60
+type Remains = minutes_lost | degrees_lost | one_row
+
+// Twelve rows, with each amount carried from its row.
+fn carrying(increment: Increment, mistakes: [(Int, Int)]) -> List<Int> {
+  List.filled_by(12, at => {
+    (at + 1) * increment + mistakes.sum(((row, amount)) => if row <= at + 1 { amount } else { 0 })
+  })
+}
+
+fn in_full(values: [Int]) -> Text { values.map(value => written(value, :sound)).join(" ") }
+
+fn what_remains(values: [Int], remains: Remains) -> Text {
+  match remains {
+    :minutes_lost => values.map(value => "{value / 60 % 360};?").join(" ")
+    :degrees_lost => values.map(value => written(value, :blotted)).join(" ")
+    :one_row => in_full(values[..1])
+  }
+}
+
+test "what's left of a shared mistake is listed, whatever either copy carried before it" (
+  increment: Increment,
+  degrees: Degrees,
+  minutes: Minutes,
+  earlier: (u8, u8),
+  remains: Remains,
+) {
+  shared = (7, 60 * degrees + minutes)
+  sound = in_full(carrying(increment, []))
+  clear = in_full(carrying(increment, [(2, Int(earlier.0)), shared]))
+  values = carrying(increment, [(3, Int(earlier.1)), shared])
+  worn_down = "{in_full(values[..6])} {what_remains(values[6..], remains)}"
+  copies: List<Str> = [sound, sound, clear, worn_down]
+  if summary_of("D", text_on(from_entries(copies))).contains("row 7") {
+    expect shared_in(copies).any(line => line.ends_with("carried from row 7 | C | D"))
+  }
+}

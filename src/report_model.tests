@@ -342,20 +342,53 @@ fn Account.may_be_trace(self, trace: Error, run: Error, made: Tradition) -> Bool
   from = if is_settled { run.row } else { run.earliest }
   if not (from <= trace.row < @end_of(run)) { return false }
 
+  @leads(trace, run, made).any(lead => @may_follow(trace, run, lead, made))
+}
+
+// What the copy was already carrying when it made the error.
+fn Account.carried_before(self, error: Error) -> Int {
+  if error.fault is :slip(_) { return @first_entry(error).carried }
+  @entries[error.source].last_where(each => each.line.argument < error.row)?.carried else 0
+}
+
+// How far the trace's copy may be ahead of the run's. It has the same wrong numbers, or else the
+// same amount on top of what it was carrying.
+fn Account.leads(self, trace: Error, run: Error, made: Tradition) -> List<Int> {
+  [0, (@carried_before(trace) - @carried_before(run)).floor_mod(made.shape.circle)]
+}
+
+// What the run may carry. A guess may be corrected by the digits that are left in any of the other
+// copy's entries.
+fn totals_for(start: Judged, shown: [Judged], lead: Int, made: Tradition) -> List<Int> {
+  circle = made.shape.circle
+  corrected = shown.flat_map(each => each.values.filter_map(value => {
+    filled = try each.line.filled[(value + start.carried + lead) % circle]
+    (filled - value - lead).floor_mod(circle)
+  }))
+
+  [start.carried] + corrected.filter(each => each != 0)
+}
+
+fn Account.may_follow(self, trace: Error, run: Error, lead: Int, made: Tradition) -> Bool {
+  start = @first_entry(run)
+  here = @first_entry(trace)
+  is_slip = trace.fault is :slip(_)
+  is_settled = not is_slip and not here.is_guessed
+  circle = made.shape.circle
   showing = @entries[run.source].filter(each => {
     each.verdict is :carrying and run.row <= each.line.argument < @end_of(run)
   })
 
   is_one_notation = in_one_notation(run, trace, made)
   sound = @entries[trace.source].filter(each => each.verdict is not :slip)
-  is_told_apart = showing.any(ours => sound.any(theirs => {
+  compared = sound.filter(each => each.line.argument < trace.row or each.carried == here.carried)
+  is_told_apart = showing.any(ours => compared.any(theirs => {
     ours.line.argument == theirs.line.argument
-      and (theirs.line.argument < trace.row or theirs.carried == here.carried)
       and not may_match(ours.line, theirs.line, is_one_notation)
   }))
 
-  if is_told_apart { return false }
-  if is_slip and start.is_guessed and showing.any(ours => {
+  if lead == 0 and is_told_apart { return false }
+  if lead == 0 and is_slip and start.is_guessed and showing.any(ours => {
     ours.line.argument == trace.row
       and may_match(ours.line, here.line, is_one_notation)
       and not ours.may_have(here.carried, made)
@@ -370,19 +403,13 @@ fn Account.may_be_trace(self, trace: Error, run: Error, made: Tradition) -> Bool
       and not each.may_have(0, made)
   })
 
-  // A guess may be corrected by the digits that are left in any of the other copy's entries.
-  circle = made.shape.circle
-  corrected = shown.flat_map(each => each.values.filter_map(value => {
-    filled = try each.line.filled[(value + start.carried) % circle]
-    (filled - value).floor_mod(circle)
-  }))
-
-  any total in [start.carried] + corrected.filter(each => each != 0) {
-    without = sound.filter(each => not each.may_have(total, made)).map(each => each.line.argument)
+  any total in totals_for(start, shown, lead, made) {
+    theirs = (total + lead) % circle
+    without = sound.filter(each => not each.may_have(theirs, made)).map(each => each.line.argument)
     fits_trace = if is_settled {
-      here.carried == total
+      here.carried == theirs
     } else {
-      shown.all(each => each.may_have(total, made))
+      shown.all(each => each.may_have(theirs, made))
     }
 
     fits_run = if start.is_guessed and not is_settled {
@@ -394,7 +421,15 @@ fn Account.may_be_trace(self, trace: Error, run: Error, made: Tradition) -> Bool
       start.carried == total
     }
 
-    fits_trace and fits_run and showing.any(ours => {
+    // Copies that are apart anyway have to be as far apart as they were.
+    keeps_lead = lead == 0 or showing.all(ours => compared.all(each => {
+      its_own = if each.verdict is :accepted { 0 } else { each.carried }
+      each.line.argument != ours.line.argument
+        or each.may_have(theirs, made)
+        or ours.may_have(its_own + circle - lead, made)
+    }))
+
+    fits_trace and fits_run and keeps_lead and showing.any(ours => {
       row = ours.line.argument
       not without.any(between => row <= between < trace.row or trace_end <= between <= row)
     })
