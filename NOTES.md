@@ -67,6 +67,10 @@ None.
 - An error may be a trace of another copy's carried mistake if it gives the same wrong numbers where
   that mistake runs, and no sound entry tells the two copies apart there. They perhaps share it. A
   copy that only shows the sum of several mistakes is listed with the last of them.
+- An error may also be a trace of another copy's carried mistake if it fits that amount, added to
+  whatever its own copy was already carrying. A sound entry then tells the two apart if it can't be as
+  far from the other's as the copies were before. The next two rules allow for that distance too, except
+  where they compare the numbers themselves.
 - A guessed mistake may be a trace of another copy's carried mistake if its entries may carry that
   amount while it runs, whatever was guessed. If that amount is a guess too, the other's legible digits
   may correct it, so long as the entries of both still fit.

@@ -134,7 +134,7 @@ fn is_in_doubt(at: Size, best: Fit, rivals: [Fit], errors: [Mistake]) -> Bool {
   }
 
   finding = best.findings[at]
-  (finding.is_guessed and carried_by(finding) != 0)
+  (finding.is_guessed and finding.out_by() != 0)
     or rivals.any(rival => disagree(best, rival, at))
     or errors.any(mistake => may_have_reached(mistake, finding))
 }
@@ -202,17 +202,12 @@ fn notes(finding: Finding, best: Fit, copies: Synopsis) -> List<Text> {
     remarks.push("read {correction(finding, best, copies)}")
   }
 
-  carried = carried_by(finding)
+  carried = finding.out_by()
   if finding.verdict is :carried or carried != 0 {
     remarks.push("carries {signed(carried, copies)}")
   }
 
   remarks
-}
-
-// An accepted entry carries nothing, even among rows that do.
-fn carried_by(finding: Finding) -> Units {
-  if finding.verdict is :accepted { 0 } else { finding.carried }
 }
 
 // The X in "slip for X" or "read X", in the entry's own notation if it has one.
@@ -240,7 +235,7 @@ fn intended(finding: Finding, best: Fit) -> Values {
     }
   }
 
-  best.method.values(best.pairs, finding.observation.steps, carried_by(finding))
+  best.method.values(best.pairs, finding.observation.steps, finding.out_by())
 }
 
 // Whether the text gives just these values.

@@ -22,6 +22,11 @@ pub data Finding {
   verdict: Verdict,
 }
 
+// An accepted entry carries nothing, even among rows that do.
+pub fn Finding.out_by(self) -> Units {
+  if @verdict is :accepted { 0 } else { @carried }
+}
+
 // What each verdict says about a pair.
 pub spec fn is_true_of(finding: Finding, method: Method, pair: Pair) -> Bool {
   is_true(finding.verdict, finding.observation, finding.carried, method, pair)

@@ -25,7 +25,14 @@ pub spec fn may_stand_for(other: Mistake, run: Mistake, fitted: Fit) -> Bool {
       any theirs in fitted.findings {
         is_at(ours, run.column, run.row)
           and is_at(theirs, other.column, other.row)
-          and (may_carry_alike(ours, theirs, other, fitted)
+          and (may_carry_alike(ours, theirs, 0, other, fitted)
+            or may_carry_alike(
+              ours,
+              theirs,
+              gap_before(run, ours, other, theirs, fitted),
+              other,
+              fitted,
+            )
             or is_entry_of(other, run, ours, fitted))
       }
     }
@@ -35,12 +42,40 @@ spec fn is_at(finding: Finding, column: Int, row: Int) -> Bool {
   finding.column == column and finding.observation.entry.argument == row
 }
 
-// The two copies may be out by one amount. Only a guess leaves any room for that to be another
-// amount than the one that's reported.
-spec fn may_carry_alike(ours: Finding, theirs: Finding, other: Mistake, fitted: Fit) -> Bool {
-  if other.kind is :carried(_) and not theirs.is_guessed { return theirs.carried == ours.carried }
+// How far the other copy was ahead of the run's, before either made its error.
+spec fn gap_before(
+  run: Mistake,
+  ours: Finding,
+  other: Mistake,
+  theirs: Finding,
+  fitted: Fit,
+) -> Int {
+  we_add: Int = if run.kind is :carried(amount) { amount } else { 0 }
+  they_add: Int = if other.kind is :carried(amount) { amount } else { 0 }
+  gap: Int = (theirs.carried - they_add) - (ours.carried - we_add)
+  gap.floor_mod(fitted.method.circle)
+}
+
+// The other copy may be out by `lead` more than ours. Only a guess leaves any room for either to be
+// out by another amount than the one that's reported.
+spec fn may_carry_alike(
+  ours: Finding,
+  theirs: Finding,
+  lead: Int,
+  other: Mistake,
+  fitted: Fit,
+) -> Bool {
+  if other.kind is :carried(_) and not theirs.is_guessed {
+    return theirs.carried == (ours.carried + lead) % fitted.method.circle
+  }
+
+  may_fit_both(ours, theirs, lead, fitted)
+}
+
+spec fn may_fit_both(ours: Finding, theirs: Finding, lead: Int, fitted: Fit) -> Bool {
   any amount: Units {
-    mistakes.may_carry(theirs, amount, fitted)
+    lead >= 0
+      and mistakes.may_carry(theirs, (amount + lead) % fitted.method.circle, fitted)
       and if ours.is_guessed {
         ours.verdict is not :carried or mistakes.may_carry(ours, amount, fitted)
       } else {
@@ -142,9 +177,51 @@ fn may_be_trace(other: Stretch, run: Stretch, fitted: Fit) -> Bool {
   from = if is_settled { run.mistake.row } else { run.mistake.earliest }
   if row < from or is_over(run, row, findings) { return false }
 
+  gives_same_numbers(other, run, fitted) or adds_same_amount(other, run, fitted)
+}
+
+fn gives_same_numbers(other: Stretch, run: Stretch, fitted: Fit) -> Bool {
+  proved require other.is_in(fitted.findings) and run.is_in(fitted.findings)
+
   agrees = is_hidden_in_guess(other, run, fitted)
-    or common_amounts(other, run, fitted).any(amount => shows_nearby(other, run, amount, fitted))
-  agrees and not are_told_apart(other, run, findings)
+    or common_amounts(other, run, 0, fitted).any(amount => shows_nearby(other, run, amount, fitted))
+  agrees and not are_told_apart(other, run, fitted.findings, (ours, theirs) => {
+    ours.observation.entry.reading.may_be(theirs.observation.entry.reading)
+  })
+}
+
+// Copies that were already apart have different numbers, even where they make the same mistake.
+fn adds_same_amount(other: Stretch, run: Stretch, fitted: Fit) -> Bool {
+  proved require other.is_in(fitted.findings) and run.is_in(fitted.findings)
+
+  lead = lead_of(other, run, fitted)
+  lead != 0 and common_amounts(other, run, lead, fitted).any(amount => {
+    total = (amount + lead) % fitted.method.circle
+    shows_nearby(other, run, total, fitted)
+      and not are_told_apart(other, run, fitted.findings, (ours, theirs) => {
+        mistakes.may_carry(theirs, total, fitted)
+          or mistakes.may_carry(ours, fitted.method.distance(lead, theirs.out_by()), fitted)
+      })
+  })
+}
+
+// How much more the other's copy was already carrying than the run's was.
+fn lead_of(other: Stretch, run: Stretch, fitted: Fit) -> Units {
+  proved require other.is_in(fitted.findings) and run.is_in(fitted.findings)
+  claim result == gap_before(
+    run.mistake,
+    fitted.findings[run.first],
+    other.mistake,
+    fitted.findings[other.first],
+    fitted,
+  )
+
+  fitted.method.distance(run.carried_before(fitted), other.carried_before(fitted))
+}
+
+fn Stretch.carried_before(self, fitted: Fit) -> Units {
+  carried = fitted.findings[@first].carried
+  if @mistake.kind is :carried(amount) { fitted.method.distance(amount, carried) } else { carried }
 }
 
 fn is_over(run: Stretch, row: Size, findings: [Finding]) -> Bool {
@@ -163,14 +240,16 @@ fn is_hidden_in_guess(other: Stretch, run: Stretch, fitted: Fit) -> Bool {
     and not mistakes.may_carry(ours, fitted.findings[other.first].carried, fitted)
 }
 
-// What both copies may be out by, if the other's error is the run's.
-fn common_amounts(other: Stretch, run: Stretch, fitted: Fit) -> List<Units> {
+// What the run's copy may be out by, if the other's error is the run's and puts it out by `lead`
+// more.
+fn common_amounts(other: Stretch, run: Stretch, lead: Units, fitted: Fit) -> List<Units> {
   proved require other.is_in(fitted.findings) and run.is_in(fitted.findings)
   claim if not result.is_empty() {
     other.mistake.kind is not :put_right
       and may_carry_alike(
         fitted.findings[run.first],
         fitted.findings[other.first],
+        lead,
         other.mistake,
         fitted,
       )
@@ -178,10 +257,11 @@ fn common_amounts(other: Stretch, run: Stretch, fitted: Fit) -> List<Units> {
 
   ours = fitted.findings[run.first]
   theirs = fitted.findings[other.first]
+  circle = fitted.method.circle
   is_slip = other.mistake.kind is :slip(_)
   if other.mistake.kind is :put_right { return [] }
   if not is_slip and not theirs.is_guessed {
-    return if theirs.carried == ours.carried { [ours.carried] } else { [] }
+    return if theirs.carried == (ours.carried + lead) % circle { [ours.carried] } else { [] }
   }
 
   // Where the run's amount is a guess, the other's entries may have the digits that it lacks.
@@ -190,16 +270,16 @@ fn common_amounts(other: Stretch, run: Stretch, fitted: Fit) -> List<Units> {
   if ours.is_guessed {
     for each in shown {
       for value in fitted.method.each_value(fitted.pairs.patches, each.observation.steps) {
-        guess = (value + ours.carried) % fitted.method.circle
+        guess = (value + ours.carried + lead) % circle
         more = carries.amount_offered(each.observation, guess, fitted.method) else continue
-        amounts.add((ours.carried + more) % fitted.method.circle)
+        amounts.add((ours.carried + more) % circle)
       }
     }
   }
 
   amounts.keys().filter(amount => {
-    shown.all(each => mistakes.may_carry(each, amount, fitted))
-      and (not ours.is_guessed or may_run_in_both(amount, other, run, fitted))
+    shown.all(each => mistakes.may_carry(each, (amount + lead) % circle, fitted))
+      and (not ours.is_guessed or may_run_in_both(amount, lead, other, run, fitted))
   })
 }
 
@@ -216,24 +296,29 @@ fn entries_showing(other: Stretch, run: Stretch, fitted: Fit) -> List<Finding> {
 
 // Whether a guessed run's entries may carry this amount, along with the other copy's in the same
 // rows above its error.
-fn may_run_in_both(amount: Units, other: Stretch, run: Stretch, fitted: Fit) -> Bool {
+fn may_run_in_both(amount: Units, lead: Units, other: Stretch, run: Stretch, fitted: Fit) -> Bool {
   amount != 0 and fitted.findings[run.first..run.end].all(ours => {
     is_lacking = row_of(ours) < other.mistake.row
       and finding_at(other.mistake.column, row_of(ours), fitted.findings) is some(theirs)
-      and is_without(theirs, amount, fitted)
+      and is_without(theirs, (amount + lead) % fitted.method.circle, fitted)
     ours.verdict is not :carried or (mistakes.may_carry(ours, amount, fitted) and not is_lacking)
   })
 }
 
 // Whether the other copy has a sound entry that's unlike the run's in the same row. One that's
 // after a further mistake of its own doesn't count.
-fn are_told_apart(other: Stretch, run: Stretch, findings: [Finding]) -> Bool {
+fn are_told_apart(
+  other: Stretch,
+  run: Stretch,
+  findings: [Finding],
+  are_alike: fn(Finding, Finding) -> Bool,
+) -> Bool {
   findings[run.first..run.end].any(ours => {
     theirs = finding_at(other.mistake.column, row_of(ours), findings) else return false
     ours.verdict is :carried
       and theirs.verdict is not :slip
       and (row_of(theirs) < other.mistake.row or theirs.carried == findings[other.first].carried)
-      and not ours.observation.entry.reading.may_be(theirs.observation.entry.reading)
+      and not are_alike(ours, theirs)
   })
 }
 

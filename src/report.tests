@@ -509,7 +509,10 @@ test "what's left of a shared mistake is listed, whatever either copy carried be
   values = carrying(increment, [(3, Int(earlier.1)), shared])
   worn_down = "{in_full(values[..6])} {what_remains(values[6..], remains)}"
   copies: List<Str> = [sound, sound, clear, worn_down]
-  if summary_of("D", text_on(from_entries(copies))).contains("row 7") {
-    expect shared_in(copies).any(line => line.ends_with("carried from row 7 | C | D"))
-  }
+
+  // If what's left has the true values, it either shows nothing or is put right, which isn't
+  // shared.
+  errors = summary_of("D", text_on(from_entries(copies)))
+  expect shared_in(copies).any(line => line.ends_with("carried from row 7 | C | D"))
+    == (errors.contains("slip at row 7") or errors.contains("carried from row 7"))
 }
