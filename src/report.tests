@@ -374,6 +374,63 @@ test "a mistake of its own doesn't link a copy whose entries rule the other's ou
   expect shared_in([whole, adds_62, "10;17 22;34 32;51 {rest}"]).is_empty()
 }
 
+const eight_rows = "10;17 20;34 30;51 41;08 51;25 61;42 71;59 82;16"
+const adds_60 = "10;17 20;34 30;51 42;08 52;25 62;42 72;59 83;16"
+const opens_cropped = "10;17 20;34 30;51 42;? 52;? 62;47 73;04 83;21"
+
+test "a mistake that opens with damaged entries perhaps shares one that those fit" {
+  expect text_on(from_entries([eight_rows, adds_60, opens_cropped])) == """
+    Rounding habit: undecided, since truncation and rounding fit equally well
+    Constants are for a step of 1 in the argument.
+
+    Under truncation
+    Constant: 10;17 to 10;17,07,29 (shortest: 10;17)
+    Copy  Accepted  Carrying  Slips  Lost  Errors
+    A            8         0      0     0
+    B            3         5      0     0  +1;00 carried from row 4
+    C            3         5      0     0  +1;05 carried from row 4
+
+    Under rounding
+    Constant: 10;16,56,15 to 10;17,03,44 (shortest: 10;17)
+    Copy  Accepted  Carrying  Slips  Lost  Errors
+    A            8         0      0     0
+    B            3         5      0     0  +1;00 carried from row 4
+    C            3         5      0     0  +1;05 carried from row 4
+
+    Annotated table, by truncation
+    Row  Recomputed  A      B                      C
+      1  10;17       10;17  10;17                  10;17
+      2  20;34       20;34  20;34                  20;34
+      3  30;51       30;51  30;51                  30;51
+      4  41;08       41;08  42;08 [carries +1;00]  42;? [read 42;13, carries +1;05]
+      5  51;25       51;25  52;25 [carries +1;00]  52;? [read 52;30, carries +1;05]
+      6  61;42       61;42  62;42 [carries +1;00]  62;47 [carries +1;05]
+      7  71;59       71;59  72;59 [carries +1;00]  73;04 [carries +1;05]
+      8  82;16       82;16  83;16 [carries +1;00]  83;21 [carries +1;05]
+
+    Shared errors
+    Error                     In  Perhaps in
+    +1;00 carried from row 4  B   C
+
+    """
+}
+
+test "it's listed under the mistake that it may share, and not the other way round" {
+  expect shared_in([eight_rows, opens_cropped, adds_60]) == ["+1;00 carried from row 4 | C | B"]
+  expect shared_in([eight_rows, adds_60, opens_cropped, opens_cropped])
+    == ["+1;00 carried from row 4 | B | C, D", "+1;05 carried from row 4 | C, D"]
+
+  // A guess can't head that line, though.
+  guessed = "10;17 20;34 30;51 42;? 52;? 62;? 72;? 83;?"
+  expect shared_in([eight_rows, guessed, opens_cropped]) == ["+1;05 carried from row 4 | C | B"]
+}
+
+test "every damaged entry that it opens with has to fit, from the same row" {
+  opening = each("30;51 42;? 52;3?", "30;51 42;? 57;?", "30;51 42;13 52;?", "31;? 42;? 52;?")
+  copies: List<Str> = [eight_rows, adds_60, "10;17 20;34 {opening} 62;47 73;04 83;21"]
+  expect shared_in(copies).is_empty()
+}
+
 type Copying = right | slip(scribes.Amount) | carry(scribes.Amount) | put_right
 type Wear = whole | torn_off | lost | digit_lost(Bool)
 
