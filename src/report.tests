@@ -573,3 +573,30 @@ test "what's left of a shared mistake is listed, whatever either copy carried be
   expect shared_in(copies).any(line => line.ends_with("carried from row 7 | C | D"))
     == (errors.contains("slip at row 7") or errors.contains("carried from row 7"))
 }
+
+test "damaged entries that share a mistake are listed, whatever their copy adds after them" (
+  increment: Increment,
+  degrees: Degrees,
+  minutes: Minutes,
+  earlier: u8,
+  later: u8,
+  is_cropped: Bool,
+) {
+  shared = (6, 60 * degrees + minutes)
+  sound = in_full(carrying(increment, []))
+  clear = in_full(carrying(increment, [shared]))
+
+  // The later mistake is in the place that's lost, so that the damaged entries may fit it too.
+  own = (8, if is_cropped { Int(later) % 60 } else { Int(later) * 60 })
+  values = carrying(increment, [(2, Int(earlier)), shared, own])
+  damaged = what_remains(values[5..7], if is_cropped { :minutes_lost } else { :degrees_lost })
+  copies: List<Str> = [
+    sound,
+    sound,
+    "{in_full(values[..5])} {damaged} {in_full(values[7..])}",
+    clear,
+  ]
+  if summary_of("C", text_on(from_entries(copies))).contains("carried from row 6") {
+    expect shared_in(copies).any(line => line.contains("row 6") and line.has('C') and line.has('D'))
+  }
+}

@@ -288,7 +288,10 @@ fn Account.likeness(self, a: Error, b: Error, made: Tradition) -> Likeness {
   plain = plain_likeness(a, b, made)
   is_hidden = a != b and @errors.any(twin => {
     (twin == a or plain_likeness(a, twin, made) is :same)
-      and (@may_be_trace(twin, b, made) or @may_be_trace(b, twin, made))
+      and (@may_be_trace(twin, b, made)
+        or @may_be_trace(b, twin, made)
+        or @opens_like(b, twin, made)
+        or (b.is_guessed and @opens_like(twin, b, made)))
   })
 
   if plain is :different and is_hidden { :perhaps } else { plain }
@@ -343,6 +346,28 @@ fn Account.may_be_trace(self, trace: Error, run: Error, made: Tradition) -> Bool
   if not (from <= trace.row < @end_of(run)) { return false }
 
   @leads(trace, run, made).any(lead => @may_follow(trace, run, lead, made))
+}
+
+// Whether `error` is a carried mistake from the run's row, whose opening damaged entries all fit
+// it.
+fn Account.opens_like(self, error: Error, run: Error, made: Tradition) -> Bool {
+  are_carried = error.fault is :carry(_) and run.fault is :carry(_)
+  if not are_carried or error.source == run.source or error.row != run.row { return false }
+
+  stretch = @entries[error.source].filter(each => error.row <= each.line.argument < @end_of(error))
+  opening = stretch[..stretch.find_where(each => not each.line.text.has('?')) else stretch.size]
+  start = @first_entry(run)
+  showing = @entries[run.source].filter(each => {
+    each.verdict is :carrying and run.row <= each.line.argument < @end_of(run)
+  })
+
+  opening.size > 0 and @leads(error, run, made).any(lead => {
+    totals_for(start, opening, lead, made).any(total => {
+      (start.is_guessed or total == start.carried)
+        and showing.all(each => each.may_have(total, made))
+        and opening.all(each => each.may_have(total + lead, made))
+    })
+  })
 }
 
 // What the copy was already carrying when it made the error.
