@@ -76,6 +76,9 @@ None.
   may correct it, so long as the entries of both still fit.
 - A slip may be a trace of a guessed mistake in the same way, or if the two entries in its row may be
   the same wrong number.
+- A carried mistake that opens with damaged entries perhaps shares another copy's from the same row if
+  they all fit it, in any of those ways. They go down to its first wholly legible entry. It's listed
+  under that mistake, and not the other way round, unless that one is a guess.
 - A guess only heads a line of the shared errors if all the others on it are guesses.
 - A slip that has the very number that another copy has in the first row of a carried mistake perhaps
   shares that mistake, whatever the later rows show. Both entries have to be wholly legible.

@@ -104,8 +104,15 @@ Under shared errors, `Perhaps in` names copies that are wrong there too, but whe
 to say that the error is the same. That includes a copy in which a gap has left only traces of
 another's carried mistake, and one whose slip has the very number that such a mistake starts on. A
 guessed amount is never under `In` with another copy, and perhaps shares any mistake that its entries
-may be traces of, even one of another amount. The list draws on every range that's as good as the
-best. A line is `doubtful` if one of them doesn't give the error to every copy under `In`.
+may be traces of, even one of another amount.
+
+A copy's own mistakes needn't hide one that it shares. An error may be a trace of another copy's mistake
+if it fits that amount, added to whatever its own copy was already carrying. And a carried mistake that
+opens with damaged entries perhaps shares another copy's from that row if they all fit it, whatever the
+legible ones after them show.
+
+The list draws on every range that's as good as the best. A line is `doubtful` if one of them doesn't
+give the error to every copy under `In`.
 
 ## The constant for one day
 To look a table up in the lists of known parameters, run it once without `--days`, and choose two whole
@@ -149,6 +156,13 @@ back 0;03,11 a day, which is 359;56,49, so a step of 365 days takes `--turns 364
   lost part of the mistake spills into the legible places, the guess misses those rows. A cropped
   copy that's out by `+0;30` may so get several errors for the one, or no report. Two copies that
   have lost different digits, and have no wrong row in common, may not be found to share a mistake.
+- **A shared mistake after a copy's own** is sought on top of what the report says each copy was
+  carrying. So it may be missed if that's a wrong guess. It's also missed if both mistakes are made in one
+  row, if they add up to the true values, or if a sound entry of the copy lacks it while it runs.
+- **A shared mistake before a copy's own** is found from damaged opening entries only if both copies'
+  errors are carried mistakes that first show in the same row. Every entry down to the first wholly legible
+  one has to fit, so a damaged slip among them hides the link. With either rule, an entry that has few
+  digits left may fit by chance, so the copy is only under `Perhaps in`.
 - **A radix that every copy miscopies** is reported as a mistake carried from the next row, with a
   hint to use `--radix`. With `--find-radix` it's a slip.
 - **A radix that's sought** has to make a legible entry right, or two damaged ones that a copy opens
@@ -213,11 +227,12 @@ Proved of the shared errors, for the range that the table is annotated by:
 - **`Perhaps in`** only has an error that may be the line's, or where one of the two may be a trace of the
   other's carried mistake. An error may be the line's if it could be at the same row, and neither its
   amount nor a wholly legible number that's in range rules that out. A trace is no earlier than the
-  mistake may have begun, and its first entry fits that mistake.
+  mistake may have begun, and its first entry fits that mistake, with either the same total or the same
+  amount on top of what its own copy was carrying.
 - **No two copies that may share an error are left out** is the rule, and only part of it is proved.
   These are always on a line together: two slips at one row that could be the same number, two carried
   mistakes with the same reported amount that may have begun at the same row, and a carried mistake with
-  each trace of it that's found. Finding the traces is only tested, and some are missed (see REVIEWS.md).
+  each trace of it that's found. Finding the traces is only tested, and some are missed (see Limits).
 
 Only tested:
 - **Choosing the explanation:** that the search finds those with the fewest errors and all of their
@@ -237,7 +252,7 @@ Only tested:
   on the same tables.
 - **Finding the traces** of a carried mistake, ruling one out by its other rows, and adding the lines
   from other ranges. The same model checks those, on fragments too, and a worn twin of a faulty copy
-  has to be listed with it.
+  has to be listed with it. So does one that has a mistake of its own before or after the shared one.
 - **Putting the report together** from its cells and numbers, including the `Radix` line, the
   hint about a radix, the `carries` notes, the wording of errors and the names of copies. A script
   also reads back every printed range and correction with exact fractions, at up to 11 places and up

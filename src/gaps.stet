@@ -33,7 +33,8 @@ pub spec fn may_stand_for(other: Mistake, run: Mistake, fitted: Fit) -> Bool {
               other,
               fitted,
             )
-            or is_entry_of(other, run, ours, fitted))
+            or is_entry_of(other, run, ours, fitted)
+            or may_open_alike(run, ours, other, theirs, fitted))
       }
     }
 }
@@ -84,6 +85,21 @@ spec fn may_fit_both(ours: Finding, theirs: Finding, lead: Int, fitted: Fit) -> 
   }
 }
 
+// Both are carried from one row, where the other's entry is damaged and fits the run.
+spec fn may_open_alike(
+  run: Mistake,
+  ours: Finding,
+  other: Mistake,
+  theirs: Finding,
+  fitted: Fit,
+) -> Bool {
+  other.kind is :carried(_)
+    and other.row == run.row
+    and not theirs.observation.entry.reading.is_legible()
+    and (may_fit_both(ours, theirs, 0, fitted)
+      or may_fit_both(ours, theirs, gap_before(run, ours, other, theirs, fitted), fitted))
+}
+
 // The error is a slip with the very number that the run starts on, or that may be the number in the
 // same row of a guessed run.
 spec fn is_entry_of(other: Mistake, run: Mistake, first: Finding, fitted: Fit) -> Bool {
@@ -98,13 +114,17 @@ spec fn is_entry_of(other: Mistake, run: Mistake, first: Finding, fitted: Fit) -
 }
 
 // Pairs each carried mistake, in both orders, with the errors of other copies that may be traces of
-// it.
+// it. A mistake that only opens like it just goes second, since the first may be seen to lack its
+// amount. But it has to go first as well if the other is a guess, which can't head their line.
 pub fn lookalikes(all: [Mistake], fitted: Fit) -> Lookalikes {
   claim every pair in result {
     may_stand_for(pair.0, pair.1, fitted) or may_stand_for(pair.1, pair.0, fitted)
   }
 
-  claim every pair in result { result.has((pair.1, pair.0)) }
+  claim every pair in result {
+    result.has((pair.1, pair.0))
+      or (not pair.0.is_guessed and pair.1.kind is :carried(_) and pair.1.row == pair.0.row)
+  }
 
   stretches = all.map(mistake => stretch_of(mistake, fitted.findings))
   var pairs = Lookalikes()
@@ -113,6 +133,9 @@ pub fn lookalikes(all: [Mistake], fitted: Fit) -> Lookalikes {
     for other in stretches {
       if is_lookalike(other, run, fitted) {
         pairs.append([(run.mistake, other.mistake), (other.mistake, run.mistake)])
+      } else if opens_like(other, run, fitted) {
+        pairs.push((run.mistake, other.mistake))
+        if run.mistake.is_guessed { pairs.push((other.mistake, run.mistake)) }
       }
     }
   }
@@ -127,6 +150,28 @@ fn is_lookalike(other: Stretch, run: Stretch, fitted: Fit) -> Bool {
 
   other.mistake.column != run.mistake.column
     and (has_first_number(other, run, fitted.findings) or may_be_trace(other, run, fitted))
+}
+
+// Whether the error is carried from the run's row, and opens with damaged entries that all fit the
+// run. The legible ones after them may show a further mistake of its own.
+fn opens_like(other: Stretch, run: Stretch, fitted: Fit) -> Bool {
+  proved require run.mistake.kind is :carried(_)
+  proved require other.is_in(fitted.findings) and run.is_in(fitted.findings)
+  claim if result { may_stand_for(other.mistake, run.mistake, fitted) }
+
+  if other.mistake.kind is not :carried(_)
+      or other.mistake.column == run.mistake.column
+      or other.mistake.row != run.mistake.row {
+    return false
+  }
+
+  entries = fitted.findings[other.first..other.end]
+  opening = entries[
+    ..entries.find_where(each => each.observation.entry.reading.is_legible()) else entries.size
+  ]
+  not opening.is_empty() and [0, lead_of(other, run, fitted)].any(lead => {
+    not amounts_fitting(opening, other, run, lead, fitted).is_empty()
+  })
 }
 
 fn row_of(finding: Finding) -> Size { finding.observation.entry.argument }
@@ -257,15 +302,35 @@ fn common_amounts(other: Stretch, run: Stretch, lead: Units, fitted: Fit) -> Lis
 
   ours = fitted.findings[run.first]
   theirs = fitted.findings[other.first]
-  circle = fitted.method.circle
   is_slip = other.mistake.kind is :slip(_)
   if other.mistake.kind is :put_right { return [] }
   if not is_slip and not theirs.is_guessed {
-    return if theirs.carried == (ours.carried + lead) % circle { [ours.carried] } else { [] }
+    return if theirs.carried == (ours.carried + lead) % fitted.method.circle {
+      [ours.carried]
+    } else {
+      []
+    }
+  }
+
+  amounts_fitting(entries_showing(other, run, fitted), other, run, lead, fitted)
+}
+
+// The same, going by just these entries of the other's.
+fn amounts_fitting(
+  shown: [Finding],
+  other: Stretch,
+  run: Stretch,
+  lead: Units,
+  fitted: Fit,
+) -> List<Units> {
+  proved require run.is_in(fitted.findings)
+  claim every theirs in shown {
+    result.is_empty() or may_fit_both(fitted.findings[run.first], theirs, lead, fitted)
   }
 
   // Where the run's amount is a guess, the other's entries may have the digits that it lacks.
-  shown = entries_showing(other, run, fitted)
+  ours = fitted.findings[run.first]
+  circle = fitted.method.circle
   var amounts = Set.of([ours.carried])
   if ours.is_guessed {
     for each in shown {

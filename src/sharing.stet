@@ -156,7 +156,7 @@ pub fn in_fit(fitted: Fit) -> List<SharedError> {
     }
   } by {
     // If the first is a guess, the pair is on the second's line.
-    prove if lookalikes.has((a, b)) { lookalikes.has((b, a)) and a != b }
+    prove if lookalikes.has((a, b)) { (lookalikes.has((b, a)) or not a.is_guessed) and a != b }
   }
 
   errors
