@@ -10,6 +10,8 @@ fn with_tool(scene: fn()) {
     ("hours", "1321 20;00\n1341 7;00\n1361 18;00\n1381 5;00\n"),
     ("squares", "1 1\n2 4\n3 9\n4 16\n5 25\n"),
     ("faded", "1 ?;17\n2 ?;34\n3 ?;51\n4 ?;08\n"),
+    ("huge", "1 10;17\n2 20;34\n3 9999999999999999999;00\n4 41;08\n"),
+    ("far", "1 10;17\n9999999999999999999 20;34\n"),
     ("typo", "1 10;30\n2 21;O0\n"),
   ]
 
@@ -97,6 +99,15 @@ test "input that can't be used exits with 2" with scenarios {
     expect run_command("oxford --modulus 0").exit_code == 2
     expect run_command("").exit_code == 2
     expect run_command("--help").stdout.contains("usage")
+  })
+}
+
+test "a number that's too large is refused as that" with scenarios {
+  with_tool(() => {
+    too_large = "the number is too large to compute with exactly"
+    expect run_command("huge") == refused("huge:3: {too_large}")
+    expect run_command("oxford --radix 0;00,9999999999999999999") == refused("--radix: {too_large}")
+    expect run_command("far") == refused("far:2: the argument is too large")
   })
 }
 
