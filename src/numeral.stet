@@ -50,6 +50,9 @@ pub fn parse_figures(text: Str) -> Figures {
     (result is :unreadable) == every byte in text.bytes { byte == '?' }
   }
 
+  // Nobody is told that a place needs digits if it has nothing else.
+  claim if fails :bad_place { not writing.is_digits(text) }
+
   // What's read agrees with just the numbers that have the digits that were written.
   claim every number: Units {
     if succeeds { result.admits(number) == writing.could_be(text, number) }

@@ -40,3 +40,13 @@ test "every line that an editor sees is read and numbered, however it ends" (lin
   expect parse("A", file + "oops") fails BadLine { line_number, .. }
     and line_number == lines.size + 1
 }
+
+test "a line of digits in the right places is only refused for a number that's too large" (
+  digits: u64,
+  zeros: u8,
+) {
+  number = "{digits}" + "0".repeat(Int(zeros) % 25)
+  line =
+    each("{number} 1;00", "1 {number};00", "1 1,{number};00", "1 1s {number};00", "1 1;{number},?")
+  _ = parse("A", line) catch e { expect e.message.contains("too large") }
+}
