@@ -40,6 +40,7 @@ pub spec fn Reading.is_read_from(self, text: [u8]) -> Bool {
 pub table Malformed | message: Str {
   bad_place         | "each place needs digits, or ? if it can't be read, as in 13;10,?"
   bad_signs         | "signs are followed by one place of degrees, as in 11s 17;10,35"
+  too_large         | "the number is too large to compute with exactly"
   too_many_places   | "the number has too many places to compute with exactly"
 }
 
@@ -61,8 +62,9 @@ pub fn parse_figures(text: Str) -> Figures {
   }
 
   if not text.has('?') {
-    number = text.parse_digits(10) else fail Malformed.bad_place
-    return :legible(Int.of(number) else fail Malformed.bad_place)
+    if text.is_empty() or not text.bytes.all(byte => byte.is_digit()) { fail Malformed.bad_place }
+    number = text.parse_digits(10) else fail Malformed.too_large
+    return :legible(Int.of(number) else fail Malformed.too_large)
   }
 
   if text.bytes.all(byte => byte == '?') { return :unreadable }

@@ -40,8 +40,12 @@ fn parse_entry(line: Str, line_number: Int) -> Entry {
     message: "expected an argument and an entry, as in 7 92;14,04",
   }
 
+  if not line[..gap].bytes.all(byte => byte.is_digit()) {
+    fail BadLine { line_number, message: "the argument has to be a whole number" }
+  }
+
   argument = parse_argument(line[..gap])
-    else fail BadLine { line_number, message: "the argument has to be a whole number" }
+    else fail BadLine { line_number, message: "the argument is too large" }
 
   transcription = line[gap..].trim()
   reading = numeral.parse(transcription) catch e {
