@@ -1,6 +1,7 @@
 // Runs the real main on tables whose radix is finer than their entries, or unknown.
 import server/scenarios
 import ./commands { refusal, report_on }
+import ./numeral
 
 test "a finer radix is truncated or rounded at the epoch too" with scenarios {
   files: List<Text> = [
@@ -309,4 +310,69 @@ test "a range that passes a radix of zero comes before one that's as wide" with 
 
 test "a row that's lost far from the others may have any value" with scenarios {
   expect report_on(["0 0\n1 10\n2 20\n100000 ?"], "--find-radix").contains("? [read any value]")
+}
+
+// The Moon's daily motion, truncated to four places. `spell` writes each row's entry.
+fn moon(rows: Int, spell: fn(Int, i128) -> Text) -> Text {
+  daily = numeral.parse("13;10,35,01,15,11,04,35").value() else panic("it's legible")
+  List.filled_by(rows, at => "{at + 1} {spell(at + 1, (at + 1) * daily / 60.pow(3))}\n").join("")
+}
+
+test "a copy with just its degrees has a slip where its carried mistake starts" with scenarios {
+  whole = moon(24, (_, value) => numeral.spell(value, 4))
+  degrees = moon(24, (row, value) => {
+    added = if row < 8 { 0 } else if row == 8 { 11 } else { 1 }
+    "{value / 60.pow(4) + added};?,?,?,?"
+  })
+
+  expect report_on([whole, degrees], "--find-radix") == """
+    Rounding habit: undecided, since the radix is unknown
+    Constants are for a step of 1 in the argument.
+    Radices are for row 1.
+
+    Under truncation
+    Constant: 13;10,35,01,15,10,36 to 13;10,35,01,15,11,59 (shortest: 13;10,35,01,15,11)
+    Radix: 13;10,35,01,15 to 13;10,35,01,15,18 (with the shortest constant: 13;10,35,01,15,10)
+    Copy  Accepted  Carrying  Slips  Lost  Errors
+    A           24         0      0     0
+    B            7        16      1     0  slip at row 8 (116;?,?,?,?); +1;00,00,00,00 carried from row 9 (amount guessed)
+
+    Under rounding
+    Constant: 13;10,35,01,15,10,36 to 13;10,35,01,15,11,59 (shortest: 13;10,35,01,15,11)
+    Radix: 13;10,35,01,14,30 to 13;10,35,01,14,48 (with the shortest constant: 13;10,35,01,14,40)
+    Copy  Accepted  Carrying  Slips  Lost  Errors
+    A           24         0      0     0
+    B            7        16      1     0  slip at row 8 (116;?,?,?,?); +1;00,00,00,00 carried from row 9 (amount guessed)
+
+    Annotated table, by truncation
+    Row  Recomputed       A                B
+      1  13;10,35,01,15   13;10,35,01,15   13;?,?,?,? [read 13;10,35,01,15]
+      2  26;21,10,02,30   26;21,10,02,30   26;?,?,?,? [read 26;21,10,02,30]
+      3  39;31,45,03,45   39;31,45,03,45   39;?,?,?,? [read 39;31,45,03,45]
+      4  52;42,20,05,00   52;42,20,05,00   52;?,?,?,? [read 52;42,20,05,00]
+      5  65;52,55,06,15   65;52,55,06,15   65;?,?,?,? [read 65;52,55,06,15]
+      6  79;03,30,07,31   79;03,30,07,31   79;?,?,?,? [read 79;03,30,07,31]
+      7  92;14,05,08,46   92;14,05,08,46   92;?,?,?,? [read 92;14,05,08,46]
+      8  105;24,40,10,01  105;24,40,10,01  116;?,?,?,? [slip for 105;24,40,10,01, doubtful]
+      9  118;35,15,11,16  118;35,15,11,16  119;?,?,?,? [read 119;35,15,11,16, carries +1;00,00,00,00, doubtful]
+     10  131;45,50,12,31  131;45,50,12,31  132;?,?,?,? [read 132;45,50,12,31, carries +1;00,00,00,00, doubtful]
+     11  144;56,25,13,47  144;56,25,13,47  145;?,?,?,? [read 145;56,25,13,47, carries +1;00,00,00,00, doubtful]
+     12  158;07,00,15,02  158;07,00,15,02  159;?,?,?,? [read 159;07,00,15,02, carries +1;00,00,00,00, doubtful]
+     13  171;17,35,16,17  171;17,35,16,17  172;?,?,?,? [read 172;17,35,16,17, carries +1;00,00,00,00, doubtful]
+     14  184;28,10,17,32  184;28,10,17,32  185;?,?,?,? [read 185;28,10,17,32, carries +1;00,00,00,00, doubtful]
+     15  197;38,45,18,47  197;38,45,18,47  198;?,?,?,? [read 198;38,45,18,47, carries +1;00,00,00,00, doubtful]
+     16  210;49,20,20,02  210;49,20,20,02  211;?,?,?,? [read 211;49,20,20,02, carries +1;00,00,00,00, doubtful]
+     17  223;59,55,21,18  223;59,55,21,18  224;?,?,?,? [read 224;59,55,21,18, carries +1;00,00,00,00, doubtful]
+     18  237;10,30,22,33  237;10,30,22,33  238;?,?,?,? [read 238;10,30,22,33, carries +1;00,00,00,00, doubtful]
+     19  250;21,05,23,48  250;21,05,23,48  251;?,?,?,? [read 251;21,05,23,48, carries +1;00,00,00,00, doubtful]
+     20  263;31,40,25,03  263;31,40,25,03  264;?,?,?,? [read 264;31,40,25,03, carries +1;00,00,00,00, doubtful]
+     21  276;42,15,26,18  276;42,15,26,18  277;?,?,?,? [read 277;42,15,26,18, carries +1;00,00,00,00, doubtful]
+     22  289;52,50,27,34  289;52,50,27,34  290;?,?,?,? [read 290;52,50,27,34, carries +1;00,00,00,00, doubtful]
+     23  303;03,25,28,49  303;03,25,28,49  304;?,?,?,? [read 304;03,25,28,49, carries +1;00,00,00,00, doubtful]
+     24  316;14,00,30,04  316;14,00,30,04  317;?,?,?,? [read 317;14,00,30,04, carries +1;00,00,00,00, doubtful]
+
+    Shared errors
+    None.
+
+    """
 }
