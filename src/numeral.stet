@@ -239,17 +239,38 @@ pub fn Reading.filled_from(self, model: Units) -> Units? {
   if @admits(total) { total } else { none }
 }
 
-// Lists the values that it admits, lowest first.
-pub fn Reading.values_below(self, limit: Weight) -> List<Units> {
-  var values: List<Units> = [0], above = limit
-  for place in @places {
-    count = Int((above + place.weight - 1) / place.weight)
-    numbers = List.filled_by(count, number => number).filter(each => place.figures.admits(each))
-    values = values.flat_map(value => numbers.map(number => value + number * place.weight))
-    above = place.weight
+// The least value that it admits among those from `least` up.
+pub fn Reading.first_from(self, least: Units) -> Units? { first_in(@places, least) }
+
+fn first_in(places: [Place], least: Units) -> Units? {
+  place = places.first() else return least
+  number = least / place.weight
+  if place.figures.admits(number)
+      and first_in(places[1..], least % place.weight) is some(below)
+      and below < place.weight {
+    return Units.of(number * place.weight + below)
   }
 
-  values.filter(value => value < limit)
+  above = try Units.of(try place.weight.checked_mul(try place.figures.first_from(number + 1)))
+  below = try first_in(places[1..], 0)
+  if below < place.weight { Units.of(above + below) } else { none }
+}
+
+fn Figures.first_from(self, least: i128) -> i128? {
+  if @admits(least) { return least }
+  :damaged(digits) = self else {
+    return if self is :legible(number) and number > least { number } else { none }
+  }
+
+  // The answer has the digits of `least` down to one that's higher, and then as little as it can.
+  var models = List<i128>(), power: i128 = 1
+  for _ in digits {
+    kept = least - least % power
+    models.append([kept, kept + power])
+    power = Weight.of(power * 10) else break
+  }
+
+  models.filter_map(model => @filled_from(model)).filter(number => number >= least).min()
 }
 
 fn Figures.filled_from(self, model: i128) -> i128? {

@@ -92,8 +92,12 @@ test "damaged readings may be the same unless a digit tells them apart" {
   expect not damaged.may_be(unlike) and not unlike.may_be(damaged)
 }
 
-test "the values that a reading admits can be listed" {
-  reading = parse(each("?;1?", "1?;30", "?s 2?;?5", "1,?;07", "?;73", "70;?"))
-  expect reading.values_below(70 * 60)
-    == List.filled_by(70 * 60, value => Units(value)).filter(value => reading.admits(value))
+test "the next value that a reading admits can be found without trying each" {
+  reading =
+    parse(each("?;1?", "1?;30", "?s 2?;?5", "1,?;07", "?;73", "70;?", "?00;?", "?0?;??", "?"))
+  var next: Units? = none
+  for value in reverse 0..1000 * 60 {
+    if reading.admits(value) { next = value }
+    if value < 250 * 60 { expect reading.first_from(value) == next }
+  }
 }

@@ -48,6 +48,11 @@ pub fn Span.joined(self, other: Span) -> Span {
   Span { least: min(@least, other.least), most: max(@most, other.most) }
 }
 
+// Has each sum of a number from this span and one from the other.
+pub fn Span.plus(self, other: Span) -> Span {
+  Span { least: @least + other.least, most: @most + other.most }
+}
+
 // For each constant in the range, it has the radices from the floor's up to the ceiling's.
 pub data Patch { range: Range, floor: Edge, ceiling: Edge }
   where floor.sum_at(range.low, 0) <= ceiling.sum_at(range.low, 0)

@@ -10,7 +10,7 @@ import ./lifts { Costs }
 import ./method { Method }
 import ./numeral { Units }
 import ./openings
-import ./patches { Edge, Patch }
+import ./patches { Edge, Patch, Span }
 import ./radices
 import ./region
 import ./search { Outcome }
@@ -18,11 +18,15 @@ import ./synopsis { Observation, Synopsis }
 
 // In the first three stages, the pairs stand for themselves under every lift.
 type Stage =
-  | wide     // One patch, with too many constants to list the values that it gives.
-  | narrow   // The constants are close together.
-  | torn     // Only for the lifts that make no legible entry right.
-  | lifted   // The lift is chosen, but the cost doesn't count the damaged entries yet.
+  | wide  // One patch, with too many constants to list the values that it gives.
+  | narrow  // The constants are close together.
+  | torn  // Only for the lifts that make no legible entry right.
+  | spanned(Span, Frozen<Tear>)  // Only for those of them that are in a span.
+  | lifted  // The lift is chosen, but the cost doesn't count the damaged entries yet.
   | weighed  // The cost counts every entry.
+
+// A torn candidate's lift has to make two of the misfits right, and not be one of those tried.
+data Tear { misfits: List<Observation>, tried: Set<Units> }
 
 // None of the pairs costs less than `cost`.
 data Candidate { stage: Stage, pairs: List<Patch>, cost: Int }
@@ -115,8 +119,9 @@ fn Search.parts_of(self, candidate: Candidate) -> List<Candidate>? {
     :torn => if deepest_cut(pairs, @whole_rows + @openings.map(each => each.steps)) is some(cut) {
       cut.sides(pairs).map(side => @torn(side))
     } else {
-      @lifted_by_openings(candidate)
+      @spanned([Span { least: 0, most: @method.circle - 1 }], @tear(pairs), pairs)
     }
+    :spanned(lifts, tear) => @span_parts(lifts, tear, candidate)
     :lifted => [@weighed(pairs)]
     :weighed => {
       rows = @copies.columns.flat_map(column => {
@@ -196,9 +201,9 @@ fn Search.torn(self, take pairs: List<Patch>) -> Candidate {
 }
 
 // A lift can only do as well as the best of the legible entries' by fitting what that one doesn't.
-fn Search.lifted_by_openings(self, torn: Candidate) -> List<Candidate> {
-  pair = torn.pairs[0].corner()
-  costs = @lift_costs(torn.pairs)
+fn Search.tear(self, pairs: [Patch]) -> Frozen<Tear> {
+  pair = pairs[0].corner()
+  costs = @lift_costs(pairs)
   least = costs.least()
   misfits = costs.by_lift
       .filter_map((lift, cost) => if cost == least {
@@ -209,9 +214,48 @@ fn Search.lifted_by_openings(self, torn: Candidate) -> List<Candidate> {
       .min_by(each => each.size)
     else panic("some entry counts as legible")
 
-  openings.lifts_for_two(misfits, @method, pair)
-    .filter(lift => not costs.by_lift.has(lift))
-    .map(lift => lifted_by(lift, torn.pairs, torn.cost))
+  Frozen.of(Tear {
+    misfits: openings.that_may_agree(misfits, @method, pair),
+    tried: Set.of(costs.by_lift.keys()),
+  })
+}
+
+// A torn entry may admit far too many values to try the lift for each, so they go by spans.
+fn Search.spanned(self, spans: [Span], tear: Frozen<Tear>, pairs: [Patch]) -> List<Candidate> {
+  spans.filter_map(whole => {
+    span = try openings.from_first_for_two(tear.misfits, whole, @method, pairs[0].corner())
+    cost = @copies.columns.sum(column => {
+      openings.cost_at_least(column.observations, span, @method, pairs)
+    })
+
+    Candidate { stage: :spanned(span, tear), pairs, cost }
+  })
+}
+
+// It's quicker to weigh about this many lifts than to bound their cost.
+const few_lifts = 16
+
+// Tries the span's first lift. The rest are halved, unless they're few at the rate that they come.
+fn Search.span_parts(
+  self,
+  span: Span,
+  tear: Frozen<Tear>,
+  candidate: Candidate,
+) -> List<Candidate> {
+  pairs = candidate.pairs
+  var parts = List<Candidate>()
+  if not tear.tried.has(span.least) { parts.push(lifted_by(span.least, pairs, candidate.cost)) }
+
+  after = Span { ..span, least: span.least + 1 }
+  rest =
+    openings.from_first_for_two(tear.misfits, after, @method, pairs[0].corner()) else return parts
+  Span { least, most } = rest
+  if most - least < few_lifts * (least - span.least) {
+    return [Candidate { ..candidate, stage: :spanned(rest, tear) }] + parts
+  }
+
+  middle = least + (most - least) / 2
+  @spanned([Span { least, most: middle }, Span { least: middle + 1, most }], tear, pairs) + parts
 }
 
 fn Search.weighed(self, take pairs: List<Patch>) -> Candidate {
