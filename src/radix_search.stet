@@ -71,8 +71,13 @@ pub fn outcomes(copies: Synopsis) -> List<Outcome> {
   Rule.all.map(rule => Outcome { rule, cost, fits: fits_under(rule, groups, copies) })
 }
 
+// How many candidates may wait for their turn, which is what the search spends its memory on.
+const max_pending = 500_000
+
 // Each candidate that's returned has the least cost, and all of its pairs judge the entries alike.
-fn Search.cheapest(self) -> List<Candidate> {
+fn Search.cheapest(self, room: Size = max_pending) -> List<Candidate> {
+  require room >= 1
+
   first = Edge { steps: @readable_rows[0], sum: 0 }
   all = Patch {
     range: Range.below(@method.circle),
@@ -84,20 +89,47 @@ fn Search.cheapest(self) -> List<Candidate> {
   var pending = Heap<Candidate>(), found = List<Candidate>()
   pending.push(Candidate { stage: :wide, pairs: [all], cost: 0 }, is_cheaper)
   while pending.pop(is_cheaper) is some(candidate) and candidate.cost <= limit {
+    invariant pending.size <= room
+
+    dearer = @explore(candidate, edit found, edit limit, room - pending.size)
+    for each in take dearer { pending.push(each, is_cheaper) }
+  }
+
+  found
+}
+
+// Goes depth first through the parts that cost no more than `start`, and returns the dearer ones.
+// If there's no room for those, `start` stands for them, to be explored again at the least of their
+// costs.
+fn Search.explore(
+  self,
+  start: Candidate,
+  edit found: List<Candidate>,
+  edit limit: Int,
+  room: Int,
+) -> List<Candidate> {
+  proved require room >= 1
+  claim result.size <= room
+
+  var stack: List<Candidate> = [start], dearer = List<Candidate>(), next_cost = Int.max_value()
+  while stack.pop() is some(candidate) {
     parts = @parts_of(candidate) else {
-      limit = candidate.cost
+      limit = start.cost
       found.push(candidate)
       continue
     }
 
-    for part in parts {
-      if part.cost <= limit {
-        pending.push(Candidate { ..part, cost: max(part.cost, candidate.cost) }, is_cheaper)
+    for part in take parts {
+      if part.cost <= start.cost {
+        stack.push(Candidate { ..part, cost: start.cost })
+      } else if part.cost <= limit {
+        next_cost = min(next_cost, part.cost)
+        if dearer.size <= room { dearer.push(part) }
       }
     }
   }
 
-  found
+  if dearer.size <= room { dearer } else { [Candidate { ..start, cost: next_cost }] }
 }
 
 // Rows that cut less than this off a narrow candidate are left until its lift is chosen. Cutting

@@ -1,4 +1,5 @@
 import ./samples { from_entries, from_files }
+import ./scribes { Tradition }
 import ./synopsis { Settings }
 import ./mistakes
 
@@ -69,4 +70,16 @@ test "a torn opening doesn't have its many radices tried, if the legible entries
   torn = ",?".repeat(10)
   entries = "10;?{torn} 20;?{torn} 37;?{torn} 40;0{zeros} 50;0{zeros} 66;0{zeros} 70;0{zeros} 80;0{zeros} 90;0{zeros}"
   expect best_of(from_entries([entries], sought)).cost == 2 * slip_cost
+}
+
+test "the same pairs are found, however little room there is for candidates to wait" (
+  drawn: Tradition,
+  room: u8,
+) {
+  set_time_limit(120s)
+  made = Tradition { ..drawn, is_sought: true }
+  copies = made.lined_up(made.copies()) else return
+  state = Search(copies)
+  [cramped, roomy] = [state.cheapest(1 + Int(room) % 16), state.cheapest()]
+  expect cramped.size == roomy.size and roomy.all(each => cramped.has(each))
 }
