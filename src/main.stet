@@ -6,6 +6,7 @@ import ./daily { Days, Period, Turns }
 import ./given_radix { Given }
 import ./report
 import ./synopsis { Modulus, Settings, Synopsis, Unusable }
+import ./ties
 import ./witness { Witness }
 
 // Recomputes a base-sixty table from its copies, and compares their errors. Each FILE is one copy,
@@ -86,7 +87,14 @@ fn main() -> u8 {
   }
 
   period = options.days.map(days => Period { days, turns: options.turns else 0 })
-  text = report.on(copies, period) else return report_error(
+  found = report.on(copies, period) catch ties.TooMany(_) {
+    return report_error(
+      1,
+      "too many ranges fit equally well: give the radix with --radix, or leave out the entries that are badly damaged",
+    )
+  }
+
+  text = found else return report_error(
     1,
     "no constant fits enough legible entries: check --modulus and --epoch, or try each copy alone",
   )

@@ -10,6 +10,10 @@ fn with_tool(scene: fn()) {
     ("hours", "1321 20;00\n1341 7;00\n1361 18;00\n1381 5;00\n"),
     ("squares", "1 1\n2 4\n3 9\n4 16\n5 25\n"),
     ("faded", "1 ?;17\n2 ?;34\n3 ?;51\n4 ?;08\n"),
+    (
+      "torn",
+      "1 10;?,?,?,?\n2 20;?,?,?,?\n3 31;30,0,0,0\n4 41;30,0,0,0\n5 51;30,0,0,0\n6 61;30,0,0,0\n",
+    ),
     ("huge", "1 10;17\n2 20;34\n3 9999999999999999999;00\n4 41;08\n"),
     ("far", "1 10;17\n9999999999999999999 20;34\n"),
     ("typo", "1 10;30\n2 21;O0\n"),
@@ -85,6 +89,16 @@ test "a table with no pattern, or no entry that counts as legible, exits with 1"
     run = run_command(each("squares", "faded"))
     expect run.exit_code == 1 and run.stdout == ""
     expect run.stderr.contains("no constant fits enough legible entries")
+  })
+}
+
+test "a table with too many equal ranges exits with 1, and can be run with --radix" with scenarios {
+  set_time_limit(120s)
+  with_tool(() => {
+    run = run_command("torn --find-radix")
+    expect run.exit_code == 1 and run.stdout == ""
+    expect run.stderr.contains("too many ranges fit equally well: give the radix with --radix")
+    expect run_command("torn --epoch 1 --radix 10;30,0,0,0").exit_code == 0
   })
 }
 

@@ -5,16 +5,16 @@
 // It only tries truncation. Rounding gives the same table with a radix half a unit lower.
 import ./carries { slip_cost }
 import ./constants { Constant, Radix, Range, Rule, Steps, per_unit }
-import ./fit { Fit, Verdict }
+import ./fit { Fit }
 import ./lifts { Costs }
 import ./method { Method }
 import ./numeral { Units }
 import ./openings
 import ./patches { Edge, Patch, Span }
 import ./radices
-import ./region
 import ./search { Outcome }
 import ./synopsis { Observation, Synopsis }
+import ./ties { Ties }
 
 // In the first three stages, the pairs stand for themselves under every lift.
 type Stage =
@@ -60,22 +60,24 @@ fn Search.new(copies: Synopsis) -> Search {
 // Returns an outcome for each rule, or for neither.
 pub fn outcomes(copies: Synopsis) -> List<Outcome> {
   require copies.is_radix_sought
-  claim every outcome in result {
-    every each in outcome.fits { search.is_fit_of(each, outcome.rule, copies) }
+  claim if succeeds {
+    every outcome in result {
+      every each in outcome.fits { search.is_fit_of(each, outcome.rule, copies) }
+    }
   }
 
-  state = Search(copies)
-  found = state.cheapest()
-  cost = (found.first() else return []).cost
-  groups = state.by_findings(found)
-  Rule.all.map(rule => Outcome { rule, cost, fits: fits_under(rule, groups, copies) })
+  Best { cost, tied } = Search(copies).cheapest()
+  if tied.is_empty() { return [] }
+  Rule.all.map(rule => Outcome { rule, cost, fits: fits_under(rule, tied, copies) })
 }
+
+// Until some pairs are found, `cost` is the most that's allowed.
+data Best { cost: Int, tied: Ties }
 
 // How many candidates may wait for their turn, which is what the search spends its memory on.
 const max_pending = 500_000
 
-// Each candidate that's returned has the least cost, and all of its pairs judge the entries alike.
-fn Search.cheapest(self, room: Size = max_pending) -> List<Candidate> {
+fn Search.cheapest(self, room: Size = max_pending) -> Best {
   require room >= 1
 
   first = Edge { steps: @readable_rows[0], sum: 0 }
@@ -85,44 +87,39 @@ fn Search.cheapest(self, room: Size = max_pending) -> List<Candidate> {
     ceiling: first.plus(per_unit - 1),
   }
 
-  var limit = search.max_cost(@copies)
-  var pending = Heap<Candidate>(), found = List<Candidate>()
+  var best = Best { cost: search.max_cost(@copies), tied: Ties(@copies) }
+  var pending = Heap<Candidate>()
   pending.push(Candidate { stage: :wide, pairs: [all], cost: 0 }, is_cheaper)
-  while pending.pop(is_cheaper) is some(candidate) and candidate.cost <= limit {
+  while pending.pop(is_cheaper) is some(candidate) and candidate.cost <= best.cost {
     invariant pending.size <= room
 
-    dearer = @explore(candidate, edit found, edit limit, room - pending.size)
+    dearer = @explore(candidate, edit best, room - pending.size)
     for each in take dearer { pending.push(each, is_cheaper) }
   }
 
-  found
+  best
 }
 
 // Goes depth first through the parts that cost no more than `start`, and returns the dearer ones.
 // If there's no room for those, `start` stands for them, to be explored again at the least of their
 // costs.
-fn Search.explore(
-  self,
-  start: Candidate,
-  edit found: List<Candidate>,
-  edit limit: Int,
-  room: Int,
-) -> List<Candidate> {
+fn Search.explore(self, start: Candidate, edit best: Best, room: Int) -> List<Candidate> {
   proved require room >= 1
-  claim result.size <= room
+  claim if succeeds { result.size <= room }
 
   var stack: List<Candidate> = [start], dearer = List<Candidate>(), next_cost = Int.max_value()
   while stack.pop() is some(candidate) {
     parts = @parts_of(candidate) else {
-      limit = start.cost
-      found.push(candidate)
+      best.cost = start.cost
+      findings = fit.findings_under(candidate.pairs[0].corner(), @method, @copies)
+      best.tied.add(candidate.pairs, findings)
       continue
     }
 
     for part in take parts {
       if part.cost <= start.cost {
         stack.push(Candidate { ..part, cost: start.cost })
-      } else if part.cost <= limit {
+      } else if part.cost <= best.cost {
         next_cost = min(next_cost, part.cost)
         if dearer.size <= room { dearer.push(part) }
       }
@@ -136,7 +133,8 @@ fn Search.explore(
 // first shows up errors of one unit for all the lifts together, but each part has to try them all.
 const shallow_cut = per_unit / 8
 
-// Returns none if there's nothing left to choose. The candidate's cost is exact then.
+// Returns none if there's nothing left to choose. The candidate's cost is exact then, and all of
+// its pairs judge the entries alike.
 fn Search.parts_of(self, candidate: Candidate) -> List<Candidate>? {
   pairs = candidate.pairs
   match candidate.stage {
@@ -314,27 +312,15 @@ fn deepest_cut(pairs: [Patch], rows: [Steps]) -> Cut? {
   cuts.max_by(cut => cut.depth)
 }
 
-// Puts together the patches that judge every entry alike.
-fn Search.by_findings(self, found: [Candidate]) -> List<List<Patch>> {
-  var groups = Map<List<(Units, Bool, Verdict)>, List<Patch>>()
-  for candidate in found {
-    findings = fit.findings_under(candidate.pairs[0].corner(), @method, @copies)
-    key = findings.map(each => (each.carried, each.is_guessed, each.verdict))
-    groups.get_or_insert(key, []).extend(candidate.pairs)
+fn fits_under(rule: Rule, tied: Ties, copies: Synopsis) -> List<Fit> {
+  claim if succeeds {
+    every each in result {
+      each.method == Method { rule, circle: copies.circle }
+        and fit.are_all_of(each.findings, copies)
+    }
   }
 
-  groups.values()
-}
-
-fn fits_under(rule: Rule, groups: [List<Patch>], copies: Synopsis) -> List<Fit> {
-  claim every each in result {
-    each.method == Method { rule, circle: copies.circle } and fit.are_all_of(each.findings, copies)
-  }
-
-  regions = groups.flat_map(group => {
-    region.connect(group.map(each => each.plus(-rule.bias)), copies.circle)
-  })
-
+  regions = tied.ranges(-rule.bias, copies.circle)
   method = Method { rule, circle: copies.circle }
   var fits = List<Fit>()
   for each in take regions { fits.push(Fit.throughout(each, method, copies)) }

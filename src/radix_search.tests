@@ -80,6 +80,14 @@ test "the same pairs are found, however little room there is for candidates to w
   made = Tradition { ..drawn, is_sought: true }
   copies = made.lined_up(made.copies()) else return
   state = Search(copies)
-  [cramped, roomy] = [state.cheapest(1 + Int(room) % 16), state.cheapest()]
-  expect cramped.size == roomy.size and roomy.all(each => cramped.has(each))
+  cramped = state.cheapest(1 + Int(room) % 16)
+  roomy = state.cheapest()
+  expect cramped.cost == roomy.cost and patches_in(cramped) == patches_in(roomy)
+}
+
+// Counts how often each was found.
+fn patches_in(best: Best) -> Map<Patch, Int> {
+  var counts = Map<Patch, Int>()
+  for each in best.tied.ranges(0, 1 << 40).flat_map(each => each.patches) { counts.increment(each) }
+  counts
 }

@@ -30,8 +30,10 @@ fn is_cheaper(a: Candidate, b: Candidate) -> Bool { a.cost < b.cost }
 pub fn outcomes(copies: Synopsis) -> List<Outcome> {
   // Each fit is under its own rule, uses the table's circle and one of its radices, and has a
   // verdict on every entry.
-  claim every outcome in result {
-    every each in outcome.fits { is_fit_of(each, outcome.rule, copies) }
+  claim if succeeds {
+    every outcome in result {
+      every each in outcome.fits { is_fit_of(each, outcome.rule, copies) }
+    }
   }
 
   if copies.is_radix_sought { return radix_search.outcomes(copies) }
