@@ -105,6 +105,7 @@ pub fn findings_under(pair: Pair, method: Method, copies: Synopsis) -> List<Find
   claim every finding in result { is_true_of(finding, method, pair) }
 
   var findings = List<Finding>()
+  findings.reserve(copies.entry_count())  // There may be very many fits, so none has room to spare.
   for at, column in copies.columns {
     invariant are_in_order(findings)
 

@@ -9,7 +9,7 @@ import ./mistakes { Mistake }
 import ./patches { Pair }
 import ./radices
 import ./search { Outcome }
-import ./sharing
+import ./sharing { SharedError }
 import ./synopsis { Synopsis }
 
 // A very sparse table can be fitted by thousands of ranges. Those after these are only counted.
@@ -19,11 +19,8 @@ const max_fits_listed = 5
 pub fn on(copies: Synopsis, period: Period? = none) -> Text? {
   outcomes = search.outcomes(copies)
   least_cost = (try outcomes.first()).cost
-  best_fits = outcomes.filter(each => each.cost == least_cost).flat_map(each => each.fits)
-  best = best_fits[0]
-  rivals = best_fits[1..]
 
-  var sections: List<Text> = [heading(outcomes, best, copies)]
+  var sections: List<Text> = [heading(outcomes, outcomes[0].fits[0], copies)]
   for outcome in outcomes { sections.push(under_rule(outcome, copies, period)) }
   for rule in constants.Rule.all {
     if outcomes.all(each => each.rule != rule) {
@@ -31,11 +28,21 @@ pub fn on(copies: Synopsis, period: Period? = none) -> Text? {
     }
   }
 
+  // There may be very many fits, so they're moved and not copied.
+  var best_fits = List<Fit>()
+  for outcome in take outcomes {
+    invariant every each in best_fits { fit.are_all_of(each.findings, copies) }
+
+    if outcome.cost == least_cost { best_fits.append(take outcome.fits) }
+  }
+
+  best = best_fits[0]
+  rivals = best_fits[1..]
   sections.push(
     "Annotated table, by {best.method.rule.name}\n{annotated.draw(best, rivals, copies)}"
   )
 
-  sections.push("Shared errors\n{shared_errors(best, rivals, copies)}")
+  sections.push("Shared errors\n{shared_errors(best_fits, copies)}")
   sections.join("\n")
 }
 
@@ -248,32 +255,45 @@ fn describe(mistake: Mistake, copies: Synopsis) -> Text {
   }
 }
 
-fn shared_errors(best: Fit, rivals: [Fit], copies: Synopsis) -> Text {
-  var errors = sharing.in_fit(best)
-  var in_fits: List<List<Mistake>> = [mistakes.in_fit(best)]
-  for rival in rivals {
+fn shared_errors(best_fits: [Fit], copies: Synopsis) -> Text {
+  var errors = sharing.in_fit(best_fits[0])
+  for rival in best_fits[1..] {
     for error in sharing.in_fit(rival) {
       if error.adds_to(errors) { errors.push(error) }
     }
-
-    in_fits.push(mistakes.in_fit(rival))
   }
 
   if errors.is_empty() { return "None.\n" }
 
   errors.sort_by(error => error.mistake.row)
+  doubted = doubted_by(best_fits, errors)
   var lines: List<List<Text>> = [["Error", "In", "Perhaps in"]]
-  for error in errors {
+  for at, error in errors {
     shared = [error.mistake] + error.same
-    is_doubtful = in_fits.any(found => shared.any(mistake => not found.has(mistake)))
     lines.push([
-      describe(error.mistake, copies) + if is_doubtful { " [doubtful]" } else { "" },
+      describe(error.mistake, copies) + if doubted[at] { " [doubtful]" } else { "" },
       names(shared, copies),
       names(error.perhaps.filter(each => shared.all(sure => sure.column != each.column)), copies),
     ])
   }
 
   unicode.format_table(lines, [])
+}
+
+// Says for each error whether some fit doesn't give it to every copy under "In". It goes a fit at a
+// time, since all their mistakes together could take a lot of memory.
+fn doubted_by(fits: [Fit], errors: [SharedError]) -> List<Bool> {
+  var doubted = List.filled(errors.size, false)
+  for each in fits {
+    found = mistakes.in_fit(each)
+    for at, error in errors {
+      if not found.has(error.mistake) or error.same.any(other => not found.has(other)) {
+        doubted[at] = true
+      }
+    }
+  }
+
+  doubted
 }
 
 fn names(errors: [Mistake], copies: Synopsis) -> Text {

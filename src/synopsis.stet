@@ -71,6 +71,8 @@ pub type Synopsis {
     every each in column.observations { has_places(each.entry.reading, @notation.fraction_places) }
   }
 
+pub fn Synopsis.entry_count(self) -> Size { @columns.sum(column => column.observations.size) }
+
 spec fn has_places(reading: Reading, fraction_places: Int) -> Bool {
   reading.places.is_empty() or reading.fraction_places == fraction_places
 }

@@ -24,8 +24,7 @@ pub type Ties {
 }
 
 pub fn Ties.new(copies: Synopsis) -> Ties {
-  entries = copies.columns.sum(column => column.observations.size)
-  Ties { ranges_allowed: (max_findings / entries).clamp(min_ranges, max_ranges) }
+  Ties { ranges_allowed: (max_findings / copies.entry_count()).clamp(min_ranges, max_ranges) }
 }
 
 pub fn Ties.is_empty(self) -> Bool { @groups.is_empty() }

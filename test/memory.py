@@ -56,11 +56,14 @@ for places in 2, 4, 11:
 
 def with_torn_corner(rows, places, lost):
     """Every radix that fits the first two rows is as good as the next."""
-    return [entry(x + (at >= 2), places, lost * (at < 2)) for at, x in enumerate(table(rows))]
+    sun = Fraction(9856463988, 10**10)
+    values = [sun * row + (row > 2) for row in range(1, rows + 1)]
+    return [entry(x, places, lost * (at < 2)) for at, x in enumerate(values)]
 
 
-run = collate(with_torn_corner(8, 2, 2))
-assert re.search(r"^In all, \d+ ranges fit equally well", run.stdout, re.M), run
+# This has nearly as many ranges as are allowed.
+run = collate(with_torn_corner(12, 3, 3))
+assert re.search(r"^In all, 21\d{4} ranges fit equally well", run.stdout, re.M), run.stdout[:2000]
 
 values = table(30)
 for copies in (
