@@ -22,6 +22,8 @@ None.
    radix was.
 9. `--days` and `--turns` only add the `Daily constant:` lines. The ranges for the table's own step, the
    annotated table and the shared errors are the same with them as without.
+10. With `--find-radix`, no small table exhausts the memory. If too many ranges tie, it's refused with
+    exit code 1 and a hint to use `--radix`.
 
 ## Other rules that a user would notice
 - The copies are of one table, with one constant and one rounding rule.
@@ -98,5 +100,7 @@ None.
   ones that open a copy. Those reach as far down as damaged entries are at least half of the copy's.
 - The radix in brackets has the fewest places in the way that the shortest constant has, so `108;00`
   has fewer than `107;59`.
+- A legible place that's 2^63 or more, or an argument above 2^56, is refused as too large. A smaller place
+  that's out of range is a slip.
 - A file that's given twice is refused. A copy is called by its whole path if its short name could
   mean another.

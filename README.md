@@ -68,9 +68,10 @@ Whether to use `--radix` or `--find-radix` depends on what you know of the radix
 - **It's lost, or may have had more places,** as in most tables of collected years. Use `--find-radix`.
   It needs a legible entry in each of three different rows, and can't be used along with `--radix`.
 
-The exit code is 0 for a report, 1 if no constant fits, 2 for input that can't be used, and 3 if
-output was lost. The arithmetic is exact, which holds for up to 11 places after the semicolon at a
-modulus of 360, and rows up to 100,000 steps from the epoch. A larger table is refused.
+The exit code is 0 for a report, 1 if no constant fits or too many ranges do, 2 for input that can't be
+used, and 3 if output was lost. The arithmetic is exact, which holds for up to 11 places after the
+semicolon at a modulus of 360, and rows up to 100,000 steps from the epoch. A larger table is refused, and
+so is a number that's too large in any place.
 
 ## Reading the report
 A range includes both its ends, which are rounded inward. `Recomputed` is the table with no errors.
@@ -173,15 +174,26 @@ back 0;03,11 a day, which is 359;56,49, so a step of 365 days takes `--turns 364
 - **Damaged whole parts** aren't compared across notations, so `4?;30` and `0s ?;30` perhaps share a
   slip, though no number fits both.
 - **Time.** A long table whose copies are all cropped is slow if very many constants fit it. With a
-  constant of exactly one degree, 365 rows take seconds, and 1,461 rows take about a minute.
+  constant of exactly one degree, 365 rows take seconds, and 1,461 rows take about a minute. If the only
+  entry that counts as legible is cropped, and 100,000 steps out, that takes a minute and over 2 GB.
 - **Time with `--find-radix`.** Six copies of 100 rows, one of them cropped, take under a second. Six
   of 10,000 rows take seconds, and three of 100,000 take up to half a minute. A wholly
   cropped table without errors takes seconds at most, up to 1,461 rows at exactly one degree a row, or
   10,000 otherwise. With carried mistakes in the cropped place, six copies of 100 rows can take 20
   seconds, and one of 1,461 rows a minute.
-- **Very many equal ranges** are slow to find with `--find-radix`. A copy of 100 rows that has lost all
-  its fractions, and disagrees with the only other from its first row, takes 20 seconds if there are
-  three places. With more it may run out of time or memory, so run the legible copy alone.
+- **Tables that stay slow with `--find-radix`** can take minutes or far longer, though little memory. Give
+  `--radix` if you can, or run the legible copy alone.
+  - A long copy that has lost two or more places from most rows, with a carried mistake, and no whole copy
+    beside it. 120 rows take a second or so, but 365 take over five minutes.
+  - A faulty copy that has lost its first places and kept its last. Without its degrees and minutes, 24
+    rows take a second or more, and each further place that's lost takes 60 times as long.
+  - Copies that differ in their rounding rule. Two of 200 rows take under a minute, and two of 365 several.
+  - Many copies that disagree on one row and have no others, beside hardly any that go further.
+- **Very many equal ranges** are refused with `--find-radix`, with exit code 1 and a hint to use `--radix`.
+  That happens if a copy's first rows have lost several places, and disagree with the legible ones. The
+  limit for each rule is 3,000,000 divided by the number of entries in all the copies, but at most 250,000
+  and at least 100. It's also refused if the search finds them in more than 1,500,000 pieces, which takes
+  cropped rows that are very far apart. So a small table needs about a gigabyte at most.
 
 ## What's proved, and what's tested
 The proofs say that the report's numbers and cells are true to the explanation that the program chose.
@@ -246,7 +258,8 @@ Only tested:
   near the author's on larger ones. Generated tables without a fault get no errors, with radices and
   constants far finer than the program counts. A script checks with exact fractions that the bounds are
   tight, that the radix in brackets has the fewest places, and that `--radix` accepts it. The order of
-  ranges that are equally wide, and `any`, have just examples.
+  ranges that are equally wide, and `any`, have just examples. For torn entries, generated tables check
+  that no radix is passed over that could do better, on a circle of three degrees to two places.
 - **The other reasons for `doubtful`,** the counts, the rounding habit, which range the table is
   annotated by, and when two damaged slips are told apart. A model checks the printed report for those
   on the same tables.
@@ -260,10 +273,11 @@ Only tested:
 - **The `Daily constant:` line:** that each listed range gets its own, with no needless zeros, and that
   `--days` changes nothing else in the report. A script works the lines out from the entries with exact
   fractions, up to the limits on places, rows, days and turns.
-- **Speed.** A script gives it 30 seconds for each table with two constants (730 rows), that has
+- **Speed and memory.** A script gives it 30 seconds for each table with two constants (730 rows), that has
   mostly faded (1,461 rows), or that's cropped (10,000 rows, or 100,000 beside a whole copy).
   With `--find-radix` it has as long for six faulty copies of 100 rows, two of 10,000 rows, or two
-  cropped ones of 365.
+  cropped ones of 365. Another gives it a minute and a gigabyte for each of some fifty small torn tables,
+  with up to 11 places, which have to be reported on, or refused if too many ranges tie.
 - That valid input is accepted, that a line may end with LF, CR LF or CR, that `shortest` is the
   shortest, opening the files, the options and the exit codes. These mostly have just examples.
 

@@ -1,4 +1,6 @@
 # Reviews
+These describe the program as it was at each commit. Of their bugs, only the first review's third is still
+open, along with the 365-row table in the second review's second. README.md has both under Limits.
 
 ## 2027-01-08, at 3373ac6
 
