@@ -70,7 +70,6 @@ pub fn guesses(
 
   var found = List<Bool>()
   while found.size < carried.size {
-    invariant found.size <= carried.size
     invariant if 0 < found.size < carried.size { carried[found.size - 1] != carried[found.size] }
     invariant every at in 0..found.size {
       found[at] == is_guess(at, observations, carried, method, pair)
@@ -85,8 +84,6 @@ pub fn guesses(
 
     prove every at in start..end {
       is_guess(at, observations, carried, method, pair) == (amount != 0 and not is_shown)
-    } by {
-      stretch_has_just_its_rows(at, start, end, carried)
     }
 
     found.grow_by(end - start, amount != 0 and not is_shown)
@@ -121,15 +118,6 @@ spec fn is_guess(
 
 spec fn are_in_one_stretch(at: Int, row: Int, carried: [Units]) -> Bool {
   every between in min(at, row)..max(at, row) + 1 { carried.get(between) == carried.get(at) }
-}
-
-proof fn stretch_has_just_its_rows(at: Int, start: Int, end: Int, carried: [Units]) {
-  require 0 <= start <= at < end <= carried.size
-  require every row in start..end { carried[row] == carried[start] }
-  require carried.get(start - 1) != carried[start], carried.get(end) != carried[start]
-  claim every row in 0..carried.size {
-    are_in_one_stretch(at, row, carried) == (start <= row < end)
-  }
 }
 
 // No pair explains the copy for less. This tries every value that the pairs give each row, so it's

@@ -2,7 +2,6 @@
 import ./constants { Range, hidden_places, per_unit, written_as }
 import ./numeral { Weight }
 import ./patches { Span }
-import ./writing
 
 const listed_places = 6  // The lists give this many places after the semicolon.
 
@@ -124,8 +123,5 @@ proof fn more_places_write_it(daily: Int, count: Int, more: Int, places: Int) {
   decreases more - count
   claim if is_writable(daily, count, places) { is_writable(daily, more, places) }
 
-  if count < more {
-    writing.remainder_splits(max(daily, -daily), 60, 60.power(places + hidden_places - count - 1))
-    more_places_write_it(daily, count + 1, more, places)
-  }
+  if count < more { more_places_write_it(daily, count + 1, more, places) }
 }

@@ -206,8 +206,6 @@ fn daily_ends(fitted: Fit, period: Period, places: Size) -> (Text, Text)? {
         written_as(low, places) <= listed <= written_as(high, places)
       }
     }
-  } by {
-    prove if fitted.pairs.has(pair) { fitted.pairs.constants().has(pair.constant) }
   }
 
   period.spell(fitted.pairs.constants(), fitted.method.circle, places)
