@@ -269,6 +269,50 @@ test "each range that's as good has its own daily constant" with scenarios {
     """
 }
 
+test "one range may be too narrow to write beside others that aren't" with scenarios {
+  expect report_on(["1 10\n999 270\n1000 281\n"], "--days 100000") == """
+    Rounding habit: undecided, since truncation and rounding fit equally well
+    Constants are for a step of 1 in the argument.
+
+    Under truncation
+    Constant: 10;43,15,36 to 10;43,18,11 (shortest: 10;43,16)
+    Daily constant: 0;00,00,23,09,26,30 to 0;00,00,23,09,32,06
+    Copy  Accepted  Carrying  Slips  Lost  Errors
+    A            3         0      0     0
+    Or, just as well:
+    Constant: 10;21,39,36 to 10;21,40,54 (shortest: 10;21,40)
+    Daily constant: 0;00,00,22,22,47,09 to 0;00,00,22,22,49,56
+    Copy  Accepted  Carrying  Slips  Lost  Errors
+    A            3         0      0     0
+    Or, just as well:
+    Constant: 10;00,03,36 to 10;00,03,36,12 (shortest: 10;00,03,36)
+    Daily constant: too narrow to write
+    Copy  Accepted  Carrying  Slips  Lost  Errors
+    A            3         0      0     0
+
+    Under rounding
+    Constant: 10;21,37,48 to 10;21,39,05 (shortest: 10;21,38)
+    Daily constant: 0;00,00,22,22,43,15 to 0;00,00,22,22,46,03
+    Copy  Accepted  Carrying  Slips  Lost  Errors
+    A            3         0      0     0
+    Or, just as well:
+    Constant: 10;00,01,48 to 10;00,01,48,06,29 (shortest: 10;00,01,48)
+    Daily constant: too narrow to write
+    Copy  Accepted  Carrying  Slips  Lost  Errors
+    A            3         0      0     0
+
+    Annotated table, by truncation
+     Row  Recomputed  A
+       1  10          10
+     999  270         270
+    1000  281         281
+
+    Shared errors
+    None.
+
+    """
+}
+
 test "a daily constant's ends are rounded inward, so that they fit every row" with scenarios {
   files: List<Text> = ["1 0;08,49\n2 0;17,38\n3 0;26,27\n4 0;35,16\n5 0;44,05\n6 0;52,54\n"]
 

@@ -3,6 +3,43 @@ import server/scenarios
 import ./commands { refusal, report_on }
 import ./numeral
 
+test "with neither option, the radix is the entry at the epoch that fits best" with scenarios {
+  files: List<Text> = [
+    "1320 107;30\n1340 117;47\n1360 128;04\n1380 138;21\n",
+    "1320 101;30\n1340 117;47\n1360 128;04\n1380 138;21\n",
+  ]
+
+  expect report_on(files, "--epoch 1320") == """
+    Rounding habit: undecided, since truncation and rounding fit equally well
+    Constants are for a step of 20 in the argument.
+
+    Under truncation
+    Constant: 10;17 to 10;17,19 (shortest: 10;17)
+    Radix: 107;30
+    Copy  Accepted  Carrying  Slips  Lost  Errors
+    A            4         0      0     0
+    B            3         0      1     0  slip at row 1320 (101;30)
+
+    Under rounding
+    Constant: 10;16,50 to 10;17,09 (shortest: 10;17)
+    Radix: 107;30
+    Copy  Accepted  Carrying  Slips  Lost  Errors
+    A            4         0      0     0
+    B            3         0      1     0  slip at row 1320 (101;30)
+
+    Annotated table, by truncation
+     Row  Recomputed  A       B
+    1320  107;30      107;30  101;30 [slip for 107;30]
+    1340  117;47      117;47  117;47
+    1360  128;04      128;04  128;04
+    1380  138;21      138;21  138;21
+
+    Shared errors
+    None.
+
+    """
+}
+
 test "a finer radix is truncated or rounded at the epoch too" with scenarios {
   files: List<Text> = [
     "1320 107;30\n1340 241;04\n1360 14;38\n1380 148;12\n1400 281;45\n1420 55;19\n",
