@@ -1,6 +1,6 @@
 // Finds the errors that copies have in common, which show how the copies are related.
 import ./fit { Fit }
-import ./gaps { Lookalikes }
+import ./lookalikes { Link }
 import ./mistakes { Mistake }
 import ./numeral { Reading }
 
@@ -60,7 +60,7 @@ spec fn have_same_places(a: Reading, b: Reading) -> Bool {
       and a.fraction() == b.fraction())
 }
 
-fn matches_of(mistake: Mistake, all: [Mistake], lookalikes: Lookalikes) -> SharedError {
+fn matches_of(mistake: Mistake, all: [Mistake], links: [Link]) -> SharedError {
   claim result.mistake == mistake
   claim every other: Mistake {
     result.same.has(other) == (all.has(other) and go_wrong_alike(mistake, other))
@@ -69,12 +69,12 @@ fn matches_of(mistake: Mistake, all: [Mistake], lookalikes: Lookalikes) -> Share
   claim every other: Mistake {
     result.perhaps.has(other)
       == (all.has(other)
-        and may_share(mistake, other, lookalikes)
+        and may_share(mistake, other, links)
         and may_head(mistake, other)
         and not go_wrong_alike(mistake, other))
   }
 
-  its_own = lookalikes_of(mistake, lookalikes)
+  its_own = lookalikes_of(mistake, links)
   SharedError {
     mistake,
     same: all.filter(other => is_same(mistake, other)),
@@ -96,22 +96,24 @@ spec fn may_go_wrong_alike(a: Mistake, b: Mistake) -> Bool {
   a.kind is :slip(ours) and b.kind is :slip(theirs) and ours.reading.may_be(theirs.reading)
 }
 
-spec fn may_share(a: Mistake, b: Mistake, lookalikes: Lookalikes) -> Bool {
-  may_go_wrong_alike(a, b) or lookalikes_of(a, lookalikes).has(b)
+spec fn may_share(a: Mistake, b: Mistake, links: [Link]) -> Bool {
+  may_go_wrong_alike(a, b) or lookalikes_of(a, links).has(b)
 }
 
 // What looks like an error in one copy looks like it in every copy that has it.
-fn lookalikes_of(mistake: Mistake, lookalikes: Lookalikes) -> List<Mistake> {
+fn lookalikes_of(mistake: Mistake, links: [Link]) -> List<Mistake> {
   claim every other: Mistake {
     result.has(other)
-      == (other != mistake and any pair in lookalikes {
-        pair.1 == other and (pair.0 == mistake or go_wrong_alike(mistake, pair.0))
+      == (other != mistake and any link in links {
+        link.listed == other and (link.head == mistake or go_wrong_alike(mistake, link.head))
       })
   }
 
-  lookalikes
-    .filter(pair => (pair.0 == mistake or is_same(mistake, pair.0)) and pair.1 != mistake)
-    .map(pair => pair.1)
+  links
+    .filter(
+      link => (link.head == mistake or is_same(mistake, link.head)) and link.listed != mistake
+    )
+    .map(link => link.listed)
 }
 
 pub fn in_fit(fitted: Fit) -> List<SharedError> {
@@ -122,7 +124,8 @@ pub fn in_fit(fitted: Fit) -> List<SharedError> {
     every other in error.perhaps {
       may_go_wrong_alike(error.mistake, other) or any twin: Mistake {
         (twin == error.mistake or go_wrong_alike(error.mistake, twin))
-          and (gaps.may_stand_for(other, twin, fitted) or gaps.may_stand_for(twin, other, fitted))
+          and (lookalikes.may_stand_for(other, twin, fitted)
+            or lookalikes.may_stand_for(twin, other, fitted))
       }
     }
   }
@@ -139,37 +142,40 @@ pub fn in_fit(fitted: Fit) -> List<SharedError> {
   // That doesn't leave out any two errors that may be the same.
   claim every a in found {
     every b in found {
-      if may_go_wrong_alike(a, b) or gaps.lookalikes(found, fitted).has((a, b)) {
+      if may_go_wrong_alike(a, b)
+          or lookalikes.among(found, fitted).has(Link { head: a, listed: b }) {
         any error in result { error.names(a) and error.names(b) }
       }
     }
   }
 
   all = mistakes.in_fit(fitted)
-  lookalikes = gaps.lookalikes(all, fitted)
-  errors = shared_errors(all, lookalikes)
+  links = lookalikes.among(all, fitted)
+  errors = shared_errors(all, links)
   prove every a in all {
     every b in all {
-      if may_go_wrong_alike(a, b) or lookalikes.has((a, b)) {
+      if may_go_wrong_alike(a, b) or links.has(Link { head: a, listed: b }) {
         any error in errors { error.names(a) and error.names(b) }
       }
     }
   } by {
     // If the first is a guess, the pair is on the second's line.
-    prove if lookalikes.has((a, b)) { (lookalikes.has((b, a)) or not a.is_guessed) and a != b }
+    prove if links.has(Link { head: a, listed: b }) {
+      (links.has(Link { head: b, listed: a }) or not a.is_guessed) and a != b
+    }
   }
 
   errors
 }
 
 // In order of row, but with the lines that a guess heads last.
-fn shared_errors(all: [Mistake], lookalikes: Lookalikes) -> List<SharedError> {
+fn shared_errors(all: [Mistake], links: [Link]) -> List<SharedError> {
   claim every error in result {
     every other in error.same { go_wrong_alike(error.mistake, other) }
   }
 
   claim every error in result {
-    every other in error.perhaps { may_share(error.mistake, other, lookalikes) }
+    every other in error.perhaps { may_share(error.mistake, other, links) }
   }
 
   claim every error in result {
@@ -186,7 +192,7 @@ fn shared_errors(all: [Mistake], lookalikes: Lookalikes) -> List<SharedError> {
 
   // No two copies that share an error are missed, and nor are two that may.
   claim every a in all {
-    every b in all { are_listed(a, b, lookalikes, result) }
+    every b in all { are_listed(a, b, links, result) }
   }
 
   var errors = List<SharedError>()
@@ -195,15 +201,15 @@ fn shared_errors(all: [Mistake], lookalikes: Lookalikes) -> List<SharedError> {
   in_order = all.sorted_by(each => (each.is_guessed, each.row, is_damaged(each), -each.earliest))
   for at, mistake in in_order {
     invariant every earlier in 0..at {
-      every other in all { are_listed(in_order[earlier], other, lookalikes, errors) }
+      every other in all { are_listed(in_order[earlier], other, links, errors) }
     }
 
     spec before = errors
-    list_matches(edit errors, mistake, all, lookalikes)
+    list_matches(edit errors, mistake, all, links)
     prove every earlier in 0..at {
-      every other in all { are_listed(in_order[earlier], other, lookalikes, errors) }
+      every other in all { are_listed(in_order[earlier], other, links, errors) }
     } by {
-      stay_listed(in_order[earlier], other, lookalikes, before, errors)
+      stay_listed(in_order[earlier], other, links, before, errors)
     }
   }
 
@@ -212,11 +218,11 @@ fn shared_errors(all: [Mistake], lookalikes: Lookalikes) -> List<SharedError> {
 
 // If the two are alike, some line has both under "In". If they may be, some line has both,
 // though a guess leaves that to the other error's line.
-spec fn are_listed(a: Mistake, b: Mistake, lookalikes: Lookalikes, errors: [SharedError]) -> Bool {
+spec fn are_listed(a: Mistake, b: Mistake, links: [Link], errors: [SharedError]) -> Bool {
   (if go_wrong_alike(a, b) {
     any error in errors { error.is_in(a) and error.is_in(b) }
   })
-    and (if may_share(a, b, lookalikes) and may_head(a, b) {
+    and (if may_share(a, b, links) and may_head(a, b) {
       any error in errors { error.names(a) and error.names(b) }
     })
 }
@@ -224,25 +230,20 @@ spec fn are_listed(a: Mistake, b: Mistake, lookalikes: Lookalikes, errors: [Shar
 proof fn stay_listed(
   a: Mistake,
   b: Mistake,
-  lookalikes: Lookalikes,
+  links: [Link],
   errors: [SharedError],
   more: [SharedError],
 ) {
   require errors.is_prefix_of(more)
-  claim if are_listed(a, b, lookalikes, errors) { are_listed(a, b, lookalikes, more) }
+  claim if are_listed(a, b, links, errors) { are_listed(a, b, links, more) }
 }
 
 // Adds a line for the mistake, unless those so far already say all that it would.
-fn list_matches(
-  edit errors: List<SharedError>,
-  mistake: Mistake,
-  all: [Mistake],
-  lookalikes: Lookalikes,
-) {
-  claim every other in all { are_listed(mistake, other, lookalikes, errors) }
-  claim errors == old errors or errors == old errors + [matches_of(mistake, all, lookalikes)]
+fn list_matches(edit errors: List<SharedError>, mistake: Mistake, all: [Mistake], links: [Link]) {
+  claim every other in all { are_listed(mistake, other, links, errors) }
+  claim errors == old errors or errors == old errors + [matches_of(mistake, all, links)]
 
-  error = matches_of(mistake, all, lookalikes)
+  error = matches_of(mistake, all, links)
   if not is_implied(error, errors) { errors.push(error) }
 }
 

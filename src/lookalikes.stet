@@ -1,11 +1,15 @@
-// Each copy is explained alone, so a gap can make one error look like two different ones. What's
-// left of a carried mistake may be taken for slips, and two mistakes may be taken for their sum.
+// Finds the errors that may be another copy's carried mistake, though they're reported differently.
+// Each copy is explained alone, so where rows are lost or damaged, what's left of a carried mistake
+// may be taken for slips, and two mistakes may be taken for their sum.
 import ./carries
 import ./fit { Finding, Fit }
 import ./mistakes { Mistake }
 import ./numeral { Units }
 
-pub type Lookalikes = List<(Mistake, Mistake)>
+// Lets `listed` go under "Perhaps in" on the line of shared errors that `head` heads.
+pub data Link { head: Mistake, listed: Mistake }
+
+pub fn Link.reversed(self) -> Link { Link { head: @listed, listed: @head } }
 
 // An error with its entries, which are `findings[first..end]`.
 data Stretch { mistake: Mistake, first: Size, end: Size }
@@ -29,7 +33,7 @@ pub spec fn may_stand_for(other: Mistake, run: Mistake, fitted: Fit) -> Bool {
             or may_carry_alike(
               ours,
               theirs,
-              gap_before(run, ours, other, theirs, fitted),
+              lead_between(run, ours, other, theirs, fitted),
               other,
               fitted,
             )
@@ -44,7 +48,7 @@ spec fn is_at(finding: Finding, column: Int, row: Int) -> Bool {
 }
 
 // How far the other copy was ahead of the run's, before either made its error.
-spec fn gap_before(
+spec fn lead_between(
   run: Mistake,
   ours: Finding,
   other: Mistake,
@@ -97,7 +101,7 @@ spec fn may_open_alike(
     and other.row == run.row
     and not theirs.observation.entry.reading.is_legible()
     and (may_fit_both(ours, theirs, 0, fitted)
-      or may_fit_both(ours, theirs, gap_before(run, ours, other, theirs, fitted), fitted))
+      or may_fit_both(ours, theirs, lead_between(run, ours, other, theirs, fitted), fitted))
 }
 
 // The error is a slip with the very number that the run starts on, or that may be the number in the
@@ -113,34 +117,37 @@ spec fn is_entry_of(other: Mistake, run: Mistake, first: Finding, fitted: Fit) -
     }
 }
 
-// Pairs each carried mistake, in both orders, with the errors of other copies that may be traces of
-// it. A mistake that only opens like it just goes second, since the first may be seen to lack its
-// amount. But it has to go first as well if the other is a guess, which can't head their line.
-pub fn lookalikes(all: [Mistake], fitted: Fit) -> Lookalikes {
-  claim every pair in result {
-    may_stand_for(pair.0, pair.1, fitted) or may_stand_for(pair.1, pair.0, fitted)
+// Links each carried mistake, both ways, with the errors of other copies that may be traces of it.
+// One that only opens like it is just listed under it, unless it's a guess, which can't head their
+// line.
+pub fn among(all: [Mistake], fitted: Fit) -> List<Link> {
+  claim every link in result {
+    may_stand_for(link.head, link.listed, fitted) or may_stand_for(link.listed, link.head, fitted)
   }
 
-  claim every pair in result {
-    result.has((pair.1, pair.0))
-      or (not pair.0.is_guessed and pair.1.kind is :carried(_) and pair.1.row == pair.0.row)
+  claim every link in result {
+    result.has(link.reversed())
+      or (not link.head.is_guessed
+        and link.listed.kind is :carried(_)
+        and link.listed.row == link.head.row)
   }
 
   stretches = all.map(mistake => stretch_of(mistake, fitted.findings))
-  var pairs = Lookalikes()
+  var links = List<Link>()
   for run in stretches {
     if run.mistake.kind is not :carried(_) { continue }
     for other in stretches {
+      link = Link { head: run.mistake, listed: other.mistake }
       if is_lookalike(other, run, fitted) {
-        pairs.append([(run.mistake, other.mistake), (other.mistake, run.mistake)])
+        links.append([link, link.reversed()])
       } else if opens_like(other, run, fitted) {
-        pairs.push((run.mistake, other.mistake))
-        if run.mistake.is_guessed { pairs.push((other.mistake, run.mistake)) }
+        links.push(link)
+        if run.mistake.is_guessed { links.push(link.reversed()) }
       }
     }
   }
 
-  pairs
+  links
 }
 
 fn is_lookalike(other: Stretch, run: Stretch, fitted: Fit) -> Bool {
@@ -253,7 +260,7 @@ fn adds_same_amount(other: Stretch, run: Stretch, fitted: Fit) -> Bool {
 // How much more the other's copy was already carrying than the run's was.
 fn lead_of(other: Stretch, run: Stretch, fitted: Fit) -> Units {
   proved require other.is_in(fitted.findings) and run.is_in(fitted.findings)
-  claim result == gap_before(
+  claim result == lead_between(
     run.mistake,
     fitted.findings[run.first],
     other.mistake,
