@@ -1,15 +1,37 @@
 // Finds the errors that may be another copy's carried mistake, though they're reported differently.
 // Each copy is explained alone, so where rows are lost or damaged, what's left of a carried mistake
 // may be taken for slips, and two mistakes may be taken for their sum.
+//
+// The carried mistake is called the run, and its copy's entries are ours. The other error's copy
+// has theirs. A lead is how much more their copy is out by than ours.
 import ./carries
 import ./fit { Finding, Fit }
 import ./mistakes { Mistake }
 import ./numeral { Units }
 
+// The ways in which another copy's error may match a run.
+type Likeness =
+  | first_number  // It's a slip with the very number that the run starts on.
+  | guessed_entry  // It's a slip that may have the same number as a guessed run has in its row.
+  | trace  // Its entries may carry the run's amount, and no sound entry tells the two apart.
+  | opening  // It's carried from the run's row, and opens with damaged entries that fit the run.
+
+// An error that only opens like the run doesn't head their line, since the run's copy may be seen
+// to lack its amount. But it has to if the run is a guess, which can't head a line with a surer
+// error.
+table may_other_head(likeness: Likeness, is_run_guessed: Bool) -> Bool {
+  :first_number or :guessed_entry or :trace | _     => true
+  :opening                                  | true  => true
+  :opening                                  | false => false
+}
+
 // Lets `listed` go under "Perhaps in" on the line of shared errors that `head` heads.
 pub data Link { head: Mistake, listed: Mistake }
 
 pub fn Link.reversed(self) -> Link { Link { head: @listed, listed: @head } }
+
+// The two copies have the same wrong numbers.
+const no_lead: Units = 0
 
 // An error with its entries, which are `findings[first..end]`.
 data Stretch { mistake: Mistake, first: Size, end: Size }
@@ -29,7 +51,7 @@ pub spec fn may_stand_for(other: Mistake, run: Mistake, fitted: Fit) -> Bool {
       any theirs in fitted.findings {
         is_at(ours, run.column, run.row)
           and is_at(theirs, other.column, other.row)
-          and (may_carry_alike(ours, theirs, 0, other, fitted)
+          and (may_carry_alike(ours, theirs, no_lead, other, fitted)
             or may_carry_alike(
               ours,
               theirs,
@@ -57,8 +79,8 @@ spec fn lead_between(
 ) -> Int {
   we_add: Int = if run.kind is :carried(amount) { amount } else { 0 }
   they_add: Int = if other.kind is :carried(amount) { amount } else { 0 }
-  gap: Int = (theirs.carried - they_add) - (ours.carried - we_add)
-  gap.floor_mod(fitted.method.circle)
+  lead: Int = (theirs.carried - they_add) - (ours.carried - we_add)
+  lead.floor_mod(fitted.method.circle)
 }
 
 // The other copy may be out by `lead` more than ours. Only a guess leaves any room for either to be
@@ -100,7 +122,7 @@ spec fn may_open_alike(
   other.kind is :carried(_)
     and other.row == run.row
     and not theirs.observation.entry.reading.is_legible()
-    and (may_fit_both(ours, theirs, 0, fitted)
+    and (may_fit_both(ours, theirs, no_lead, fitted)
       or may_fit_both(ours, theirs, lead_between(run, ours, other, theirs, fitted), fitted))
 }
 
@@ -117,14 +139,14 @@ spec fn is_entry_of(other: Mistake, run: Mistake, first: Finding, fitted: Fit) -
     }
 }
 
-// Links each carried mistake, both ways, with the errors of other copies that may be traces of it.
-// One that only opens like it is just listed under it, unless it's a guess, which can't head their
-// line.
+// Links each carried mistake with the errors of other copies that may match it.
 pub fn among(all: [Mistake], fitted: Fit) -> List<Link> {
   claim every link in result {
     may_stand_for(link.head, link.listed, fitted) or may_stand_for(link.listed, link.head, fitted)
   }
 
+  // A link goes both ways, unless it lists a mistake from the same row under one that isn't a
+  // guess.
   claim every link in result {
     result.has(link.reversed())
       or (not link.head.is_guessed
@@ -137,79 +159,35 @@ pub fn among(all: [Mistake], fitted: Fit) -> List<Link> {
   for run in stretches {
     if run.mistake.kind is not :carried(_) { continue }
     for other in stretches {
-      link = Link { head: run.mistake, listed: other.mistake }
-      if is_lookalike(other, run, fitted) {
-        links.append([link, link.reversed()])
-      } else if opens_like(other, run, fitted) {
-        links.push(link)
-        if run.mistake.is_guessed { links.push(link.reversed()) }
-      }
+      likeness = likeness_of(other, run, fitted) else continue
+      link = Link { head: copy run.mistake, listed: other.mistake }
+      links.push(link)
+      if may_other_head(likeness, run.mistake.is_guessed) { links.push(link.reversed()) }
     }
   }
 
   links
 }
 
-fn is_lookalike(other: Stretch, run: Stretch, fitted: Fit) -> Bool {
+fn likeness_of(other: Stretch, run: Stretch, fitted: Fit) -> Likeness? {
   proved require run.mistake.kind is :carried(_)
   proved require other.is_in(fitted.findings) and run.is_in(fitted.findings)
-  claim if result { may_stand_for(other.mistake, run.mistake, fitted) }
-
-  other.mistake.column != run.mistake.column
-    and (has_first_number(other, run, fitted.findings) or may_be_trace(other, run, fitted))
-}
-
-// Whether the error is carried from the run's row, and opens with damaged entries that all fit the
-// run. The legible ones after them may show a further mistake of its own.
-fn opens_like(other: Stretch, run: Stretch, fitted: Fit) -> Bool {
-  proved require run.mistake.kind is :carried(_)
-  proved require other.is_in(fitted.findings) and run.is_in(fitted.findings)
-  claim if result { may_stand_for(other.mistake, run.mistake, fitted) }
-
-  if other.mistake.kind is not :carried(_)
-      or other.mistake.column == run.mistake.column
-      or other.mistake.row != run.mistake.row {
-    return false
+  claim if result is not none { may_stand_for(other.mistake, run.mistake, fitted) }
+  claim if result is some(:opening) {
+    other.mistake.kind is :carried(_) and other.mistake.row == run.mistake.row
   }
 
-  entries = fitted.findings[other.first..other.end]
-  opening = entries[
-    ..entries.find_where(each => each.observation.entry.reading.is_legible()) else entries.size
-  ]
-  not opening.is_empty() and [0, lead_of(other, run, fitted)].any(lead => {
-    not amounts_fitting(opening, other, run, lead, fitted).is_empty()
-  })
-}
+  if other.mistake.column == run.mistake.column { return none }
+  if has_first_number(other, run, fitted.findings) { return :first_number }
+  if not starts_during(other, run, fitted.findings) { return none }
+  if is_guessed_entry(other, run, fitted) { return :guessed_entry }
 
-fn row_of(finding: Finding) -> Size { finding.observation.entry.argument }
-
-fn position(column: Size, row: Size, findings: [Finding]) -> Size {
-  findings.partition_point(each => (each.column, row_of(each)) < (column, row))
-}
-
-fn find(column: Size, row: Size, findings: [Finding]) -> Size? {
-  at = position(column, row, findings)
-  found = try findings.get(at)
-  if found.column == column and row_of(found) == row { at } else { none }
-}
-
-fn finding_at(column: Size, row: Size, findings: [Finding]) -> read Finding? {
-  findings[try find(column, row, findings)]
-}
-
-fn stretch_of(mistake: Mistake, findings: [Finding]) -> Stretch {
-  claim result.mistake == mistake and result.is_in(findings)
-
-  first = find(mistake.column, mistake.row, findings) else panic("every error starts at an entry")
-  var end = first + 1
-  while mistake.kind is :carried(_)
-      and findings.get(end) is some(next)
-      and next.column == mistake.column
-      and next.carried == findings[first].carried {
-    end += 1
-  }
-
-  Stretch { mistake, first, end }
+  // Copies that were already apart have different numbers, even where they make the same mistake.
+  var leads: List<Units> = [no_lead]
+  leads.push_unique(lead_of(other, run, fitted))
+  if leads.any(lead => may_be_trace(other, run, lead, fitted)) { return :trace }
+  if leads.any(lead => opens_like(other, run, lead, fitted)) { return :opening }
+  none
 }
 
 // Whether the error is a slip with the very number that the run starts on. Later rows can't tell
@@ -220,41 +198,46 @@ fn has_first_number(other: Stretch, run: Stretch, findings: [Finding]) -> Bool {
     and entry.reading.is_same_as(findings[run.first].observation.entry.reading)
 }
 
-fn may_be_trace(other: Stretch, run: Stretch, fitted: Fit) -> Bool {
-  proved require other.is_in(fitted.findings) and run.is_in(fitted.findings)
-
-  findings = fitted.findings[..]
-  row = other.mistake.row
+// Whether the error first shows while the run may be going on. One that's settled has its own
+// amount, so it can't stand for a run that only shows later.
+fn starts_during(other: Stretch, run: Stretch, findings: [Finding]) -> Bool {
   is_settled = other.mistake.kind is :carried(_) and not findings[other.first].is_guessed
   from = if is_settled { run.mistake.row } else { run.mistake.earliest }
-  if row < from or is_over(run, row, findings) { return false }
-
-  gives_same_numbers(other, run, fitted) or adds_same_amount(other, run, fitted)
+  other.mistake.row >= from and not is_over(run, other.mistake.row, findings)
 }
 
-fn gives_same_numbers(other: Stretch, run: Stretch, fitted: Fit) -> Bool {
+// What's taken for a guessed run may really be several slips. So a slip may be any entry of it that
+// could be the same number, and that's wrong in a way that the slip's copy otherwise isn't.
+fn is_guessed_entry(other: Stretch, run: Stretch, fitted: Fit) -> Bool {
+  :slip(entry) = other.mistake.kind else return false
+  ours = finding_at(run.mistake.column, other.mistake.row, fitted.findings) else return false
+  other.mistake.row >= run.mistake.row
+    and fitted.findings[run.first].is_guessed
+    and ours.verdict is :carried
+    and ours.observation.entry.reading.may_be(entry.reading)
+    and not mistakes.may_carry(ours, fitted.findings[other.first].carried, fitted)
+    and not are_told_apart(other, run, ours.carried, no_lead, fitted)
+}
+
+fn may_be_trace(other: Stretch, run: Stretch, lead: Units, fitted: Fit) -> Bool {
   proved require other.is_in(fitted.findings) and run.is_in(fitted.findings)
 
-  agrees = is_hidden_in_guess(other, run, fitted)
-    or common_amounts(other, run, 0, fitted).any(amount => shows_nearby(other, run, amount, fitted))
-  agrees and not are_told_apart(other, run, fitted.findings, (ours, theirs) => {
-    ours.observation.entry.reading.may_be(theirs.observation.entry.reading)
+  common_amounts(other, run, lead, fitted).any(amount => {
+    shows_nearby(other, run, (amount + lead) % fitted.method.circle, fitted)
+      and not are_told_apart(other, run, amount, lead, fitted)
   })
 }
 
-// Copies that were already apart have different numbers, even where they make the same mistake.
-fn adds_same_amount(other: Stretch, run: Stretch, fitted: Fit) -> Bool {
+// Only the damaged entries that the error opens with are compared, since the legible ones after
+// them may show a further mistake of its own.
+fn opens_like(other: Stretch, run: Stretch, lead: Units, fitted: Fit) -> Bool {
   proved require other.is_in(fitted.findings) and run.is_in(fitted.findings)
 
-  lead = lead_of(other, run, fitted)
-  lead != 0 and common_amounts(other, run, lead, fitted).any(amount => {
-    total = (amount + lead) % fitted.method.circle
-    shows_nearby(other, run, total, fitted)
-      and not are_told_apart(other, run, fitted.findings, (ours, theirs) => {
-        mistakes.may_carry(theirs, total, fitted)
-          or mistakes.may_carry(ours, fitted.method.distance(lead, theirs.out_by()), fitted)
-      })
-  })
+  if other.mistake.kind is not :carried(_) or other.mistake.row != run.mistake.row { return false }
+
+  entries = fitted.findings[other.first..other.end]
+  end = entries.find_where(each => each.observation.entry.reading.is_legible()) else entries.size
+  end > 0 and not amounts_fitting(entries[..end], other, run, lead, fitted).is_empty()
 }
 
 // How much more the other's copy was already carrying than the run's was.
@@ -278,18 +261,6 @@ fn Stretch.carried_before(self, fitted: Fit) -> Units {
 
 fn is_over(run: Stretch, row: Size, findings: [Finding]) -> Bool {
   findings.get(run.end) is some(next) and next.column == run.mistake.column and row_of(next) <= row
-}
-
-// What's taken for a guessed run may really be several slips. So a slip may be any entry of it that
-// could be the same number, and that's wrong in a way that the slip's copy otherwise isn't.
-fn is_hidden_in_guess(other: Stretch, run: Stretch, fitted: Fit) -> Bool {
-  :slip(entry) = other.mistake.kind else return false
-  ours = finding_at(run.mistake.column, other.mistake.row, fitted.findings) else return false
-  other.mistake.row >= run.mistake.row
-    and fitted.findings[run.first].is_guessed
-    and ours.verdict is :carried
-    and ours.observation.entry.reading.may_be(entry.reading)
-    and not mistakes.may_carry(ours, fitted.findings[other.first].carried, fitted)
 }
 
 // What the run's copy may be out by, if the other's error is the run's and puts it out by `lead`
@@ -379,19 +350,25 @@ fn may_run_in_both(amount: Units, lead: Units, other: Stretch, run: Stretch, fit
 
 // Whether the other copy has a sound entry that's unlike the run's in the same row. One that's
 // after a further mistake of its own doesn't count.
-fn are_told_apart(
-  other: Stretch,
-  run: Stretch,
-  findings: [Finding],
-  are_alike: fn(Finding, Finding) -> Bool,
-) -> Bool {
+fn are_told_apart(other: Stretch, run: Stretch, amount: Units, lead: Units, fitted: Fit) -> Bool {
+  findings = fitted.findings[..]
   findings[run.first..run.end].any(ours => {
     theirs = finding_at(other.mistake.column, row_of(ours), findings) else return false
     ours.verdict is :carried
       and theirs.verdict is not :slip
       and (row_of(theirs) < other.mistake.row or theirs.carried == findings[other.first].carried)
-      and not are_alike(ours, theirs)
+      and not may_keep_lead(ours, theirs, amount, lead, fitted)
   })
+}
+
+// Whether two entries of one row may be `lead` apart, if ours is out by `amount`.
+fn may_keep_lead(ours: Finding, theirs: Finding, amount: Units, lead: Units, fitted: Fit) -> Bool {
+  if lead == no_lead {
+    return ours.observation.entry.reading.may_be(theirs.observation.entry.reading)
+  }
+
+  mistakes.may_carry(theirs, (amount + lead) % fitted.method.circle, fitted)
+    or mistakes.may_carry(ours, fitted.method.distance(lead, theirs.out_by()), fitted)
 }
 
 // Whether the run shows between the other copy's nearest entries that can't be carrying it.
@@ -410,4 +387,35 @@ fn shows_nearby(other: Stretch, run: Stretch, carried: Units, fitted: Fit) -> Bo
 
 fn is_without(finding: Finding, carried: Units, fitted: Fit) -> Bool {
   finding.verdict is not :slip and not mistakes.may_carry(finding, carried, fitted)
+}
+
+fn row_of(finding: Finding) -> Size { finding.observation.entry.argument }
+
+fn position(column: Size, row: Size, findings: [Finding]) -> Size {
+  findings.partition_point(each => (each.column, row_of(each)) < (column, row))
+}
+
+fn find(column: Size, row: Size, findings: [Finding]) -> Size? {
+  at = position(column, row, findings)
+  found = try findings.get(at)
+  if found.column == column and row_of(found) == row { at } else { none }
+}
+
+fn finding_at(column: Size, row: Size, findings: [Finding]) -> read Finding? {
+  findings[try find(column, row, findings)]
+}
+
+fn stretch_of(mistake: Mistake, findings: [Finding]) -> Stretch {
+  claim result.mistake == mistake and result.is_in(findings)
+
+  first = find(mistake.column, mistake.row, findings) else panic("every error starts at an entry")
+  var end = first + 1
+  while mistake.kind is :carried(_)
+      and findings.get(end) is some(next)
+      and next.column == mistake.column
+      and next.carried == findings[first].carried {
+    end += 1
+  }
+
+  Stretch { mistake, first, end }
 }
