@@ -3,6 +3,7 @@
 // picks its whole units, since those are far too many to try and only change how each copy starts.
 //
 // It only tries truncation. Rounding gives the same table with a radix half a unit lower.
+import ./breaks
 import ./carries { slip_cost }
 import ./constants { Constant, Radix, Range, Rule, Steps, per_unit }
 import ./fit { Fit }
@@ -10,9 +11,9 @@ import ./lifts { Costs }
 import ./method { Method }
 import ./numeral { Units }
 import ./openings
+import ./outcomes { Outcome, is_fit_of, max_cost }
 import ./patches { Edge, Patch, Span }
 import ./radices
-import ./search { Outcome }
 import ./synopsis { Observation, Synopsis }
 import ./ties { Ties }
 
@@ -52,8 +53,8 @@ fn Search.new(copies: Synopsis) -> Search {
     openings: copies.columns.flat_map(
       column => openings.damaged(column.observations, copies.circle)
     ),
-    readable_rows: search.steps_where(copies, each => not each.entry.reading.is_lost()),
-    whole_rows: search.steps_where(copies, each => each.value is not none),
+    readable_rows: copies.steps_where(each => not each.entry.reading.is_lost()),
+    whole_rows: copies.steps_where(each => each.value is not none),
   }
 }
 
@@ -62,7 +63,7 @@ pub fn outcomes(copies: Synopsis) -> List<Outcome> {
   require copies.is_radix_sought
   claim if succeeds {
     every outcome in result {
-      every each in outcome.fits { search.is_fit_of(each, outcome.rule, copies) }
+      every each in outcome.fits { is_fit_of(each, outcome.rule, copies) }
     }
   }
 
@@ -87,7 +88,7 @@ fn Search.cheapest(self, room: Size = max_pending) -> Best {
     ceiling: first.plus(per_unit - 1),
   }
 
-  var best = Best { cost: search.max_cost(@copies), tied: Ties(@copies) }
+  var best = Best { cost: max_cost(@copies), tied: Ties(@copies) }
   var pending = Heap<Candidate>()
   pending.push(Candidate { stage: :wide, pairs: [all], cost: 0 }, is_cheaper)
   while pending.pop(is_cheaper) is some(candidate) and candidate.cost <= best.cost {
@@ -180,9 +181,8 @@ fn Search.halves(self, patch: Patch) -> List<Candidate> {
 // Breaks alone would let every constant through if the copies are tiny fragments. But where no two
 // rows go together, the radix can only make one row right, and each other entry is an error.
 fn Search.wide_cost(self, range: Range) -> Int {
-  for_breaks =
-    @copies.columns.sum(column => search.breaks_in(column.observations, range) * slip_cost)
-  if for_breaks > search.max_cost(@copies) or @links_two_rows(range) { return for_breaks }
+  for_breaks = @copies.columns.sum(column => breaks.count(column.observations, range) * slip_cost)
+  if for_breaks > max_cost(@copies) or @links_two_rows(range) { return for_breaks }
 
   var by_row = Map<Steps, Int>()
   for entries in @legible {
@@ -197,7 +197,7 @@ fn Search.wide_cost(self, range: Range) -> Int {
 fn Search.links_two_rows(self, range: Range) -> Bool {
   @legible.any(ours => ours.any(earlier => {
     @legible.any(theirs => theirs.any(later => {
-      earlier.steps < later.steps and search.breaks_in([earlier, later], range) == 0
+      earlier.steps < later.steps and breaks.count([earlier, later], range) == 0
     }))
   }))
 }
@@ -223,7 +223,7 @@ fn Search.torn(self, take pairs: List<Patch>) -> Candidate {
   var range = pairs[0].range, cost = 0
   for each in pairs { range = range.joined(each.range) }
   for at, column in @copies.columns {
-    for_breaks = search.breaks_in(column.observations, range) * slip_cost
+    for_breaks = breaks.count(column.observations, range) * slip_cost
     cost += max(for_breaks, lifts.costs(@legible[at], @method, pairs).otherwise)
   }
 

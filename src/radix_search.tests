@@ -1,5 +1,6 @@
 import ./samples { from_entries, from_files }
 import ./scribes { Tradition }
+import ./search
 import ./synopsis { Settings }
 import ./mistakes
 

@@ -6,9 +6,10 @@ import ./daily { Period }
 import ./fit { Finding, Fit, Verdict }
 import ./method
 import ./mistakes { Mistake }
+import ./outcomes { Outcome }
 import ./patches { Pair }
 import ./radices
-import ./search { Outcome }
+import ./search
 import ./sharing { SharedError }
 import ./synopsis { Synopsis }
 

@@ -73,6 +73,17 @@ pub type Synopsis {
 
 pub fn Synopsis.entry_count(self) -> Size { @columns.sum(column => column.observations.size) }
 
+// The rows at which some copy has such an entry, in order.
+pub fn Synopsis.steps_where(self, is_wanted: fn(Observation) -> Bool) -> List<Steps> {
+  var steps = @columns.flat_map(column => {
+    column.observations.filter(each => is_wanted(each)).map(each => each.steps)
+  })
+
+  steps.sort()
+  steps.dedup()
+  steps
+}
+
 spec fn has_places(reading: Reading, fraction_places: Int) -> Bool {
   reading.places.is_empty() or reading.fraction_places == fraction_places
 }
