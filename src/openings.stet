@@ -2,6 +2,7 @@
 // those agree on a radix that the legible entries don't, it may be the legible ones that carry a
 // mistake.
 import ./carries { carry_cost, slip_cost }
+import ./lifts { Costs }
 import ./method { Method }
 import ./numeral { Reading, Units, Weight }
 import ./patches { Pair, Patch, Span }
@@ -26,19 +27,65 @@ pub fn damaged(observations: [Observation], circle: Weight) -> List<Observation>
   found
 }
 
-// The entries that a lift doesn't make right.
-pub fn misfits(
-  entries: [Observation],
-  lift: Units,
+// Finds the lifts of one pair that only the damaged entries call for.
+pub type Tear {
+  misfits: List<Observation>,  // Such a lift has to make two of these right.
+  tried: Set<Units>,           // The lifts that the legible entries call for.
   method: Method,
   pair: Pair,
-) -> List<Observation> {
+}
+
+// A lift can only do as well as the best of the legible entries' by fitting what that one doesn't.
+pub fn Tear.new(entries: [Observation], legible: Costs, method: Method, pair: Pair) -> Tear {
+  least = legible.least()
+  fewest = legible.by_lift
+      .filter_map((lift, cost) => if cost == least {
+        misfits(entries, lift, method, pair)
+      } else {
+        none
+      })
+      .min_by(each => each.size)
+    else panic("some entry counts as legible")
+
+  Tear {
+    misfits: that_may_agree(fewest, method, pair),
+    tried: Set.of(legible.by_lift.keys()),
+    method,
+    pair,
+  }
+}
+
+pub fn Tear.was_tried(self, lift: Units) -> Bool { @tried.has(lift) }
+
+// The span from its first lift that's worth a try.
+pub fn Tear.from_first(self, span: Span) -> Span? {
+  from_first_for_two(@misfits, span, @method, @pair)
+}
+
+// What's left to try of a span, after its first lift.
+pub type Rest = nothing | few(Span) | halves(lower: Span, upper: Span)
+
+// It's quicker to weigh about this many lifts than to bound their cost.
+const few_lifts = 16
+
+// The rest are halved, unless they're few at the rate that they come.
+pub fn Tear.after_first(self, span: Span) -> Rest {
+  rest = @from_first(Span { ..span, least: span.least + 1 }) else return :nothing
+  Span { least, most } = rest
+  if most - least < few_lifts * (least - span.least) { return :few(rest) }
+
+  middle = least + (most - least) / 2
+  :halves(Span { least, most: middle }, Span { least: middle + 1, most })
+}
+
+// The entries that a lift doesn't make right.
+fn misfits(entries: [Observation], lift: Units, method: Method, pair: Pair) -> List<Observation> {
   entries.filter(each => not each.entry.reading.admits(method.value(pair, each.steps, lift)))
 }
 
 // Leaves out the entries that no lift makes right along with another. Their windows show that at
 // once, where trying lifts could take very long.
-pub fn that_may_agree(entries: [Observation], method: Method, pair: Pair) -> List<Observation> {
+fn that_may_agree(entries: [Observation], method: Method, pair: Pair) -> List<Observation> {
   possible = entries.map(each => lifts_in_window(each, method, pair))
   entries.filter(each => {
     ours = lifts_in_window(each, method, pair)
@@ -54,12 +101,7 @@ fn lifts_in_window(observation: Observation, method: Method, pair: Pair) -> Wind
 
 // The span from its first lift that makes two of the entries right. To put just one right saves
 // less than a carried mistake costs.
-pub fn from_first_for_two(
-  entries: [Observation],
-  lifts: Span,
-  method: Method,
-  pair: Pair,
-) -> Span? {
+fn from_first_for_two(entries: [Observation], lifts: Span, method: Method, pair: Pair) -> Span? {
   var least = lifts.least
   while least <= lifts.most {
     distances = entries.filter_map(each => {

@@ -10,7 +10,7 @@ import ./fit { Fit }
 import ./lifts { Costs }
 import ./method { Method }
 import ./numeral { Units }
-import ./openings
+import ./openings { Tear }
 import ./outcomes { Outcome, is_fit_of, max_cost }
 import ./patches { Edge, Patch, Span }
 import ./radices
@@ -25,9 +25,6 @@ type Stage =
   | spanned(Span, Frozen<Tear>)  // Only for those of them that are in a span.
   | lifted  // The lift is chosen, but the cost doesn't count the damaged entries yet.
   | weighed  // The cost counts every entry.
-
-// A torn candidate's lift has to make two of the misfits right, and not be one of those tried.
-data Tear { misfits: List<Observation>, tried: Set<Units> }
 
 // None of the pairs costs less than `cost`.
 data Candidate { stage: Stage, pairs: List<Patch>, cost: Int }
@@ -150,7 +147,8 @@ fn Search.parts_of(self, candidate: Candidate) -> List<Candidate>? {
     :torn => if deepest_cut(pairs, @whole_rows + @openings.map(each => each.steps)) is some(cut) {
       cut.sides(pairs).map(side => @torn(side))
     } else {
-      @spanned([Span { least: 0, most: @method.circle - 1 }], @tear(pairs), pairs)
+      tear = Tear(@openings, @lift_costs(pairs), @method, pairs[0].corner())
+      @spanned([Span { least: 0, most: @method.circle - 1 }], Frozen.of(tear), pairs)
     }
     :spanned(lifts, tear) => @span_parts(lifts, tear, candidate)
     :lifted => [@weighed(pairs)]
@@ -230,30 +228,10 @@ fn Search.torn(self, take pairs: List<Patch>) -> Candidate {
   Candidate { stage: :torn, pairs, cost }
 }
 
-// A lift can only do as well as the best of the legible entries' by fitting what that one doesn't.
-fn Search.tear(self, pairs: [Patch]) -> Frozen<Tear> {
-  pair = pairs[0].corner()
-  costs = @lift_costs(pairs)
-  least = costs.least()
-  misfits = costs.by_lift
-      .filter_map((lift, cost) => if cost == least {
-        openings.misfits(@openings, lift, @method, pair)
-      } else {
-        none
-      })
-      .min_by(each => each.size)
-    else panic("some entry counts as legible")
-
-  Frozen.of(Tear {
-    misfits: openings.that_may_agree(misfits, @method, pair),
-    tried: Set.of(costs.by_lift.keys()),
-  })
-}
-
 // A torn entry may admit far too many values to try the lift for each, so they go by spans.
 fn Search.spanned(self, spans: [Span], tear: Frozen<Tear>, pairs: [Patch]) -> List<Candidate> {
   spans.filter_map(whole => {
-    span = try openings.from_first_for_two(tear.misfits, whole, @method, pairs[0].corner())
+    span = try tear.from_first(whole)
     cost = @copies.columns.sum(column => {
       openings.cost_at_least(column.observations, span, @method, pairs)
     })
@@ -262,10 +240,7 @@ fn Search.spanned(self, spans: [Span], tear: Frozen<Tear>, pairs: [Patch]) -> Li
   })
 }
 
-// It's quicker to weigh about this many lifts than to bound their cost.
-const few_lifts = 16
-
-// Tries the span's first lift. The rest are halved, unless they're few at the rate that they come.
+// Tries the span's first lift, and leaves the rest for later.
 fn Search.span_parts(
   self,
   span: Span,
@@ -274,18 +249,13 @@ fn Search.span_parts(
 ) -> List<Candidate> {
   pairs = candidate.pairs
   var parts = List<Candidate>()
-  if not tear.tried.has(span.least) { parts.push(lifted_by(span.least, pairs, candidate.cost)) }
+  if not tear.was_tried(span.least) { parts.push(lifted_by(span.least, pairs, candidate.cost)) }
 
-  after = Span { ..span, least: span.least + 1 }
-  rest =
-    openings.from_first_for_two(tear.misfits, after, @method, pairs[0].corner()) else return parts
-  Span { least, most } = rest
-  if most - least < few_lifts * (least - span.least) {
-    return [Candidate { ..candidate, stage: :spanned(rest, tear) }] + parts
+  match tear.after_first(span) {
+    :nothing => parts
+    :few(rest) => [Candidate { ..candidate, stage: :spanned(rest, tear) }] + parts
+    :halves(lower, upper) => @spanned([lower, upper], tear, pairs) + parts
   }
-
-  middle = least + (most - least) / 2
-  @spanned([Span { least, most: middle }, Span { least: middle + 1, most }], tear, pairs) + parts
 }
 
 fn Search.weighed(self, take pairs: List<Patch>) -> Candidate {
