@@ -1,8 +1,11 @@
+import ./carries { slip_cost }
+import ./mistakes
+import ./numeral
+import ./patches { Patch }
 import ./samples { from_entries, from_files }
 import ./scribes { Tradition }
 import ./search
 import ./synopsis { Settings }
-import ./mistakes
 
 const sought = Settings { find_radix: true }
 
@@ -80,9 +83,9 @@ test "the same pairs are found, however little room there is for candidates to w
   set_time_limit(120s)
   made = Tradition { ..drawn, is_sought: true }
   copies = made.lined_up(made.copies()) else return
-  state = Search(copies)
-  cramped = state.cheapest(1 + Int(room) % 16)
-  roomy = state.cheapest()
+  splitter = Splitter(copies)
+  cramped = cheapest(splitter, 1 + Int(room) % 16)
+  roomy = cheapest(splitter)
   expect cramped.cost == roomy.cost and patches_in(cramped) == patches_in(roomy)
 }
 
