@@ -104,8 +104,10 @@ fn halves(range: Range, rule: Rule, radix: Radix, rows: [Steps]) -> (Range, Rang
   none
 }
 
-// A range is narrow once it leaves the furthest readable row's total within about this many units.
-const narrow_spread = 4
+// A range gets a closer look once it leaves the furthest readable row's total within about this
+// many units. That look tries each of a row's values, so they have to be few. It only affects the
+// speed.
+const closer_look_spread = 4
 
 // Breaks are quick to count in any range. But they miss half the errors in a copy that's wrong
 // throughout, and some of those in damaged entries, so a narrow range gets a closer look.
@@ -116,7 +118,7 @@ fn cost_at_least(
   copies: Synopsis,
   furthest: Steps,
 ) -> Int {
-  is_narrow = (range.high - range.low) * furthest <= narrow_spread * per_unit
+  is_narrow = (range.high - range.low) * furthest <= closer_look_spread * per_unit
   start = Point {
     steps: 0,
     total: Window { period: method.circle * per_unit, least: radix + method.rule.bias, spread: 0 },

@@ -12,8 +12,6 @@ pub data Costs {
   otherwise: Int,
 }
 
-pub fn Costs.under(self, lift: Units) -> Int { @by_lift.get(lift) else @otherwise }
-
 pub fn Costs.least(self) -> Int { @by_lift.values().min() else @otherwise }
 
 // What several copies cost together.

@@ -2,6 +2,8 @@ import ./constants { Range, per_unit }
 import ./patches { Pair }
 import ./samples
 
+fn Costs.under(self, lift: Units) -> Int { @by_lift.get(lift) else @otherwise }
+
 fn truncating(circle: Int) -> Method { Method { rule: :truncation, circle } }
 
 test "a copy costs least under the lift that it starts at" {

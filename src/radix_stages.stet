@@ -97,6 +97,8 @@ pub fn Splitter.parts_of(self, candidate: Candidate) -> List<Candidate>? {
 }
 
 // Constants are narrow once they leave the last readable row's total within this many units.
+// They're then cut where a row's total changes, and no longer halved. The radix's fraction spreads
+// each total by a unit anyway, so more halving would settle little, and leave more patches to keep.
 const narrow_spread = 2
 
 fn Splitter.halves(self, patch: Patch) -> List<Candidate> {
