@@ -21,15 +21,15 @@ data Candidate { method: Method, radix: Radix, range: Range, cost: Int }
 fn is_cheaper(a: Candidate, b: Candidate) -> Bool { a.cost < b.cost }
 
 // Returns an outcome for each rule that fits, the cheaper first.
-pub fn outcomes(copies: Synopsis) -> List<Outcome> {
-  require not copies.is_radix_sought
+pub fn outcomes(copies: Synopsis, radices: [Radix]) -> List<Outcome> {
+  proved require copies.radices is :known(known) and known == radices
   claim if succeeds {
     every outcome in result {
       every each in outcome.fits { is_fit_of(each, outcome.rule, copies) }
     }
   }
 
-  candidates = cheapest_candidates(copies)
+  candidates = cheapest_candidates(copies, radices)
   var found = List<Outcome>()
   for rule in Rule.all {
     under_rule = candidates.filter(each => each.method.rule == rule)
@@ -41,14 +41,14 @@ pub fn outcomes(copies: Synopsis) -> List<Outcome> {
   found.sorted_by(outcome => outcome.cost)
 }
 
-spec fn Candidate.is_for(self, copies: Synopsis) -> Bool {
-  @method.circle == copies.circle and copies.radices.has(@radix)
+spec fn Candidate.is_for(self, copies: Synopsis, radices: [Radix]) -> Bool {
+  @method.circle == copies.circle and radices.has(@radix)
 }
 
 // Each range that's returned gives just one value to every row that can be read, and has its exact
 // cost.
-fn cheapest_candidates(copies: Synopsis) -> List<Candidate> {
-  claim every each in result { each.is_for(copies) }
+fn cheapest_candidates(copies: Synopsis, radices: [Radix]) -> List<Candidate> {
+  claim every each in result { each.is_for(copies, radices) }
 
   // With no legible entry, nothing would narrow the search.
   if max_cost(copies) == 0 { return [] }
@@ -58,9 +58,9 @@ fn cheapest_candidates(copies: Synopsis) -> List<Candidate> {
   var limits = List.filled(Rule.all.size, max_cost(copies))
   var pending = Heap<Candidate>(), found = List<Candidate>()
   for rule in Rule.all {
-    invariant every each in pending.items() { each.is_for(copies) }
+    invariant every each in pending.items() { each.is_for(copies, radices) }
 
-    for radix in copies.radices {
+    for radix in radices {
       method = Method { rule, circle: copies.circle }
       pending.push(
         Candidate { method, radix, range: Range.below(copies.circle), cost: 0 },
@@ -70,8 +70,8 @@ fn cheapest_candidates(copies: Synopsis) -> List<Candidate> {
   }
 
   while pending.pop(is_cheaper) is some(Candidate { method, radix, range, cost: least_cost }) {
-    invariant every each in pending.items() { each.is_for(copies) }
-    invariant every each in found { each.is_for(copies) }
+    invariant every each in pending.items() { each.is_for(copies, radices) }
+    invariant every each in found { each.is_for(copies, radices) }
 
     if least_cost > limits[Int(method.rule)] { continue }
     if halves(range, method.rule, radix, readable) is some((lower, upper)) {

@@ -34,7 +34,7 @@ test "no pair costs less than its lift does, and a legible copy costs just that"
     modulus: 2,
   }).columns[0].observations
 
-  legible = entries.filter(each => each.counts_as_legible(120))
+  legible = entries.filter(each => each.counts_as_legible)
   tried = List.filled_by(1 + Int(width) % 3, at => (57 + Int(low) % 6 + at) * per_unit / 6)
   range = Range { low: tried[0], high: tried[tried.size - 1] }
   found = costs(legible, truncating(120), [Patch.with_radix(0, range)])

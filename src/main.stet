@@ -5,7 +5,7 @@ import system
 import ./daily { Days, Period, Turns }
 import ./given_radix { Given }
 import ./report
-import ./synopsis { Modulus, Settings, Synopsis, Unusable }
+import ./synopsis { Modulus, RadixSource, Settings, Synopsis, Unusable }
 import ./ties
 import ./witness { Witness }
 
@@ -26,13 +26,7 @@ type Files = List<cli.File> where it.size > 0
 Options is cli.Cli { files as "FILE", radix as "--radix VALUE" }
 
 fn load(options: Options) -> Synopsis {
-  settings = Settings {
-    modulus: options.modulus,
-    epoch: options.epoch,
-    radix: parse_radix(options.radix),
-    find_radix: options.find_radix,
-  }
-
+  given = parse_radix(options.radix)
   var witnesses = List<Witness>()
   for at, file in options.files {
     // A copy would share all its errors with itself.
@@ -45,7 +39,17 @@ fn load(options: Options) -> Synopsis {
     witnesses.push(read_witness(file, name_of(file, options.files)))
   }
 
-  synopsis.of(witnesses, settings)
+  radix = radix_source(given, options.find_radix)
+  synopsis.of(witnesses, Settings { modulus: options.modulus, epoch: options.epoch, radix })
+}
+
+fn radix_source(given: Given?, is_sought: Bool) -> RadixSource {
+  match (given, is_sought) {
+    (none, false) => :in_copies
+    (none, true) => :sought
+    (some(radix), false) => :given(radix)
+    (some(_), true) => fail Unusable { message: "--find-radix can't be used along with --radix" }
+  }
 }
 
 fn parse_radix(text: Text?) -> Given? {

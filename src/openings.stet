@@ -15,7 +15,7 @@ pub fn damaged(observations: [Observation], circle: Weight) -> List<Observation>
   var found = List<Observation>(), legible = 0, end = 0
   for each in observations {
     reading = each.entry.reading
-    if each.counts_as_legible(circle) {
+    if each.counts_as_legible {
       legible += 1
     } else if not reading.is_lost() and reading.filled_from(0) is some(least) and least < circle {
       found.push(each)

@@ -16,7 +16,9 @@ pub data Outcome {
 // every entry.
 pub spec fn is_fit_of(fitted: Fit, rule: Rule, copies: Synopsis) -> Bool {
   fitted.method == Method { rule, circle: copies.circle }
-    and (copies.is_radix_sought or any radix in copies.radices { fitted.pairs.has_only(radix) })
+    and (if copies.radices is :known(radices) {
+      any radix in radices { fitted.pairs.has_only(radix) }
+    })
     and fit.are_all_of(fitted.findings, copies)
 }
 
@@ -25,7 +27,7 @@ pub spec fn is_fit_of(fitted: Fit, rule: Rule, copies: Synopsis) -> Bool {
 pub fn max_cost(copies: Synopsis) -> Int {
   legible = copies.columns.sum(column => {
     column.observations.count(each => {
-      (each.steps > 0 or copies.is_radix_sought) and each.counts_as_legible(copies.circle)
+      (each.steps > 0 or copies.radices is :sought) and each.counts_as_legible
     })
   })
 

@@ -309,6 +309,8 @@ test "--find-radix needs three legible rows, and no --radix" with scenarios {
   expect refusal([two_rows + "1360 ?\n", two_rows + "1360 1?;38\n"], "--find-radix")
     .contains("three")
   expect refusal([two_rows + "1360 14;38\n"], "--find-radix --radix 107;30").contains("along with")
+  expect refusal(["1 1\n2 2\n3 3"], "--radix 0 --find-radix")
+    == "collate: --find-radix can't be used along with --radix\n"
 }
 
 test "a radix that's lost is refused with a mention of --find-radix" with scenarios {

@@ -11,7 +11,7 @@ import ./ties { Ties }
 
 // Returns an outcome for each rule, or for neither.
 pub fn outcomes(copies: Synopsis) -> List<Outcome> {
-  require copies.is_radix_sought
+  require copies.radices is :sought
   claim if succeeds {
     every outcome in result {
       every each in outcome.fits { is_fit_of(each, outcome.rule, copies) }

@@ -7,7 +7,7 @@ import ./scribes { Tradition }
 import ./search
 import ./synopsis { Settings }
 
-const sought = Settings { find_radix: true }
+const sought = Settings { radix: :sought }
 
 fn best_of(copies: Synopsis) -> Outcome { search.outcomes(copies)[0] }
 

@@ -40,7 +40,7 @@ pub fn Splitter.new(copies: Synopsis) -> Splitter {
     copies,
     method: Method { rule: :truncation, circle: copies.circle },
     legible: copies.columns.map(column => {
-      column.observations.filter(each => each.counts_as_legible(copies.circle))
+      column.observations.filter(each => each.counts_as_legible)
     }),
     openings: copies.columns.flat_map(
       column => openings.damaged(column.observations, copies.circle)

@@ -48,7 +48,7 @@ pub fn on(copies: Synopsis, period: Period? = none) -> Text? {
 }
 
 fn heading(outcomes: [Outcome], best: Fit, copies: Synopsis) -> Text {
-  habit = if copies.is_radix_sought {
+  habit = if copies.radices is :sought {
     "undecided, since the radix is unknown"
   } else if outcomes is [first, second] and first.cost == second.cost {
     "undecided, since truncation and rounding fit equally well"
@@ -57,7 +57,7 @@ fn heading(outcomes: [Outcome], best: Fit, copies: Synopsis) -> Text {
   }
 
   var text = "Rounding habit: {habit}\nConstants are for a step of {copies.step} in the argument.\n"
-  if copies.is_radix_sought {
+  if copies.radices is :sought {
     text.add("Radices are for row {copies.epoch}.\n")
   } else if not best.findings.any(finding => confirms_radix(finding, copies)) {
     text.add(
@@ -73,7 +73,7 @@ fn confirms_radix(finding: Finding, copies: Synopsis) -> Bool {
   finding.verdict is :accepted
     and finding.carried == 0
     and finding.observation.steps > 0
-    and finding.observation.counts_as_legible(copies.circle)
+    and finding.observation.counts_as_legible
 }
 
 fn under_rule(outcome: Outcome, copies: Synopsis, period: Period?) -> Text {
@@ -216,7 +216,7 @@ fn summary(fitted: Fit, copies: Synopsis, period: Period?) -> Text {
   places = copies.notation.fraction_places
   range = printed_range(fitted, places)
   var text = "Constant: {range.low} to {range.high} (shortest: {range.shortest})\n"
-  if copies.is_radix_sought {
+  if copies.radices is :sought {
     printed = printed_radices(fitted, copies)
     bounds = if printed.bounds is some((low, high)) { "{low} to {high}" } else { "any" }
     text.add("Radix: {bounds} (with the shortest constant: {printed.shortest})\n")

@@ -173,8 +173,7 @@ pub fn Tradition.lined_up(self, copies: [Copy]) -> Synopsis? {
   settings = Settings {
     modulus: @shape.modulus,
     epoch: @first_argument(),
-    radix: if @start is :given and not @is_sought { radix } else { none },
-    find_radix: @is_sought,
+    radix: if @is_sought { :sought } else if @start is :given { :given(radix) } else { :in_copies },
   }
 
   samples.from_files(files.map(file => file[..]), settings) catch Unusable(_) { return none }

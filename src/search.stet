@@ -12,9 +12,8 @@ pub fn outcomes(copies: Synopsis) -> List<Outcome> {
     }
   }
 
-  if copies.is_radix_sought {
-    radix_search.outcomes(copies)
-  } else {
-    constant_search.outcomes(copies)
+  match copies.radices {
+    :known(radices) => constant_search.outcomes(copies, radices)
+    :sought => radix_search.outcomes(copies)
   }
 }

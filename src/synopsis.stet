@@ -7,12 +7,17 @@ import ./witness { Entry, Witness }
 
 pub type Modulus = Int where it >= 1
 
+// Where the radix, which is the value at the epoch, is to come from.
+pub type RadixSource = in_copies | given(Given) | sought
+
 pub data Settings {
   modulus: Modulus = 360,
-  epoch: Size? = none,   // The argument at which nothing has been added yet.
-  radix: Given? = none,  // The value at the epoch.
-  find_radix: Bool = false,
+  epoch: Size? = none,  // The argument at which nothing has been added yet.
+  radix: RadixSource = :in_copies,
 }
+
+// The values that a table may start from.
+pub type Radices = known(List<Radix>) | sought
 
 pub type Observation {
   // Every fit holds every entry, and there may be thousands of fits.
@@ -21,16 +26,14 @@ pub type Observation {
   // This is none unless the entry is wholly legible, and less than a circle.
   pub readonly value: Units?,
   pub readonly window: Frozen<Window>?,  // Has every value that it admits.
+  pub readonly counts_as_legible: Bool,
 }
   claim if @value is some(value) { @entry.reading.value() == value }
 
 // Only these entries are evidence of a pattern, or of a radix.
-pub fn Observation.counts_as_legible(self, circle: Weight) -> Bool {
-  @value is not none or is_cropped_below(circle, @entry.reading)
-}
-
-fn is_cropped_below(circle: Weight, reading: Reading) -> Bool {
-  reading.is_cropped() and reading.filled_from(0) is some(least) and least < circle
+fn counts_as_legible(reading: Reading, circle: Weight) -> Bool {
+  least = if reading.is_cropped() { reading.filled_from(0) } else { reading.value() }
+  least is some(value) and value < circle
 }
 
 pub data Column { name: Text, observations: List<Observation> }
@@ -44,9 +47,8 @@ pub type Synopsis {
   pub readonly step: Size,  // How far the argument goes for each addition of the constant.
   // The first entry that has places, to show how the table is written.
   pub readonly notation: Reading,
-  pub readonly circle: Weight,        // Where the entries wrap round to zero.
-  pub readonly radices: List<Radix>,  // The values that the table may start from, if they're known.
-  pub readonly is_radix_sought: Bool,
+  pub readonly circle: Weight,  // Where the entries wrap round to zero.
+  pub readonly radices: Radices,
 }
   claim every later in 0..@rows.size {
     every earlier in 0..later {
@@ -105,10 +107,10 @@ pub fn of(witnesses: [Witness], settings: Settings = Settings {}) -> Synopsis {
   }
 
   claim if succeeds {
-    result.is_radix_sought == settings.find_radix
+    (result.radices is :sought) == (settings.radix is :sought)
       and if settings.epoch is some(given) {
         result.epoch == given
-      } else if settings.find_radix {
+      } else if settings.radix is :sought {
         any row in result.rows { row.argument == result.epoch }
       } else {
         result.epoch == 0
@@ -122,27 +124,27 @@ pub fn of(witnesses: [Witness], settings: Settings = Settings {}) -> Synopsis {
   // A table only starts from a value that's legible, or from 0 at argument 0. It's never taken to
   // be 0 because the row at the epoch can't be read.
   claim if succeeds {
-    every start in result.radices {
-      if settings.radix is some(given) {
-        given.is_worth(start, result.notation.fraction_places)
-      } else {
-        may_start_from(start, result.columns, result.epoch)
+    if result.radices is :known(radices) {
+      every start in radices {
+        if settings.radix is :given(given) {
+          given.is_worth(start, result.notation.fraction_places)
+        } else {
+          may_start_from(start, result.columns, result.epoch)
+        }
       }
     }
   }
 
-  if settings.find_radix and settings.radix is not none {
-    fail Unusable { message: "--find-radix can't be used along with --radix" }
-  }
-
   notation = common_notation(witnesses)
   circle = circle_in_units(settings.modulus, notation.fraction_places)
-  if settings.find_radix and legible_rows(witnesses, circle) < 3 {
-    fail Unusable { message: "--find-radix needs a legible entry in each of three different rows" }
+  arguments = arguments_in(witnesses)
+  var default_epoch: Size = 0
+  if settings.radix is :sought {
+    check_enough_to_seek(witnesses, circle)
+    default_epoch = arguments[0]
   }
 
-  arguments = arguments_in(witnesses)
-  epoch = settings.epoch else if settings.find_radix { arguments[0] } else { 0 }
+  epoch = settings.epoch else default_epoch
   step = common_step(arguments, epoch)
   rows = rows_at(arguments, epoch, step)
   columns = witnesses.map(each => column_of(each, epoch, step, circle))
@@ -152,38 +154,26 @@ pub fn of(witnesses: [Witness], settings: Settings = Settings {}) -> Synopsis {
     }
   }
 
-  radices: List<Radix> = if settings.radix is some(given) {
-    [checked_radix(given, notation.fraction_places, settings.modulus)]
-  } else if settings.find_radix {
-    []
-  } else {
-    attested_radices(columns, epoch)
+  radices: Radices = match settings.radix {
+    :in_copies => :known(attested_radices(columns, epoch))
+    :given(given) => :known([checked_radix(given, notation.fraction_places, settings.modulus)])
+    :sought => :sought
   }
 
-  Synopsis {
-    columns,
-    rows,
-    epoch,
-    step,
-    notation,
-    circle,
-    radices,
-    is_radix_sought: settings.find_radix,
-  }
+  Synopsis { columns, rows, epoch, step, notation, circle, radices }
 }
 
-// How many rows have an entry that counts as legible.
-fn legible_rows(witnesses: [Witness], circle: Weight) -> Size {
-  var arguments = Set<Size>()
+fn check_enough_to_seek(witnesses: [Witness], circle: Weight) {
+  var legible_rows = Set<Size>()
   for each in witnesses {
     for entry in each.entries {
-      if value_below(circle, entry.reading) is not none or is_cropped_below(circle, entry.reading) {
-        arguments.add(entry.argument)
-      }
+      if counts_as_legible(entry.reading, circle) { legible_rows.add(entry.argument) }
     }
   }
 
-  arguments.size
+  if legible_rows.size < 3 {
+    fail Unusable { message: "--find-radix needs a legible entry in each of three different rows" }
+  }
 }
 
 fn arguments_in(witnesses: [Witness]) -> List<Size> {
@@ -231,6 +221,7 @@ fn column_of(source: Witness, epoch: Size, step: Size, circle: Weight) -> Column
       steps: steps_to(entry.argument, epoch, step),
       value: value_below(circle, entry.reading),
       window: windows.of(entry.reading, circle).map(window => Frozen.of(window)),
+      counts_as_legible: counts_as_legible(entry.reading, circle),
     }),
   }
 }

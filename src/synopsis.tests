@@ -8,13 +8,12 @@ test "copies are lined up by argument, and rows are counted in their common step
 }
 
 test "a table starts from zero, from its row at the epoch, or from the radix that's given" {
-  expect from_files(["1 5"]).radices == [0]
-  expect from_files(["0 7\n1 12"]).radices == [0, 7 * per_unit]
+  expect from_files(["1 5"]).radices == :known([0])
+  expect from_files(["0 7\n1 12"]).radices == :known([0, 7 * per_unit])
 
   from_epoch = from_files(["1321 9\n1341 12", "1321 7"], Settings { epoch: 1321 })
-  expect from_epoch.radices == [7 * per_unit, 9 * per_unit] and from_epoch.step == 20
-  expect from_files(["0 ?\n1 12"], Settings { radix: given_radix.parse("4") }).radices
-    == [4 * per_unit]
+  expect from_epoch.radices == :known([7 * per_unit, 9 * per_unit]) and from_epoch.step == 20
+  expect from_files(["0 ?\n1 12"], with_radix("4")).radices == :known([4 * per_unit])
 }
 
 fn refusal(texts: [Str], settings: Settings = Settings {}) -> Text {
@@ -22,14 +21,14 @@ fn refusal(texts: [Str], settings: Settings = Settings {}) -> Text {
   "accepted"
 }
 
-fn with_radix(text: Str) -> Settings { Settings { radix: given_radix.parse(text) } }
+fn with_radix(text: Str) -> Settings { Settings { radix: :given(given_radix.parse(text)) } }
 
 test "a radix may have up to six more places than the entries, in any notation" {
   expect from_files(["1 1;00"], with_radix(each("64;02,30", "1,04;2,30,0", "2s 4;02,30"))).radices
-    == [(64 * 60 + 2) * per_unit + per_unit / 2]
-  expect from_files(["1 1"], with_radix("0;0,0,0,0,0,1")).radices == [1]
+    == :known([(64 * 60 + 2) * per_unit + per_unit / 2])
+  expect from_files(["1 1"], with_radix("0;0,0,0,0,0,1")).radices == :known([1])
   expect from_files(["1 5;0" + ",0".repeat(10)], with_radix("359;59" + ",59".repeat(16))).radices
-    == [numeral.max_units * per_unit - 1]
+    == :known([numeral.max_units * per_unit - 1])
 
   expect refusal(["1 1"], with_radix("0;0,0,0,0,0,0,0")).contains("up to six more")
   expect refusal(["1 1;00"], with_radix(each("0;00,60", "360;00,00")))
@@ -40,8 +39,8 @@ test "neither a missing place nor an unreadable radix is taken for zero" {
   expect refusal(["1 13;10,35", "1 13;10"]).starts_with("B, row 1: expected 2 places")
   expect refusal(["0 0;?\n1 13;10"]).starts_with("no copy has a usable value for row 0")
   expect refusal(["6 1"], Settings { epoch: 5 }).starts_with("no copy has a usable value for row 5")
-  expect refusal(["1 1;00"], Settings { radix: given_radix.parse("0;?") }).contains("legible")
-  expect refusal(["1 1;00"], Settings { radix: given_radix.parse("4") }).contains("as many places")
+  expect refusal(["1 1;00"], with_radix("0;?")).contains("legible")
+  expect refusal(["1 1;00"], with_radix("4")).contains("as many places")
 }
 
 test "tables that can't be computed are refused" {
@@ -61,7 +60,7 @@ test "the refusal for a radix that's missing or unreadable names --find-radix" {
     == "--radix has to be a legible number: use --find-radix if it isn't known"
 }
 
-const sought = Settings { find_radix: true }
+const sought = Settings { radix: :sought }
 
 test "a radix that's sought is for the lowest row of any copy, unless there's an epoch" {
   files: List<Str> = ["1340 1\n1360 2\n1380 3", "1320 ?"]
@@ -71,12 +70,10 @@ test "a radix that's sought is for the lowest row of any copy, unless there's an
   expect from_files(files, Settings { ..sought, epoch: 1310 }).step == 10
 }
 
-test "a radix is only sought if none is given, and three different rows count as legible" {
+test "a radix is only sought if three different rows count as legible" {
   expect refusal(["1 1;00", "2 2;?", "3 3;1?"], sought) == "accepted"
   expect refusal(["1 1;00"], sought).contains("three different rows")
 
   third = each("2 2;00", "3 ?", "3 ?;00", "3 3;73", "3 370;?")
   expect refusal(["1 1;00\n2 2;00", third], sought).contains("three different rows")
-  expect refusal(["1 1\n2 2\n3 3"], Settings { ..with_radix("0"), find_radix: true })
-    == "--find-radix can't be used along with --radix"
 }
