@@ -7,45 +7,46 @@ fn explained(entries: Str, increment: Int) -> Explanation {
 }
 
 // Explains a table that should go up by 10 a row.
-fn by_tens(entries: Str) -> Explanation { explained(entries, 10) }
+fn explained_by_tens(entries: Str) -> Explanation { explained(entries, 10) }
 
 fn guesses_by_tens(entries: Str) -> List<Bool> {
   observations = samples.from_entries([entries]).columns[0].observations
   method = Method { rule: :truncation, circle: 360 }
   pair = Pair { radix: 0, constant: 10 * constants.per_unit }
-  guesses(observations, by_tens(entries).carried, method, pair)
+  guesses(observations, explained_by_tens(entries).carried, method, pair)
 }
 
 test "an entry that's out by itself is a slip, even at either end" {
   entries = each("17 20 30 40", "10 27 30 40", "10 20 30 47", "10 20 ?7 40", "10 380 30 40")
-  expect by_tens(entries) == Explanation { carried: [0, 0, 0, 0], cost: slip_cost }
+  expect explained_by_tens(entries) == Explanation { carried: [0, 0, 0, 0], cost: slip_cost }
 }
 
 test "a mistake that's carried on counts once" {
-  expect by_tens("10 20 31 41 51") == Explanation { carried: [0, 0, 1, 1, 1], cost: carry_cost }
-  expect by_tens("9 19 29") == Explanation { carried: [359, 359, 359], cost: carry_cost }
+  expect explained_by_tens("10 20 31 41 51")
+    == Explanation { carried: [0, 0, 1, 1, 1], cost: carry_cost }
+  expect explained_by_tens("9 19 29") == Explanation { carried: [359, 359, 359], cost: carry_cost }
 }
 
 test "a mistake is carried past slips and lost entries" {
-  expect by_tens("10 21 31 77 ? 61 71")
+  expect explained_by_tens("10 21 31 77 ? 61 71")
     == Explanation { carried: [0, 1, 1, 1, 1, 1, 1], cost: carry_cost + slip_cost }
 }
 
 test "a mistake can be added to, or put right" {
-  expect by_tens("10 21 31 43 53").carried == [0, 1, 1, 3, 3]
-  expect by_tens("10 21 31 41 50 60").carried == [0, 1, 1, 1, 0, 0]
-  expect by_tens("10 21 31 40 50").carried == [0, 0, 0, 0, 0]
+  expect explained_by_tens("10 21 31 43 53").carried == [0, 1, 1, 3, 3]
+  expect explained_by_tens("10 21 31 41 50 60").carried == [0, 1, 1, 1, 0, 0]
+  expect explained_by_tens("10 21 31 40 50").carried == [0, 0, 0, 0, 0]
 }
 
 test "a carried mistake starts at the first entry that shows it, even a damaged one" {
-  expect by_tens("10 ?1 31 41") == Explanation { carried: [0, 1, 1, 1], cost: carry_cost }
-  expect by_tens("10 2? 31 41") == Explanation { carried: [0, 0, 1, 1], cost: carry_cost }
+  expect explained_by_tens("10 ?1 31 41") == Explanation { carried: [0, 1, 1, 1], cost: carry_cost }
+  expect explained_by_tens("10 2? 31 41") == Explanation { carried: [0, 0, 1, 1], cost: carry_cost }
 }
 
 test "an amount that only shows in damaged entries is guessed, if two of them show it" {
-  expect by_tens("10 20 ?3 ?3") == Explanation { carried: [0, 0, 3, 3], cost: carry_cost }
+  expect explained_by_tens("10 20 ?3 ?3") == Explanation { carried: [0, 0, 3, 3], cost: carry_cost }
   expect guesses_by_tens("10 20 ?3 ?3") == [false, false, true, true]
-  expect by_tens(each("10 20 30 ?3", "10 20 ?3 ?", "10 20 ?3 4?"))
+  expect explained_by_tens(each("10 20 30 ?3", "10 20 ?3 ?", "10 20 ?3 4?"))
     == Explanation { carried: [0, 0, 0, 0], cost: slip_cost }
 }
 
@@ -63,12 +64,12 @@ test "on a tie the guess nearest zero wins, and then the positive one" {
 }
 
 test "on a tie an amount that a legible entry shows wins, wherever that entry is" {
-  expect by_tens("23 20 30 40 ?3 ?3")
+  expect explained_by_tens("23 20 30 40 ?3 ?3")
     == Explanation { carried: [0, 0, 0, 0, 13, 13], cost: slip_cost + carry_cost }
   expect guesses_by_tens("23 20 30 40 ?3 ?3") == [false, false, false, false, true, true]
 
   // A guess of +10 would fit one row more, but the next mistake may as well take that row.
-  expect by_tens("10 33 30 40 50 7? 8? ??0 110 120") == Explanation {
+  expect explained_by_tens("10 33 30 40 50 7? 8? ??0 110 120") == Explanation {
     carried: [0, 0, 0, 0, 0, 13, 13, 20, 20, 20],
     cost: slip_cost + 2 * carry_cost,
   }

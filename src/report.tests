@@ -1,8 +1,7 @@
-import ./samples { from_entries, from_files }
+import ./printed { shared_in, summary_of, text_on }
+import ./samples { by_tens, eight_whole, from_entries, from_files, six_cropped, six_whole }
 import ./scribes
 import ./synopsis { Settings }
-
-fn text_on(copies: Synopsis) -> Text { on(copies) else panic("nothing fits") }
 
 test "a whole report" {
   expect text_on(from_entries(["10 27 30 40 53 63", "10 27 30 40 50 60", "10 ?7 30 ? 50"])) == """
@@ -171,16 +170,6 @@ test "just the tables that start from a radix get the hint, whatever befalls the
   expect text.contains("use --epoch or --radix") == (radix != 0)
 }
 
-// The lines under "Shared errors", with a | between their cells.
-fn shared_in(copies: [Str]) -> List<Text> {
-  list = text_on(from_entries(copies)).cut_text("Shared errors\n").1 else panic("there's no list")
-  list.lines()[1..].map(line => {
-    line.split_text("  ").filter(cell => not cell.is_blank()).map(cell => cell.trim()).join(" | ")
-  })
-}
-
-const by_tens = "10 20 30 40 50 60 70 80 90"
-
 test "a copy that breaks off just after a carried mistake perhaps shares it" {
   expect shared_in([by_tens, "10 20 33 43 53 63 73 83 93", "10 20 33"])
     == ["+3 carried from row 3 | B | C"]
@@ -222,11 +211,8 @@ test "carried mistakes of different amounts aren't shared, though no row tells t
   expect text.ends_with("Shared errors\nNone.\n")
 }
 
-const whole = "10;17 20;34 30;51 41;08 51;25 61;42"
-const cropped = "10;? 20;? 31;? 42;? 52;? 62;?"
-
 test "a cropped copy's carried mistake is one error, whose amount is guessed" {
-  expect text_on(from_entries([whole, cropped])) == """
+  expect text_on(from_entries([six_whole, six_cropped])) == """
     Rounding habit: undecided, since truncation and rounding fit equally well
     Constants are for a step of 1 in the argument.
 
@@ -268,19 +254,19 @@ test "an amount is guessed from single digits too" {
 
 test "a guess perhaps shares a mistake of another amount, which heads the line" {
   legible = "10;17 20;34 31;53 42;10 52;27 62;44"
-  text = text_on(from_entries([whole, cropped, legible]))
+  text = text_on(from_entries([six_whole, six_cropped, legible]))
   expect text.contains("31;? [read 31;51, carries +1;00, doubtful]  31;53 [carries +1;02]\n")
-  expect shared_in([whole, cropped, legible]) == ["+1;02 carried from row 3 | C | B"]
+  expect shared_in([six_whole, six_cropped, legible]) == ["+1;02 carried from row 3 | C | B"]
 }
 
 test "two equal guesses are only perhaps the same" {
-  expect shared_in([whole, cropped, cropped])
+  expect shared_in([six_whole, six_cropped, six_cropped])
     == ["+1;00 carried from row 3 (amount guessed) | B | C"]
 }
 
 test "a slip elsewhere in the copy doesn't make a guess certain" {
   legible = "10;17 20;34 30;51 42;08 52;25 62;42"
-  expect text_on(from_entries([whole, legible, "10;17 21;34 30;51 42;? 52;? 62;?"])) == """
+  expect text_on(from_entries([six_whole, legible, "10;17 21;34 30;51 42;? 52;? 62;?"])) == """
     Rounding habit: undecided, since truncation and rounding fit equally well
     Constants are for a step of 1 in the argument.
 
@@ -325,7 +311,7 @@ test "an amount that's legible in one stretch is still a guess in another" {
 const adds_62 = "10;17 20;34 30;51 42;10 52;27 62;44"
 
 test "a cropped copy perhaps shares a mistake that it adds to one of its own" {
-  expect text_on(from_entries([whole, adds_62, "10;17 22;34 32;51 44;? 54;? 64;?"])) == """
+  expect text_on(from_entries([six_whole, adds_62, "10;17 22;34 32;51 44;? 54;? 64;?"])) == """
     Rounding habit: undecided, since truncation and rounding fit equally well
     Constants are for a step of 1 in the argument.
 
@@ -362,24 +348,23 @@ test "a cropped copy perhaps shares a mistake that it adds to one of its own" {
 test "it makes no difference which copy has the earlier mistake, or if the trace is a slip" {
   expected: List<Text> = ["+1;02 carried from row 4 | B | C"]
   expect shared_in([
-    whole,
+    six_whole,
     "10;17 22;34 32;51 44;10 54;27 64;44",
     "10;17 20;34 30;51 42;? 52;? 62;?",
   ]) == expected
-  expect shared_in([whole, adds_62, "10;17 22;34 32;51 44;10"]) == expected
+  expect shared_in([six_whole, adds_62, "10;17 22;34 32;51 44;10"]) == expected
 }
 
 test "a mistake of its own doesn't link a copy whose entries rule the other's out" {
   rest = each("45;? 55;? 65;?", "44;11", "44;10 53;25 63;42", "43;08 54;? 64;?", "43;08 54;27")
-  expect shared_in([whole, adds_62, "10;17 22;34 32;51 {rest}"]).is_empty()
+  expect shared_in([six_whole, adds_62, "10;17 22;34 32;51 {rest}"]).is_empty()
 }
 
-const eight_rows = "10;17 20;34 30;51 41;08 51;25 61;42 71;59 82;16"
 const adds_60 = "10;17 20;34 30;51 42;08 52;25 62;42 72;59 83;16"
 const opens_cropped = "10;17 20;34 30;51 42;? 52;? 62;47 73;04 83;21"
 
 test "a mistake that opens with damaged entries perhaps shares one that those fit" {
-  expect text_on(from_entries([eight_rows, adds_60, opens_cropped])) == """
+  expect text_on(from_entries([eight_whole, adds_60, opens_cropped])) == """
     Rounding habit: undecided, since truncation and rounding fit equally well
     Constants are for a step of 1 in the argument.
 
@@ -416,18 +401,18 @@ test "a mistake that opens with damaged entries perhaps shares one that those fi
 }
 
 test "it's listed under the mistake that it may share, and not the other way round" {
-  expect shared_in([eight_rows, opens_cropped, adds_60]) == ["+1;00 carried from row 4 | C | B"]
-  expect shared_in([eight_rows, adds_60, opens_cropped, opens_cropped])
+  expect shared_in([eight_whole, opens_cropped, adds_60]) == ["+1;00 carried from row 4 | C | B"]
+  expect shared_in([eight_whole, adds_60, opens_cropped, opens_cropped])
     == ["+1;00 carried from row 4 | B | C, D", "+1;05 carried from row 4 | C, D"]
 
   // A guess can't head that line, though.
   guessed = "10;17 20;34 30;51 42;? 52;? 62;? 72;? 83;?"
-  expect shared_in([eight_rows, guessed, opens_cropped]) == ["+1;05 carried from row 4 | C | B"]
+  expect shared_in([eight_whole, guessed, opens_cropped]) == ["+1;05 carried from row 4 | C | B"]
 }
 
 test "every damaged entry that it opens with has to fit, from the same row" {
   opening = each("30;51 42;? 52;3?", "30;51 42;? 57;?", "30;51 42;13 52;?", "31;? 42;? 52;?")
-  copies: List<Str> = [eight_rows, adds_60, "10;17 20;34 {opening} 62;47 73;04 83;21"]
+  copies: List<Str> = [eight_whole, adds_60, "10;17 20;34 {opening} 62;47 73;04 83;21"]
   expect shared_in(copies).is_empty()
 }
 
@@ -456,11 +441,6 @@ fn copied(rows: [Copying]) -> List<Text> {
   }
 
   entries
-}
-
-// A copy's counts and errors, under the first range.
-fn summary_of(name: Str, text: Str) -> Text {
-  text.lines().first_where(line => line.starts_with("{name} ")) else panic("there's no {name}")
 }
 
 test "a worn copy that still shows an error is listed with the copy that it once matched" (

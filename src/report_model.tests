@@ -3,6 +3,7 @@
 // up to the cost that search_shapes.tests finds.
 import ./constants { per_unit }
 import ./fit { Fit }
+import ./printed { section }
 import ./report
 import ./samples { names }
 import ./scribes {
@@ -159,15 +160,6 @@ fn Error.description(self, made: Tradition) -> Text {
     :carry(amount) => "{signed(amount, made)} carried from row {@row}"
     :put_right => "put right at row {@row}"
   }
-}
-
-// The cells of each line under a heading of the report. Empty ones are left out.
-fn section(text: Str, heading: Str) -> List<List<Text>> {
-  found = text.split_text("\n\n").first_where(each => each.starts_with(heading))
-    else panic("there's no section called {heading}")
-  found.lines()[1..].map(
-    line => line.split_text("  ").filter(cell => not cell.is_blank()).map(cell => "{cell.trim()}")
-  )
 }
 
 test "each copy's counts and errors are those of the fit that they're listed under" (

@@ -1,4 +1,4 @@
-import ./samples
+import ./samples { eight_cropped, eight_whole }
 import ./search
 
 // Gives a line for each shared error: its row, its first copy, those that share it and those that
@@ -91,30 +91,31 @@ test "the author's rounding isn't a shared error" {
   expect shared_by([rounded, rounded]).is_empty()
 }
 
-const whole = "10;17 20;34 30;51 41;08 51;25 61;42 71;59 82;16"
-const cropped = "10;? 20;? 31;? 42;? 52;? 62;? 72;? 83;?"  // It's guessed to carry +1;00.
-
 test "a guess is listed under a mistake that isn't guessed, even one that shows later" {
-  expect shared_by([cropped, "10;17 20;34 - - 52;25 62;42 72;59 83;16", whole])
+  expect shared_by([eight_cropped, "10;17 20;34 - - 52;25 62;42 72;59 83;16", eight_whole])
     == ["row 5: 1 [] [0]"]
-  expect shared_by([cropped, "10;17 20;34 - - 52;20 62;37 72;54 83;11", whole])
+  expect shared_by([eight_cropped, "10;17 20;34 - - 52;20 62;37 72;54 83;11", eight_whole])
     == ["row 5: 1 [] [0]"]
 }
 
 test "two guesses that are both under a later mistake get no line of their own" {
-  expect shared_by([cropped, cropped, "10;17 20;34 - - 52;25 62;42 72;59 83;16", whole])
-    == ["row 5: 2 [] [0, 1]"]
+  expect shared_by([
+    eight_cropped,
+    eight_cropped,
+    "10;17 20;34 - - 52;25 62;42 72;59 83;16",
+    eight_whole,
+  ]) == ["row 5: 2 [] [0, 1]"]
 }
 
 test "a guess is only compared with a mistake while that runs" {
-  expect shared_by([cropped, "10;17 20;34 31;53 42;10 55;27 65;44 76;01 86;18", whole])
+  expect shared_by([eight_cropped, "10;17 20;34 31;53 42;10 55;27 65;44 76;01 86;18", eight_whole])
     == ["row 3: 1 [] [0]"]
 }
 
 test "a guess doesn't share a mistake that its entries rule out, in any row" {
-  expect shared_by([cropped, "10;17 20;34 32;51 43;08 53;25 63;42", whole]).is_empty()
-  expect shared_by([cropped, "10;17 20;34 31;53 42;10", whole]).is_empty()
-  expect shared_by([cropped, "10;17 20;34 30;51 41;08 52;25 62;42", whole]).is_empty()
+  expect shared_by([eight_cropped, "10;17 20;34 32;51 43;08 53;25 63;42", eight_whole]).is_empty()
+  expect shared_by([eight_cropped, "10;17 20;34 31;53 42;10", eight_whole]).is_empty()
+  expect shared_by([eight_cropped, "10;17 20;34 30;51 41;08 52;25 62;42", eight_whole]).is_empty()
   expect shared_by(["10 20 ?3 ?3", "10 20 - - ?5 ?5", "10 20 30 40 50 60"]).is_empty()
 }
 
@@ -123,30 +124,34 @@ test "two different guesses perhaps share a mistake if one amount fits both" {
   expect shared_by([
     "10;? 20;? 29;? 40;?",
     each("?;17 ?;34 ?;49 ?;06", "?;17 ?;34 - - ?;23 ?;40"),
-    whole,
+    eight_whole,
   ]) == ["row 3: 0 [] [1]"]
 
   // Rows 3 and 4 call for whole degrees, and the rows below them don't.
-  expect shared_by([cropped, "?;17 ?;34 ?;51 ?;08 ?;20 ?;37", whole]).is_empty()
+  expect shared_by([eight_cropped, "?;17 ?;34 ?;51 ?;08 ?;20 ?;37", eight_whole]).is_empty()
 }
 
 test "a fragment perhaps shares a guessed mistake, though it's out by another amount" {
-  expect shared_by([cropped, "10;17 20;34 31;45", whole]) == ["row 3: 1 [] [0]"]
-  expect shared_by(["10;? 20;? ? 42;? 52;? 62;?", "10;17 20;34 31;53", whole])
+  expect shared_by([eight_cropped, "10;17 20;34 31;45", eight_whole]) == ["row 3: 1 [] [0]"]
+  expect shared_by(["10;? 20;? ? 42;? 52;? 62;?", "10;17 20;34 31;53", eight_whole])
     == ["row 3: 1 [] [0]"]
 }
 
 test "a slip that cropping would hide isn't shared with a cropped copy" {
-  expect shared_by([cropped, "10;17 20;34 31;51 42;08 52;35 62;42 72;59", whole])
+  expect shared_by([eight_cropped, "10;17 20;34 31;51 42;08 52;35 62;42 72;59", eight_whole])
     == ["row 3: 1 [] [0]"]
 }
 
 test "a mistake on top of a guess is never certainly shared, though its own entries are legible" {
   legible = "10;17 20;34 31;51 42;08 52;25 63;47 74;04 84;21"
-  expect shared_by(["10;? 20;? 31;? 42;? 52;? 63;47 74;04 84;21", legible, whole, whole])
-    == ["row 3: 1 [] [0]", "row 6: 1 [] [0]"]
+  expect shared_by([
+    "10;? 20;? 31;? 42;? 52;? 63;47 74;04 84;21",
+    legible,
+    eight_whole,
+    eight_whole,
+  ]) == ["row 3: 1 [] [0]", "row 6: 1 [] [0]"]
 }
 
 test "an entry that's wholly lost doesn't tell a copy apart from a cropped one" {
-  expect shared_by([cropped, "10;17 20;34 31;53 ?", whole]) == ["row 3: 1 [] [0]"]
+  expect shared_by([eight_cropped, "10;17 20;34 31;53 ?", eight_whole]) == ["row 3: 1 [] [0]"]
 }

@@ -16,7 +16,7 @@ test "a table starts from zero, from its row at the epoch, or from the radix tha
   expect from_files(["0 ?\n1 12"], with_radix("4")).radices == :known([4 * per_unit])
 }
 
-fn refusal(texts: [Str], settings: Settings = Settings {}) -> Text {
+fn why_unusable(texts: [Str], settings: Settings = Settings {}) -> Text {
   _ = from_files(texts, settings) catch Unusable(e) { return e.message }
   "accepted"
 }
@@ -30,33 +30,34 @@ test "a radix may have up to six more places than the entries, in any notation" 
   expect from_files(["1 5;0" + ",0".repeat(10)], with_radix("359;59" + ",59".repeat(16))).radices
     == :known([numeral.max_units * per_unit - 1])
 
-  expect refusal(["1 1"], with_radix("0;0,0,0,0,0,0,0")).contains("up to six more")
-  expect refusal(["1 1;00"], with_radix(each("0;00,60", "360;00,00")))
+  expect why_unusable(["1 1"], with_radix("0;0,0,0,0,0,0,0")).contains("up to six more")
+  expect why_unusable(["1 1;00"], with_radix(each("0;00,60", "360;00,00")))
     .contains("a legible number below the modulus")
 }
 
 test "neither a missing place nor an unreadable radix is taken for zero" {
-  expect refusal(["1 13;10,35", "1 13;10"]).starts_with("B, row 1: expected 2 places")
-  expect refusal(["0 0;?\n1 13;10"]).starts_with("no copy has a usable value for row 0")
-  expect refusal(["6 1"], Settings { epoch: 5 }).starts_with("no copy has a usable value for row 5")
-  expect refusal(["1 1;00"], with_radix("0;?")).contains("legible")
-  expect refusal(["1 1;00"], with_radix("4")).contains("as many places")
+  expect why_unusable(["1 13;10,35", "1 13;10"]).starts_with("B, row 1: expected 2 places")
+  expect why_unusable(["0 0;?\n1 13;10"]).starts_with("no copy has a usable value for row 0")
+  expect why_unusable(["6 1"], Settings { epoch: 5 })
+    .starts_with("no copy has a usable value for row 5")
+  expect why_unusable(["1 1;00"], with_radix("0;?")).contains("legible")
+  expect why_unusable(["1 1;00"], with_radix("4")).contains("as many places")
 }
 
 test "tables that can't be computed are refused" {
-  expect refusal(["1 5", "# nothing"]) == "B has no entries"
-  expect refusal(["1 ?"]) == "no entry can be read"
-  expect refusal(["0 5"]) == "there's no row after row 0"
-  expect refusal(["1 5"], Settings { epoch: 2 }) == "row 1 comes before --epoch"
-  expect refusal(["1 5\n100000 5"]) == "accepted"
-  expect refusal(["1 5\n100001 5"]) == "row 100001 is more than 100,000 steps of 1 from 0"
-  expect refusal(["1 5;0" + ",0".repeat(10)]) == "accepted"
-  expect refusal(["1 5;0" + ",0".repeat(11)]).contains("too many places")
+  expect why_unusable(["1 5", "# nothing"]) == "B has no entries"
+  expect why_unusable(["1 ?"]) == "no entry can be read"
+  expect why_unusable(["0 5"]) == "there's no row after row 0"
+  expect why_unusable(["1 5"], Settings { epoch: 2 }) == "row 1 comes before --epoch"
+  expect why_unusable(["1 5\n100000 5"]) == "accepted"
+  expect why_unusable(["1 5\n100001 5"]) == "row 100001 is more than 100,000 steps of 1 from 0"
+  expect why_unusable(["1 5;0" + ",0".repeat(10)]) == "accepted"
+  expect why_unusable(["1 5;0" + ",0".repeat(11)]).contains("too many places")
 }
 
 test "the refusal for a radix that's missing or unreadable names --find-radix" {
-  expect refusal([each("6 1", "5 ?\n6 1")], Settings { epoch: 5 }).contains("--find-radix")
-  expect refusal(["1 1;00"], with_radix(each("?", "1?;00", "0;00,?", "0;00,3?")))
+  expect why_unusable([each("6 1", "5 ?\n6 1")], Settings { epoch: 5 }).contains("--find-radix")
+  expect why_unusable(["1 1;00"], with_radix(each("?", "1?;00", "0;00,?", "0;00,3?")))
     == "--radix has to be a legible number: use --find-radix if it isn't known"
 }
 
@@ -71,9 +72,9 @@ test "a radix that's sought is for the lowest row of any copy, unless there's an
 }
 
 test "a radix is only sought if three different rows count as legible" {
-  expect refusal(["1 1;00", "2 2;?", "3 3;1?"], sought) == "accepted"
-  expect refusal(["1 1;00"], sought).contains("three different rows")
+  expect why_unusable(["1 1;00", "2 2;?", "3 3;1?"], sought) == "accepted"
+  expect why_unusable(["1 1;00"], sought).contains("three different rows")
 
   third = each("2 2;00", "3 ?", "3 ?;00", "3 3;73", "3 370;?")
-  expect refusal(["1 1;00\n2 2;00", third], sought).contains("three different rows")
+  expect why_unusable(["1 1;00\n2 2;00", third], sought).contains("three different rows")
 }
