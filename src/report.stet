@@ -59,7 +59,7 @@ fn heading(outcomes: [Outcome], best: Fit, copies: Synopsis) -> Text {
   var text = "Rounding habit: {habit}\nConstants are for a step of {copies.step} in the argument.\n"
   if copies.radices is :sought {
     text.add("Radices are for row {copies.epoch}.\n")
-  } else if not best.findings.any(finding => confirms_radix(finding, copies)) {
+  } else if not best.findings.any(finding => confirms_radix(finding)) {
     text.add(
       "Every copy is out from its first row. If the table has a radix, use --epoch or --radix.\n"
     )
@@ -69,7 +69,7 @@ fn heading(outcomes: [Outcome], best: Fit, copies: Synopsis) -> Text {
 }
 
 // The entry at the epoch only states the radix, and a badly damaged one may fit by chance.
-fn confirms_radix(finding: Finding, copies: Synopsis) -> Bool {
+fn confirms_radix(finding: Finding) -> Bool {
   finding.verdict is :accepted
     and finding.carried == 0
     and finding.observation.steps > 0
