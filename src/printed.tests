@@ -1,6 +1,8 @@
-// Prints a report and reads its parts back, for the other tests.
+// Prints a report, or just its shared errors, and reads the parts back for the other tests.
 import ./report
 import ./samples
+import ./search
+import ./sharing
 import ./synopsis { Synopsis }
 
 pub fn text_on(copies: Synopsis) -> Text { report.on(copies) else panic("nothing fits") }
@@ -23,4 +25,15 @@ pub fn summary_of(name: Str, text: Str) -> Text {
 pub fn shared_in(copies: [Str]) -> List<Text> {
   section(text_on(samples.from_entries(copies)), "Shared errors")[1..]
     .map(cells => cells.join(" | "))
+}
+
+// Gives a line for each shared error: its row, its first copy, those that share it and those that
+// may.
+pub fn shared_by(copies: [Str]) -> List<Text> {
+  fitted = search.outcomes(samples.from_entries(copies))[0].fits[0]
+  sharing.in_fit(fitted).map(error => {
+    same = error.same.map(each => each.column)
+    perhaps = error.perhaps.map(each => each.column)
+    "row {error.mistake.row}: {error.mistake.column} {same} {perhaps}"
+  })
 }

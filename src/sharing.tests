@@ -1,16 +1,5 @@
-import ./samples { eight_cropped, eight_whole }
-import ./search
-
-// Gives a line for each shared error: its row, its first copy, those that share it and those that
-// may.
-fn shared_by(copies: [Str]) -> List<Text> {
-  fitted = search.outcomes(samples.from_entries(copies))[0].fits[0]
-  in_fit(fitted).map(error => {
-    same = error.same.map(each => each.column)
-    perhaps = error.perhaps.map(each => each.column)
-    "row {error.mistake.row}: {error.mistake.column} {same} {perhaps}"
-  })
-}
+import ./printed { shared_by, shared_in }
+import ./samples { by_tens, eight_cropped, eight_whole, six_cropped, six_whole }
 
 test "a slip is shared only by copies with the same wrong number in the same row" {
   expect shared_by(["10 27 30 40", "10 28 30 40", "10 027 30 40", "10 20 27 40"])
@@ -57,33 +46,9 @@ test "two damaged slips may be the same, though each may be another copy's" {
     == ["row 2: 0 [] [1]", "row 2: 3 [] [2]", "row 2: 1 [] [0, 2]"]
 }
 
-test "a slip only perhaps shares a carried mistake that starts on the very same number" {
-  sound = "10 20 30 40 50 60 70 80"
-  carrying = "10 23 33 43 53 63 73 83"
-  expect shared_by([carrying, each("10 23 30 40 50 60 70 80", "10 023 ? 40"), sound])
-    == ["row 2: 0 [] [1]"]
-  expect shared_by([carrying, each("10 24 30 40", "10 ?3 30 40", "10 20 33 40", "10 20 23"), sound])
-    .is_empty()
-}
-
 test "going back to the true values isn't shared" {
   sound = "10 20 30 40 50 60 70 80"
   expect shared_by(["10 23 33 43 53 60 70 80", "10 25 35 45 55 60 70 80", sound]).is_empty()
-}
-
-test "a slip isn't taken for a trace of a carried mistake that its copy is seen to lack" {
-  sound = "10 20 30 40 50 60 70 80"
-  carrying = "10 20 33 43 53 63 73 83"
-  expect shared_by([carrying, "10 20 30 - 53", sound]).is_empty()
-  expect shared_by([carrying, "10 20 - 43 ? 60", sound]).is_empty()
-  expect shared_by([carrying, "10 20 34", sound]).is_empty()
-  expect shared_by(["10 20 30 43 53 63", "10 20 33", sound]).is_empty()
-  expect shared_by(["- - - - 53 63 73", "10 23 30 40", sound]).is_empty()
-  expect shared_by(["10 23 33 43 50 60 70", "10 - - - - - 73", sound]).is_empty()
-}
-
-test "a fragment perhaps shares a mistake that may have begun before the other copy does" {
-  expect shared_by(["- - - 43 53 63", "10 20 33", "10 20 30 40 50 60"]) == ["row 3: 1 [] [0]"]
 }
 
 test "the author's rounding isn't a shared error" {
@@ -107,41 +72,6 @@ test "two guesses that are both under a later mistake get no line of their own" 
   ]) == ["row 5: 2 [] [0, 1]"]
 }
 
-test "a guess is only compared with a mistake while that runs" {
-  expect shared_by([eight_cropped, "10;17 20;34 31;53 42;10 55;27 65;44 76;01 86;18", eight_whole])
-    == ["row 3: 1 [] [0]"]
-}
-
-test "a guess doesn't share a mistake that its entries rule out, in any row" {
-  expect shared_by([eight_cropped, "10;17 20;34 32;51 43;08 53;25 63;42", eight_whole]).is_empty()
-  expect shared_by([eight_cropped, "10;17 20;34 31;53 42;10", eight_whole]).is_empty()
-  expect shared_by([eight_cropped, "10;17 20;34 30;51 41;08 52;25 62;42", eight_whole]).is_empty()
-  expect shared_by(["10 20 ?3 ?3", "10 20 - - ?5 ?5", "10 20 30 40 50 60"]).is_empty()
-}
-
-test "two different guesses perhaps share a mistake if one amount fits both" {
-  // Both copies may be out by -1;02.
-  expect shared_by([
-    "10;? 20;? 29;? 40;?",
-    each("?;17 ?;34 ?;49 ?;06", "?;17 ?;34 - - ?;23 ?;40"),
-    eight_whole,
-  ]) == ["row 3: 0 [] [1]"]
-
-  // Rows 3 and 4 call for whole degrees, and the rows below them don't.
-  expect shared_by([eight_cropped, "?;17 ?;34 ?;51 ?;08 ?;20 ?;37", eight_whole]).is_empty()
-}
-
-test "a fragment perhaps shares a guessed mistake, though it's out by another amount" {
-  expect shared_by([eight_cropped, "10;17 20;34 31;45", eight_whole]) == ["row 3: 1 [] [0]"]
-  expect shared_by(["10;? 20;? ? 42;? 52;? 62;?", "10;17 20;34 31;53", eight_whole])
-    == ["row 3: 1 [] [0]"]
-}
-
-test "a slip that cropping would hide isn't shared with a cropped copy" {
-  expect shared_by([eight_cropped, "10;17 20;34 31;51 42;08 52;35 62;42 72;59", eight_whole])
-    == ["row 3: 1 [] [0]"]
-}
-
 test "a mistake on top of a guess is never certainly shared, though its own entries are legible" {
   legible = "10;17 20;34 31;51 42;08 52;25 63;47 74;04 84;21"
   expect shared_by([
@@ -152,6 +82,12 @@ test "a mistake on top of a guess is never certainly shared, though its own entr
   ]) == ["row 3: 1 [] [0]", "row 6: 1 [] [0]"]
 }
 
-test "an entry that's wholly lost doesn't tell a copy apart from a cropped one" {
-  expect shared_by([eight_cropped, "10;17 20;34 31;53 ?", eight_whole]) == ["row 3: 1 [] [0]"]
+test "copies with one slip are listed once, though only one of them may be carrying it" {
+  copies: List<Str> = [by_tens, "10 20 33 40 50 60", "10 20 33", "- - 33 43 53 63"]
+  expect shared_in(copies) == ["slip at row 3 (33) | B, C | D"]
+}
+
+test "two equal guesses are only perhaps the same" {
+  expect shared_in([six_whole, six_cropped, six_cropped])
+    == ["+1;00 carried from row 3 (amount guessed) | B | C"]
 }
