@@ -4,7 +4,7 @@ import ./constants { Rule }
 import ./fit { Fit }
 import ./scribes { Copy, Sample, Tradition, fine, parts }
 import ./search
-import ./search_shapes { least_cost }
+import ./shapes_model { least_cost }
 
 // `totals` has the rows' totals, with the first brought below a circle.
 data Trial { pair: Sample, totals: List<Int>, cost: Int }

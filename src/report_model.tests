@@ -1,6 +1,6 @@
 // Compares the printed report with a model of what README.md says that it means. The model only
 // takes from the search which constants fit and what each entry carries, and checks that those add
-// up to the cost that search_shapes.tests finds.
+// up to the cost that shapes_model.tests finds.
 import ./constants { per_unit }
 import ./fit { Fit }
 import ./printed { section }

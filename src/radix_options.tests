@@ -1,4 +1,4 @@
-// Runs the real main on tables whose radix is finer than their entries, or unknown.
+// Runs the real main with the options for a radix: --epoch, --radix and --find-radix.
 import server/scenarios
 import ./commands { refusal, report_on }
 import ./numeral
