@@ -1,29 +1,11 @@
 #!/usr/bin/env python3
 """Works out each range's daily constants from the entries that it accepts, with exact fractions."""
 import math
-import os
 import random
 import re
-import subprocess
 from fractions import Fraction
 
-
-def parse(text):
-    return sum(Fraction(int(place), 60**at) for at, place in enumerate(re.split("[;,]", text)))
-
-
-def spell(value, places):
-    """Writes the table's own places, and as many more as the value needs."""
-    whole, rest = divmod(value, 1)
-    fraction = []
-    while rest or len(fraction) < places:
-        place, rest = divmod(rest * 60, 1)
-        fraction.append(f"{place:02}")
-    return f"{whole};{','.join(fraction)}".rstrip(";")
-
-
-def collate(*options):
-    return subprocess.check_output([os.environ["PROGRAM"], "A", *map(str, options)], text=True)
+from common import report_on, spell, units_of
 
 
 def furthest(inside, outside, is_in):
@@ -39,9 +21,9 @@ def constants_of(block, rule, rows, modulus, places, is_sought):
     They're counted six places below the table's last, since no daily constant is any finer.
     """
     unit, scale = 60**6, 60 ** (places + 6)
-    shortest = int(parse(re.search(r"shortest: (\S+)\)", block)[1]) * scale)
+    shortest = int(units_of(re.search(r"shortest: (\S+)\)", block)[1]) * scale)
     radix = re.search(r"^Radix: .*?([\d;,]+)\)?$", block, re.M)
-    start = int(parse(radix[1] if radix else "0") * scale) + (rule == "rounding") * unit // 2
+    start = int(units_of(radix[1] if radix else "0") * scale) + (rule == "rounding") * unit // 2
     slips = set(map(int, re.findall(r"slip at row (\d+)", block)))
     steps = [row - is_sought * rows[0] for row in rows if row not in slips]
     floors = [(at, (start + shortest * at) // unit * unit) for at in steps]
@@ -60,7 +42,8 @@ def daily_line(ends, modulus, places, days, turns):
     for count in range(max(6, places), places + 7):
         first, last = math.ceil(low * 60**count), math.floor(high * 60**count)
         if first < last:
-            texts = (spell(Fraction(end, 60**count), places) for end in (first, last))
+            scale = 60 ** (count - places)
+            texts = (spell(Fraction(end, scale), places, wraps=False) for end in (first, last))
             return f"Daily constant: {' to '.join(texts)}\n"
     return "Daily constant: too narrow to write\n"
 
@@ -70,11 +53,12 @@ def check(chance, modulus, places, rows, days, turns):
         return Fraction(chance.randrange(modulus * 60 ** (places + 2)), 60 ** (places + 2))
 
     constant, radix = any_value(), any_value()
-    options = chance.choice([[], ["--find-radix"], ["--radix", spell(radix, places)]])
-    with open("A", "w") as file:
-        for row in rows:
-            units = math.floor(((radix if options else 0) + constant * row) % modulus * 60**places)
-            file.write(f"{row} {spell(Fraction(units, 60**places), places)}\n")
+    given = spell(radix * 60**places, places, wraps=False)
+    options = chance.choice([[], ["--find-radix"], ["--radix", given]])
+    copies = {"A": {}}
+    for row in rows:
+        units = math.floor(((radix if options else 0) + constant * row) % modulus * 60**places)
+        copies["A"][row] = spell(units, places, wraps=False)
 
     def with_daily_line(found):
         rule = re.findall(r"^Under (\w+)", found.string[: found.start()], re.M)[-1]
@@ -83,8 +67,8 @@ def check(chance, modulus, places, rows, days, turns):
 
     options += ["--modulus", modulus]
     range_pattern = r"(Constant: .*\n(?:Radix: .*\n)?)(Copy .*\nA .*\n)"
-    expected, count = re.subn(range_pattern, with_daily_line, collate(*options))
-    report = collate(*options, "--days", days, "--turns", turns)
+    expected, count = re.subn(range_pattern, with_daily_line, report_on(copies, *options))
+    report = report_on(copies, *options, "--days", days, "--turns", turns)
     assert count > 0 and report == expected, (options, days, turns, report[:2000])
 
 

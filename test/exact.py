@@ -1,21 +1,12 @@
 #!/usr/bin/env python3
 """Plants errors in large tables, and checks the built program's report with exact fractions."""
-import os
 import random
 import re
-import subprocess
 from fractions import Fraction
 
+from common import collate, ranges_in, report_on, spell, units_of
+
 RULES = ["truncation", "rounding"]
-
-
-def parse(text):
-    return sum(Fraction(int(place), 60**at) for at, place in enumerate(re.split("[;,]", text)))
-
-
-def spell(units, places):
-    fraction = ",".join(f"{units // 60**at % 60:02}" for at in reversed(range(places)))
-    return f"{units // 60**places % 360};{fraction}"
 
 
 def units_in(constant, row, rule, places):
@@ -30,51 +21,42 @@ def agrees(entry, units, places):
     return entry == "?" or re.fullmatch(pattern, spell(units, places)) is not None
 
 
-def collate(copies, *options):
-    for name, entries in copies.items():
-        with open(name, "w") as file:
-            file.writelines(f"{row} {entry}\n" for row, entry in entries.items())
-    return subprocess.check_output([os.environ["PROGRAM"], *copies, *options], text=True)
-
-
 def read_back(report, copies, places, epoch=0):
     """Checks every printed range and correction against the files. Returns each range's rule."""
     step = int(re.search(r"a step of (\d+)", report)[1])
     ranges = []
-    for rule, section in re.findall(r"^Under (\w+)\n(.*?)\n\n", report, re.M | re.S):
-        for block in section.split("Constant: ")[1:]:
-            ends = re.match(r"(\S+) to (\S+) \(shortest: (\S+)\)", block)
-            low, high, shortest = map(parse, ends.groups())
-            assert low <= shortest <= high, block
-            radix = re.search(r"^Radix: (\S+)", block, re.M)
-            start = units_of(radix[1], places) if radix else 0
-            tried = low, high, shortest, low + (high - low) / 7
-            values = {
-                row: {start + units_in(each, (row - epoch) // step, rule, places) for each in tried}
-                for row in set().union(*copies.values())
-            }
+    for rule, block in ranges_in(report):
+        ends = re.match(r"(\S+) to (\S+) \(shortest: (\S+)\)", block)
+        low, high, shortest = map(units_of, ends.groups())
+        assert low <= shortest <= high, block
+        radix = re.search(r"^Radix: (\S+)", block, re.M)
+        start = whole_units(radix[1], places) if radix else 0
+        tried = low, high, shortest, low + (high - low) / 7
+        values = {
+            row: {start + units_in(each, (row - epoch) // step, rule, places) for each in tried}
+            for row in set().union(*copies.values())
+        }
 
-            for name, entries in copies.items():
-                check_errors(re.search(f"^{name} .*", block, re.M)[0], entries, values, places)
-            ranges.append((rule, values))
+        for name, entries in copies.items():
+            check_errors(re.search(f"^{name} .*", block, re.M)[0], entries, values, places)
+        ranges.append((rule, values))
 
     rule, table = re.search(r"Annotated table, by (\w+)\n(.*?)\n\n", report, re.S).groups()
     check_table(table, copies, next(values for its, values in ranges if its == rule), places)
     return [rule for rule, _ in ranges]
 
 
-def units_of(text, places):
-    numbers = re.split("[;,]", text.lstrip("+-"))
-    assert len(numbers) == places + 1, text
-    units = sum(int(number) * 60**at for at, number in enumerate(reversed(numbers)))
-    return -units if text.startswith("-") else units
+def whole_units(text, places):
+    """Reads a number that has to have just the table's places."""
+    assert len(re.split("[;,]", text)) == places + 1, text
+    return int(units_of(text, places))
 
 
 def check_errors(errors, entries, values, places):
     """Each constant reproduces every entry, apart from just the errors that are listed."""
     slips = {int(row): entry for row, entry in re.findall(r"slip at row (\d+) \((\S+)\)", errors)}
     carries = re.findall(r"(\S+) carried from row (\d+)", errors)
-    added = {int(row): units_of(amount, places) for amount, row in carries}
+    added = {int(row): whole_units(amount, places) for amount, row in carries}
     put_right = set(map(int, re.findall(r"put right at row (\d+)", errors)))
     assert all(entries[row] == entry for row, entry in slips.items()), errors
 
@@ -92,7 +74,7 @@ def check_table(table, copies, values, places):
 
     def check_gives(text, expected):
         if text != "any value":
-            ends = [units_of(end, places) for end in text.split(" to ")]
+            ends = [whole_units(end, places) for end in text.split(" to ")]
             width = (ends[-1] - ends[0]) % circle
             assert all((value - ends[0]) % circle <= width for value in expected), text
 
@@ -107,7 +89,7 @@ def check_table(table, copies, values, places):
             entry, _, notes = cell.rstrip("]").partition(" [")
             assert entry == entries.get(row, "-"), (row, cell)
             carries = re.search(r"carries (\S*\d)", notes)
-            expected = [x + (units_of(carries[1], places) if carries else 0) for x in values[row]]
+            expected = [x + (whole_units(carries[1], places) if carries else 0) for x in values[row]]
             correction = re.match("(slip for|read) (.*)", notes.split(", ")[0])
             is_slip = notes.startswith("slip for")
             assert bool(correction) == (is_slip or "?" in entry), cell
@@ -116,7 +98,7 @@ def check_table(table, copies, values, places):
                 check_gives(correction[2], expected)
                 if correction[2] != "any value":
                     for end in correction[2].split(" to "):
-                        assert agrees(entry, units_of(end, places), places) != is_slip, cell
+                        assert agrees(entry, whole_units(end, places), places) != is_slip, cell
 
 
 def check(constant, rule, places, rows, slip_every=97):
@@ -139,7 +121,7 @@ def check(constant, rule, places, rows, slip_every=97):
             entry = spell(units, places)
             copies[name][row] = entry[:-2] + "?" if row in blotted else entry
 
-    report = collate(copies)
+    report = report_on(copies)
     read_back(report, copies, places)
     assert report.startswith(f"Rounding habit: {rule}\n"), report[:500]
 
@@ -149,7 +131,7 @@ def check(constant, rule, places, rows, slip_every=97):
         assert [int(row) for row in re.findall(r"slip at row (\d+)", errors)] == slips[name], errors
 
     ends = re.search(r"Constant: (\S+) to (\S+) \(shortest: (\S+)\)", best)
-    low, high, shortest = map(parse, ends.groups())
+    low, high, shortest = map(units_of, ends.groups())
     for tried in low, high, shortest, low + (high - low) / 7:
         for row in set(rows) - blotted:
             assert units_in(tried, row, rule, places) == units_in(constant, row, rule, places), row
@@ -192,15 +174,16 @@ def check_fragments(seed):
             weight += FATES.get(fate, 0)
             legible += steps > 0 and fate not in ("missing", "lost", "degrees")
 
-    try:
-        return read_back(collate(copies, "--epoch", str(epoch)), copies, places, epoch)
-    except subprocess.CalledProcessError as error:
-        # It may only give up if the errors outweigh a slip in every third legible entry.
-        assert error.returncode == 1 and weight > legible, seed
-        return []
+    run = collate(copies, "--epoch", epoch)
+    if run.returncode == 0:
+        return read_back(run.stdout, copies, places, epoch)
+
+    # It may only give up if the errors outweigh a slip in every third legible entry.
+    assert run.returncode == 1 and weight > legible, (seed, run)
+    return []
 
 
-elongation = parse("12;11,26,41,20,17,59,43,8,51,33,27,38,14,9")
+elongation = units_of("12;11,26,41,20,17,59,43,8,51,33,27,38,14,9")
 for rule in RULES:
     check(elongation, rule, 2, list(range(1, 366)))
 

@@ -1,29 +1,22 @@
 #!/usr/bin/env python3
 """Checks that --find-radix answers promptly, and in little memory, on small tables that are torn."""
-import os
 import random
 import re
 import resource
-import subprocess
 from fractions import Fraction
 
+from common import collate, lettered, spell
+
 SECONDS_ALLOWED = 60  # Each table takes a few seconds at most.
-MEGABYTES_ALLOWED = 1000
+MEGABYTES_ALLOWED = 1000  # Run with --thorough: the quick build that is used otherwise needs more.
 
 
-def entry(degrees, places, lost=0):
-    units = int(degrees * 60**places)
-    fraction = [f"{units // 60**at % 60:02}" for at in reversed(range(lost, places))]
-    return f"{units // 60**places % 360};{','.join(fraction + ['?'] * lost)}"
+def truncated(degrees, places, lost=0):
+    return [spell(int(each * 60**places), places, lost) for each in degrees]
 
 
-def collate(*copies):
-    names = list("AB"[: len(copies)])
-    for name, entries in zip(names, copies):
-        with open(name, "w") as file:
-            file.writelines(f"{at + 1} {text}\n" for at, text in enumerate(entries))
-    command = [os.environ["PROGRAM"], *names, "--find-radix"]
-    run = subprocess.run(command, capture_output=True, text=True, timeout=SECONDS_ALLOWED)
+def seek_radix(*copies):
+    run = collate(lettered(*copies), "--find-radix", seconds=SECONDS_ALLOWED)
     peak = resource.getrusage(resource.RUSAGE_CHILDREN).ru_maxrss // 1024
     assert peak < MEGABYTES_ALLOWED, (peak, copies)
     return run
@@ -44,13 +37,13 @@ for places in range(4, 12):
         start, lost = chance.randrange(5, 15), chance.randrange(places - 2, places + 1)
         faulty = [value + (at >= start) for at, value in enumerate(values)]
         faulty[start + chance.choice([-1, 0, 0, 3])] += 10
-        run = collate([entry(x, places) for x in values], [entry(x, places, lost) for x in faulty])
+        run = seek_radix(truncated(values, places), truncated(faulty, places, lost))
         assert re.search(rf"^A +{len(values)} +0 +0 +0\nB .* row .* row ", run.stdout, re.M), run
 
 # So do a copy's own first rows, if the rest are torn.
 for places in 2, 4, 11:
     values = [value + (at >= 20) for at, value in enumerate(table(40))]
-    run = collate([entry(x, places, places * (at >= 10)) for at, x in enumerate(values)])
+    run = seek_radix(truncated(values[:10], places) + truncated(values[10:], places, lost=places))
     assert re.search(r"^A +20 +20 .* carried from row 21 \(amount guessed\)$", run.stdout, re.M), run
 
 
@@ -58,18 +51,18 @@ def with_torn_corner(rows, places, lost):
     """Every radix that fits the first two rows is as good as the next."""
     sun = Fraction(9856463988, 10**10)
     values = [sun * row + (row > 2) for row in range(1, rows + 1)]
-    return [entry(x, places, lost * (at < 2)) for at, x in enumerate(values)]
+    return truncated(values[:2], places, lost) + truncated(values[2:], places)
 
 
 # This has nearly as many ranges as are allowed.
-run = collate(with_torn_corner(12, 3, 3))
+run = seek_radix(with_torn_corner(12, 3, 3))
 assert re.search(r"^In all, 21\d{4} ranges fit equally well", run.stdout, re.M), run.stdout[:2000]
 
 values = table(30)
 for copies in (
     [with_torn_corner(6, 6, 4)],
     [with_torn_corner(12, 11, 11)],
-    [[entry(x, 5) for x in values], [entry(x + 1, 5, 5) for x in values]],
+    [truncated(values, 5), truncated([x + 1 for x in values], 5, lost=5)],
 ):
-    run = collate(*copies)
+    run = seek_radix(*copies)
     assert run.returncode == 1 and run.stdout == "" and "--radix" in run.stderr, run

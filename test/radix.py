@@ -1,34 +1,25 @@
 #!/usr/bin/env python3
 """Checks the built program's radices with exact fractions, and that it finds them promptly."""
 import math
-import os
 import random
 import re
-import subprocess
 from fractions import Fraction
+
+from common import ranges_in, report_on, spell, units_of
 
 SECONDS_ALLOWED = 30  # Each table takes a few seconds at most.
 BIASES = {"truncation": 0, "rounding": Fraction(1, 2)}
 EPOCH, STEP = 1320, 20
 
 
-def units_of(text, places):
-    numbers = re.split("[;,]", text.lstrip("+-"))
-    units = sum(int(number) * Fraction(60) ** (places - at) for at, number in enumerate(numbers))
-    return -units if text.startswith("-") else units
+def report_from_epoch(copies, *options):
+    """These copies have their entries by steps from the epoch, and not by row."""
+    by_row = {
+        name: {EPOCH + steps * STEP: text for steps, text in entries.items()}
+        for name, entries in copies.items()
+    }
 
-
-def spell(units, places):
-    fraction = ",".join(f"{units // 60**at % 60:02}" for at in reversed(range(places)))
-    return f"{units // 60**places % 360};{fraction}"
-
-
-def collate(copies, *options):
-    for name, entries in copies.items():
-        with open(name, "w") as file:
-            file.writelines(f"{EPOCH + steps * STEP} {text}\n" for steps, text in entries.items())
-    command = [os.environ["PROGRAM"], *copies, "--epoch", str(EPOCH), *options]
-    return subprocess.check_output(command, text=True, timeout=SECONDS_ALLOWED)
+    return report_on(by_row, "--epoch", EPOCH, *options, seconds=SECONDS_ALLOWED)
 
 
 def table(chance, places, rows, rule):
@@ -116,10 +107,9 @@ def check_range(block, rule, copies, places, is_small):
 
 def read_back(copies, places, is_small=False):
     """Checks every range. Returns the report, and the last radix in brackets with its rule."""
-    report = collate(copies, "--find-radix")
-    for rule, section in re.findall(r"^Under (\w+)\n(.*?)\n\n", report, re.M | re.S):
-        for block in section.split("Constant: ")[1:]:
-            radix = check_range(block, rule, copies, places, is_small)
+    report = report_from_epoch(copies, "--find-radix")
+    for rule, block in ranges_in(report):
+        radix = check_range(block, rule, copies, places, is_small)
     return report, radix, rule
 
 
@@ -130,7 +120,7 @@ def check_faultless(chance, places, rows, is_small=False, is_cropped=False):
     assert not re.search("slip|carrie", report), report[:2000]
 
     # The radix in brackets is accepted, and needs no errors either.
-    given = collate(copies, "--radix", radix).split(f"Under {rule}\n")[1].split("\n\n")[0]
+    given = report_from_epoch(copies, "--radix", radix).split(f"Under {rule}\n")[1].split("\n\n")[0]
     assert f"Radix: {radix}\n" in given and not re.search("slip|carrie", given), given
 
 
