@@ -28,7 +28,7 @@ table may_other_head(likeness: Likeness, is_run_guessed: Bool) -> Bool {
 // Lets `listed` go under "Perhaps in" on the line of shared errors that `head` heads.
 pub data Link { head: Mistake, listed: Mistake }
 
-pub fn Link.reversed(self) -> Link { Link { head: @listed, listed: @head } }
+fn Link.reversed(self) -> Link { Link { head: @listed, listed: @head } }
 
 // The two copies have the same wrong numbers.
 const no_lead: Units = 0
@@ -51,7 +51,7 @@ pub spec fn may_stand_for(other: Mistake, run: Mistake, fitted: Fit) -> Bool {
       any theirs in fitted.findings {
         is_at(ours, run.column, run.row)
           and is_at(theirs, other.column, other.row)
-          and (may_carry_alike(ours, theirs, no_lead, other, fitted)
+          and (may_carry_alike(ours, theirs, lead: 0, other: other, fitted: fitted)
             or may_carry_alike(
               ours,
               theirs,
@@ -122,7 +122,7 @@ spec fn may_open_alike(
   other.kind is :carried(_)
     and other.row == run.row
     and not theirs.observation.entry.reading.is_legible()
-    and (may_fit_both(ours, theirs, no_lead, fitted)
+    and (may_fit_both(ours, theirs, lead: 0, fitted: fitted)
       or may_fit_both(ours, theirs, lead_between(run, ours, other, theirs, fitted), fitted))
 }
 
@@ -148,7 +148,7 @@ pub fn among(all: [Mistake], fitted: Fit) -> List<Link> {
   // A link goes both ways, unless it lists a mistake from the same row under one that isn't a
   // guess.
   claim every link in result {
-    result.has(link.reversed())
+    result.has(Link { head: link.listed, listed: link.head })
       or (not link.head.is_guessed
         and link.listed.kind is :carried(_)
         and link.listed.row == link.head.row)
