@@ -70,6 +70,7 @@ pub fn guesses(
 
   var found = List<Bool>()
   while found.size < carried.size {
+    // Each turn starts a new stretch, and the entries above it are already marked rightly.
     invariant if 0 < found.size < carried.size { carried[found.size - 1] != carried[found.size] }
     invariant every at in 0..found.size {
       found[at] == is_guess(at, observations, carried, method, pair)
